@@ -1,0 +1,28 @@
+// A job is a set of axis names and values, and nothing else.
+pub module
+
+import ./values { Value }
+
+pub data Setting { axis: Text, value: Value }
+
+Setting is Ordered
+
+// The settings are sorted, so that `==` doesn't depend on the order that they were given in.
+pub type Job { pub readonly settings: List<Setting> }
+
+Job is Equal
+Job is Ordered
+
+pub fn Job.new(settings: [Setting]) -> Job { Job { settings: settings.sorted() } }
+
+pub fn Job.text(self) -> Text {
+  @settings.map(each => "{values.quote_if_needed(each.axis)}={each.value.text}").join(" ")
+}
+
+test "a job is the same whatever the order of its settings" {
+  os = Setting { axis: "os", value: values.scalar("linux") }
+  compiler = Setting { axis: "compiler", value: values.scalar("gcc 13") }
+  expect Job([os, compiler]) == Job([compiler, os])
+  expect Job([os, compiler]) != Job([os])
+  expect Job([os, compiler]).text() == `compiler="gcc 13" os=linux`
+}
