@@ -1,0 +1,4 @@
+pub module
+
+// Why a file can't be parsed. Lines count from 1.
+pub data Problem { line: Int, message: Text }

@@ -1,0 +1,148 @@
+// Parses one YAML document into a tree that remembers its lines.
+import ./cursor { Cursor }
+import ./problems { Problem }
+import ./scalars
+
+internal data Node { line: Int, shape: Shape }
+
+// Only a plain scalar can stand for a number, a Boolean or null. A value that's left out is an
+// empty plain scalar.
+internal type Shape = plain(Text) | sequence(List<Node>) | mapping(Map<Text, Node>)
+
+// What comes before a value. It decides whether a list or a mapping can start on the same line.
+type Place = after_key | after_dash
+
+type Parser { input: Cursor }
+
+internal fn parse(contents: [u8]) -> Node {
+  text = decode(contents)
+  var parser = Parser { input: Cursor(text) }
+  parser.document() catch TooDeep(_) { fail parser.input.problem("this is nested too deeply") }
+}
+
+// Returns the text with no byte-order mark, and with LF for every line break.
+fn decode(contents: [u8]) -> Text {
+  bytes = contents.replace("\r\n", "\n").replace("\r", "\n")
+  var lines = List<Str>()
+  for line in bytes.split('\n') {
+    lines.push(line.utf8() else fail Problem { line: lines.size + 1, message: "this isn't UTF-8" })
+  }
+
+  lines.join("\n").trim_prefix("\u{feff}")
+}
+
+fn Parser.document(edit self) -> Node {
+  @input.skip_to_token()
+  while @input.peek() == '%' {
+    _ = @input.eat_rest_of_line()
+    @input.skip_to_token()
+  }
+
+  @skip_marker("---")
+  root = @block_value(-1, :after_key)
+  @input.skip_to_token()
+  if not @input.is_at_document_end() { fail @input.problem(misaligned) }
+
+  @skip_marker("...")
+  @input.skip_to_token()
+  if @input.peek() is not none { fail @input.problem("a file can hold only one document") }
+
+  root
+}
+
+const misaligned = "this line doesn't line up with the list or mapping that it's in"
+
+fn Parser.skip_marker(edit self, marker: Str) {
+  if @input.column() == 0 and @input.is_at_mark(marker) {
+    for _ in 0..marker.size { @input.advance() }
+  }
+}
+
+// Reads a value that belongs to a list or a mapping which is indented by `parent`.
+fn Parser.block_value(edit self, parent: Int, place: Place) -> Node {
+  max_depth 1000  // This only keeps the stack from overflowing.
+
+  line = @input.line
+  @input.skip_to_token()
+  starts_line = @input.is_first_on_line() or @input.is_at_document_end()
+  if starts_line and not @is_inside(parent, place) { return Node { line, shape: :plain("") } }
+
+  if starts_line or place is :after_dash {
+    if @input.is_at_mark("-") { return @block_sequence() }
+    if @is_at_key() { return @block_mapping() }
+  }
+
+  node = @inline_value(parent)
+  @end_line()
+  node
+}
+
+// A list may be indented as far as its key, and anything else has to go further.
+fn Parser.is_inside(self, parent: Int, place: Place) -> Bool {
+  indent = @input.indent()
+  indent > parent or (indent == parent and place is :after_key and @input.is_at_mark("-"))
+}
+
+// Moves to the next line that has a token, and returns whether it's indented by `indent`.
+fn Parser.continues_block(edit self, indent: Int) -> Bool {
+  @input.skip_to_token()
+  if @input.indent() > indent { fail @input.problem(misaligned) }
+  @input.indent() == indent
+}
+
+fn Parser.block_sequence(edit self) -> Node {
+  line = @input.line
+  indent = @input.indent()
+  var items = List<Node>()
+  while @continues_block(indent) and @input.is_at_mark("-") {
+    @input.advance()
+    items.push(@block_value(indent, :after_dash))
+  }
+
+  Node { line, shape: :sequence(items) }
+}
+
+fn Parser.block_mapping(edit self) -> Node {
+  line = @input.line
+  indent = @input.indent()
+  var fields = Map<Text, Node>()
+  while @continues_block(indent) {
+    key = read_key(edit @input) else fail @input.problem("expected a key and a colon")
+    if fields.has(key) { fail @input.problem("the key \"{key}\" is used twice") }
+    fields[key] = @block_value(indent, :after_key)
+  }
+
+  Node { line, shape: :mapping(fields) }
+}
+
+// Reads a key and its colon, which have to be on one line.
+fn read_key(edit input: Cursor) -> Text? {
+  if not scalars.starts_plain(input) { return none }
+  key = scalars.read_plain_line(edit input)
+  if not input.is_at_mark(":") { return none }
+
+  input.advance()
+  key
+}
+
+fn Parser.is_at_key(self) -> Bool {
+  var ahead = @input
+  read_key(edit ahead) is not none
+}
+
+fn Parser.inline_value(edit self, parent: Int) -> Node {
+  line = @input.line
+  if not scalars.starts_plain(@input) { fail @input.problem("expected a value") }
+  Node { line, shape: :plain(scalars.read_plain(edit @input, parent)) }
+}
+
+// Only a comment may follow a value on its line.
+fn Parser.end_line(edit self) {
+  @input.skip_spaces()
+  if @input.is_at_line_end() or @input.is_at_comment() { return }
+  if @input.is_at_mark(":") {
+    fail @input.problem("unexpected colon: check the indentation, or put the value in quotes")
+  }
+
+  fail @input.problem("unexpected text after a value")
+}

@@ -1,0 +1,46 @@
+fn Node.shown(self) -> Text {
+  match @shape {
+    :plain(text) => "<{text}>"
+    :sequence(items) => "[" + items.map(item => item.shown()).join(" ") + "]"
+    :mapping(fields) => "(" + fields.map((key, value) => "{key}={value.shown()}").join(" ") + ")"
+  }
+}
+
+// Shows the tree, or the problem and its line.
+fn parsed(text: [u8]) -> Text {
+  parse(text).shown() catch problem { "{problem.line}: {problem.message}" }
+}
+
+test "mappings and lists nest by their indentation" {
+  expect parsed("a:\n  b: 1\n  c:\n    - x\n    - y\nd: 2") == "(a=(b=<1> c=[<x> <y>]) d=<2>)"
+  expect parsed("a:\n- x\n- y\nb: 1\n") == "(a=[<x> <y>] b=<1>)"
+  expect parsed("- a: 1\n  b: 2\n- - x\n  - y\n-\n  z") == "[(a=<1> b=<2>) [<x> <y>] <z>]"
+}
+
+test "a value may be left out" {
+  expect parsed("") == "<>"
+  expect parsed("a:\nb:\n  -\n  - x\nc:") == "(a=<> b=[<> <x>] c=<>)"
+}
+
+test "a plain scalar ends at a comment, and may go on for several lines" {
+  expect parsed("# top\na: b#c http://d -e # note\n  # more\nf g : é")
+    == "(a=<b#c http://d -e> f g=<é>)"
+  expect parsed("a: one\n  two\n\n  - three\nb: 1") == "(a=<one two\n- three> b=<1>)"
+}
+
+test "document markers, a byte-order mark and CR LF are accepted" {
+  expect parsed("\u{feff}%YAML 1.2\r\n---\r\na: 1\r\n...\r\n") == "(a=<1>)"
+}
+
+test "a mistake is reported with its line" {
+  expect parsed("a: 1\nb\n") == "2: expected a key and a colon"
+  expect parsed("a: 1\n\na: 2") == "3: the key \"a\" is used twice"
+  expect parsed("a:\n\tb: 1") == "2: a tab can't be used to indent"
+  expect parsed("a:\n    b: 1\n  c: 2") == "3: {misaligned}"
+  expect parsed("- a\nb: 1") == "2: {misaligned}"
+  expect parsed("a: 1\n  b: 2").starts_with("2: unexpected colon")
+  expect parsed("a: - b") == "1: expected a value"
+  expect parsed("a: 1\n---\nb: 2") == "2: a file can hold only one document"
+  expect parsed(concat(["a: 1\nb: ", [0xff]])) == "2: this isn't UTF-8"
+  expect parsed("- ".repeat(100_000)) == "1: this is nested too deeply"
+}
