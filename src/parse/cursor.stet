@@ -12,6 +12,8 @@ internal fn Cursor.problem(self, message: Str) -> Problem { Problem { line: @lin
 
 internal fn Cursor.peek(self, ahead: Int = 0) -> u8? { @text.get(@at + ahead) }
 
+internal fn Cursor.rest(self) -> [u8] { @text.bytes[@at..] }
+
 internal fn Cursor.column(self) -> Int { @at - @line_start }
 
 internal fn Cursor.is_at_line_end(self) -> Bool { @peek() is none | some('\n') }
@@ -22,7 +24,7 @@ internal fn Cursor.is_blank(self, ahead: Int = 0) -> Bool {
 
 // Tests for punctuation that only counts when a blank follows it, such as a list's dash.
 internal fn Cursor.is_at_mark(self, mark: Str) -> Bool {
-  @text.bytes[@at..].starts_with(mark) and @is_blank(mark.size)
+  @rest().starts_with(mark) and @is_blank(mark.size)
 }
 
 internal fn Cursor.is_at_comment(self) -> Bool {
@@ -44,6 +46,10 @@ internal fn Cursor.advance(edit self) {
     @line += 1
     @line_start = @at
   }
+}
+
+internal fn Cursor.advance_by(edit self, size: Int) {
+  for _ in 0..size { @advance() }
 }
 
 internal fn Cursor.eat(edit self, byte: u8) -> Bool {

@@ -1,4 +1,5 @@
 // Reads YAML's scalars. `parent` is the indentation of the list or mapping that holds the scalar.
+import scan
 import ./cursor { Cursor }
 
 const reserved = ascii_set("[]\{},#&*!|>'\"%@`")
@@ -15,8 +16,12 @@ internal fn read_plain_line(edit input: Cursor) -> Text {
   input.eat_until(here => ends_plain(here)).trim_end()
 }
 
-// Consumes line breaks and the spaces around them, and returns what they stand for in a scalar:
-// a space for a single break, and otherwise a break for each blank line.
+// A single line break in a scalar stands for a space, and several for one break less.
+fn folded(breaks: Int) -> Text {
+  if breaks == 1 { " " } else { "\n".repeat(breaks - 1) }
+}
+
+// Consumes line breaks and the spaces after them, and returns what they stand for.
 fn fold_breaks(edit input: Cursor) -> Text {
   var breaks = 0
   while input.eat('\n') {
@@ -24,7 +29,7 @@ fn fold_breaks(edit input: Cursor) -> Text {
     input.skip_spaces()
   }
 
-  if breaks == 1 { " " } else { "\n".repeat(breaks - 1) }
+  folded(breaks)
 }
 
 internal fn read_plain(edit input: Cursor, parent: Int) -> Text {
@@ -36,6 +41,169 @@ internal fn read_plain(edit input: Cursor, parent: Int) -> Text {
 
     input = next
     text += separator + read_plain_line(edit input)
+  }
+
+  text
+}
+
+internal fn starts_quoted(input: Cursor) -> Bool { input.peek() is some('"' | '\'') }
+
+internal fn read_quoted(edit input: Cursor) -> Text {
+  unclosed = input.problem("this quote isn't closed")
+  quote = input.peek() else panic("the cursor is at a quote")
+  has_escapes = quote == '"'
+  input.advance()
+
+  var text = ""
+  loop {
+    piece = input.eat_until(here => here.peek() == quote or (has_escapes and here.peek() == '\\'))
+    if input.is_at_line_end() {
+      if input.peek() is none { fail unclosed }
+      text += "{piece.trim_end()}{fold_breaks(edit input)}"
+      if input.is_at_document_end() { fail unclosed }
+    } else if input.peek() == '\\' {
+      text += piece + read_escape(edit input)
+    } else {
+      input.advance()
+      text += piece
+      if has_escapes or not input.eat('\'') { return text }
+      text += "'"
+    }
+  }
+}
+
+table escaped(letter: u8) -> Str? {
+  '0'         => "\u{0}"
+  'a'         => "\u{7}"
+  'b'         => "\u{8}"
+  't' or '\t' => "\t"
+  'n'         => "\n"
+  'v'         => "\u{b}"
+  'f'         => "\u{c}"
+  'r'         => "\r"
+  'e'         => "\u{1b}"
+  ' '         => " "
+  '"'         => "\""
+  '/'         => "/"
+  '\\'        => "\\"
+  'N'         => "\u{85}"
+  '_'         => "\u{a0}"
+  'L'         => "\u{2028}"
+  'P'         => "\u{2029}"
+  else        => none
+}
+
+// Reads a backslash and what follows it.
+fn read_escape(edit input: Cursor) -> Text {
+  invalid = input.problem("this isn't a valid escape")
+  letter = input.peek(1) else fail invalid
+  if letter == '\n' {
+    input.advance()
+    return fold_breaks(edit input).trim_prefix(" ")
+  }
+
+  if escaped(letter) is some(text) {
+    input.advance_by(2)
+    return text
+  }
+
+  decoded = match letter {
+    'x' => hex_escape(input.rest(), 4)
+    'u' => scan.unicode_escape(input.rest())
+    'U' => hex_escape(input.rest(), 10)
+    else => none
+  }
+
+  (character, size) = decoded else fail invalid
+  input.advance_by(size)
+  "{character}"
+}
+
+// `size` counts the backslash and the letter too.
+fn hex_escape(text: [u8], size: Size) -> (Char, Size)? {
+  code = try (try text.slice(2, size)).parse_digits(16)
+  (try Char.of(try u32.of(code)), size)
+}
+
+// What becomes of the line breaks at the end of a block scalar.
+type Ending = strip | clip | keep
+
+data Header { is_folded: Bool, ending: Ending = :clip, extra_indent: Int? = none }
+
+internal fn starts_block(input: Cursor) -> Bool { input.peek() is some('|' | '>') }
+
+// Reads a scalar that begins with | or >, and stops at the end of its last line.
+internal fn read_block(edit input: Cursor, parent: Int) -> Text {
+  header = read_header(edit input)
+  var indent = header.extra_indent.map(extra => max(parent, 0) + extra)
+  var lines = List<Text>()
+  loop {
+    var next = input
+    if not next.eat('\n') or next.is_at_document_end() { break }
+
+    line = next.eat_rest_of_line()
+    spaces = line.bytes.skip(0, " ")
+    if spaces < line.size {
+      if spaces <= parent or spaces < (indent else spaces) { break }
+      indent = indent else spaces
+    }
+
+    lines.push(if indent is some(width) and width < line.size { line[width..] } else { "" })
+    input = next
+  }
+
+  body_size = lines.find_last_where(line => not line.is_empty()).map(last => last + 1) else 0
+  body = if header.is_folded { fold(lines[..body_size]) } else { lines[..body_size].join("\n") }
+
+  // The last line's own break hasn't been consumed, and the file may end without one.
+  last_break = if input.peek() == '\n' { 1 } else { 0 }
+  final_breaks = if lines.is_empty() { 0 } else { lines.size - max(body_size, 1) + last_break }
+  match header.ending {
+    :strip => body
+    :clip => if body_size > 0 and final_breaks > 0 { body + "\n" } else { body }
+    :keep => body + "\n".repeat(final_breaks)
+  }
+}
+
+fn read_header(edit input: Cursor) -> Header {
+  var header = Header { is_folded: input.peek() == '>' }
+  input.advance()
+  loop {
+    match input.peek() {
+      some('-') if header.ending is :clip => header.ending = :strip
+      some('+') if header.ending is :clip => header.ending = :keep
+      some(digit) if digit is '1'..='9' and header.extra_indent is none => {
+        header.extra_indent = Int(digit - '0')
+      }
+      else => break
+    }
+
+    input.advance()
+  }
+
+  input.skip_spaces()
+  if input.is_at_comment() { _ = input.eat_rest_of_line() }
+  if not input.is_at_line_end() {
+    fail input.problem("the text after | or > goes on the next line")
+  }
+
+  header
+}
+
+// Joins lines as `>` does. The breaks around a line that's indented further are all kept.
+fn fold(lines: [Text]) -> Text {
+  var text = "", breaks = 0, can_join = false
+  for line in lines {
+    if line.is_empty() {
+      breaks += 1
+      continue
+    }
+
+    is_flush = not (line.starts_with(" ") or line.starts_with("\t"))
+    text += if can_join and is_flush { folded(breaks) } else { "\n".repeat(breaks) }
+    text += line
+    breaks = 1
+    can_join = is_flush
   }
 
   text

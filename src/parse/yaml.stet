@@ -6,8 +6,8 @@ import ./scalars
 internal data Node { line: Int, shape: Shape }
 
 // Only a plain scalar can stand for a number, a Boolean or null. A value that's left out is an
-// empty plain scalar.
-internal type Shape = plain(Text) | sequence(List<Node>) | mapping(Map<Text, Node>)
+// empty plain scalar, and one that begins with | or > counts as quoted.
+internal type Shape = plain(Text) | quoted(Text) | sequence(List<Node>) | mapping(Map<Text, Node>)
 
 // What comes before a value. It decides whether a list or a mapping can start on the same line.
 type Place = after_key | after_dash
@@ -53,9 +53,7 @@ fn Parser.document(edit self) -> Node {
 const misaligned = "this line doesn't line up with the list or mapping that it's in"
 
 fn Parser.skip_marker(edit self, marker: Str) {
-  if @input.column() == 0 and @input.is_at_mark(marker) {
-    for _ in 0..marker.size { @input.advance() }
-  }
+  if @input.column() == 0 and @input.is_at_mark(marker) { @input.advance_by(marker.size) }
 }
 
 // Reads a value that belongs to a list or a mapping which is indented by `parent`.
@@ -72,8 +70,12 @@ fn Parser.block_value(edit self, parent: Int, place: Place) -> Node {
     if @is_at_key() { return @block_mapping() }
   }
 
+  if scalars.starts_block(@input) {
+    return Node { line: @input.line, shape: :quoted(scalars.read_block(edit @input, parent)) }
+  }
+
   node = @inline_value(parent)
-  @end_line()
+  @end_line(node)
   node
 }
 
@@ -117,9 +119,17 @@ fn Parser.block_mapping(edit self) -> Node {
 
 // Reads a key and its colon, which have to be on one line.
 fn read_key(edit input: Cursor) -> Text? {
-  if not scalars.starts_plain(input) { return none }
-  key = scalars.read_plain_line(edit input)
-  if not input.is_at_mark(":") { return none }
+  line = input.line
+  key = if scalars.starts_quoted(input) {
+    scalars.read_quoted(edit input)
+  } else if scalars.starts_plain(input) {
+    scalars.read_plain_line(edit input)
+  } else {
+    return none
+  }
+
+  input.skip_spaces()
+  if input.line != line or not input.is_at_mark(":") { return none }
 
   input.advance()
   key
@@ -132,14 +142,24 @@ fn Parser.is_at_key(self) -> Bool {
 
 fn Parser.inline_value(edit self, parent: Int) -> Node {
   line = @input.line
+  if scalars.starts_quoted(@input) {
+    return Node { line, shape: :quoted(scalars.read_quoted(edit @input)) }
+  }
+
   if not scalars.starts_plain(@input) { fail @input.problem("expected a value") }
   Node { line, shape: :plain(scalars.read_plain(edit @input, parent)) }
 }
 
 // Only a comment may follow a value on its line.
-fn Parser.end_line(edit self) {
+fn Parser.end_line(edit self, value: Node) {
   @input.skip_spaces()
   if @input.is_at_line_end() or @input.is_at_comment() { return }
+
+  // A quote that's left open runs on to the next one, so the mistake is where it began.
+  if value.shape is :quoted(_) and value.line != @input.line {
+    fail Problem { line: value.line, message: "this quote isn't closed until line {@input.line}" }
+  }
+
   if @input.is_at_mark(":") {
     fail @input.problem("unexpected colon: check the indentation, or put the value in quotes")
   }

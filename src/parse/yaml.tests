@@ -1,6 +1,7 @@
 fn Node.shown(self) -> Text {
   match @shape {
     :plain(text) => "<{text}>"
+    :quoted(text) => "'{text}'"
     :sequence(items) => "[" + items.map(item => item.shown()).join(" ") + "]"
     :mapping(fields) => "(" + fields.map((key, value) => "{key}={value.shown()}").join(" ") + ")"
   }
@@ -43,4 +44,25 @@ test "a mistake is reported with its line" {
   expect parsed("a: 1\n---\nb: 2") == "2: a file can hold only one document"
   expect parsed(concat(["a: 1\nb: ", [0xff]])) == "2: this isn't UTF-8"
   expect parsed("- ".repeat(100_000)) == "1: this is nested too deeply"
+}
+
+test "quoted scalars have escapes, and may go on for several lines" {
+  expect parsed(`"a b" : 'it''s # \n'`) == `(a b='it's # \n')`
+  expect parsed(`"\t\"\x41\u00e9\ud83d\ude00\U0001F600"`) == "'\t\"Aé😀😀'"
+  expect parsed("a: \"one \n  two\n\n  thr\\\n  ee\"") == "(a='one two\nthree')"
+  expect parsed(`a: "\q"`) == "1: this isn't a valid escape"
+  expect parsed(`a: "b" c`) == "1: unexpected text after a value"
+}
+
+test "a quote that's left open is reported where it began" {
+  expect parsed("a: 1\nb: 'x\nc: 2\n") == "2: this quote isn't closed"
+  expect parsed("a: 1\nb: 'x\nc: 'y'\n") == "2: this quote isn't closed until line 3"
+}
+
+test "nothing in a block scalar is taken for YAML" {
+  expect parsed("run: | # note\n  a: [\n\n   # b\t\n\nc: 1") == "(run='a: [\n\n # b\t\n' c=<1>)"
+  expect parsed("- >-\n  a\n  b\n\n  c\n   d\n  e\n- |+\n  f\n\n- |\n")
+    == "['a b\nc\n d\ne' 'f\n\n' '']"
+  expect parsed("a: |2\n    b\n  c") == "(a='  b\nc')"
+  expect parsed("a: | b") == "1: the text after | or > goes on the next line"
 }
