@@ -2,18 +2,37 @@
 import scan
 import ./cursor { Cursor }
 
-const reserved = ascii_set("[]\{},#&*!|>'\"%@`")
+// Where a scalar is: in an indented list or mapping, or else between brackets or braces.
+internal type Context = block(parent: Int) | flow
 
-internal fn starts_plain(input: Cursor) -> Bool {
-  byte = input.peek() else return false
-  if byte is '-' | '?' | ':' { not input.is_blank(1) } else { not reserved.has(byte) }
+const reserved = ascii_set("[]\{},#&*!|>'\"%@`")
+const flow_marks = ascii_set("[]\{},")
+
+// Returns whether the byte at `ahead` separates tokens.
+internal fn is_separator(input: Cursor, ahead: Int, context: Context) -> Bool {
+  input.is_blank(ahead)
+    or (context is :flow and input.peek(ahead) is some(byte) and flow_marks.has(byte))
 }
 
-fn ends_plain(input: Cursor) -> Bool { input.is_at_mark(":") or input.is_at_comment() }
+internal fn starts_plain(input: Cursor, context: Context) -> Bool {
+  match input.peek() {
+    none => false
+    some('-') => not input.is_blank(1)
+    some('?' | ':') => not is_separator(input, 1, context)
+    some(byte) => not reserved.has(byte)
+  }
+}
+
+fn ends_plain(input: Cursor, context: Context) -> Bool {
+  byte = input.peek() else return true
+  input.is_at_comment()
+    or (byte == ':' and is_separator(input, 1, context))
+    or (context is :flow and flow_marks.has(byte))
+}
 
 // Reads the part of an unquoted scalar that's on this line.
-internal fn read_plain_line(edit input: Cursor) -> Text {
-  input.eat_until(here => ends_plain(here)).trim_end()
+internal fn read_plain_line(edit input: Cursor, context: Context) -> Text {
+  input.eat_until(here => ends_plain(here, context)).trim_end()
 }
 
 // A single line break in a scalar stands for a space, and several for one break less.
@@ -32,15 +51,16 @@ fn fold_breaks(edit input: Cursor) -> Text {
   folded(breaks)
 }
 
-internal fn read_plain(edit input: Cursor, parent: Int) -> Text {
-  var text = read_plain_line(edit input)
+internal fn read_plain(edit input: Cursor, context: Context) -> Text {
+  var text = read_plain_line(edit input, context)
   while input.peek() == '\n' {
     var next = input
     separator = fold_breaks(edit next)
-    if ends_plain(next) or next.indent() <= parent { break }
+    if ends_plain(next, context) or next.is_at_document_end() { break }
+    if context is :block(parent) and next.indent() <= parent { break }
 
     input = next
-    text += separator + read_plain_line(edit input)
+    text += separator + read_plain_line(edit input, context)
   }
 
   text

@@ -1,7 +1,7 @@
 // Parses one YAML document into a tree that remembers its lines.
 import ./cursor { Cursor }
 import ./problems { Problem }
-import ./scalars
+import ./scalars { Context }
 
 internal data Node { line: Int, shape: Shape }
 
@@ -9,8 +9,12 @@ internal data Node { line: Int, shape: Shape }
 // empty plain scalar, and one that begins with | or > counts as quoted.
 internal type Shape = plain(Text) | quoted(Text) | sequence(List<Node>) | mapping(Map<Text, Node>)
 
+fn left_out(line: Int) -> Node { Node { line, shape: :plain("") } }
+
 // What comes before a value. It decides whether a list or a mapping can start on the same line.
 type Place = after_key | after_dash
+
+const max_nesting = 1000  // This only keeps the stack from overflowing.
 
 type Parser { input: Cursor }
 
@@ -58,12 +62,12 @@ fn Parser.skip_marker(edit self, marker: Str) {
 
 // Reads a value that belongs to a list or a mapping which is indented by `parent`.
 fn Parser.block_value(edit self, parent: Int, place: Place) -> Node {
-  max_depth 1000  // This only keeps the stack from overflowing.
+  max_depth max_nesting
 
   line = @input.line
   @input.skip_to_token()
   starts_line = @input.is_first_on_line() or @input.is_at_document_end()
-  if starts_line and not @is_inside(parent, place) { return Node { line, shape: :plain("") } }
+  if starts_line and not @is_inside(parent, place) { return left_out(line) }
 
   if starts_line or place is :after_dash {
     if @input.is_at_mark("-") { return @block_sequence() }
@@ -74,7 +78,7 @@ fn Parser.block_value(edit self, parent: Int, place: Place) -> Node {
     return Node { line: @input.line, shape: :quoted(scalars.read_block(edit @input, parent)) }
   }
 
-  node = @inline_value(parent)
+  node = @inline_value(:block(parent))
   @end_line(node)
   node
 }
@@ -110,20 +114,25 @@ fn Parser.block_mapping(edit self) -> Node {
   var fields = Map<Text, Node>()
   while @continues_block(indent) {
     key = read_key(edit @input) else fail @input.problem("expected a key and a colon")
-    if fields.has(key) { fail @input.problem("the key \"{key}\" is used twice") }
+    if fields.has(key) { fail repeated_key(@input.line, key) }
     fields[key] = @block_value(indent, :after_key)
   }
 
   Node { line, shape: :mapping(fields) }
 }
 
+fn repeated_key(line: Int, key: Str) -> Problem {
+  Problem { line, message: "the key \"{key}\" is used twice" }
+}
+
 // Reads a key and its colon, which have to be on one line.
 fn read_key(edit input: Cursor) -> Text? {
   line = input.line
+  context = Context.block(input.column())
   key = if scalars.starts_quoted(input) {
     scalars.read_quoted(edit input)
-  } else if scalars.starts_plain(input) {
-    scalars.read_plain_line(edit input)
+  } else if scalars.starts_plain(input, context) {
+    scalars.read_plain_line(edit input, context)
   } else {
     return none
   }
@@ -140,14 +149,18 @@ fn Parser.is_at_key(self) -> Bool {
   read_key(edit ahead) is not none
 }
 
-fn Parser.inline_value(edit self, parent: Int) -> Node {
+fn Parser.inline_value(edit self, context: Context) -> Node {
+  max_depth max_nesting
+
   line = @input.line
+  if @input.peek() == '[' { return @flow_sequence() }
+  if @input.peek() == '{' { return @flow_mapping() }
   if scalars.starts_quoted(@input) {
     return Node { line, shape: :quoted(scalars.read_quoted(edit @input)) }
   }
 
-  if not scalars.starts_plain(@input) { fail @input.problem("expected a value") }
-  Node { line, shape: :plain(scalars.read_plain(edit @input, parent)) }
+  if not scalars.starts_plain(@input, context) { fail @input.problem("expected a value") }
+  Node { line, shape: :plain(scalars.read_plain(edit @input, context)) }
 }
 
 // Only a comment may follow a value on its line.
@@ -165,4 +178,64 @@ fn Parser.end_line(edit self, value: Node) {
   }
 
   fail @input.problem("unexpected text after a value")
+}
+
+// Moves to the next item between brackets and returns true, or else consumes `closer`. `opened_at`
+// is the line of the opening bracket, which the cursor is at if this is the first item.
+fn Parser.next_flow_item(edit self, closer: u8, opened_at: Int, is_first: Bool) -> Bool {
+  if is_first { @input.advance() }
+  @input.skip_to_token()
+  is_separated = is_first or @input.eat(',')
+  @input.skip_to_token()
+  if @input.eat(closer) { return false }
+  if is_separated and not @input.is_at_document_end() { return true }
+
+  // A bracket that's left open swallows the next lines, so the mistake is likely where it began.
+  place = if @input.is_at_document_end() { "before the end" } else { "on line {@input.line}" }
+  fail Problem { line: opened_at, message: "expected a comma or {Char(closer)} {place}" }
+}
+
+fn Parser.flow_sequence(edit self) -> Node {
+  line = @input.line
+  var items = List<Node>()
+  while @next_flow_item(']', line, is_first: items.is_empty()) {
+    item = @inline_value(:flow)
+    if @flow_field_value(item) is some(value) {
+      items.push(Node { line: item.line, shape: :mapping(Map.of_pairs([(item.key(), value)])) })
+    } else {
+      items.push(item)
+    }
+  }
+
+  Node { line, shape: :sequence(items) }
+}
+
+fn Parser.flow_mapping(edit self) -> Node {
+  line = @input.line
+  var fields = Map<Text, Node>()
+  while @next_flow_item('}', line, is_first: fields.is_empty()) {
+    name = @inline_value(:flow)
+    key = name.key()
+    if fields.has(key) { fail repeated_key(name.line, key) }
+    fields[key] = @flow_field_value(name) else left_out(name.line)
+  }
+
+  Node { line, shape: :mapping(fields) }
+}
+
+// Reads a colon and the value after it, if a colon comes next on the line where `key` began.
+fn Parser.flow_field_value(edit self, key: Node) -> Node? {
+  @input.skip_spaces()
+  if @input.line != key.line or not @input.eat(':') { return none }
+
+  @input.skip_to_token()
+  if @input.peek() is none | some(',' | ']' | '}') { return left_out(@input.line) }
+  @inline_value(:flow)
+}
+
+fn Node.key(self) -> Text {
+  match @shape {
+    :plain(text) | :quoted(text) => text
+    :sequence(_) | :mapping(_) => fail Problem { line: @line, message: "a key has to be text" }
+  }
 }

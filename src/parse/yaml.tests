@@ -66,3 +66,18 @@ test "nothing in a block scalar is taken for YAML" {
   expect parsed("a: |2\n    b\n  c") == "(a='  b\nc')"
   expect parsed("a: | b") == "1: the text after | or > goes on the next line"
 }
+
+test "lists and mappings can be written in brackets and braces" {
+  expect parsed(`a: [x, 'y', [], {b: 1, "c":2, d, e: }, f: g, h:i,]`)
+    == "(a=[<x> 'y' [] (b=<1> c=<2> d=<> e=<>) (f=<g>) <h:i>])"
+  expect parsed("a: [ # note\n  one\n  two,\n  three\n]\nb: 1") == "(a=[<one two> <three>] b=<1>)"
+  expect parsed("a: [x,, y]") == "1: expected a value"
+  expect parsed("a: \{b: 1, b: 2}") == "1: the key \"b\" is used twice"
+  expect parsed("a: \{\{b}}") == "1: a key has to be text"
+  expect parsed("[".repeat(100_000)) == "1: this is nested too deeply"
+}
+
+test "a bracket that's left open is reported where it began" {
+  expect parsed("a: 1\nb: [x, y\n") == "2: expected a comma or ] before the end"
+  expect parsed("a: [x, y\nb: [z]\nc: 1\n") == "1: expected a comma or ] on line 2"
+}
