@@ -3,20 +3,23 @@ import ./cursor { Cursor }
 import ./problems { Problem }
 import ./scalars { Context }
 
-internal data Node { line: Int, shape: Shape }
+// An alias shares its anchor's shape, so that aliases of aliases can't fill the memory.
+internal data Node { line: Int, shape: Frozen<Shape> }
+
+fn Node.new(line: Int, take shape: Shape) -> Node { Node { line, shape: Frozen.of(shape) } }
 
 // Only a plain scalar can stand for a number, a Boolean or null. A value that's left out is an
 // empty plain scalar, and one that begins with | or > counts as quoted.
 internal type Shape = plain(Text) | quoted(Text) | sequence(List<Node>) | mapping(Map<Text, Node>)
 
-fn left_out(line: Int) -> Node { Node { line, shape: :plain("") } }
+fn left_out(line: Int) -> Node { Node(line, :plain("")) }
 
 // What comes before a value. It decides whether a list or a mapping can start on the same line.
 type Place = after_key | after_dash
 
 const max_nesting = 1000  // This only keeps the stack from overflowing.
 
-type Parser { input: Cursor }
+type Parser { input: Cursor, anchors: Map<Text, Node> = Map() }
 
 internal fn parse(contents: [u8]) -> Node {
   text = decode(contents)
@@ -61,7 +64,7 @@ fn Parser.skip_marker(edit self, marker: Str) {
 }
 
 // Reads a value that belongs to a list or a mapping which is indented by `parent`.
-fn Parser.block_value(edit self, parent: Int, place: Place) -> Node {
+fn Parser.block_value(edit self, parent: Int, place: Place, has_properties: Bool = false) -> Node {
   max_depth max_nesting
 
   line = @input.line
@@ -69,13 +72,17 @@ fn Parser.block_value(edit self, parent: Int, place: Place) -> Node {
   starts_line = @input.is_first_on_line() or @input.is_at_document_end()
   if starts_line and not @is_inside(parent, place) { return left_out(line) }
 
-  if starts_line or place is :after_dash {
+  if starts_line or (place is :after_dash and not has_properties) {
     if @input.is_at_mark("-") { return @block_sequence() }
     if @is_at_key() { return @block_mapping() }
   }
 
+  if @read_property(:block(parent)) is some(property) {
+    return @apply(property, @block_value(parent, place, has_properties: true))
+  }
+
   if scalars.starts_block(@input) {
-    return Node { line: @input.line, shape: :quoted(scalars.read_block(edit @input, parent)) }
+    return Node(@input.line, :quoted(scalars.read_block(edit @input, parent)))
   }
 
   node = @inline_value(:block(parent))
@@ -105,7 +112,7 @@ fn Parser.block_sequence(edit self) -> Node {
     items.push(@block_value(indent, :after_dash))
   }
 
-  Node { line, shape: :sequence(items) }
+  Node(line, :sequence(items))
 }
 
 fn Parser.block_mapping(edit self) -> Node {
@@ -118,7 +125,7 @@ fn Parser.block_mapping(edit self) -> Node {
     fields[key] = @block_value(indent, :after_key)
   }
 
-  Node { line, shape: :mapping(fields) }
+  with_merges(line, fields)
 }
 
 fn repeated_key(line: Int, key: Str) -> Problem {
@@ -153,14 +160,18 @@ fn Parser.inline_value(edit self, context: Context) -> Node {
   max_depth max_nesting
 
   line = @input.line
-  if @input.peek() == '[' { return @flow_sequence() }
-  if @input.peek() == '{' { return @flow_mapping() }
-  if scalars.starts_quoted(@input) {
-    return Node { line, shape: :quoted(scalars.read_quoted(edit @input)) }
+  if @read_property(context) is some(property) {
+    @input.skip_to_token()
+    return @apply(property, @flow_value_if_any())
   }
 
+  if @input.eat('*') { return @alias(context) }
+  if @input.peek() == '[' { return @flow_sequence() }
+  if @input.peek() == '{' { return @flow_mapping() }
+  if scalars.starts_quoted(@input) { return Node(line, :quoted(scalars.read_quoted(edit @input))) }
+
   if not scalars.starts_plain(@input, context) { fail @input.problem("expected a value") }
-  Node { line, shape: :plain(scalars.read_plain(edit @input, context)) }
+  Node(line, :plain(scalars.read_plain(edit @input, context)))
 }
 
 // Only a comment may follow a value on its line.
@@ -201,13 +212,13 @@ fn Parser.flow_sequence(edit self) -> Node {
   while @next_flow_item(']', line, is_first: items.is_empty()) {
     item = @inline_value(:flow)
     if @flow_field_value(item) is some(value) {
-      items.push(Node { line: item.line, shape: :mapping(Map.of_pairs([(item.key(), value)])) })
+      items.push(with_merges(item.line, Map.of_pairs([(item.key(), value)])))
     } else {
       items.push(item)
     }
   }
 
-  Node { line, shape: :sequence(items) }
+  Node(line, :sequence(items))
 }
 
 fn Parser.flow_mapping(edit self) -> Node {
@@ -220,7 +231,7 @@ fn Parser.flow_mapping(edit self) -> Node {
     fields[key] = @flow_field_value(name) else left_out(name.line)
   }
 
-  Node { line, shape: :mapping(fields) }
+  with_merges(line, fields)
 }
 
 // Reads a colon and the value after it, if a colon comes next on the line where `key` began.
@@ -229,6 +240,10 @@ fn Parser.flow_field_value(edit self, key: Node) -> Node? {
   if @input.line != key.line or not @input.eat(':') { return none }
 
   @input.skip_to_token()
+  @flow_value_if_any()
+}
+
+fn Parser.flow_value_if_any(edit self) -> Node {
   if @input.peek() is none | some(',' | ']' | '}') { return left_out(@input.line) }
   @inline_value(:flow)
 }
@@ -238,4 +253,58 @@ fn Node.key(self) -> Text {
     :plain(text) | :quoted(text) => text
     :sequence(_) | :mapping(_) => fail Problem { line: @line, message: "a key has to be text" }
   }
+}
+
+// What may come before a value, as in `&name` or `!!str`.
+type Property = anchor(Text) | text_tag | other_tag
+
+const other_tags = ["!!int", "!!float", "!!bool", "!!null", "!!seq", "!!map"]
+
+fn Parser.read_name(edit self, context: Context) -> Text {
+  name = @input.eat_until(here => scalars.is_separator(here, 0, context))
+  if name.is_empty() { fail @input.problem("expected an anchor's name") }
+  name
+}
+
+fn Parser.read_property(edit self, context: Context) -> Property? {
+  if @input.eat('&') { return :anchor(@read_name(context)) }
+  if @input.peek() != '!' { return none }
+
+  tag = @read_name(context)
+  if tag == "!!str" { return :text_tag }
+  if other_tags.has(tag) { return :other_tag }
+  fail @input.problem("{tag} isn't a known tag: put text that begins with ! in quotes")
+}
+
+fn Parser.apply(edit self, property: Property, take node: Node) -> Node {
+  match property {
+    :anchor(name) => @anchors[name] = node
+    :text_tag => if node.shape is :plain(text) { return Node(node.line, :quoted(text)) }
+    :other_tag => {}
+  }
+
+  node
+}
+
+fn Parser.alias(edit self, context: Context) -> Node {
+  name = @read_name(context)
+  anchored = @anchors.get(name) else fail @input.problem("there's no anchor named {name} above")
+  Node { line: @input.line, shape: anchored.shape }
+}
+
+// Makes a mapping, in which the key `<<` stands for the fields of one or more other mappings.
+fn with_merges(line: Int, take fields: Map<Text, Node>) -> Node {
+  if fields.swap_remove("<<") is some(merged) {
+    sources: List<Node> = if merged.shape is :sequence(items) { items } else { [merged] }
+    for source in sources {
+      :mapping(others) = source.shape
+        else fail Problem { line: source.line, message: "only a mapping can be merged" }
+
+      for key, value in others {
+        if not fields.has(key) { fields[key] = value }
+      }
+    }
+  }
+
+  Node(line, :mapping(fields))
 }

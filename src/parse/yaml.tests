@@ -81,3 +81,59 @@ test "a bracket that's left open is reported where it began" {
   expect parsed("a: 1\nb: [x, y\n") == "2: expected a comma or ] before the end"
   expect parsed("a: [x, y\nb: [z]\nc: 1\n") == "1: expected a comma or ] on line 2"
 }
+
+test "an alias stands for what its anchor marks" {
+  expect parsed("a: &x [&y 1, *y]\nb: *x") == "(a=[<1> <1>] b=[<1> <1>])"
+  expect parsed("a: &x\n- 1\nb: &y\n  c: *x\nd: *y") == "(a=[<1>] b=(c=[<1>]) d=(c=[<1>]))"
+  expect parsed("a: 1\nb: &x [*x]") == "2: there's no anchor named x above"
+}
+
+test "a mapping's own fields win over those that it merges" {
+  expect parsed("- &x \{a: 1, b: 2}\n- <<: *x\n  b: 3") == "[(a=<1> b=<2>) (b=<3> a=<1>)]"
+  expect parsed("<<: 1") == "1: only a mapping can be merged"
+}
+
+test "only YAML's own tags are known" {
+  expect parsed("[!!str 3.10, !!int 4]") == "['3.10' <4>]"
+  expect parsed("if: !cancelled()").starts_with("1: !cancelled() isn't a known tag")
+}
+
+test "aliases of aliases take no room" {
+  var text = "a0: &a0 [x, x]\n"
+  for n in 1..100 { text += "a{n}: &a{n} [*a{n - 1}, *a{n - 1}]\n" }
+  expect parse(text).shape is :mapping(fields) and fields.size == 100
+}
+
+table Piece  | text: Str {
+  key        | "a: "
+  word       | "é"
+  dash       | "- "
+  line       | "\n"
+  indent     | "  "
+  tab        | "\t"
+  colon      | ":"
+  open_list  | "["
+  close_list | "]"
+  open_map   | "\{"
+  close_map  | "}"
+  comma      | ","
+  hash       | "#"
+  single     | "'"
+  double     | "\""
+  slash      | "\\"
+  literal    | "|"
+  folded     | ">+2"
+  marker     | "---"
+  anchor     | "&x "
+  alias      | "*x"
+  tag        | "!!str "
+  merge      | "<<: "
+}
+
+test "any text gives a tree, or a problem on one of its lines" (pieces: List<Piece>) {
+  text = pieces.map(piece => piece.text).join("")
+  _ = parse(text) catch problem {
+    expect 1 <= problem.line <= text.count("\n") + 1
+    return
+  }
+}
