@@ -17,7 +17,7 @@ fn left_out(line: Int) -> Node { Node(line, :plain("")) }
 // What comes before a value. It decides whether a list or a mapping can start on the same line.
 type Place = after_key | after_dash
 
-const max_nesting = 1000  // This only keeps the stack from overflowing.
+internal const max_nesting = 1000  // This only keeps the stack from overflowing.
 
 type Parser { input: Cursor, anchors: Map<Text, Node> = Map() }
 

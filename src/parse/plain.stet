@@ -1,0 +1,33 @@
+// Works out what an unquoted scalar stands for, by YAML 1.2's core schema.
+
+// Returns the text that a job would see. It's the same for every spelling of a number, so an
+// unquoted 3.10 gives "3.1".
+internal fn meaning(text: Str) -> Text {
+  if is_null(text) { return "" }
+  if text is "true" | "True" | "TRUE" | "false" | "False" | "FALSE" { return text.lower_ascii() }
+  if whole_number(text) is some(number) { return "{number}" }
+
+  // A float would round a very long whole number, and could make two of them equal.
+  if text.to_float() is some(number) and text.find_in(float_marks) is not none { return "{number}" }
+  text
+}
+
+const float_marks = ascii_set(".eE")
+
+internal fn is_null(text: Str) -> Bool { text is "" | "~" | "null" | "Null" | "NULL" }
+
+fn whole_number(text: Str) -> Int? {
+  if text.strip_prefix("0x") is some(digits) { return Int.of(try digits.parse_digits(16)) }
+  if text.strip_prefix("0o") is some(digits) { return Int.of(try digits.parse_digits(8)) }
+  text.to_int()
+}
+
+test "every spelling of a value means the same" {
+  expect meaning(each("16", "+16", "016", "16.0", "0x10", "0o20", "1.6e1")) == "16"
+  expect meaning("3.10") == "3.1" and meaning("True") == "true" and meaning("~") == ""
+}
+
+test "anything else means itself" {
+  text = each("3.10.1", "18.x", "on", "no", "0x", "1_000", "123456789012345678901234567890")
+  expect meaning(text) == text
+}

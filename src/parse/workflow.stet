@@ -1,0 +1,111 @@
+// Finds the matrices in a workflow file, at jobs.NAME.strategy.matrix.
+pub module
+
+import /src/matrix/expansion { Axis, Entry, Matrix }
+import /src/matrix/jobs { Setting }
+import /src/matrix/values { Value }
+import ./plain
+import ./problems { Problem }
+import ./yaml { Node }
+
+// Returns each matrix under the name of the entry in `jobs` that has it.
+pub fn read_matrices(contents: [u8]) -> Map<Text, Matrix> fails Problem {
+  root = fields_of(yaml.parse(contents), "a workflow")
+  var matrices = Map<Text, Matrix>()
+  all_jobs = root.get("jobs") else return matrices
+  for name, job in fields_of(all_jobs, "jobs") {
+    fields = fields_of(job, "the job {name}")
+    if fields.get("strategy") is some(strategy) and matrix_of(strategy) is some(matrix) {
+      matrices[name] = matrix
+    }
+  }
+
+  matrices
+}
+
+fn matrix_of(strategy: Node) -> Matrix? {
+  if stand_in("strategy", strategy) is some(axis) { return Matrix([axis], [], []) }
+  settings = fields_of(strategy, "strategy")
+  matrix = try settings.get("matrix")
+  if stand_in("matrix", matrix) is some(axis) { return Matrix([axis], [], []) }
+
+  var axes = List<Axis>(), includes = List<Entry>(), excludes = List<Entry>()
+  for name, node in fields_of(matrix, "matrix") {
+    if stand_in(name, node) is some(axis) {
+      axes.push(axis)
+    } else if name == "include" {
+      includes = entries_of(node, name, edit axes)
+    } else if name == "exclude" {
+      excludes = entries_of(node, name, edit axes)
+    } else {
+      axes.push(Axis(name, items_of(node, "the axis {name}").map(item => value_of(item))))
+    }
+  }
+
+  Matrix(axes, includes, excludes)
+}
+
+// An expression has no value until the pipeline runs. It's shown as an axis whose only value is
+// the expression, so that changing it reports every job that it could affect.
+fn stand_in(name: Str, node: Node) -> Axis? { Axis(name, [values.scalar(try expression_in(node))]) }
+
+fn expression_in(node: Node) -> Text? {
+  match node.shape {
+    :plain(text) | :quoted(text) if text.trim().starts_with(`${{`) => text.trim()
+    else => none
+  }
+}
+
+// Returns the entries of an include or exclude list. Those that are expressions go to `axes`, as
+// one stand-in.
+fn entries_of(list: Node, name: Str, edit axes: List<Axis>) -> List<Entry> {
+  if is_null(list) { return [] }
+
+  items = items_of(list, name)
+  expressions = items.filter_map(expression_in)
+  if not expressions.is_empty() {
+    axes.push(Axis(name, [values.scalar(expressions.join(" "))]))
+  }
+
+  items.filter(item => expression_in(item) is none).map(item => entry_of(item, "an {name} entry"))
+}
+
+fn entry_of(node: Node, what: Str) -> Entry {
+  fields = fields_of(node, what)
+
+  // An empty exclude entry would match every job, and is far more likely to be half written.
+  if fields.is_empty() { fail Problem { line: node.line, message: "{what} is empty" } }
+  fields.map((axis, value) => Setting { axis, value: value_of(value) })
+}
+
+fn value_of(node: Node) -> Value {
+  nested_value_of(node) catch TooDeep(_) {
+    fail Problem { line: node.line, message: "this is nested too deeply" }
+  }
+}
+
+fn nested_value_of(node: Node) -> Value {
+  max_depth yaml.max_nesting  // Aliases can nest a value deeper than its text does.
+
+  match node.shape {
+    :plain(text) => values.scalar(plain.meaning(text))
+    :quoted(text) => values.scalar(text)
+    :sequence(items) => values.sequence(items.map(item => nested_value_of(item)))
+    :mapping(fields) =>
+      values.mapping(fields.map((key, value) => (copy key, nested_value_of(value))))
+  }
+}
+
+fn is_null(node: Node) -> Bool { node.shape is :plain(text) and plain.is_null(text) }
+
+// A mapping that's left out has no fields. `what` names the node in a message.
+fn fields_of(node: Node, what: Str) -> Map<Text, Node> {
+  if node.shape is :mapping(fields) { return fields }
+  if is_null(node) { return Map() }
+  fail Problem { line: node.line, message: "{what} has to be a mapping" }
+}
+
+fn items_of(node: Node, what: Str) -> List<Node> {
+  if node.shape is :sequence(items) { return items }
+  fail Problem { line: node.line, message: "{what} has to be a list" }
+}

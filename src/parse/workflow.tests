@@ -1,0 +1,86 @@
+// Shows every job of a workflow, or else its problem.
+fn jobs_in(text: Str) -> List<Text> {
+  matrices = read_matrices(text) catch problem { return ["{problem.line}: {problem.message}"] }
+  var lines = List<Text>()
+  for name, matrix in matrices {
+    for job in matrix.expand() { lines.push("{name}: {job.text()}") }
+  }
+
+  lines.sorted()
+}
+
+// The matrix begins on line 4.
+fn jobs_of(matrix: Str) -> List<Text> {
+  jobs_in("jobs:\n  ci:\n    strategy:\n      matrix: " + matrix.replace("\n", "\n        "))
+}
+
+test "every matrix in a workflow is found, and nothing else is" {
+  text = """
+    name: CI
+    on: [push, pull_request]
+    jobs:
+      lint:
+        runs-on: ubuntu-latest
+        steps:
+          - run: |
+              strategy:
+                matrix: [
+      build:
+        runs-on: $\{\{ matrix.os }}
+        strategy:
+          fail-fast: false
+          matrix:
+            os: &systems [linux, mac]
+            cc:
+              - gcc  # the default
+              - clang
+            exclude:
+              - os: mac
+                cc: gcc
+            include:
+              - \{ os: linux, cc: clang, sanitize: true }
+      docs:
+        strategy:
+          matrix: \{ os: *systems }
+    """
+
+  expect jobs_in(text) == [
+    "build: cc=clang os=linux sanitize=true",
+    "build: cc=clang os=mac",
+    "build: cc=gcc os=linux",
+    "docs: os=linux",
+    "docs: os=mac",
+  ]
+}
+
+test "a file with no matrix has no jobs" {
+  expect jobs_in(each("", "# nothing yet", "version: 2", "jobs:", "jobs:\n  a:")).is_empty()
+  expect jobs_of(each("", "\nos: []", "\ninclude:")).is_empty()
+}
+
+test "values are compared as a job would see them" {
+  expect jobs_of("\npython: [3.10, '3.10', 3.1]") == ["ci: python=3.1", "ci: python=3.10"]
+  expect jobs_of("\nnode: [18, 20]\nexclude: [node: '18']") == ["ci: node=20"]
+}
+
+test "a value can be a mapping, which an exclude entry can match in part" {
+  expect jobs_of(`{node: [{v: 18, tags: [a, b]}, {v: 20, lts: true}], exclude: [node: {v: 20}]}`)
+    == [`ci: node={tags: [a, b], v: 18}`]
+}
+
+test "an expression stands for itself" {
+  expect jobs_of(`${{ fromJSON(x) }}`) == [`ci: matrix="${{ fromJSON(x) }}"`]
+  expect jobs_of("\nos: [mac]\n" + `cc: ${{ x }}`) == [`ci: cc="${{ x }}" os=mac`]
+  expect jobs_of("\nos: [mac]\n" + `exclude: ${{ x }}`) == [`ci: exclude="${{ x }}" os=mac`]
+  expect jobs_of(`{os: [mac], include: ["${{ x }}"]}`) == [`ci: include="${{ x }}" os=mac`]
+  expect jobs_of(`{os: [mac], exclude: ["${{ x }}"]}`) == [`ci: exclude="${{ x }}" os=mac`]
+}
+
+test "a matrix of the wrong shape is reported with its line" {
+  expect jobs_in("- a") == ["1: a workflow has to be a mapping"]
+  expect jobs_of("[a]") == ["4: matrix has to be a mapping"]
+  expect jobs_of("\ncc: [gcc]\nos: linux") == ["6: the axis os has to be a list"]
+  expect jobs_of("\nos:\ncc: [gcc]") == ["5: the axis os has to be a list"]
+  expect jobs_of("\ninclude:\n- linux") == ["6: an include entry has to be a mapping"]
+  expect jobs_of("\nos: [a]\nexclude:\n-") == ["7: an exclude entry is empty"]
+}
