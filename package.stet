@@ -7,3 +7,4 @@ limits src/main.stet
 // The layers. Each can import only the others' pub modules, and never in a cycle.
 folder src/matrix trusted
 folder src/parse trusted
+folder src/watch trusted

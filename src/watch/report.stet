@@ -1,0 +1,52 @@
+// Words what has changed. Each function returns lines.
+import /src/matrix/diff
+import /src/matrix/values { quote_if_needed }
+import ./workflows { Update }
+
+// The first look has nothing to compare with, so it only counts the jobs.
+internal fn opening(folder: Str, updates: [Update]) -> List<Text> {
+  files = updates.size.with_noun("workflow", "workflows")
+  var lines: List<Text> = [
+    "watching {folder}: {files}, {jobs(updates.sum(each => each.job_count))}",
+  ]
+  lines + updates.filter_map(problem_line)
+}
+
+internal fn changes(updates: [Update]) -> List<Text> {
+  var lines = List<Text>()
+  for update in updates {
+    if not update.changes.is_empty() or update.event is :repaired { lines.push(heading(update)) }
+    lines += update.changes.flat_map(change_lines)
+    if problem_line(update) is some(line) { lines.push(line) }
+  }
+
+  lines
+}
+
+fn heading(update: Update) -> Text {
+  match update.event {
+    :created => "{update.name} (new)"
+    :edited => update.name
+    :repaired => "{update.name} (parses again)"
+    :deleted => "{update.name} (deleted)"
+  }
+}
+
+fn change_lines(change: diff.Change) -> List<Text> {
+  match change {
+    :renamed(from, to) => ["  {quote_if_needed(to)} (renamed from {quote_if_needed(from)})"]
+    :edited(name, diff.Diff { added, removed }) => {
+      matrix = quote_if_needed(name)
+      removed.map(job => "  - {matrix}: {job.text()}")
+        + added.map(job => "  + {matrix}: {job.text()}")
+    }
+  }
+}
+
+fn problem_line(update: Update) -> Text? {
+  problem = try update.problem
+  kept = if update.job_count > 0 { " (keeping its {jobs(update.job_count)})" } else { "" }
+  "{update.name}:{problem.line}: {problem.message}{kept}"
+}
+
+fn jobs(count: Int) -> Text { count.with_noun("job", "jobs") }
