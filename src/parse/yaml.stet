@@ -295,7 +295,7 @@ fn Parser.alias(edit self, context: Context) -> Node {
 // Makes a mapping, in which the key `<<` stands for the fields of one or more other mappings.
 fn with_merges(line: Int, take fields: Map<Text, Node>) -> Node {
   if fields.swap_remove("<<") is some(merged) {
-    sources: List<Node> = if merged.shape is :sequence(items) { items } else { [merged] }
+    sources: List<Node> = if merged.shape is :sequence(items) { items } else { [copy merged] }
     for source in sources {
       :mapping(others) = source.shape
         else fail Problem { line: source.line, message: "only a mapping can be merged" }

@@ -1,0 +1,66 @@
+// The loop that waits for a change, looks at the folder and prints the difference.
+pub module
+
+import file_watch { TreeWatch }
+import printf
+import tasks
+import unix
+import ./files
+import ./report
+import ./workflows { Snapshot, Workflows }
+
+// One save can be several steps, such as moving the old file aside and then writing the new one.
+// So the folder is read once it has been still for `settle_time`, or after `max_settle_time` if it
+// never is. What was read only counts if nothing changes until `confirm_time` after that.
+const settle_time = 100ms
+const max_settle_time = 1s
+const confirm_time = 10ms
+
+// Runs until the task is canceled.
+pub fn run(top: Path) {
+  // The watch starts before the first look, so that no change can fall between them.
+  var watch = file_watch.watch_tree(top, []), all = Workflows()
+  first = settled_snapshot(top, edit watch) else return
+  print(report.opening(top.display(), all.update(first)))
+
+  while wait_for_change(edit watch, forever) {
+    snapshot = settled_snapshot(top, edit watch) else return
+    lines = report.changes(all.update(snapshot))
+    if not lines.is_empty() { print([""] + lines) }
+  }
+}
+
+// Returns none if the task is canceled.
+fn settled_snapshot(top: Path, edit watch: TreeWatch) -> Snapshot? {
+  while not tasks.is_canceled() {
+    give_up_at = Clock.monotonic() + max_settle_time
+    while wait_for_change(edit watch, settle_time) and Clock.monotonic() < give_up_at {}
+
+    snapshot = files.read_all(top)
+    if not wait_for_change(edit watch, confirm_time) { return snapshot }
+  }
+
+  none
+}
+
+// Returns whether something that could affect a workflow happened within `limit`.
+fn wait_for_change(edit watch: TreeWatch, limit: Duration) -> Bool {
+  tasks.limit_waits(limit, () => {
+    while watch.next() is some(changes) {
+      if changes.any(matters) { return true }
+    }
+
+    false
+  })
+}
+
+fn matters(change: unix.Change) -> Bool {
+  change.is_folder
+    or change.kind is :events_lost | :watch_ended
+    or files.is_workflow_name(change.name)
+}
+
+// Names and messages can hold anything that a file does, which mustn't control the terminal.
+fn print(lines: [Text]) {
+  for line in lines { Console.print(printf.replace_control_chars(line)) }
+}
