@@ -61,6 +61,20 @@ test "an editor that moves the old file aside makes one save" with scenarios {
   })
 }
 
+test "renaming a file or its folder adds and removes nothing" with scenarios {
+  watching(terminal => {
+    make_folder("ci/x")
+    rename("ci/a.yml", "ci/x/b.yaml")
+    expect terminal.news() == "x/b.yaml (renamed from a.yml)"
+
+    rename("ci/x", "ci/y")
+    expect terminal.news() == "y/b.yaml (renamed from x/b.yaml)"
+
+    save("ci/y/b.yaml", workflow("os: [linux]"))
+    expect terminal.news() == "y/b.yaml\n  - test: os=mac"
+  })
+}
+
 test "a file that keeps changing doesn't hold up the others" with scenarios {
   watching(terminal => {
     save("ci/a.yml", workflow("os: [linux]"))

@@ -39,5 +39,8 @@ mkdir -p ci/x/y
 workflow 'n: [1]' > ci/x/y/b.yml
 prints '' 'x/y/b.yml (new)' '  + test: n=1'
 
-rm -r ci/x
-prints '' 'x/y/b.yml (deleted)' '  - test: n=1'
+mv ci/x ci/z
+prints '' 'z/y/b.yml (renamed from x/y/b.yml)'
+
+rm -r ci/z
+prints '' 'z/y/b.yml (deleted)' '  - test: n=1'

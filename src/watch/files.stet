@@ -1,6 +1,6 @@
 // Reads the workflow files below a folder.
 import io
-import ./workflows { File, Snapshot }
+import ./snapshots { File, FileId, Snapshot }
 
 internal fn is_workflow_name(name: [u8]) -> Bool {
   name.ends_with(".yml") or name.ends_with(".yaml")
@@ -14,8 +14,10 @@ internal fn read_all(top: Path) -> Snapshot {
 
     // A file that has just gone is also a change that the watch reports.
     contents = folder.read(entry.name) catch io.Error { reason: :missing, .. } { continue }
-    snapshot[entry.name] = File { contents }
+    snapshot[entry.name] = File { id: id_of(entry.stat), contents }
   }
 
   snapshot
 }
+
+fn id_of(stat: io.Stat) -> FileId { FileId { device: stat.device, inode: stat.inode } }

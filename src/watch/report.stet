@@ -15,7 +15,10 @@ internal fn opening(folder: Str, updates: [Update]) -> List<Text> {
 internal fn changes(updates: [Update]) -> List<Text> {
   var lines = List<Text>()
   for update in updates {
-    if not update.changes.is_empty() or update.event is :repaired { lines.push(heading(update)) }
+    if not update.changes.is_empty() or update.event is :repaired | :renamed(_) {
+      lines.push(heading(update))
+    }
+
     lines += update.changes.flat_map(change_lines)
     if problem_line(update) is some(line) { lines.push(line) }
   }
@@ -28,6 +31,7 @@ fn heading(update: Update) -> Text {
     :created => "{update.name} (new)"
     :edited => update.name
     :repaired => "{update.name} (parses again)"
+    :renamed(from) => "{update.name} (renamed from {from})"
     :deleted => "{update.name} (deleted)"
   }
 }

@@ -7,7 +7,8 @@ import tasks
 import unix
 import ./files
 import ./report
-import ./workflows { Snapshot, Workflows }
+import ./snapshots { Snapshot }
+import ./workflows { Workflows }
 
 // One save can be several steps, such as moving the old file aside and then writing the new one.
 // So the folder is read once it has been still for `settle_time`, or after `max_settle_time` if it

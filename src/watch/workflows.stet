@@ -3,11 +3,7 @@
 import /src/matrix/diff { Expansion }
 import /src/parse/problems { Problem }
 import /src/parse/workflow
-
-internal data File { contents: List<u8> }
-
-// The workflow files, by their paths below the folder.
-internal type Snapshot = Map<Text, File>
+import ./snapshots { File, Snapshot }
 
 // `problem` is why `file` doesn't parse, and `expansion` is then from the last version that did.
 type Workflow { file: File, expansion: Frozen<Expansion>, problem: Problem? }
@@ -35,6 +31,7 @@ internal type Event =
   | created
   | edited
   | repaired  // It parses again.
+  | renamed(from: Text)
   | deleted
 
 // What happened to one workflow. `job_count` is how many jobs it has now.
@@ -50,13 +47,16 @@ internal type Workflows { by_name: Map<Text, Workflow> = Map() }
 
 internal fn Workflows.new() -> Workflows { Workflows {} }
 
-// Returns an update for each file that's new, different or gone, in order of name.
+// Returns an update for each file that's new, different, renamed or gone. They're in order of name,
+// and a file that a rename replaced comes before the one that replaced it.
 internal fn Workflows.update(edit self, snapshot: Snapshot) -> List<Update> {
   var unclaimed = replace(edit @by_name, Map()), updates = List<Update>()
+  before = Map.of_pairs(unclaimed.map((name, known) => (copy name, copy known.file)))
+  earlier_names = snapshots.earlier_names(before, snapshot)
   for name, file in snapshot {
-    previous = unclaimed.swap_remove(name)
-    (current, update) = if previous is some(known) {
-      follow(name, file, known)
+    (current, update) = if earlier_names.get(name) is some(old_name) {
+      previous = unclaimed.swap_remove(old_name) else panic("no name is given twice")
+      follow(name, file, old_name, previous)
     } else {
       begin(name, file)
     }
@@ -66,14 +66,11 @@ internal fn Workflows.update(edit self, snapshot: Snapshot) -> List<Update> {
   }
 
   for name, gone in unclaimed {
-    updates.push(Update {
-      name,
-      event: :deleted,
-      changes: diff.compare(gone.expansion.value, Map()),
-    })
+    changes = diff.compare(gone.expansion.value, Map())
+    updates.push(Update { name, event: :deleted, changes })
   }
 
-  updates.sorted_by(update => update.name)
+  updates.sorted_by(update => (update.name, update.event is not :deleted))
 }
 
 fn begin(name: Str, file: File) -> (Workflow, Update?) {
@@ -82,8 +79,22 @@ fn begin(name: Str, file: File) -> (Workflow, Update?) {
   (current, current.update(name, :created, diff.compare(nothing.value, current.expansion.value)))
 }
 
-fn follow(name: Str, file: File, previous: Workflow) -> (Workflow, Update?) {
-  if file.contents == previous.file.contents { return (Workflow { ..previous, file }, none) }
+// Works out what has become of a workflow that was known as `old_name`.
+fn follow(name: Str, file: File, old_name: Str, previous: Workflow) -> (Workflow, Update?) {
+  // Unless its contents have changed, it keeps its jobs and none is reported, whatever its name.
+  claim if file.contents == previous.file.contents {
+    identical(result.0.expansion, previous.expansion)
+  }
+
+  claim if file.contents == previous.file.contents and result.1 is some(update) {
+    update.changes.is_empty()
+  }
+
+  if file.contents == previous.file.contents {
+    current = Workflow { ..previous, file }
+    if name == old_name { return (current, none) }
+    return (current, current.update(name, :renamed(old_name), []))
+  }
 
   current = Workflow(file, previous.expansion)
   is_repaired = previous.problem is not none and current.problem is none

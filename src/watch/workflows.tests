@@ -1,8 +1,11 @@
 import ./report
 
 // A workflow whose one matrix is on line 4.
-fn file(matrix: Str) -> File {
-  File { contents: concat(["jobs:\n  ci:\n    strategy:\n      matrix: \{{matrix}}\n"]) }
+fn file(matrix: Str, inode: Int = 0) -> File {
+  File {
+    id: snapshots.FileId { device: 0, inode },
+    contents: concat(["jobs:\n  ci:\n    strategy:\n      matrix: \{{matrix}}\n"]),
+  }
 }
 
 fn Workflows.see(edit self, files: [(Str, File)]) -> List<Text> {
@@ -55,4 +58,57 @@ test "the first look counts the jobs, and reports what's broken" {
   updates = all.update(Map.of_pairs([("a", file("n: [1, 2]")), ("b", file("n: 1"))]))
   expect report.opening("ci", updates)
     == ["watching ci: 2 workflows, 2 jobs", "b:4: the axis n has to be a list"]
+}
+
+test "a rename adds and removes nothing, even if it's done by a copy and a deletion" {
+  var all = starting_with([("a", file("n: [1]", 1))])
+  expect all.see([("b", file("n: [1]", each(1, 2)))]) == ["b (renamed from a)"]
+}
+
+test "a broken file takes the jobs that it kept to its new name" {
+  var all = starting_with([("a", file("n: [1]"))])
+  _ = all.see([("a", file("n: 1"))])
+  expect all.see([("b", file("n: 1"))])
+    == ["b (renamed from a)", "b:4: the axis n has to be a list (keeping its 1 job)"]
+  expect all.see([("b", file("n: [1]"))]) == ["b (parses again)"]
+}
+
+test "a rename onto another workflow removes only that one's jobs" {
+  var all = starting_with([("a", file("n: [1]", 1)), ("b", file("n: [2]", 2))])
+  expect all.see([("b", file("n: [1]", 1))]) == ["b (deleted)", "  - ci: n=2", "b (renamed from a)"]
+}
+
+test "a copy is a new workflow, even if the original is edited at once" {
+  var all = starting_with([("a", file("n: [1]", 1))])
+  expect all.see([("a", file("n: [1, 2]", 1)), ("b", file("n: [1]", 2))])
+    == ["a", "  + ci: n=2", "b (new)", "  + ci: n=1"]
+}
+
+// Few names and contents, so that files often trade names and have the same contents.
+type Name = Int where 0 <= it <= 3
+type Version = Int where 0 <= it <= 2
+
+test "no set of renames adds or removes a job, whether the files parse or not" (
+  files: [(Version, Bool); 4],
+  swaps: List<(Name, Name)>,
+  has_new_folder: Bool,
+) {
+  var good = Snapshot(), latest = List<File>()
+  for inode, (version, is_broken) in files {
+    good["{inode}"] = file("n: [{version}]", inode)
+    latest.push(if is_broken { file("n: 1", inode) } else { good["{inode}"] })
+  }
+
+  var all = Workflows(), names = ["0", "1", "2", "3"]
+  _ = all.update(good)
+  _ = all.update(Map.of([0, 1, 2, 3], at => (copy names[at], latest[at])))
+
+  for (first, second) in swaps { names.swap(first, second) }
+  folder = if has_new_folder { "new/" } else { "" }
+  updates = all.update(Map.of([0, 1, 2, 3], at => ("{folder}{names[at]}", latest[at])))
+  expect updates.all(update => update.event is :renamed(_) and update.changes.is_empty())
+
+  // Each file still has its own last good jobs, so repairing them all changes nothing.
+  repairs = all.update(Map.of([0, 1, 2, 3], at => ("{folder}{names[at]}", good["{at}"])))
+  expect repairs.all(update => update.event is :repaired and update.changes.is_empty())
 }
