@@ -1,4 +1,5 @@
 // These tests run the real main on a simulated machine.
+import file_details
 import io
 import tasks
 import server/scenarios { CommandResult, HostProcess, main_host, run_command, start_command }
@@ -36,6 +37,7 @@ fn on_disk(change: fn() fails io.Error) {
 fn save(path: Path, text: Str) { on_disk(() => io.save(path, text)) }
 fn rename(from: Path, to: Path) { on_disk(() => io.rename(from, to)) }
 fn remove(path: Path) { on_disk(() => io.remove_tree(path)) }
+fn set_mode(path: Path, mode: Int) { on_disk(() => file_details.chmod(path, mode)) }
 fn make_folder(path: Path) { on_disk(() => io.make_folders(path)) }
 
 test "saves and deletions are reported, anywhere below the folder" with scenarios {
@@ -72,6 +74,35 @@ test "renaming a file or its folder adds and removes nothing" with scenarios {
 
     save("ci/y/b.yaml", workflow("os: [linux]"))
     expect terminal.news() == "y/b.yaml\n  - test: os=mac"
+  })
+}
+
+test "a file that can't be read keeps its jobs, even through a rename" with scenarios {
+  watching(terminal => {
+    set_mode("ci/a.yml", 0)
+    expect terminal.news() == "a.yml: can't be read: access is denied"
+
+    rename("ci/a.yml", "ci/b.yml")
+    expect terminal.news() == "b.yml (renamed from a.yml)\nb.yml: can't be read: access is denied"
+
+    set_mode("ci/b.yml", 0o644)
+    save("ci/b.yml", workflow("os: [linux]"))
+    expect terminal.news() == "b.yml\n  - test: os=mac"
+  })
+}
+
+test "a folder that can't be read keeps its workflows" with scenarios {
+  watching(terminal => {
+    make_folder("ci/x")
+    save("ci/x/b.yml", workflow("n: [1]"))
+    expect terminal.news() == "x/b.yml (new)\n  + test: n=1"
+
+    set_mode("ci/x", 0)
+    expect terminal.news() == "x: can't be read: access is denied"
+
+    set_mode("ci/x", 0o755)
+    save("ci/x/b.yml", workflow("n: [1, 2]"))
+    expect terminal.news() == "x/b.yml\n  + test: n=2"
   })
 }
 

@@ -31,6 +31,13 @@ prints '' 'a.yml:4: expected a comma or ] on line 4 (keeping its 2 jobs)'
 sed -i 's/linux/linux, mac]/' ci/a.yml
 prints '' 'a.yml (parses again)' '  + test: os=mac'
 
+# A slow save empties the file first, which mustn't look like the loss of every job.
+exec 3> ci/a.yml
+prints '' 'a.yml: still open for writing'
+workflow 'os: [mac, linux]' >&3
+exec 3>&-
+prints '' 'a.yml' '  - test: os=bsd'
+
 # Other files, links and pipes are left alone.
 workflow 'n: [1]' > ci/notes.txt
 ln -s nowhere 'ci/.#a.yml'

@@ -6,18 +6,52 @@ internal fn is_workflow_name(name: [u8]) -> Bool {
   name.ends_with(".yml") or name.ends_with(".yaml")
 }
 
-internal fn read_all(top: Path) -> Snapshot {
-  folder = io.Folder.open_to_read(top)
-  var snapshot = Snapshot()
-  for entry in folder.walk(enter: _ => true) {
-    if entry.stat.kind is not :file or not is_workflow_name(entry.name) { continue }
+// `obstacles` has a line for each file or folder that couldn't be read just now. The snapshot then
+// has what was last read there, so that its jobs aren't taken for removed.
+internal data Look { snapshot: Snapshot = Map(), obstacles: List<Text> = [] }
 
-    // A file that has just gone is also a change that the watch reports.
-    contents = folder.read(entry.name) catch io.Error { reason: :missing, .. } { continue }
-    snapshot[entry.name] = File { id: id_of(entry.stat), contents }
+internal fn look(top: Path, previous: Snapshot) -> Look {
+  folder = io.Folder.open_to_read(top)
+  var seen = Look {}
+  entries = folder.walk(enter: _ => true, on_failure: (below, e) => {
+    seen.obstacles.push("{below}: can't be read: {e.reason}")
+    for name, file in previous {
+      if name.starts_with("{below}/") { seen.snapshot[name] = file }
+    }
+  })
+
+  for entry in entries {
+    if entry.stat.kind is :file and is_workflow_name(entry.name) {
+      seen.add(folder, entry, previous)
+    }
   }
 
-  snapshot
+  seen
+}
+
+fn Look.add(edit self, folder: io.Folder, entry: io.Entry, previous: Snapshot) {
+  saved = read_if_saved(folder, entry.name) catch e {
+    // A file that has just gone is also a change that the watch reports.
+    if e.reason is not :missing { @keep_last(entry, previous, "can't be read: {e.reason}") }
+    return
+  }
+
+  contents = saved else return @keep_last(entry, previous, "still open for writing")
+  @snapshot[entry.name] = File { id: id_of(entry.stat), contents }
+}
+
+// A file that's open for writing may be empty or cut short, and still parse.
+fn read_if_saved(folder: io.Folder, name: Str) -> List<u8>? {
+  if folder.is_open_for_writing(name) == true { none } else { folder.read(name) }
+}
+
+fn Look.keep_last(edit self, entry: io.Entry, previous: Snapshot, obstacle: Str) {
+  @obstacles.push("{entry.name}: {obstacle}")
+
+  // The id comes first, since the file may have been renamed.
+  id = id_of(entry.stat)
+  last_name = previous.keys().first_where(name => previous[name].id == id) else entry.name
+  if previous.get(last_name) is some(last) { @snapshot[entry.name] = File { ..last, id } }
 }
 
 fn id_of(stat: io.Stat) -> FileId { FileId { device: stat.device, inode: stat.inode } }

@@ -17,28 +17,35 @@ const settle_time = 100ms
 const max_settle_time = 1s
 const confirm_time = 10ms
 
+// Nothing may announce that an obstacle has gone, so the folder is read again this often till then.
+const retry_time = 1s
+
 // Runs until the task is canceled.
 pub fn run(top: Path) {
   // The watch starts before the first look, so that no change can fall between them.
   var watch = file_watch.watch_tree(top, []), all = Workflows()
-  first = settled_snapshot(top, edit watch) else return
-  print(report.opening(top.display(), all.update(first)))
+  var last = settled_look(top, edit watch, Snapshot()) else return
+  print(report.opening(top.display(), all.update(last.snapshot)) + last.obstacles)
 
-  while wait_for_change(edit watch, forever) {
-    snapshot = settled_snapshot(top, edit watch) else return
-    lines = report.changes(all.update(snapshot))
+  while not tasks.is_canceled() {
+    if not wait_for_change(edit watch, retry_time) and last.obstacles.is_empty() { continue }
+
+    look = settled_look(top, edit watch, last.snapshot) else return
+    new_obstacles = look.obstacles.filter(line => not last.obstacles.has(line))
+    lines = report.changes(all.update(look.snapshot)) + new_obstacles
     if not lines.is_empty() { print([""] + lines) }
+    last = look
   }
 }
 
 // Returns none if the task is canceled.
-fn settled_snapshot(top: Path, edit watch: TreeWatch) -> Snapshot? {
+fn settled_look(top: Path, edit watch: TreeWatch, previous: Snapshot) -> files.Look? {
   while not tasks.is_canceled() {
     give_up_at = Clock.monotonic() + max_settle_time
     while wait_for_change(edit watch, settle_time) and Clock.monotonic() < give_up_at {}
 
-    snapshot = files.read_all(top)
-    if not wait_for_change(edit watch, confirm_time) { return snapshot }
+    look = files.look(top, previous)
+    if not wait_for_change(edit watch, confirm_time) { return look }
   }
 
   none
