@@ -106,6 +106,28 @@ test "a folder that can't be read keeps its workflows" with scenarios {
   })
 }
 
+test "the folder itself may be removed and made again" with scenarios {
+  watching(terminal => {
+    remove("ci")
+    expect terminal.news().lines() == [
+      "a.yml (deleted)",
+      "  - test: os=linux",
+      "  - test: os=mac",
+      "ci is gone: waiting for it to come back",
+    ]
+
+    make_folder("ci")
+    save("ci/a.yml", workflow("n: [1]"))
+    expect terminal.news() == "a.yml (new)\n  + test: n=1"
+
+    // When it's replaced at once, only the real difference is reported.
+    remove("ci")
+    make_folder("ci")
+    save("ci/a.yml", workflow("n: [1, 2]"))
+    expect terminal.news() == "a.yml\n  + test: n=2"
+  })
+}
+
 test "a file that keeps changing doesn't hold up the others" with scenarios {
   watching(terminal => {
     save("ci/a.yml", workflow("os: [linux]"))

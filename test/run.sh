@@ -51,3 +51,15 @@ prints '' 'z/y/b.yml (renamed from x/y/b.yml)'
 
 rm -r ci/z
 prints '' 'z/y/b.yml (deleted)' '  - test: n=1'
+
+mv ci old
+prints '' 'a.yml (deleted)' '  - test: os=linux' '  - test: os=mac' \
+  'ci is gone: waiting for it to come back'
+
+mkdir new
+workflow 'n: [1]' > new/c.yml
+mv new ci
+prints '' 'c.yml (new)' '  + test: n=1'
+
+workflow 'n: [2]' > ci/c.yml
+prints '' 'c.yml' '  - test: n=1' '  + test: n=2'

@@ -11,6 +11,16 @@ internal fn is_workflow_name(name: [u8]) -> Bool {
 internal data Look { snapshot: Snapshot = Map(), obstacles: List<Text> = [] }
 
 internal fn look(top: Path, previous: Snapshot) -> Look {
+  look_inside(top, previous) catch e {
+    if e.reason is :missing | :not_folder {
+      Look { obstacles: ["{top.display()} is gone: waiting for it to come back"] }
+    } else {
+      Look { snapshot: previous, obstacles: ["{top.display()}: can't be read: {e.reason}"] }
+    }
+  }
+}
+
+fn look_inside(top: Path, previous: Snapshot) -> Look {
   folder = io.Folder.open_to_read(top)
   var seen = Look {}
   entries = folder.walk(enter: _ => true, on_failure: (below, e) => {
@@ -54,4 +64,4 @@ fn Look.keep_last(edit self, entry: io.Entry, previous: Snapshot, obstacle: Str)
   if previous.get(last_name) is some(last) { @snapshot[entry.name] = File { ..last, id } }
 }
 
-fn id_of(stat: io.Stat) -> FileId { FileId { device: stat.device, inode: stat.inode } }
+internal fn id_of(stat: io.Stat) -> FileId { FileId { device: stat.device, inode: stat.inode } }

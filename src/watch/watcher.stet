@@ -1,11 +1,10 @@
 // The loop that waits for a change, looks at the folder and prints the difference.
 pub module
 
-import file_watch { TreeWatch }
 import printf
 import tasks
-import unix
 import ./files
+import ./folder_watch { FolderWatch }
 import ./report
 import ./snapshots { Snapshot }
 import ./workflows { Workflows }
@@ -23,12 +22,12 @@ const retry_time = 1s
 // Runs until the task is canceled.
 pub fn run(top: Path) {
   // The watch starts before the first look, so that no change can fall between them.
-  var watch = file_watch.watch_tree(top, []), all = Workflows()
+  var watch = FolderWatch.start(top), all = Workflows()
   var last = settled_look(top, edit watch, Snapshot()) else return
   print(report.opening(top.display(), all.update(last.snapshot)) + last.obstacles)
 
   while not tasks.is_canceled() {
-    if not wait_for_change(edit watch, retry_time) and last.obstacles.is_empty() { continue }
+    if not watch.wait(retry_time) and last.obstacles.is_empty() { continue }
 
     look = settled_look(top, edit watch, last.snapshot) else return
     new_obstacles = look.obstacles.filter(line => not last.obstacles.has(line))
@@ -39,33 +38,16 @@ pub fn run(top: Path) {
 }
 
 // Returns none if the task is canceled.
-fn settled_look(top: Path, edit watch: TreeWatch, previous: Snapshot) -> files.Look? {
+fn settled_look(top: Path, edit watch: FolderWatch, previous: Snapshot) -> files.Look? {
   while not tasks.is_canceled() {
     give_up_at = Clock.monotonic() + max_settle_time
-    while wait_for_change(edit watch, settle_time) and Clock.monotonic() < give_up_at {}
+    while watch.wait(settle_time) and Clock.monotonic() < give_up_at {}
 
     look = files.look(top, previous)
-    if not wait_for_change(edit watch, confirm_time) { return look }
+    if not watch.wait(confirm_time) { return look }
   }
 
   none
-}
-
-// Returns whether something that could affect a workflow happened within `limit`.
-fn wait_for_change(edit watch: TreeWatch, limit: Duration) -> Bool {
-  tasks.limit_waits(limit, () => {
-    while watch.next() is some(changes) {
-      if changes.any(matters) { return true }
-    }
-
-    false
-  })
-}
-
-fn matters(change: unix.Change) -> Bool {
-  change.is_folder
-    or change.kind is :events_lost | :watch_ended
-    or files.is_workflow_name(change.name)
 }
 
 // Names and messages can hold anything that a file does, which mustn't control the terminal.

@@ -1,0 +1,63 @@
+// Notices changes to the workflows at a path, even if the folder there is removed and made again,
+// as it may be when git switches branches.
+import file_watch { TreeWatch }
+import io
+import tasks
+import unix
+import ./files
+import ./snapshots { FileId }
+
+// `id` is the folder that `tree` watches. There's no tree while there's no folder to watch.
+internal type FolderWatch { top: Path, id: FileId?, tree: TreeWatch? }
+
+internal fn FolderWatch.start(top: Path) -> FolderWatch {
+  id = id_at(top)
+  FolderWatch { top, id, tree: file_watch.watch_tree(top, []) }
+}
+
+fn id_at(top: Path) -> FileId? { io.stat(top).map(stat => files.id_of(stat)) }
+
+// Returns whether something that could affect a workflow happened within `limit`. The system
+// doesn't announce a new folder at the path, so that's only noticed at the start of a call.
+internal fn FolderWatch.wait(edit self, limit: Duration) -> Bool {
+  if @follow_path() { return true }
+
+  if edit @tree is some(tree) {
+    changes = next_that_matter(edit tree, limit) else return false
+    if changes.any(change => change.kind is :watch_ended) { @tree = none }
+    return true
+  }
+
+  _ = tasks.sleep(limit)
+  false
+}
+
+// Moves the watch to the folder that's at the path now, and returns whether anything was done.
+fn FolderWatch.follow_path(edit self) -> Bool {
+  was_watching = @tree is not none
+  {
+    if was_watching and id_at(@top) == @id { return false }
+    self = FolderWatch.start(@top)
+  } catch io.Error { reason: :missing | :not_folder | :denied, .. } {
+    @tree = none
+    return was_watching
+  }
+
+  true
+}
+
+fn next_that_matter(edit tree: TreeWatch, limit: Duration) -> List<unix.Change>? {
+  tasks.limit_waits(limit, () => {
+    while tree.next() is some(changes) {
+      if changes.any(matters) { return changes }
+    }
+
+    none
+  })
+}
+
+fn matters(change: unix.Change) -> Bool {
+  change.is_folder
+    or change.kind is :events_lost | :watch_ended
+    or files.is_workflow_name(change.name)
+}
