@@ -9,7 +9,6 @@ import ./values { Value }
 pub type Axis { pub readonly name: Text, pub readonly values: List<Value> }
 
 Axis is Equal
-Axis is Ordered
 
 pub fn Axis.new(name: Str, values: [Value]) -> Axis { Axis { name, values: values.sorted() } }
 
@@ -24,7 +23,7 @@ pub type Matrix {
 }
 
 pub fn Matrix.new(axes: [Axis], includes: [Entry], excludes: [Entry]) -> Matrix {
-  Matrix { axes: axes.sorted(), includes, excludes }
+  Matrix { axes: axes.sorted_by(axis => axis.name), includes, excludes }
 }
 
 // Returns every way to choose one value from each axis. With no axes there are none.
@@ -93,4 +92,36 @@ pub fn Matrix.expand(self) -> Set<Job> {
 
   // The excludes apply again, or an include could bring back what they match.
   Set.of(candidates.filter(job => not @is_excluded(job.settings)))
+}
+
+// An axis is the same whatever the order of its values.
+pub proof fn order_of_values_is_ignored(name: Str, first: [Value], second: [Value]) {
+  require is_permutation(first, second)
+
+  claim identical(Axis(name, first), Axis(name, second))
+
+  permutation_sorted(first.sorted(), second.sorted(), (a, b) => a < b)
+}
+
+// A matrix has the same jobs whatever the order of its axes.
+pub proof fn order_of_axes_is_ignored(
+  first: [Axis],
+  second: [Axis],
+  includes: [Entry],
+  excludes: [Entry],
+) {
+  require is_permutation(first, second)
+
+  // The parser refuses a key that's used twice.
+  require every i in 0..second.size {
+    every j in 0..i { second[i].name != second[j].name }
+  }
+
+  claim Matrix(first, includes, excludes).expand() == Matrix(second, includes, excludes).expand()
+
+  permutation_sorted(
+    first.sorted_by(axis => axis.name),
+    second.sorted_by(axis => axis.name),
+    (a, b) => a.name < b.name,
+  )
 }
