@@ -156,3 +156,103 @@ test "it won't start without a folder" with scenarios {
     expect run_command("--help").stdout.contains("usage")
   })
 }
+
+// The jobs of each workflow, as a reader would have them who applied every report.
+type Jobs = Map<Text, Set<Text>>
+
+fn replay(output: Str) -> Jobs {
+  var jobs: Jobs = Map.of_pairs([("a.yml", Set.of<Text>(["os=linux", "os=mac"]))])
+  for report in output.split_text("\n\n").list()[1..] { apply(edit jobs, report) }
+  jobs.filter((_, set) => not set.is_empty())
+}
+
+fn apply(edit jobs: Jobs, report: Str) {
+  var changed = Jobs(), name = "", removed = Set<Text>()
+  for line in report.lines() {
+    if line.strip_prefix("  - test: ") is some(job) {
+      expect changed[name].swap_remove(job)
+      removed.add(job)
+    } else if line.strip_prefix("  + test: ") is some(job) {
+      expect changed[name].add(job) and not removed.has(job)
+    } else if not line.contains(":") {
+      (file, note) = line.trim_suffix(")").cut_text(" (")
+      source = note?.strip_prefix("renamed from ") else file
+      name = file
+      changed[name] = if note == "new" { Set() } else { jobs.swap_remove(source) else Set() }
+      removed.clear()
+    }
+  }
+
+  for file, set in changed { jobs[file] = set }
+}
+
+table File | path: Path | file_name: Str {
+  first    | "ci/a.yml" | "a.yml"
+  second   | "ci/b.yml" | "b.yml"
+  third    | "ci/c.yml" | "c.yml"
+}
+
+type Os = linux | mac | bsd
+type Few<T> = List<T> where it.size <= 6
+type Step = write(File, Few<Os>) | damage(File) | move(File, File) | delete(File)
+
+// Takes the step on the disk, and in a model that has each file's last good jobs.
+fn take_step(step: Step, edit model: Jobs) {
+  match step {
+    :write(file, systems) => {
+      save(file.path, workflow("os: [" + systems.map(os => os.name).join(", ") + "]"))
+      model[file.file_name] = Set.of(systems.map(os => "os={os.name}"))
+    }
+    :damage(file) => {
+      save(file.path, workflow("os: ["))
+      _ = model.get_or_insert(file.file_name, Set())
+    }
+    :move(from, to) => if model.swap_remove(from.file_name) is some(jobs) {
+      rename(from.path, to.path)
+      model[to.file_name] = jobs
+    }
+    :delete(file) => {
+      remove(file.path)
+      model.swap_remove(file.file_name)
+    }
+  }
+}
+
+test "applying the reports gives each file's last good jobs, after every step" (steps: Few<Step>)
+    with scenarios {
+  watching(terminal => {
+    var model = replay("")
+    for step in steps {
+      take_step(step, edit model)
+      _ = terminal.news()
+      expect replay(terminal.process.stdout()) == model.filter((_, set) => not set.is_empty())
+    }
+  })
+}
+
+// Saves a file several times, each after a pause of some milliseconds, and returns its last jobs.
+fn edit_repeatedly(file: File, saves: [(u8, Few<Os>)]) -> Set<Text> {
+  var model = Jobs()
+  take_step(:write(file, [:linux]), edit model)
+  for (pause, systems) in saves {
+    _ = tasks.sleep(Duration.from_ms(pause))
+    take_step(:write(file, systems), edit model)
+  }
+
+  model[file.file_name]
+}
+
+test "no save is missed when several editors work at once" (saves: [Few<(u8, Few<Os>)>; 3])
+    with scenarios {
+  watching(terminal => {
+    (a, b, c) = tasks.all(
+      () => edit_repeatedly(:first, saves[0]),
+      () => edit_repeatedly(:second, saves[1]),
+      () => edit_repeatedly(:third, saves[2]),
+    )
+
+    _ = terminal.news()
+    wanted: Jobs = Map.of_pairs([("a.yml", a), ("b.yml", b), ("c.yml", c)])
+    expect replay(terminal.process.stdout()) == wanted.filter((_, set) => not set.is_empty())
+  })
+}

@@ -1,0 +1,37 @@
+#!/bin/sh
+# Runs the built program, $PROGRAM, on a matrix of 100,000 jobs beside 1,000 small workflows.
+set -eu
+
+wait_for_lines() {
+  for _ in $(seq 600); do
+    if [ "$(wc -l < out)" -ge "$1" ]; then break; fi
+    sleep 0.1
+  done
+  test "$(wc -l < out)" -eq "$1"
+}
+
+# big_workflow AXIS...: prints a workflow with ten values for each axis.
+big_workflow() {
+  printf 'jobs:\n  test:\n    strategy:\n      matrix:\n'
+  printf '        %s: [0, 1, 2, 3, 4, 5, 6, 7, 8, 9]\n' "$@"
+}
+
+mkdir -p ci/small
+big_workflow a b c d e > ci/big.yml
+for n in $(seq 1000); do big_workflow "axis$n" > "ci/small/$n.yml"; done
+
+: > out
+"$PROGRAM" ci > out 2>&1 &
+watcher=$!
+trap 'kill $watcher' EXIT
+wait_for_lines 1
+grep -qx 'watching ci: 1,001 workflows, 110,000 jobs' out
+
+{ big_workflow e d c b a; echo '        exclude: [a: 7]'; } > next
+mv next ci/big.yml
+wait_for_lines 10003
+test "$(grep -c '^  - test: a=7 ' out)" -eq 10000
+
+mv ci/small ci/moved
+wait_for_lines 11004
+test "$(grep -c '^moved/\(.*\) (renamed from small/\1)$' out)" -eq 1000
