@@ -8,6 +8,8 @@
   Actions, so they're read as its YAML, with a matrix at `jobs.NAME.strategy.matrix`.
 - **Are equal combinations in two matrices one job?** Here they aren't. Each matrix is compared
   with its own past, so dropping Windows from `test` shows even while `build` still has it.
+- **Should a huge matrix be refused?** GitHub stops at 256 jobs. SPEC.md gives no limit, so there's
+  none, and a matrix of many millions of jobs can use up the memory.
 
 ## Rules that must always hold
 1. Reordering axes, or the values within an axis, never reports a change.
@@ -18,3 +20,31 @@
 5. A file that fails to parse is reported with its line, and its previous expansion is kept until
    it parses again.
 6. Every save is noticed, and a save that's still under way is never reported as lost jobs.
+
+## Other rules
+- Values are compared as the text that a job would see. So `18` equals `"18"`, null equals `""`,
+  and an unquoted `3.10` is `3.1`. Case matters, except in `true`, `false` and `null`.
+- A value can be a list or a mapping. A mapping in an include or exclude entry only has to name
+  some of the value's fields.
+- A job that a matrix would make twice counts once. An axis with no values gives no combinations.
+- The order of include entries matters, since a later one overwrites what an earlier one added.
+- An exclude entry that names something that a job doesn't have doesn't match that job.
+- A `${{ … }}` in place of a strategy, a matrix, a list or an entry isn't evaluated. It's shown as
+  an axis whose one value is the expression.
+- An entry in `jobs` that has no matrix has no jobs here, and nor has an empty file.
+- A matrix of the wrong shape, such as an axis that isn't a list or an empty exclude entry, counts
+  as a failure to parse.
+- So do a key that's used twice, a key that has `?`, an anchor or a tag before it, a tag that isn't
+  YAML's own, a second document, and nesting beyond 1,000 levels, which protects the stack.
+- An entry in `jobs` that gets a new name and keeps its jobs is reported as renamed.
+- A file that's renamed and changed at the same moment is reported as deleted and new.
+- A rename to a name that doesn't end in .yml or .yaml, or out of the folder, is a deletion. A
+  rename onto another workflow deletes that one.
+- Symbolic links below the folder are ignored.
+- Changes are reported once the workflows have been still for 100 ms. After a second of constant
+  change, a pause of 10 ms after reading them is enough.
+- A file that's still open for writing, or a file or subfolder that can't be read, is reported once
+  and keeps its jobs. Linux only tells whether a file is open if it's your own and on a local disk,
+  so any other is read as it stands.
+- If the folder itself goes away, its workflows count as deleted, and the program waits for it.
+- Parse failures are part of the report, so they go to standard output.
