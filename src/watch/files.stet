@@ -47,7 +47,7 @@ fn Look.add(edit self, folder: io.Folder, entry: io.Entry, previous: Snapshot) {
   }
 
   contents = saved else return @keep_last(entry, previous, "still open for writing")
-  @snapshot[entry.name] = File { id: id_of(entry.stat), contents }
+  @snapshot[entry.name] = File { id: id_of(entry.stat), modified: entry.stat.modified, contents }
 }
 
 // A file that's open for writing may be empty or cut short, and still parse.

@@ -1,9 +1,11 @@
 // What the folder held at one moment, and which file became which between two such moments.
+import system { FileTime }
 
 // The system's name for a file, which a rename keeps. It may be reused after a deletion.
 internal data FileId { device: Int, inode: Int }
 
-internal data File { id: FileId, contents: List<u8> }
+// A rename keeps `modified` too, which tells it apart from a new file that reuses an id.
+internal data File { id: FileId, modified: FileTime, contents: List<u8> }
 
 // The workflow files, by their paths below the folder.
 internal type Snapshot = Map<Text, File>

@@ -1,9 +1,11 @@
+import system { FileTime }
 import ./report
 
 // A workflow whose one matrix is on line 4.
-fn file(matrix: Str, inode: Int = 0) -> File {
+fn file(matrix: Str, inode: Int = 0, time: Int = 0) -> File {
   File {
     id: snapshots.FileId { device: 0, inode },
+    modified: FileTime.from_seconds(time),
     contents: concat(["jobs:\n  ci:\n    strategy:\n      matrix: \{{matrix}}\n"]),
   }
 }
@@ -82,6 +84,11 @@ test "a copy is a new workflow, even if the original is edited at once" {
   var all = starting_with([("a", file("n: [1]", 1))])
   expect all.see([("a", file("n: [1, 2]", 1)), ("b", file("n: [1]", 2))])
     == ["a", "  + ci: n=2", "b (new)", "  + ci: n=1"]
+}
+
+test "rewriting two equal files isn't a rename, even if one gets the other's inode" {
+  var all = starting_with([("a", file("n: [1]", 1)), ("b", file("n: [1]", 2))])
+  expect all.see([("a", file("n: [1]", 3, time: 9)), ("b", file("n: [1]", 1, time: 9))]).is_empty()
 }
 
 // Few names and contents, so that files often trade names and have the same contents.
