@@ -48,17 +48,16 @@ half a second.
 ## What's proved
 - Once a matrix has been read, the order of its axes and of their values makes no difference to its
   jobs.
-- No job of a matrix is matched by one of its exclude entries.
+- No job of a matrix has all the names and values of one of its exclude entries.
 - For any two sets of jobs, the added and removed lists share no job, hold only real changes, and
   turn the first set into exactly the second.
-- A file that fails to parse is given the expansion that it had before.
-- Once a file has been paired with its earlier self, under any name, unchanged contents mean that it
-  keeps its jobs and that none is reported.
+- Once a file has been paired with its earlier self, under any name, it keeps its jobs if it was
+  found not to parse or its contents are unchanged. If they're unchanged, no job is listed for it.
 
 ## What's only tested
 - Reading YAML, finding its matrices, and the line of each mistake.
-- That an expansion has every job that it should and no other, which is compared with a plain model.
-  Matching part of a value that's a mapping is tested by examples.
+- That an expansion has every job that it should and no other, by comparison with a plain model.
+- That an exclude entry also matches a value that's a mapping by only some of its fields.
 - Pairing each file and each matrix with its earlier self, which is what recognizes a rename.
 - Noticing saves, and the printed reports. Tests apply those and compare the result with the folder,
   also while several editors save at once. The scripts in test/ use real files.

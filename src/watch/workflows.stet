@@ -81,6 +81,9 @@ fn begin(name: Str, file: File) -> (Workflow, Update?) {
 
 // Works out what has become of a workflow that was known as `old_name`.
 fn follow(name: Str, file: File, old_name: Str, previous: Workflow) -> (Workflow, Update?) {
+  // While it doesn't parse, it has the jobs that it had before.
+  claim if result.0.problem is not none { identical(result.0.expansion, previous.expansion) }
+
   // Unless its contents have changed, it keeps its jobs and none is reported, whatever its name.
   claim if file.contents == previous.file.contents {
     identical(result.0.expansion, previous.expansion)
