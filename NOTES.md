@@ -38,6 +38,9 @@
   YAML's own, a second document, and nesting beyond 1,000 levels, which protects the stack.
 - An entry in `jobs` that gets a new name and keeps its jobs is reported as renamed.
 - A file that's renamed and changed at the same moment is reported as deleted and new.
+- A copy counts as a rename if, at the same moment, the original is deleted or another renamed file
+  takes its name, as in a git checkout. If the original gets new contents instead, it was edited
+  and the copy is new.
 - A rename to a name that doesn't end in .yml or .yaml, or out of the folder, is a deletion. A
   rename onto another workflow deletes that one.
 - Symbolic links below the folder are ignored.

@@ -17,30 +17,43 @@ type Likeness =
   | moved
   | saved_unchanged
   | recreated  // It was copied and then deleted, which is how git checks out a rename.
+  | rewritten  // It has its old name, and contents that it can't have got by a rename.
+  | displaced  // It was recreated, and another file has taken its old name.
   | edited
 
-fn is_alike(likeness: Likeness, old_name: Str, was: File, name: Str, now: Snapshot) -> Bool {
-  file = now[name]
-  match likeness {
-    :untouched => name == old_name and file == was
-    :moved => file == was
-    :saved_unchanged => name == old_name and file.contents == was.contents
-    :recreated => file.contents == was.contents and not now.has(old_name)
-    :edited => name == old_name
-  }
+// The earlier name of each file that has been paired so far, and the earlier names that are left.
+type Pairing { names: Map<Text, Text>, unclaimed: List<Text> }
+
+// Returns where the first name is in `unclaimed` that the file `name` is like in this way.
+fn Pairing.find(self, likeness: Likeness, name: Str, before: Snapshot, after: Snapshot) -> Int? {
+  file = after[name]
+  @unclaimed.find_where(old_name => {
+    was = before[old_name]
+    match likeness {
+      :untouched => name == old_name and file == was
+      :moved => file == was
+      :saved_unchanged => name == old_name and file.contents == was.contents
+      :recreated => file.contents == was.contents and not after.has(old_name)
+      :rewritten =>
+        name == old_name and @unclaimed.all(other => before[other].contents != file.contents)
+      :displaced => file.contents == was.contents
+      :edited => name == old_name
+    }
+  })
 }
 
 // Returns the name that each file of `after` had in `before`, unless it's new. No name is given
 // twice.
 internal fn earlier_names(before: Snapshot, after: Snapshot) -> Map<Text, Text> {
-  var unclaimed = before.keys(), names = Map<Text, Text>()
+  var pairing = Pairing { names: Map(), unclaimed: before.keys() }
   for likeness in Likeness.all {
     for name, _ in after {
-      if names.has(name) { continue }
-      found = unclaimed.find_where(was => is_alike(likeness, was, before[was], name, after))
-      if found is some(at) { names[name] = unclaimed.remove(at) }
+      if pairing.names.has(name) { continue }
+      if pairing.find(likeness, name, before, after) is some(at) {
+        pairing.names[name] = pairing.unclaimed.remove(at)
+      }
     }
   }
 
-  names
+  pairing.names
 }

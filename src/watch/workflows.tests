@@ -67,6 +67,15 @@ test "a rename adds and removes nothing, even if it's done by a copy and a delet
   expect all.see([("b", file("n: [1]", each(1, 2)))]) == ["b (renamed from a)"]
 }
 
+test "a checkout may give a file the name that another gives up" {
+  first = [("a", file("n: [1]", 1)), ("b", file("n: [2]", 2))]
+  var shifted = starting_with(first), traded = starting_with(first)
+  expect shifted.see([("b", file("n: [1]", 1, time: 9)), ("c", file("n: [2]", 2, time: 9))])
+    == ["b (renamed from a)", "c (renamed from b)"]
+  expect traded.see([("a", file("n: [2]", 1, time: 9)), ("b", file("n: [1]", 2, time: 9))])
+    == ["a (renamed from b)", "b (renamed from a)"]
+}
+
 test "a broken file takes the jobs that it kept to its new name" {
   var all = starting_with([("a", file("n: [1]"))])
   _ = all.see([("a", file("n: 1"))])
@@ -118,4 +127,33 @@ test "no set of renames adds or removes a job, whether the files parse or not" (
   // Each file still has its own last good jobs, so repairing them all changes nothing.
   repairs = all.update(Map.of([0, 1, 2, 3], at => ("{folder}{names[at]}", good["{at}"])))
   expect repairs.all(update => update.event is :repaired and update.changes.is_empty())
+}
+
+// A copy has a new time, and may reuse the inode of any file that was deleted.
+type Way = moved | copied(inode: Name)
+type Place = Int where 0 <= it <= 5
+
+test "no set of renames adds or removes a job, even if some are done by copying and deleting" (
+  files: [(Version, Bool, Way); 4],
+  swaps: List<(Place, Place)>,
+) {
+  var names = ["0", "1", "2", "3", "4", "5"]
+  for (first, second) in swaps { names.swap(first, second) }
+
+  var good = Snapshot(), latest = Snapshot(), renamed = Snapshot(), repaired = Snapshot()
+  for at, (version, is_broken, way) in files {
+    (inode, time) = if way is :copied(reused) { (Int(reused), 9) } else { (at, 0) }
+    good_matrix = "n: [{version}]"
+    matrix = if is_broken { "n: {version}" } else { good_matrix }
+    good["{at}"] = file(good_matrix, at)
+    latest["{at}"] = file(matrix, at)
+    renamed[names[at]] = file(matrix, inode, time)
+    repaired[names[at]] = file(good_matrix, inode, time)
+  }
+
+  var all = Workflows()
+  _ = all.update(good)
+  _ = all.update(latest)
+  expect all.update(renamed).all(each => each.event is :renamed(_) and each.changes.is_empty())
+  expect all.update(repaired).all(each => each.event is :repaired and each.changes.is_empty())
 }
