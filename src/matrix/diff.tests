@@ -28,6 +28,12 @@ test "a matrix that only has a new name adds and removes nothing" {
   expect compare(before, expansion([(:check, [:linux])])) == [:renamed("build", "check")]
 }
 
+test "only one matrix can take the place of one that's gone" {
+  before = expansion([(:lint, [:linux])])
+  expect compare(before, expansion([(:check, [:linux]), (:build, [:linux])]))
+    == [:edited("build", Diff { added: [job(:linux)], removed: [] }), :renamed("lint", "check")]
+}
+
 test "applying the changes to the previous expansion gives the new one" (
   first: List<(Name, List<Os>)>,
   second: List<(Name, List<Os>)>,
