@@ -10,7 +10,11 @@ pub type Axis { pub readonly name: Text, pub readonly values: List<Value> }
 
 Axis is Equal
 
-pub fn Axis.new(name: Str, values: [Value]) -> Axis { Axis { name, values: values.sorted() } }
+pub fn Axis.new(name: Str, values: [Value]) -> Axis {
+  claim result.name == name and is_permutation(result.values, values)
+
+  Axis { name, values: values.sorted() }
+}
 
 // One entry of an include list or an exclude list.
 pub type Entry = List<Setting>
@@ -23,18 +27,40 @@ pub type Matrix {
 }
 
 pub fn Matrix.new(axes: [Axis], includes: [Entry], excludes: [Entry]) -> Matrix {
+  claim is_permutation(result.axes, axes)
+  claim result.includes == includes and result.excludes == excludes
+
   Matrix { axes: axes.sorted_by(axis => axis.name), includes, excludes }
 }
 
 // Returns every way to choose one value from each axis. With no axes there are none.
 fn combinations(axes: [Axis]) -> List<List<Setting>> {
+  claim every combination in result { is_combination(combination, axes) }
+  claim every combination: List<Setting> {
+    if is_combination(combination, axes) { result.has(combination) }
+  }
+
   if axes.is_empty() { return [] }
 
   var chosen: List<List<Setting>> = [[]]
-  for axis in axes {
+  for at, axis in axes {
+    invariant every start in chosen { chooses_from(start, axes[..at]) }
+    invariant every start: List<Setting> {
+      if chooses_from(start, axes[..at]) { chosen.has(start) }
+    }
+
+    spec shorter = chosen
     chosen = chosen.flat_map(start => {
       axis.values.map(value => start + [Setting { axis: axis.name, value }])
     })
+
+    prove every longer: List<Setting> {
+      if chooses_from(longer, axes[..at + 1]) { chosen.has(longer) }
+    } by {
+      prove chooses_from(longer[..at], axes[..at])
+      prove shorter.has(longer[..at])
+      prove longer == longer[..at] + [Setting { axis: axis.name, value: longer[at].value }]
+    }
   }
 
   chosen
@@ -47,23 +73,58 @@ fn matches(exclude: [Setting], settings: [Setting]) -> Bool {
 }
 
 fn Matrix.is_excluded(self, settings: [Setting]) -> Bool {
+  claim result == any exclude in @excludes {
+    every wanted in exclude { meets(settings, wanted) }
+  }
+
   @excludes.any(exclude => matches(exclude, settings))
 }
 
 // An include entry extends a combination unless they disagree about one of its axes.
 fn extends(include: [Setting], combination: [Setting]) -> Bool {
+  claim result == not any has in combination {
+    any wanted in include { has.axis == wanted.axis and not has.value.fits(wanted.value) }
+  }
+
   include.all(wanted => {
     combination.all(has => has.axis != wanted.axis or has.value.fits(wanted.value))
   })
 }
 
 fn Matrix.with_includes(self, combination: [Setting]) -> Job {
+  // No include entry overwrites an axis.
+  claim every setting in combination { result.settings.has(setting) }
+
+  // Each entry that extends the combination has all of its names in the job.
+  claim every include in @includes {
+    if extends(include, combination) {
+      every setting in include { has_name(result.settings, setting.axis) }
+    }
+  }
+
+  // The job has nothing else, and the last entry to give a name a value wins.
+  claim every setting in result.settings { combination.has(setting) or @adds(setting, combination) }
+
   var settings = copy combination
 
   // Going backward, the first entry to give a name a value is the one that wins.
-  for include in reverse @includes {
+  for at, include in reverse @includes {
+    invariant combination.is_prefix_of(settings)
+    invariant every i in at..@includes.size {
+      if extends(@includes[i], combination) {
+        every each in @includes[i] { has_name(settings, each.axis) }
+      }
+    }
+
+    invariant every each in settings { combination.has(each) or @adds(each, combination) }
+
     if not extends(include, combination) { continue }
-    for setting in include {
+    spec start = settings
+    for index, setting in include {
+      invariant start.is_prefix_of(settings)
+      invariant every each in include[..index] { has_name(settings, each.axis) }
+      invariant every each in settings { combination.has(each) or @adds(each, combination) }
+
       if not settings.any(has => has.axis == setting.axis) { settings.push(setting) }
     }
   }
@@ -84,14 +145,105 @@ pub fn Matrix.expand(self) -> Set<Job> {
     }
   }
 
+  // Each combination that isn't excluded is a job, with what the include entries add to it.
+  claim every combination: List<Setting> {
+    if @keeps(combination) {
+      job = @with_includes(combination)
+      result.has(job) or @is_excluded(job.settings)
+    }
+  }
+
+  // So is each include entry that extends none of those.
+  claim every include in @includes {
+    if @stands_alone(include) {
+      result.has(Job(include)) or @is_excluded(Job(include).settings)
+    }
+  }
+
+  // There are no other jobs.
+  claim every job in result {
+    (any combination: List<Setting> { @keeps(combination) and job == @with_includes(combination) })
+      or any include in @includes { @stands_alone(include) and job == Job(include) }
+  }
+
+  // A combination is only lost if an exclude entry asks for nothing but what's in it or in an
+  // include entry.
+  claim every combination: List<Setting> {
+    if is_combination(combination, @axes) {
+      (any job in result {
+        every setting in combination { job.settings.has(setting) }
+      })
+        or any exclude in @excludes {
+          every wanted in exclude {
+            meets(combination, wanted) or any include in @includes { meets(include, wanted) }
+          }
+        }
+    }
+  }
+
   kept = combinations(@axes).filter(combination => not @is_excluded(combination))
   var candidates = kept.map(combination => @with_includes(combination))
-  for include in @includes {
+  prove every combination in kept { @keeps(combination) }
+  prove every combination: List<Setting> {
+    if @keeps(combination) { kept.has(combination) }
+  }
+
+  spec extended = candidates
+  for at, include in @includes {
+    invariant extended.is_prefix_of(candidates)
+    invariant every done in @includes[..at] {
+      if @stands_alone(done) { candidates.has(Job(done)) }
+    }
+
+    invariant every job in candidates {
+      extended.has(job) or any done in @includes { @stands_alone(done) and job == Job(done) }
+    }
+
     if not kept.any(combination => extends(include, combination)) { candidates.push(Job(include)) }
   }
 
   // The excludes apply again, or an include could bring back what they match.
   Set.of(candidates.filter(job => not @is_excluded(job.settings)))
+}
+
+// The settings have one value from each axis, in order.
+spec fn chooses_from(settings: [Setting], axes: [Axis]) -> Bool {
+  settings.size == axes.size and every i, axis in axes {
+    settings[i].axis == axis.name and axis.values.has(settings[i].value)
+  }
+}
+
+spec fn is_combination(settings: [Setting], axes: [Axis]) -> Bool {
+  axes.size > 0 and chooses_from(settings, axes)
+}
+
+spec fn Matrix.keeps(self, combination: List<Setting>) -> Bool {
+  is_combination(combination, @axes) and not @is_excluded(combination)
+}
+
+// The include entry extends no combination that's kept.
+spec fn Matrix.stands_alone(self, include: Entry) -> Bool {
+  every combination: List<Setting> { not (@keeps(combination) and extends(include, combination)) }
+}
+
+spec fn meets(settings: [Setting], wanted: Setting) -> Bool {
+  any setting in settings {
+    setting.axis == wanted.axis and setting.value.fits(wanted.value)
+  }
+}
+
+spec fn has_name(settings: [Setting], name: Text) -> Bool {
+  any setting in settings { setting.axis == name }
+}
+
+// The setting isn't of an axis, and is from the last entry that extends the combination by its
+// name.
+spec fn Matrix.adds(self, setting: Setting, combination: [Setting]) -> Bool {
+  not has_name(combination, setting.axis) and any i, include in @includes {
+    include.has(setting) and extends(include, combination) and every j in i + 1..@includes.size {
+      not (extends(@includes[j], combination) and has_name(@includes[j], setting.axis))
+    }
+  }
 }
 
 // An axis is the same whatever the order of its values.

@@ -13,7 +13,11 @@ pub type Job { pub readonly settings: List<Setting> }
 Job is Equal
 Job is Ordered
 
-pub fn Job.new(settings: [Setting]) -> Job { Job { settings: settings.sorted() } }
+pub fn Job.new(settings: [Setting]) -> Job {
+  claim is_permutation(result.settings, settings)
+
+  Job { settings: settings.sorted() }
+}
 
 pub fn Job.text(self) -> Text {
   @settings.map(each => "{values.quote_if_needed(each.axis)}={each.value.text}").join(" ")

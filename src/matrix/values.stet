@@ -43,6 +43,11 @@ pub fn mapping(entries: [(Text, Value)]) -> Value {
 pub fn Value.fits(self, pattern: Value) -> Bool {
   claim if self == pattern { result }
 
+  // Any other value only fits a mapping, and then just if it has all of that mapping's fields.
+  claim if self != pattern {
+    result == (pattern.fields.size > 0 and every field in pattern.fields { @fields.has(field) })
+  }
+
   self == pattern
     or (not pattern.fields.is_empty() and pattern.fields.all(field => @fields.has(field)))
 }
