@@ -27,6 +27,7 @@ pub type Matrix {
 }
 
 pub fn Matrix.new(axes: [Axis], includes: [Entry], excludes: [Entry]) -> Matrix {
+  proved require axes.all_distinct(axis => axis.name)  // Or their order would survive the sort.
   claim is_permutation(result.axes, axes)
   claim result.includes == includes and result.excludes == excludes
 
@@ -264,7 +265,7 @@ pub proof fn order_of_axes_is_ignored(
 ) {
   require is_permutation(first, second)
 
-  // The parser refuses a key that's used twice.
+  // `Matrix.new` has every caller prove this.
   require every i in 0..second.size {
     every j in 0..i { second[i].name != second[j].name }
   }
@@ -276,4 +277,39 @@ pub proof fn order_of_axes_is_ignored(
     second.sorted_by(axis => axis.name),
     (a, b) => a.name < b.name,
   )
+}
+
+// An axis as a file has it, with its values in any order.
+pub data WrittenAxis { name: Text, values: List<Value> }
+
+// A matrix has the same jobs when its values and its axes are both reordered. `first` becomes
+// `between` by reordering the values in each axis, and that becomes `second` by reordering the
+// axes.
+pub proof fn order_is_ignored(
+  first: [WrittenAxis],
+  between: [WrittenAxis],
+  second: [WrittenAxis],
+  includes: [Entry],
+  excludes: [Entry],
+) {
+  require first.size == between.size, is_permutation(between, second)
+  require second.all_distinct(axis => axis.name)
+  require every i, axis in first {
+    axis.name == between[i].name and is_permutation(axis.values, between[i].values)
+  }
+
+  spec first_axes = first.map(axis => Axis(axis.name, axis.values))
+  spec second_axes = second.map(axis => Axis(axis.name, axis.values))
+  claim Matrix(first_axes, includes, excludes).expand()
+    == Matrix(second_axes, includes, excludes).expand()
+
+  prove every i, axis in first {
+    identical(Axis(axis.name, axis.values), Axis(between[i].name, between[i].values))
+  } by {
+    order_of_values_is_ignored(axis.name, axis.values, between[i].values)
+  }
+
+  permutation_map(between, second, axis => Axis(axis.name, axis.values))
+  prove identical(first_axes, between.map(axis => Axis(axis.name, axis.values)))
+  order_of_axes_is_ignored(first_axes, second_axes, includes, excludes)
 }

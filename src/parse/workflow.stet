@@ -30,7 +30,11 @@ fn matrix_of(strategy: Node) -> Matrix? {
   if stand_in("matrix", matrix) is some(axis) { return Matrix([axis], [], []) }
 
   var axes = List<Axis>(), includes = List<Entry>(), excludes = List<Entry>()
-  for name, node in fields_of(matrix, "matrix") {
+  fields = fields_of(matrix, "matrix")
+  for name, node in fields {
+    invariant axes.all_distinct(axis => axis.name)
+    invariant every axis in axes { not _rest.has(axis.name) }
+
     if stand_in(name, node) is some(axis) {
       axes.push(axis)
     } else if name == "include" {

@@ -1,3 +1,5 @@
+import random
+
 // Shows every job of a workflow, or else its problem.
 fn jobs_in(text: Str) -> List<Text> {
   matrices = read_matrices(text) catch problem { return ["{problem.line}: {problem.message}"] }
@@ -69,6 +71,7 @@ test "a value can be a mapping, which an exclude entry can match in part" {
 }
 
 test "an expression stands for itself" {
+  expect jobs_in(`jobs: {ci: {strategy: "${{ x }}"}}`) == [`ci: strategy="${{ x }}"`]
   expect jobs_of(`${{ fromJSON(x) }}`) == [`ci: matrix="${{ fromJSON(x) }}"`]
   expect jobs_of("\nos: [mac]\n" + `cc: ${{ x }}`) == [`ci: cc="${{ x }}" os=mac`]
   expect jobs_of("\nos: [mac]\n" + `exclude: ${{ x }}`) == [`ci: exclude="${{ x }}" os=mac`]
@@ -83,4 +86,53 @@ test "a matrix of the wrong shape is reported with its line" {
   expect jobs_of("\nos:\ncc: [gcc]") == ["5: the axis os has to be a list"]
   expect jobs_of("\ninclude:\n- linux") == ["6: an include entry has to be a mapping"]
   expect jobs_of("\nos: [a]\nexclude:\n-") == ["7: an exclude entry is empty"]
+}
+
+// Some spellings mean the same, and some only look alike.
+table Word    | spelling: Str      | shown: Str {
+  linux       | "linux"            | "linux"
+  capital     | "Linux"            | "Linux"
+  number      | "3.10"             | "3.1"
+  same_number | "'3.1'"            | "3.1"
+  quoted      | `"3.10"`           | "3.10"
+  null        | "~"                | `""`
+  list        | "[b, a]"           | "[b, a]"
+  mapping     | `{v: 1, lts: yes}` | `{lts: yes, v: 1}`
+}
+
+type Words = List<Word> where 1 <= it.size <= 4
+
+// Writes a field of a matrix, with its list either in brackets or on lines of its own.
+fn field(name: Str, items: [Str], in_brackets: Bool) -> Text {
+  if in_brackets { return "\n{name}: [" + items.join(", ") + "]" }
+  "\n{name}:" + items.map(item => "\n- {item}").join("")
+}
+
+test "a file has its jobs whatever the order of its axes and values, and however it lists them" (
+  axes: [(Words, Bool); 2],
+  excluded: Word,
+  seed: u64,
+) {
+  var rng = random.new(seed), fields = List<Text>()
+  for at, (words, in_brackets) in axes {
+    var items = words.map(word => word.spelling)
+    rng.shuffle(edit items)
+    fields.push(field(["a", "b"][at], items, in_brackets))
+  }
+
+  fields.push(field("exclude", ["b: {excluded.spelling}"], in_brackets: false))
+  fields.push(field("include", ["d: 1", "d: 2"], in_brackets: true))
+  fields.push("\n" + `c: ${{ x }}`)
+  rng.shuffle(edit fields)
+
+  var wanted = Set<Text>()
+  for a in axes[0].0 {
+    for b in axes[1].0.filter(word => word.shown != excluded.shown) {
+      wanted.add("ci: a={a.shown} b={b.shown} " + `c="${{ x }}" d=2`)
+    }
+  }
+
+  // With no combination to extend, the include entries are jobs of their own.
+  if wanted.is_empty() { wanted.extend(["ci: d=1", "ci: d=2"]) }
+  expect jobs_of(fields.join("")) == wanted.keys().sorted()
 }
