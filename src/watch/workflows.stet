@@ -7,8 +7,22 @@ import ./snapshots { File, Snapshot }
 
 // `problem` is why `file` doesn't parse, and `expansion` is then from the last version that did.
 type Workflow { file: File, expansion: Frozen<Expansion>, problem: Problem? }
+  // What's remembered is never out of date.
+  claim if expand(@file.contents) returns jobs {
+    @problem is none and identical(@expansion.value, jobs)
+  }
+  claim if expand(@file.contents) fails problem { @problem == problem }
 
 fn expand(contents: [u8]) -> Expansion {
+  // Each matrix that's read from the file is expanded, under its own name.
+  claim if workflow.read_matrices(contents) returns matrices {
+    succeeds
+      and (every name, _ in result { matrices.has(name) })
+      and every name, matrix in matrices { result.get(name) == matrix.expand() }
+  }
+
+  claim if workflow.read_matrices(contents) fails problem { fails problem }
+
   var expansion = Expansion()
   for name, matrix in workflow.read_matrices(contents) { expansion[name] = matrix.expand() }
   expansion
@@ -43,18 +57,67 @@ internal data Update {
   job_count: Int = 0,
 }
 
-internal type Workflows { by_name: Map<Text, Workflow> = Map() }
+type ByName = Map<Text, Workflow>
+
+internal type Workflows { by_name: ByName = Map() }
 
 internal fn Workflows.new() -> Workflows { Workflows {} }
 
 // Returns an update for each file that's new, different, renamed or gone. They're in order of name,
 // and a file that a rename replaced comes before the one that replaced it.
 internal fn Workflows.update(edit self, snapshot: Snapshot) -> List<Update> {
+  // It then knows just the snapshot's files.
+  claim every name: Text { @by_name.get(name)?.file == snapshot.get(name) }
+
+  // Each update is right, and together they say all that has changed.
+  claim every update in result { update.is_right(old @by_name, @by_name) }
+  claim every name: Text {
+    is_accounted_for(name, result, old @by_name, @by_name, is_pending: false)
+  }
+
+  // If files were only renamed, in any way, no job is added or removed.
+  claim if snapshots.is_only_renamed(files_of(old @by_name), snapshot) {
+    every update in result { update.event is :renamed(_) and update.changes.is_empty() }
+  }
+
+  // No file is reported as new while one that had its name or its contents is reported as deleted.
+  claim every created in result {
+    every deleted in result {
+      if created.event is :created and deleted.event is :deleted {
+        created.name != deleted.name
+          and snapshot.get(created.name)?.contents
+            != files_of(old @by_name).get(deleted.name)?.contents
+      }
+    }
+  }
+
   var unclaimed = replace(edit @by_name, Map()), updates = List<Update>()
-  before = Map.of_pairs(unclaimed.map((name, known) => (copy name, copy known.file)))
+  spec known = unclaimed
+  before = files_of(unclaimed)
   earlier_names = snapshots.earlier_names(before, snapshot)
+  spec only_renamed = snapshots.is_only_renamed(before, snapshot)
   for name, file in snapshot {
+    invariant every other: Text {
+      @by_name.get(other)?.file == if _rest.has(other) { none } else { snapshot.get(other) }
+    }
+
+    invariant every other, each in unclaimed { known.has(other) and identical(known[other], each) }
+    invariant every other, old_name in earlier_names { unclaimed.has(old_name) == _rest.has(other) }
+    invariant every update in updates { update.is_right(known, @by_name) }
+    invariant every update in updates {
+      update.event is not :deleted and update.source() == earlier_names.get(update.name)
+    }
+
+    invariant every other: Text {
+      is_accounted_for(other, updates, known, @by_name, unclaimed.has(other))
+    }
+
+    invariant if only_renamed {
+      every update in updates { update.event is :renamed(_) }
+    }
+
     (current, update) = if earlier_names.get(name) is some(old_name) {
+      prove unclaimed.has(old_name)  // So the next line can't panic.
       previous = unclaimed.swap_remove(old_name) else panic("no name is given twice")
       follow(name, file, old_name, previous)
     } else {
@@ -65,15 +128,62 @@ internal fn Workflows.update(edit self, snapshot: Snapshot) -> List<Update> {
     if update is some(news) { updates.push(news) }
   }
 
+  prove every _, old_name in earlier_names { not unclaimed.has(old_name) }
+  prove every name, file in snapshot {
+    every old_name, _ in unclaimed {
+      earlier_names.has(name)
+        or (name != old_name and file.contents != before.get(old_name)?.contents)
+    }
+  }
+
+  prove if only_renamed {
+    every other, _ in known { not unclaimed.has(other) }
+  }
+
   for name, gone in unclaimed {
+    invariant every update in updates { update.is_right(known, @by_name) }
+    invariant every update in updates {
+      if update.event is :deleted {
+        unclaimed.has(update.name)
+      } else {
+        update.source() == earlier_names.get(update.name)
+      }
+    }
+
+    invariant every other: Text {
+      is_accounted_for(other, updates, known, @by_name, _rest.has(other))
+    }
+
+    invariant if only_renamed {
+      every update in updates { update.event is :renamed(_) }
+    }
+
     changes = diff.compare(gone.expansion.value, Map())
     updates.push(Update { name, event: :deleted, changes })
+  }
+
+  prove every update in updates {
+    if update.event is :created {
+      snapshot.has(update.name) and not earlier_names.has(update.name)
+    }
   }
 
   updates.sorted_by(update => (update.name, update.event is not :deleted))
 }
 
+fn files_of(workflows: ByName) -> Snapshot {
+  claim every name: Text { result.get(name) == workflows.get(name)?.file }
+
+  Map.of_pairs(workflows.map((name, known) => (copy name, copy known.file)))
+}
+
 fn begin(name: Str, file: File) -> (Workflow, Update?) {
+  claim result.0.file == file
+  claim result.1 is some(update)
+    and update.name == name
+    and update.event is :created
+    and update.describes(Map(), result.0)
+
   nothing = Frozen.of(Expansion())
   current = Workflow(file, nothing)
   (current, current.update(name, :created, diff.compare(nothing.value, current.expansion.value)))
@@ -81,6 +191,8 @@ fn begin(name: Str, file: File) -> (Workflow, Update?) {
 
 // Works out what has become of a workflow that was known as `old_name`.
 fn follow(name: Str, file: File, old_name: Str, previous: Workflow) -> (Workflow, Update?) {
+  proved require name == old_name or file.contents == previous.file.contents
+
   // While it doesn't parse, it has the jobs that it had before.
   claim if result.0.problem is not none { identical(result.0.expansion, previous.expansion) }
 
@@ -91,6 +203,17 @@ fn follow(name: Str, file: File, old_name: Str, previous: Workflow) -> (Workflow
 
   claim if file.contents == previous.file.contents and result.1 is some(update) {
     update.changes.is_empty()
+  }
+
+  claim result.0.file == file
+  claim match result.1 {
+    none => name == old_name and result.0.is_like(previous)
+    some(update) => update.name == name
+      and update.source() == old_name
+      and update.event is not :deleted
+      and update.problem == result.0.problem
+      and (update.event is :renamed(_)) == result.0.is_like(previous)
+      and (update.event is :renamed(_) or update.describes(previous.expansion.value, result.0))
   }
 
   if file.contents == previous.file.contents {
@@ -107,4 +230,64 @@ fn follow(name: Str, file: File, old_name: Str, previous: Workflow) -> (Workflow
 
 fn Workflow.update(self, name: Str, event: Event, take changes: List<diff.Change>) -> Update {
   Update { name, event, changes, problem: @problem, job_count: @job_count() }
+}
+
+// The name that the workflow had, unless it's new.
+spec fn Update.source(self) -> Text? {
+  match @event {
+    :created => none
+    :renamed(from) => from
+    :edited | :repaired | :deleted => @name
+  }
+}
+
+// The update has the exact changes from `jobs` to the workflow's, and its problem. One that has a
+// problem keeps `jobs`.
+spec fn Update.describes(self, jobs: Expansion, current: Workflow) -> Bool {
+  diff.is_exact(@changes, jobs, current.expansion.value)
+    and @problem == current.problem
+    and (current.problem is none or identical(current.expansion.value, jobs))
+}
+
+spec fn Update.is_right(self, before: ByName, after: ByName) -> Bool {
+  match @event {
+    :created => after.get(@name) is some(current) and @describes(Map(), current)
+    :deleted =>
+      before.get(@name) is some(gone) and diff.is_exact(@changes, gone.expansion.value, Map())
+    :edited | :repaired => before.get(@name) is some(previous)
+      and after.get(@name) is some(current)
+      and @describes(previous.expansion.value, current)
+    :renamed(from) => before.get(from) is some(previous)
+      and after.get(@name) is some(current)
+      and current.is_like(previous)
+      and @changes.is_empty()
+      and @problem == current.problem
+  }
+}
+
+spec fn Workflow.is_like(self, other: Workflow) -> Bool {
+  @file.contents == other.file.contents
+    and identical(@expansion, other.expansion)
+    and @problem == other.problem
+}
+
+spec fn is_unchanged(name: Text, before: ByName, after: ByName) -> Bool {
+  before.get(name) is some(previous)
+    and after.get(name) is some(current)
+    and current.is_like(previous)
+}
+
+// One update says what became of any file that had this name, and one where any that has it now
+// came from. Or else none does, and the file is unchanged. The first isn't due yet if `is_pending`.
+spec fn is_accounted_for(
+  name: Text,
+  updates: [Update],
+  before: ByName,
+  after: ByName,
+  is_pending: Bool,
+) -> Bool {
+  leaving = updates.count(update => update.source() == name)
+  arriving = updates.count(update => update.name == name and update.event is not :deleted)
+  (leaving == Int(before.has(name) and not is_pending) and arriving == Int(after.has(name)))
+    or (leaving == 0 and arriving == 0 and not is_pending and is_unchanged(name, before, after))
 }
