@@ -48,6 +48,7 @@
   change, a pause of 10 ms after reading them is enough.
 - A file that's still open for writing, or a file or subfolder that can't be read, is reported once
   and keeps its jobs. Linux only tells whether a file is open if it's your own and on a local disk,
-  so any other is read as it stands.
+  so any other is read as it stands. Such a file is followed through a rename, but a subfolder that's
+  renamed while it can't be read counts as deleted.
 - If the folder itself goes away, its workflows count as deleted, and the program waits for it.
 - Parse failures are part of the report, so they go to standard output.

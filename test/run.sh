@@ -38,6 +38,19 @@ workflow 'os: [mac, linux]' >&3
 exec 3>&-
 prints '' 'a.yml' '  - test: os=bsd'
 
+# A slow new file may get the inode that sed has just freed, and mustn't take that file's jobs.
+# The watcher is paused so that both are in one report, however slow the machine is.
+kill -STOP $watcher
+sed -i 's/linux]/linux/' ci/a.yml
+exec 3> ci/slow.yml
+kill -CONT $watcher
+prints '' 'a.yml:4: expected a comma or ] on line 4 (keeping its 2 jobs)' \
+  'slow.yml: still open for writing'
+rm ci/slow.yml
+exec 3>&-
+sed -i 's/linux/linux]/' ci/a.yml
+prints '' 'a.yml (parses again)'
+
 # Other files, links and pipes are left alone.
 workflow 'n: [1]' > ci/notes.txt
 ln -s nowhere 'ci/.#a.yml'

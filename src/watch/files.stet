@@ -1,5 +1,6 @@
 // Reads the workflow files below a folder.
 import io
+import system { FileTime }
 import ./snapshots { File, FileId, Snapshot }
 
 internal fn is_workflow_name(name: [u8]) -> Bool {
@@ -32,21 +33,24 @@ fn look_inside(top: Path, previous: Snapshot) -> Look {
 
   for entry in entries {
     if entry.stat.kind is :file and is_workflow_name(entry.name) {
-      seen.add(folder, entry, previous)
+      seen.add(folder, entry, entries, previous)
     }
   }
 
   seen
 }
 
-fn Look.add(edit self, folder: io.Folder, entry: io.Entry, previous: Snapshot) {
+fn Look.add(edit self, folder: io.Folder, entry: io.Entry, all: [io.Entry], previous: Snapshot) {
   saved = read_if_saved(folder, entry.name) catch e {
     // A file that has just gone is also a change that the watch reports.
-    if e.reason is not :missing { @keep_last(entry, previous, "can't be read: {e.reason}") }
+    if e.reason is not :missing {
+      @keep_last(entry, all, previous, "can't be read: {e.reason}")
+    }
+
     return
   }
 
-  contents = saved else return @keep_last(entry, previous, "still open for writing")
+  contents = saved else return @keep_last(entry, all, previous, "still open for writing")
   @snapshot[entry.name] = File { id: id_of(entry.stat), modified: entry.stat.modified, contents }
 }
 
@@ -55,13 +59,35 @@ fn read_if_saved(folder: io.Folder, name: Str) -> List<u8>? {
   if folder.is_open_for_writing(name) == true { none } else { folder.read(name) }
 }
 
-fn Look.keep_last(edit self, entry: io.Entry, previous: Snapshot, obstacle: Str) {
+fn Look.keep_last(edit self, entry: io.Entry, all: [io.Entry], previous: Snapshot, obstacle: Str) {
   @obstacles.push("{entry.name}: {obstacle}")
 
-  // The id comes first, since the file may have been renamed.
-  id = id_of(entry.stat)
-  last_name = previous.keys().first_where(name => previous[name].id == id) else entry.name
-  if previous.get(last_name) is some(last) { @snapshot[entry.name] = File { ..last, id } }
+  (id, modified) = (id_of(entry.stat), entry.stat.modified)
+  last = last_read(entry.name, id, modified, previous, name => all.any(each => each.name == name))
+  if last is some(file) { @snapshot[entry.name] = File { ..file, id, modified } }
+}
+
+// Returns what was last read of a file that can't be read now. Its id alone doesn't show that it
+// was renamed, since a new file may reuse the id that another gave up when it was saved.
+fn last_read(
+  name: Str,
+  id: FileId,
+  modified: FileTime,
+  previous: Snapshot,
+  exists: fn(Str) -> Bool,
+) -> File? {
+  // A name that was read before is never left with nothing, which would look like a deletion.
+  claim if previous.has(name) { result is not none }
+
+  same_id = previous.keys().filter(was => previous[was].id == id)
+  if same_id.first_where(was => previous[was].modified == modified) is some(was) {
+    return previous[was]
+  }
+
+  if previous.get(name) is some(own) { return own }
+
+  // It may have been renamed while it was being written.
+  previous[try same_id.first_where(was => not exists(was))]
 }
 
 internal fn id_of(stat: io.Stat) -> FileId { FileId { device: stat.device, inode: stat.inode } }
