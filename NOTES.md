@@ -50,5 +50,6 @@
   and keeps its jobs. Linux only tells whether a file is open if it's your own and on a local disk,
   so any other is read as it stands. Such a file is followed through a rename, but a subfolder that's
   renamed while it can't be read counts as deleted.
-- If the folder itself goes away, its workflows count as deleted, and the program waits for it.
+- If the folder itself goes away, its workflows count as deleted, and the program waits for it. If
+  it can no longer be read, they keep their jobs.
 - Parse failures are part of the report, so they go to standard output.

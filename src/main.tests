@@ -57,9 +57,25 @@ test "saves and deletions are reported, anywhere below the folder" with scenario
 test "an editor that moves the old file aside makes one save" with scenarios {
   watching(terminal => {
     rename("ci/a.yml", "ci/a.yml~")
-    _ = tasks.sleep(50ms)
+    _ = tasks.sleep(each(50ms, 90ms))
     save("ci/a.yml", workflow("os: [mac, linux, bsd]"))
     expect terminal.news() == "a.yml\n  + test: os=bsd"
+  })
+}
+
+test "a slow save isn't reported until it's closed, though each part of it parses" with scenarios {
+  watching(terminal => {
+    on_disk(() => {
+      file = io.open_to_write("ci/a.yml")
+      file.resize(0)
+      for line in workflow("os: [linux, bsd]").lines() {
+        _ = tasks.sleep(2s)
+        file.add("{line}\n")
+      }
+    })
+
+    expect terminal.news()
+      == "a.yml: still open for writing\n\na.yml\n  - test: os=mac\n  + test: os=bsd"
   })
 }
 
@@ -103,6 +119,71 @@ test "a folder that can't be read keeps its workflows" with scenarios {
     set_mode("ci/x", 0o755)
     save("ci/x/b.yml", workflow("n: [1, 2]"))
     expect terminal.news() == "x/b.yml\n  + test: n=2"
+  })
+}
+
+test "a folder that can't be read doesn't keep a file whose name only begins like it"
+    with scenarios {
+  watching(terminal => {
+    make_folder("ci/a")
+    set_mode("ci/a", 0)
+    remove("ci/a.yml")
+    expect terminal.news()
+      == "a.yml (deleted)\n  - test: os=linux\n  - test: os=mac\na: can't be read: access is denied"
+  })
+}
+
+test "a file that can't be read keeps its jobs if it's replaced and then renamed" with scenarios {
+  watching(terminal => {
+    save("ci/next", workflow("os: [linux]"))
+    set_mode("ci/next", 0)
+    rename("ci/next", "ci/a.yml")
+    expect terminal.news() == "a.yml: can't be read: access is denied"
+
+    rename("ci/a.yml", "ci/b.yml")
+    expect terminal.news() == "b.yml (renamed from a.yml)\nb.yml: can't be read: access is denied"
+
+    set_mode("ci/b.yml", 0o644)
+    expect terminal.news() == "b.yml\n  - test: os=mac"
+  })
+}
+
+test "the first look says what it can't read" with scenarios {
+  scenarios.run(main, autostart: false, files: [("ci/a.yml", workflow("n: [1]"))], () => {
+    set_mode("ci/a.yml", 0)
+    var terminal = Terminal { process: start_command("ci") }
+    expect terminal.news()
+      == "watching ci: 0 workflows, 0 jobs\na.yml: can't be read: access is denied"
+    terminal.process.signal(:kill)
+  })
+}
+
+test "the workflows keep their jobs while the folder itself can't be read" with scenarios {
+  watching(terminal => {
+    set_mode("ci", 0)
+    expect terminal.news() == "ci: can't be read: access is denied"
+
+    set_mode("ci", 0o755)
+    save("ci/a.yml", workflow("os: [linux]"))
+    expect terminal.news() == "a.yml\n  - test: os=mac"
+  })
+}
+
+test "a file in the folder's place is waited out" with scenarios {
+  watching(terminal => {
+    remove("ci")
+    save("ci", "")
+    expect terminal.news().lines() == [
+      "a.yml (deleted)",
+      "  - test: os=linux",
+      "  - test: os=mac",
+      "ci is gone: waiting for it to come back",
+    ]
+
+    remove("ci")
+    make_folder("ci")
+    save("ci/a.yml", workflow("n: [1]"))
+    expect terminal.news() == "a.yml (new)\n  + test: n=1"
   })
 }
 

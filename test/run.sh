@@ -76,3 +76,38 @@ prints '' 'c.yml (new)' '  + test: n=1'
 
 workflow 'n: [2]' > ci/c.yml
 prints '' 'c.yml' '  - test: n=1' '  + test: n=2'
+
+# A close through a name outside the folder isn't announced, so only a later look can find it.
+ln ci/c.yml elsewhere
+exec 3> elsewhere
+touch ci/c.yml
+prints '' 'c.yml: still open for writing'
+workflow 'n: [3]' >&3
+exec 3>&-
+prints '' 'c.yml' '  - test: n=2' '  + test: n=3'
+
+# By default Linux queues 16,384 events, so this save's own are dropped.
+kill -STOP $watcher
+for _ in $(seq 10000); do : > ci/one.txt; : > ci/two.txt; done
+workflow 'n: [4]' > ci/c.yml
+kill -CONT $watcher
+prints '' 'c.yml' '  - test: n=3' '  + test: n=4'
+
+# Nor does Linux announce that a folder above the watched one has been replaced.
+mkdir -p repo/ci next/ci
+workflow 'n: [1]' > repo/ci/a.yml
+workflow 'n: [2]' > next/ci/a.yml
+kill $watcher
+rm expected
+"$PROGRAM" repo/ci > out 2>&1 &
+watcher=$!
+prints 'watching repo/ci: 1 workflow, 1 job'
+
+kill -STOP $watcher
+mv repo earlier
+mv next repo
+kill -CONT $watcher
+prints '' 'a.yml' '  - test: n=1' '  + test: n=2'
+
+workflow 'n: [3]' > repo/ci/a.yml
+prints '' 'a.yml' '  - test: n=2' '  + test: n=3'

@@ -23,7 +23,12 @@ internal fn FolderWatch.wait(edit self, limit: Duration) -> Bool {
   if @follow_path() { return true }
 
   if edit @tree is some(tree) {
-    changes = next_that_matter(edit tree, limit) else return false
+    next = next_that_matter(edit tree, limit) catch io.Error { reason: :denied, .. } {
+      @tree = none  // It starts again once the folder can be read.
+      return true
+    }
+
+    changes = next else return false
     if changes.any(change => change.kind is :watch_ended) { @tree = none }
     return true
   }
