@@ -45,7 +45,8 @@
   rename onto another workflow deletes that one.
 - Symbolic links below the folder are ignored.
 - Changes are reported once the workflows have been still for 100 ms. After a second of constant
-  change, a pause of 10 ms after reading them is enough.
+  change, a pause of 10 ms after reading them is enough. Either way, a file only counts as gone once
+  it has been missing for 100 ms.
 - A file that's still open for writing, or a file or subfolder that can't be read, is reported once
   and keeps its jobs. Linux only tells whether a file is open if it's your own and on a local disk,
   so any other is read as it stands. Such a file is followed through a rename, but a subfolder that's

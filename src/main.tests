@@ -63,6 +63,37 @@ test "an editor that moves the old file aside makes one save" with scenarios {
   })
 }
 
+test "a folder that's never still isn't reported in the middle of a save" with scenarios {
+  watching(terminal => {
+    (gap, pause) = (each(0ms, 5ms, 50ms), each(37ms, 41ms, 47ms))
+    for _ in 0..60 {
+      rename("ci/a.yml", "ci/a.yml~")
+      _ = tasks.sleep(gap)
+      save("ci/a.yml", workflow("os: [mac, linux]"))
+      _ = tasks.sleep(pause)
+    }
+
+    expect terminal.news() == ""
+  })
+}
+
+test "nor is it while a subfolder is being replaced" with scenarios {
+  watching(terminal => {
+    make_folder("ci/x")
+    rename("ci/a.yml", "ci/x/a.yml")
+    expect terminal.news() == "x/a.yml (renamed from a.yml)"
+
+    for _ in 0..60 {
+      rename("ci/x", "aside")
+      _ = tasks.sleep(50ms)
+      rename("aside", "ci/x")
+      _ = tasks.sleep(20ms)
+    }
+
+    expect terminal.news() == ""
+  })
+}
+
 test "a slow save isn't reported until it's closed, though each part of it parses" with scenarios {
   watching(terminal => {
     on_disk(() => {
@@ -218,6 +249,19 @@ test "a file that keeps changing doesn't hold up the others" with scenarios {
     }
 
     expect terminal.process.stdout().ends_with("a.yml\n  - test: os=mac\n")
+  })
+}
+
+test "a file that keeps changing doesn't hold up a deletion" with scenarios {
+  watching(terminal => {
+    remove("ci/a.yml")
+    for n in 0..50 {
+      save("ci/busy.yml", "count: {n}")
+      _ = tasks.sleep(47ms)
+    }
+
+    expect terminal.process.stdout()
+      .ends_with("a.yml (deleted)\n  - test: os=linux\n  - test: os=mac\n")
   })
 }
 

@@ -8,7 +8,13 @@ import ./files
 import ./snapshots { FileId }
 
 // `id` is the folder that `tree` watches. There's no tree while there's no folder to watch.
-internal type FolderWatch { top: Path, id: FileId?, tree: TreeWatch? }
+// `changed_at` has when each path below it last changed, and the empty path stands for all of them.
+internal type FolderWatch {
+  top: Path,
+  id: FileId?,
+  tree: TreeWatch?,
+  changed_at: Map<List<u8>, MonotonicTime> = Map(),
+}
 
 internal fn FolderWatch.start(top: Path) -> FolderWatch {
   id = id_at(top)
@@ -20,7 +26,10 @@ fn id_at(top: Path) -> FileId? { io.stat(top).map(stat => files.id_of(stat)) }
 // Returns whether something that could affect a workflow happened within `limit`. The system
 // doesn't announce a new folder at the path, so that's only noticed at the start of a call.
 internal fn FolderWatch.wait(edit self, limit: Duration) -> Bool {
-  if @follow_path() { return true }
+  if @follow_path() {
+    @changed_at[""] = Clock.monotonic()
+    return true
+  }
 
   if edit @tree is some(tree) {
     next = next_that_matter(edit tree, limit) catch io.Error { reason: :denied, .. } {
@@ -29,6 +38,8 @@ internal fn FolderWatch.wait(edit self, limit: Duration) -> Bool {
     }
 
     changes = next else return false
+    now = Clock.monotonic()
+    for change in changes { @changed_at[change.name] = now }
     if changes.any(change => change.kind is :watch_ended) { @tree = none }
     return true
   }
@@ -36,6 +47,17 @@ internal fn FolderWatch.wait(edit self, limit: Duration) -> Bool {
   _ = tasks.sleep(limit)
   false
 }
+
+// Returns whether `wait` has seen a change to this file, or to a folder above it, after `time`.
+internal fn FolderWatch.has_changed(self, name: [u8], time: MonotonicTime) -> Bool {
+  @changed_at.any((path, at) => at > time and is_at_or_below(name, path))
+}
+
+fn is_at_or_below(name: [u8], path: [u8]) -> Bool {
+  path.is_empty() or (name.starts_with(path) and name.get(path.size) is none | some('/'))
+}
+
+internal fn FolderWatch.forget_changes(edit self) { @changed_at.clear() }
 
 // Moves the watch to the folder that's at the path now, and returns whether anything was done.
 fn FolderWatch.follow_path(edit self) -> Bool {

@@ -40,11 +40,17 @@ pub fn run(top: Path) {
 // Returns none if the task is canceled.
 fn settled_look(top: Path, edit watch: FolderWatch, previous: Snapshot) -> files.Look? {
   while not tasks.is_canceled() {
+    watch.forget_changes()
     give_up_at = Clock.monotonic() + max_settle_time
     while watch.wait(settle_time) and Clock.monotonic() < give_up_at {}
 
+    settled_at = Clock.monotonic() - settle_time
     look = files.look(top, previous)
-    if not watch.wait(confirm_time) { return look }
+    if watch.wait(confirm_time) { continue }
+
+    // However busy the folder is, a file that has only just gone may be about to come back.
+    missing = previous.keys().filter(name => not look.snapshot.has(name))
+    if not missing.any(name => watch.has_changed(name, settled_at)) { return look }
   }
 
   none
