@@ -30,3 +30,7 @@ test "a job is the same whatever the order of its settings" {
   expect Job([os, compiler]) != Job([os])
   expect Job([os, compiler]).text() == `compiler="gcc 13" os=linux`
 }
+
+test "a name or a value can't pass for more of a job's text" {
+  expect Job([Setting { axis: "a=1 b", value: values.scalar("c=2") }]).text() == `"a=1 b"="c=2"`
+}

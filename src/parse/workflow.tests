@@ -77,6 +77,15 @@ test "an expression stands for itself" {
   expect jobs_of("\nos: [mac]\n" + `exclude: ${{ x }}`) == [`ci: exclude="${{ x }}" os=mac`]
   expect jobs_of(`{os: [mac], include: ["${{ x }}"]}`) == [`ci: include="${{ x }}" os=mac`]
   expect jobs_of(`{os: [mac], exclude: ["${{ x }}"]}`) == [`ci: exclude="${{ x }}" os=mac`]
+  expect jobs_of(`{include: ["${{ x }}", "${{ y }}"]}`) == [`ci: include="${{ x }} ${{ y }}"`]
+  expect jobs_of("\nos: $OS") == ["5: the axis os has to be a list"]
+}
+
+test "aliases can't nest a value too deeply for the stack" {
+  var text = "a0: &a0 x\n"
+  for n in 1..=1000 { text += "a{n}: &a{n} [*a{n - 1}]\n" }
+  expect jobs_in(text + `jobs: {ci: {strategy: {matrix: {n: [[[*a1000]]]}}}}`)
+    == ["1002: this is nested too deeply"]
 }
 
 test "a matrix of the wrong shape is reported with its line" {

@@ -31,6 +31,7 @@ test "a plain scalar ends at a comment, and may go on for several lines" {
 
 test "document markers, a byte-order mark and CR LF are accepted" {
   expect parsed("\u{feff}%YAML 1.2\r\n---\r\na: 1\r\n...\r\n") == "(a=<1>)"
+  expect parsed("a: 1\rb: 2\r\nc") == "3: expected a key and a colon"
 }
 
 test "a mistake is reported with its line" {
@@ -50,6 +51,8 @@ test "quoted scalars have escapes, and may go on for several lines" {
   expect parsed(`"a b" : 'it''s # \n'`) == `(a b='it's # \n')`
   expect parsed(`"\t\"\x41\u00e9\ud83d\ude00\U0001F600"`) == "'\t\"Aé😀😀'"
   expect parsed("a: \"one \n  two\n\n  thr\\\n  ee\"") == "(a='one two\nthree')"
+  expect parsed(`"\0\a\b\n\v\f\r\e\ \/\\\N\_\L\P"`)
+    == "'\u{0}\u{7}\u{8}\n\u{b}\u{c}\r\u{1b} /\\\u{85}\u{a0}\u{2028}\u{2029}'"
   expect parsed(`a: "\q"`) == "1: this isn't a valid escape"
   expect parsed(`a: "b" c`) == "1: unexpected text after a value"
 }
@@ -90,6 +93,7 @@ test "an alias stands for what its anchor marks" {
 
 test "a mapping's own fields win over those that it merges" {
   expect parsed("- &x \{a: 1, b: 2}\n- <<: *x\n  b: 3") == "[(a=<1> b=<2>) (b=<3> a=<1>)]"
+  expect parsed(`{<<: [{a: 1}, {a: 2, b: 3, c: 4}], c: 5}`) == "(c=<5> a=<1> b=<3>)"
   expect parsed("<<: 1") == "1: only a mapping can be merged"
 }
 

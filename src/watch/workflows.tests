@@ -34,6 +34,26 @@ test "changes are grouped by workflow" {
   ]
 }
 
+// A workflow with a matrix for each name, which has one axis with these values.
+fn several(matrices: [(Str, Str)]) -> File {
+  lines = matrices.map(((name, items)) => "  {name}: \{strategy: \{matrix: \{n: [{items}]}}}\n")
+  File { ..file(""), contents: concat(["jobs:\n", lines.join("")]) }
+}
+
+test "each matrix of a workflow is reported and counted" {
+  var all = starting_with([("a", several([("build", "1, 2"), ("docs", "3"), ("lint", "4")]))])
+  expect all.see([("a", several([("pack", "1"), ("check", "4"), ("build", "2, 5")]))]) == [
+    "a",
+    "  - build: n=1",
+    "  + build: n=5",
+    "  check (renamed from lint)",
+    "  - docs: n=3",
+    "  + pack: n=1",
+  ]
+
+  expect all.see([("a", file("n: 1"))]) == ["a:4: the axis n has to be a list (keeping its 4 jobs)"]
+}
+
 test "reordering axes and values reports nothing" {
   var all = starting_with([("a", file("os: [linux, mac], n: [1, 2]"))])
   expect all.see([("a", file("n: [2, 1], os: [mac, linux]"))]).is_empty()
@@ -98,6 +118,19 @@ test "a copy is a new workflow, even if the original is edited at once" {
 test "rewriting two equal files isn't a rename, even if one gets the other's inode" {
   var all = starting_with([("a", file("n: [1]", 1)), ("b", file("n: [1]", 2))])
   expect all.see([("a", file("n: [1]", 3, time: 9)), ("b", file("n: [1]", 1, time: 9))]).is_empty()
+}
+
+test "of two equal files, the one that's gone is the one that was renamed" {
+  var all =
+    starting_with([("a", file("n: [1]", 1)), ("b", file("n: [1]", 2)), ("c", file("n: [2]", 3))])
+  later = [("a", file("n: [2]", 4)), ("c", file("n: [3]", 5)), ("d", file("n: [1]", 6))]
+  expect all.see(later)
+    == ["a", "  - ci: n=1", "  + ci: n=2", "c", "  - ci: n=2", "  + ci: n=3", "d (renamed from b)"]
+}
+
+test "a file that's saved unchanged isn't taken for an equal one that's deleted" {
+  var all = starting_with([("a", file("n: [1]", 1)), ("b", file("n: [1]", 2))])
+  expect all.see([("b", file("n: [1]", 3, time: 9))]) == ["a (deleted)", "  - ci: n=1"]
 }
 
 // Few names and contents, so that files often trade names and have the same contents.
