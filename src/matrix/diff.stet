@@ -58,13 +58,17 @@ pub fn compare(before: Expansion, after: Expansion) -> List<Change> {
   var changes = List<Change>()
   no_jobs = Set<Job>()
   for name, current in after {
-    invariant are_right(changes, before, after)
+    invariant every change in changes { change.is_right(before, after) }
+    invariant are_separate(changes)
     invariant vanished.all_distinct(was => was)
     invariant every was in vanished {
       before.has(was) and not after.has(was) and not mentions(changes, was)
     }
 
-    invariant every later, _ in _rest { not mentions(changes, later) }
+    invariant every change in changes {
+      every later, _ in _rest { not change.is_about(later) }
+    }
+
     invariant every other: Text {
       vanished.has(other) or _rest.has(other) or is_covered(other, changes, before, after)
     }
@@ -89,7 +93,8 @@ pub fn compare(before: Expansion, after: Expansion) -> List<Change> {
 
   spec earlier = changes
   for at, name in vanished {
-    invariant are_right(changes, before, after)
+    invariant every change in changes { change.is_right(before, after) }
+    invariant are_separate(changes)
     invariant every was in vanished[at..] { not mentions(changes, was) }
     invariant every other: Text {
       vanished[at..].has(other) or is_covered(other, changes, before, after)
@@ -110,14 +115,14 @@ fn Change.matrix(self) -> Text {
 }
 
 pub spec fn is_exact(changes: [Change], before: Expansion, after: Expansion) -> Bool {
-  are_right(changes, before, after)
+  (every change in changes { change.is_right(before, after) })
+    and are_separate(changes)
     and every name: Text { is_covered(name, changes, before, after) }
 }
 
-// Each change is right, and no matrix is in two of them.
-spec fn are_right(changes: [Change], before: Expansion, after: Expansion) -> Bool {
-  (every change in changes { change.is_right(before, after) })
-    and every name: Text { changes.count(change => change.is_about(name)) <= 1 }
+// No matrix is in two changes.
+spec fn are_separate(changes: [Change]) -> Bool {
+  every name: Text { changes.count(change => change.is_about(name)) <= 1 }
 }
 
 spec fn has_job(expansion: Expansion, name: Text, job: Job) -> Bool {

@@ -45,6 +45,7 @@ fn combinations(axes: [Axis]) -> List<List<Setting>> {
 
   var chosen: List<List<Setting>> = [[]]
   for at, axis in axes {
+    // `chosen` has just the ways to choose from the axes so far.
     invariant every start in chosen { chooses_from(start, axes[..at]) }
     invariant every start: List<Setting> {
       if chooses_from(start, axes[..at]) { chosen.has(start) }
@@ -58,7 +59,6 @@ fn combinations(axes: [Axis]) -> List<List<Setting>> {
     prove every longer: List<Setting> {
       if chooses_from(longer, axes[..at + 1]) { chosen.has(longer) }
     } by {
-      prove chooses_from(longer[..at], axes[..at])
       prove shorter.has(longer[..at])
       prove longer == longer[..at] + [Setting { axis: axis.name, value: longer[at].value }]
     }
@@ -110,7 +110,6 @@ fn Matrix.with_includes(self, combination: [Setting]) -> Job {
 
   // Going backward, the first entry to give a name a value is the one that wins.
   for at, include in reverse @includes {
-    invariant combination.is_prefix_of(settings)
     invariant every i in at..@includes.size {
       if extends(@includes[i], combination) {
         every each in @includes[i] { has_name(settings, each.axis) }
@@ -124,7 +123,6 @@ fn Matrix.with_includes(self, combination: [Setting]) -> Job {
     for index, setting in include {
       invariant start.is_prefix_of(settings)
       invariant every each in include[..index] { has_name(settings, each.axis) }
-      invariant every each in settings { combination.has(each) or @adds(each, combination) }
 
       if not settings.any(has => has.axis == setting.axis) { settings.push(setting) }
     }

@@ -32,6 +32,7 @@ fn matrix_of(strategy: Node) -> Matrix? {
   var axes = List<Axis>(), includes = List<Entry>(), excludes = List<Entry>()
   fields = fields_of(matrix, "matrix")
   for name, node in fields {
+    // Each key gives at most one axis, so no two have the same name, as `Matrix.new` requires.
     invariant axes.all_distinct(axis => axis.name)
     invariant every axis in axes { not _rest.has(axis.name) }
 

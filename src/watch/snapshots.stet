@@ -58,7 +58,6 @@ internal fn earlier_names(before: Snapshot, after: Snapshot) -> Map<Text, Text> 
 
   var pairing = Pairing { before, after, unpaired: after.keys(), unclaimed: before.keys() }
   for done, likeness in Likeness.all {
-    invariant identical(pairing.before, before) and identical(pairing.after, after)
     invariant if done == 0 { pairing.names.is_empty() } else { pairing.has_untouched_files() }
     invariant done <= Int(Likeness.displaced) or pairing.has_used_up(:displaced, pairing.unpaired)
     invariant done <= Int(Likeness.edited) or pairing.has_used_up(:edited, pairing.unpaired)

@@ -65,16 +65,4 @@ proof fn has_counterparts(pairing: Pairing) {
       any name in pairing.unpaired { have_same_contents(before, old_name, after, name) }
     }
   }
-
-  if pairing.is_balanced() {
-    prove every name in pairing.unpaired {
-      copies(after[name].contents, pairing.unpaired, after) > 0
-        and copies(after[name].contents, pairing.unclaimed, before) > 0
-    }
-
-    prove every old_name in pairing.unclaimed {
-      copies(before[old_name].contents, pairing.unclaimed, before) > 0
-        and copies(before[old_name].contents, pairing.unpaired, after) > 0
-    }
-  }
 }
