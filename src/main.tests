@@ -94,6 +94,21 @@ test "nor is it while a subfolder is being replaced" with scenarios {
   })
 }
 
+test "a save that begins just as the folder is read isn't taken for an empty file" with scenarios {
+  watching(terminal => {
+    save("ci/other.yml", "")
+    _ = tasks.sleep(Duration.from_ms(each(80..130)))
+    on_disk(() => {
+      file = io.open_to_write("ci/a.yml", durable: false)
+      file.resize(0)
+      _ = tasks.sleep(1s)
+      file.add(workflow("os: [mac, linux]"))
+    })
+
+    expect terminal.news() == "a.yml: still open for writing"
+  })
+}
+
 test "a slow save isn't reported until it's closed, though each part of it parses" with scenarios {
   watching(terminal => {
     on_disk(() => {
