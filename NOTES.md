@@ -10,6 +10,10 @@
   with its own past, so dropping Windows from `test` shows even while `build` still has it.
 - **Should a huge matrix be refused?** GitHub stops at 256 jobs. SPEC.md gives no limit, so there's
   none, and a matrix of many millions of jobs can use up the memory.
+- **Is it a rename if git moves a file and puts a new one in its place?** That looks the same as
+  copying the file and editing the original, which is how it's reported. `mv` isn't affected.
+- **Does a save through a hard link count?** Linux announces it under the name that was used. If
+  that isn't a workflow in the folder, the save is only found at the next change, despite rule 6.
 
 ## Rules that must always hold
 1. Reordering axes, or the values within an axis, never reports a change.
@@ -36,11 +40,11 @@
   as a failure to parse.
 - So do a key that's used twice, a key that has `?`, an anchor or a tag before it, a tag that isn't
   YAML's own, a second document, and nesting beyond 1,000 levels, which protects the stack.
-- An entry in `jobs` that gets a new name and keeps its jobs is reported as renamed.
+- An entry in `jobs` that gets a new name and keeps its jobs is reported as renamed, unless another
+  matrix had that name or takes its old one. Then each name is compared with its own past.
 - A file that's renamed and changed at the same moment is reported as deleted and new.
 - A copy counts as a rename if, at the same moment, the original is deleted or another renamed file
-  takes its name, as in a git checkout. If the original gets new contents instead, it was edited
-  and the copy is new.
+  takes its name, as in a git checkout.
 - A rename to a name that doesn't end in .yml or .yaml, or out of the folder, is a deletion. A
   rename onto another workflow deletes that one.
 - Symbolic links below the folder are ignored.
@@ -49,8 +53,8 @@
   it has been missing for 100 ms.
 - A file that's still open for writing, or a file or subfolder that can't be read, is reported once
   and keeps its jobs. Linux only tells whether a file is open if it's your own and on a local disk,
-  so any other is read as it stands. Such a file is followed through a rename, but a subfolder that's
-  renamed while it can't be read counts as deleted.
+  so any other is read as it stands. Such a file is followed through a rename, but a subfolder
+  that's renamed while it can't be read counts as deleted.
 - If the folder itself goes away, its workflows count as deleted, and the program waits for it. If
   it can no longer be read, they keep their jobs.
 - Parse failures are part of the report, so they go to standard output.

@@ -46,21 +46,44 @@ There's no limit on a matrix's size but memory, at about 2 KB a job. One with 10
 half a second.
 
 ## What's proved
-- Once a matrix has been read, the order of its axes and of their values makes no difference to its
-  jobs.
-- No job of a matrix has all the names and values of one of its exclude entries.
-- For any two sets of jobs, the added and removed lists share no job, hold only real changes, and
-  turn the first set into exactly the second.
-- Once a file has been paired with its earlier self, under any name, it keeps its jobs if it was
-  found not to parse or its contents are unchanged. If they're unchanged, no job is listed for it.
+The proofs begin with the files' contents and the matrices that the parser finds in them, and end
+with the changes that are to be printed. They don't say that the program never panics or runs out of
+memory.
+
+**Expanding a matrix**
+- Reordering its axes, their values or both makes no difference to its jobs.
+- No job has all the names and values of one of its exclude entries.
+- It has a job for each choice of one value from each axis, and for each include entry that extends
+  none of those that are kept, unless an exclude entry matches it. It has no other jobs.
+- An include entry never overwrites an axis, and the last one to give a name a value wins.
+
+**Comparing two expansions of a workflow**
+- A matrix's added and removed lists share no job, repeat none and hold only real changes. Equal
+  expansions give no changes.
+- Applying the changes, including any renamed matrices, gives exactly the new expansion.
+
+**Comparing two looks at the folder**
+- Each file that parses has the jobs of its present contents. One that doesn't has the parser's
+  problem, and the jobs of the earlier file that it's paired with.
+- A file is only paired with one that had its name or its contents, and no two are paired with the
+  same one.
+- The jobs that are listed for each file are exactly those that it gained and lost, and no file that
+  gained or lost any is left out. None are listed for a rename.
+- If files were only renamed, nothing but renames is listed. That holds whether they were moved, or
+  copied and deleted, and even if they traded names.
+- Whatever else changed, no file is listed as new while one that had its name or its contents is
+  listed as deleted.
 
 ## What's only tested
-- Reading YAML, finding its matrices, and the line of each mistake.
-- That an expansion has every job that it should and no other, by comparison with a plain model.
-- That an exclude entry also matches a value that's a mapping by only some of its fields.
-- Pairing each file and each matrix with its earlier self, which is what recognizes a rename.
-- Noticing saves, and the printed reports. Tests apply those and compare the result with the folder,
-  also while several editors save at once. The scripts in test/ use real files.
+- Reading YAML, finding its matrices, and the line of each mistake. That includes that reordering a
+  file's text only reorders what's read.
+- Which values count as equal, and which fields a mapping has for an entry to match. Both are
+  compared with a plain model.
+- Which earlier file is chosen when several would do. For example, two broken files with the same
+  contents each keep their own jobs when they're moved.
+- Noticing saves, waiting for those that are under way, and keeping what can't be read.
+- The printed reports, their order and their counts. Tests apply them and compare the result with
+  the folder, also while several editors save at once. The scripts in test/ use real files.
 
 ## The code
 | Folder | What it does |

@@ -115,6 +115,12 @@ test "a copy is a new workflow, even if the original is edited at once" {
     == ["a", "  + ci: n=2", "b (new)", "  + ci: n=1"]
 }
 
+test "a file that's moved is renamed, even if a new one takes its name at once" {
+  var all = starting_with([("a", file("n: [1]", 1))])
+  expect all.see([("a", file("n: [2]", 2)), ("b", file("n: [1]", 1))])
+    == ["a (new)", "  + ci: n=2", "b (renamed from a)"]
+}
+
 test "rewriting two equal files isn't a rename, even if one gets the other's inode" {
   var all = starting_with([("a", file("n: [1]", 1)), ("b", file("n: [1]", 2))])
   expect all.see([("a", file("n: [1]", 3, time: 9)), ("b", file("n: [1]", 1, time: 9))]).is_empty()
