@@ -81,6 +81,11 @@ test "an expression stands for itself" {
   expect jobs_of("\nos: $OS") == ["5: the axis os has to be a list"]
 }
 
+test "an expression doesn't merge the jobs of a matrix that only has include entries" {
+  expect jobs_of(`{include: [os: linux, os: mac, "${{ x }}"]}`)
+    == [`ci: include="${{ x }}"`, "ci: os=linux", "ci: os=mac"]
+}
+
 test "aliases can't nest a value too deeply for the stack" {
   var text = "a0: &a0 x\n"
   for n in 1..=1000 { text += "a{n}: &a{n} [*a{n - 1}]\n" }
