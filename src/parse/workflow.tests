@@ -150,3 +150,42 @@ test "a file has its jobs whatever the order of its axes and values, and however
   if wanted.is_empty() { wanted.extend(["ci: d=1", "ci: d=2"]) }
   expect jobs_of(fields.join("")) == wanted.keys().sorted()
 }
+
+type Few<T> = List<T> where it.size <= 3
+type Name = a | b
+type Entries = Few<(Name, Word)>
+
+table Unknown | list: Str | is_whole_list: Bool {
+  one_include | "include" | false
+  one_exclude | "exclude" | false
+  includes    | "include" | true
+  excludes    | "exclude" | true
+}
+
+test "an expression for entries is shown, and leaves the jobs that are written as they are" (
+  axis: Few<Word>?,
+  entries: [Entries; 2],
+  unknown: Unknown,
+) {
+  var without = "", with_it = ""
+  for at, list in ["include", "exclude"] {
+    items = entries[at].map(((name, word)) => "{name.name}: {word.spelling}")
+    if list == unknown.list and unknown.is_whole_list {
+      with_it += "\n{list}: " + `${{ x }}`
+      continue
+    }
+
+    extra: List<Text> = if list == unknown.list { [`"${{ x }}"`] } else { [] }
+    without += field(list, items, in_brackets: true)
+    with_it += field(list, items + extra, in_brackets: true)
+  }
+
+  axes = axis.map(words => field("a", words.map(word => word.spelling), in_brackets: true)) else ""
+  mark = " {unknown.list}=" + `"${{ x }}"`
+  jobs = jobs_of(axes + with_it)
+  expect jobs.map(job => job.replace(mark, "")).filter(job => job != "ci:").sorted()
+    == jobs_of(axes + without)
+
+  // Excluding what an include entry adds can take away every job that would show it.
+  expect jobs.any(job => job.contains(mark)) or entries[1].any(((name, _)) => name is :b)
+}
