@@ -33,8 +33,9 @@
 - A job that a matrix would make twice counts once. An axis with no values gives no combinations.
 - The order of include entries matters, since a later one overwrites what an earlier one added.
 - An exclude entry that names something that a job doesn't have doesn't match that job.
-- A `${{ … }}` in place of a strategy, a matrix, a list or an entry isn't evaluated. It's shown as
-  an axis whose one value is the expression.
+- A `${{ … }}` isn't evaluated. In place of a strategy, a matrix or an axis's list, it's shown as an
+  axis whose one value is the expression. In place of include or exclude entries, it's shown on each
+  combination, or as a job of its own if there are none.
 - An entry in `jobs` that has no matrix has no jobs here, and nor has an empty file.
 - A matrix of the wrong shape, such as an axis that isn't a list or an empty exclude entry, counts
   as a failure to parse.

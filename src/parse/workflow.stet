@@ -30,24 +30,25 @@ fn matrix_of(strategy: Node) -> Matrix? {
   if stand_in("matrix", matrix) is some(axis) { return Matrix([axis], [], []) }
 
   var axes = List<Axis>(), includes = List<Entry>(), excludes = List<Entry>()
+  var stand_ins = List<Entry>()
   fields = fields_of(matrix, "matrix")
   for name, node in fields {
     // Each key gives at most one axis, so no two have the same name, as `Matrix.new` requires.
     invariant axes.all_distinct(axis => axis.name)
     invariant every axis in axes { not _rest.has(axis.name) }
 
-    if stand_in(name, node) is some(axis) {
-      axes.push(axis)
-    } else if name == "include" {
-      includes = entries_of(node, name, edit axes)
+    if name == "include" {
+      includes = entries_of(node, name, edit stand_ins)
     } else if name == "exclude" {
-      excludes = entries_of(node, name, edit axes)
+      excludes = entries_of(node, name, edit stand_ins)
+    } else if stand_in(name, node) is some(axis) {
+      axes.push(axis)
     } else {
       axes.push(Axis(name, items_of(node, "the axis {name}").map(item => value_of(item))))
     }
   }
 
-  Matrix(axes, includes, excludes)
+  Matrix(axes, includes + stand_ins, excludes)
 }
 
 // An expression has no value until the pipeline runs. It's shown as an axis whose only value is
@@ -61,15 +62,15 @@ fn expression_in(node: Node) -> Text? {
   }
 }
 
-// Returns the entries of an include or exclude list. Those that are expressions go to `axes`, as
-// one stand-in.
-fn entries_of(list: Node, name: Str, edit axes: List<Axis>) -> List<Entry> {
+// Returns the entries of an include or exclude list. Its expressions go to `stand_ins`, as one
+// include entry. That marks each combination, or is a job of its own if there are none.
+fn entries_of(list: Node, name: Str, edit stand_ins: List<Entry>) -> List<Entry> {
   if is_null(list) { return [] }
 
-  items = items_of(list, name)
+  items: List<Node> = if expression_in(list) is none { items_of(list, name) } else { [copy list] }
   expressions = items.filter_map(expression_in)
   if not expressions.is_empty() {
-    axes.push(Axis(name, [values.scalar(expressions.join(" "))]))
+    stand_ins.push([Setting { axis: name, value: values.scalar(expressions.join(" ")) }])
   }
 
   items.filter(item => expression_in(item) is none).map(item => entry_of(item, "an {name} entry"))
