@@ -111,3 +111,28 @@ prints '' 'a.yml' '  - test: n=1' '  + test: n=2'
 
 workflow 'n: [3]' > repo/ci/a.yml
 prints '' 'a.yml' '  - test: n=2' '  + test: n=3'
+
+# watches_again FROM PATH: starts in FROM and watches repo/ci as PATH, while repo is made again.
+watches_again() {
+  kill $watcher
+  rm expected
+  workflow 'n: [1]' > repo/ci/a.yml
+  env -C "$1" "$PROGRAM" "$2" > out 2>&1 &
+  watcher=$!
+  prints "watching $2: 1 workflow, 1 job"
+
+  kill -STOP $watcher
+  rm -r repo
+  kill -CONT $watcher
+  prints '' 'a.yml (deleted)' '  - test: n=1' "$2 is gone: waiting for it to come back"
+
+  mkdir -p next/ci
+  workflow 'n: [2]' > next/ci/a.yml
+  mv next repo
+  prints '' 'a.yml (new)' '  + test: n=2'
+
+  workflow 'n: [3]' > repo/ci/a.yml
+  prints '' 'a.yml' '  - test: n=2' '  + test: n=3'
+}
+
+watches_again repo/ci .
