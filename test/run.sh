@@ -135,4 +135,22 @@ watches_again() {
   prints '' 'a.yml' '  - test: n=2' '  + test: n=3'
 }
 
+# It's found again however it's named, even from a working folder that was removed with it.
+ln -s repo/ci link
 watches_again repo/ci .
+watches_again repo/ci ../ci
+watches_again repo ci/
+watches_again . repo/ci
+watches_again . link
+watches_again repo "$PWD/repo/ci"
+
+# A link to the folder may be pointed at another one.
+kill $watcher
+rm expected
+"$PROGRAM" link > out 2>&1 &
+watcher=$!
+prints 'watching link: 1 workflow, 1 job'
+
+ln -s earlier/ci next
+mv -T next link
+prints '' 'a.yml' '  - test: n=3' '  + test: n=1'
