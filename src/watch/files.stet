@@ -11,12 +11,13 @@ internal fn is_workflow_name(name: [u8]) -> Bool {
 // has what was last read there, so that its jobs aren't taken for removed.
 internal data Look { snapshot: Snapshot = Map(), obstacles: List<Text> = [] }
 
-internal fn look(top: Path, previous: Snapshot) -> Look {
+// `shown` is what the user calls `top`.
+internal fn look(top: Path, shown: Str, previous: Snapshot) -> Look {
   look_inside(top, previous) catch e {
     if e.reason is :missing | :not_folder {
-      Look { obstacles: ["{top.display()} is gone: waiting for it to come back"] }
+      Look { obstacles: ["{shown} is gone: waiting for it to come back"] }
     } else {
-      Look { snapshot: previous, obstacles: ["{top.display()}: can't be read: {e.reason}"] }
+      Look { snapshot: previous, obstacles: ["{shown}: can't be read: {e.reason}"] }
     }
   }
 }

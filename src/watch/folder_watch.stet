@@ -2,15 +2,18 @@
 // as it may be when git switches branches.
 import file_watch { TreeWatch }
 import io
+import system
 import tasks
 import unix
 import ./files
 import ./snapshots { FileId }
 
+// `place` is where `top` last led. It still names the folder after the working folder is removed.
 // `id` is the folder that `tree` watches. There's no tree while there's no folder to watch.
 // `changed_at` has when each path below it last changed, and the empty path stands for all of them.
 internal type FolderWatch {
   top: Path,
+  internal place: Path,
   id: FileId?,
   tree: TreeWatch?,
   changed_at: Map<List<u8>, MonotonicTime> = Map(),
@@ -18,8 +21,11 @@ internal type FolderWatch {
 
 internal fn FolderWatch.start(top: Path) -> FolderWatch {
   id = id_at(top)
-  FolderWatch { top, id, tree: file_watch.watch_tree(top, []) }
+  FolderWatch { top, place: place_of(top), id, tree: file_watch.watch_tree(top, []) }
 }
+
+// The limits in package.stet still apply to this path.
+fn place_of(top: Path) -> Path { system.any_path(io.real_path(top)) }
 
 fn id_at(top: Path) -> FileId? { io.stat(top).map(stat => files.id_of(stat)) }
 
@@ -63,8 +69,12 @@ internal fn FolderWatch.forget_changes(edit self) { @changed_at.clear() }
 fn FolderWatch.follow_path(edit self) -> Bool {
   was_watching = @tree is not none
   {
-    if was_watching and id_at(@top) == @id { return false }
-    self = FolderWatch.start(@top)
+    @place = place_of(@top) catch io.Error { reason: :missing | :not_folder, .. } { @place }
+    id = id_at(@place)
+    if was_watching and id == @id { return false }
+
+    @tree = file_watch.watch_tree(@place, [])
+    @id = id
   } catch io.Error { reason: :missing | :not_folder | :denied, .. } {
     @tree = none
     return was_watching

@@ -45,7 +45,7 @@ fn settled_look(top: Path, edit watch: FolderWatch, previous: Snapshot) -> files
     while watch.wait(settle_time) and Clock.monotonic() < give_up_at {}
 
     settled_at = Clock.monotonic() - settle_time
-    look = files.look(top, previous)
+    look = files.look(watch.place, top.display(), previous)
     if watch.wait(confirm_time) { continue }
 
     // However busy the folder is, a file that has only just gone may be about to come back.
