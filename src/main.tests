@@ -1,6 +1,7 @@
 // These tests run the real main on a simulated machine.
 import file_details
 import io
+import system
 import tasks
 import server/scenarios { CommandResult, HostProcess, main_host, run_command, start_command }
 
@@ -88,6 +89,39 @@ test "nor is it while a subfolder is being replaced" with scenarios {
       _ = tasks.sleep(50ms)
       rename("aside", "ci/x")
       _ = tasks.sleep(20ms)
+    }
+
+    expect terminal.news() == ""
+  })
+}
+
+test "nor is it when the folder itself goes twice, each time for a moment" with scenarios {
+  watching(terminal => {
+    for _ in 0..2 {
+      rename("ci", "aside")
+      _ = tasks.sleep(30ms)
+      rename("aside", "ci")
+      _ = tasks.sleep(20ms)
+    }
+
+    expect terminal.news() == ""
+  })
+}
+
+// This is café.yml in Latin-1.
+fn odd_name() -> Text { system.decode_file_name(concat(["caf", [0xe9], ".yml"])) }
+
+test "nor is it when the file's name isn't UTF-8" with scenarios {
+  watching(terminal => {
+    path: Path = "ci/{odd_name()}"
+    rename("ci/a.yml", path)
+    expect terminal.news().ends_with(".yml (renamed from a.yml)")
+
+    for _ in 0..60 {
+      rename(path, "aside")
+      _ = tasks.sleep(50ms)
+      rename("aside", path)
+      _ = tasks.sleep(40ms)
     }
 
     expect terminal.news() == ""
