@@ -128,6 +128,42 @@ test "nor is it when the file's name isn't UTF-8" with scenarios {
   })
 }
 
+type Part = file | subfolder | top
+type Gap = Int where 0 <= it <= 80
+type Pause = Int where 20 <= it <= 120
+
+fn rename_at_once(from: Path, to: Path) { on_disk(() => io.rename(from, to, durable: false)) }
+
+// A folder that has gone can't be watched, so each pause is long enough for it to be found again.
+test "nothing that's missing for less than 100 ms is reported, whatever it is and however often" (
+  part: Part,
+  has_odd_names: Bool,
+  rhythm: [(Gap, Pause); 3],
+) with scenarios {
+  watching(terminal => {
+    name = if has_odd_names { odd_name() } else { "b.yml" }
+    make_folder("ci/{name}")
+    rename("ci/a.yml", "ci/{name}/{name}")
+    expect terminal.news().ends_with("(renamed from a.yml)")
+
+    path: Path = match part {
+      :file => "ci/{name}/{name}"
+      :subfolder => "ci/{name}"
+      :top => "ci"
+    }
+
+    for round in 0..18 {
+      (gap, pause) = rhythm[round % 3]
+      rename_at_once(path, "aside")
+      _ = tasks.sleep(Duration.from_ms(gap))
+      rename_at_once("aside", path)
+      _ = tasks.sleep(Duration.from_ms(pause))
+    }
+
+    expect terminal.news() == ""
+  })
+}
+
 test "a save that begins just as the folder is read isn't taken for an empty file" with scenarios {
   watching(terminal => {
     save("ci/other.yml", "")
