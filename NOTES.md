@@ -56,7 +56,7 @@
   and keeps its jobs. Linux only tells whether a file is open if it's your own and on a local disk,
   so any other is read as it stands. Such a file is followed through a rename, but a subfolder
   that's renamed while it can't be read counts as deleted.
-- If the folder itself goes away, its workflows count as deleted, and the program waits for it. If
-  it can no longer be read, they keep their jobs. While the path that was given leads nowhere, as `.`
-  does once it's removed, the folder is looked for where that path last led.
+- If the folder itself goes away, its workflows count as deleted, and the program looks for it
+  every 10 ms. While the path that was given leads nowhere, as `.` does once it's removed, it looks
+  where that path last led. If the folder can no longer be read, its workflows keep their jobs.
 - Parse failures are part of the report, so they go to standard output.

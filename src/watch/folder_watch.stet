@@ -30,27 +30,36 @@ fn place_of(top: Path) -> Path { system.any_path(io.real_path(top)) }
 fn id_at(top: Path) -> FileId? { io.stat(top).map(stat => files.id_of(stat)) }
 
 // Returns whether something that could affect a workflow happened within `limit`. The system
-// doesn't announce a new folder at the path, so that's only noticed at the start of a call.
+// doesn't announce a folder that takes the watched one's place, so that's only noticed at the start
+// of a call.
 internal fn FolderWatch.wait(edit self, limit: Duration) -> Bool {
-  if @follow_path() {
+  if @follow_path() or (@tree is none and @comes_back_within(limit)) {
     @changed_at[""] = Clock.monotonic()
     return true
   }
 
-  if edit @tree is some(tree) {
-    next = next_that_matter(edit tree, limit) catch io.Error { reason: :denied, .. } {
-      @tree = none  // It starts again once the folder can be read.
-      return true
-    }
-
-    changes = next else return false
-    now = Clock.monotonic()
-    for change in changes { @changed_at[change.name] = now }
-    if changes.any(change => change.kind is :watch_ended) { @tree = none }
+  edit tree = @tree else return false
+  next = next_that_matter(edit tree, limit) catch io.Error { reason: :denied, .. } {
+    @tree = none  // It starts again once the folder can be read.
     return true
   }
 
-  _ = tasks.sleep(limit)
+  changes = next else return false
+  now = Clock.monotonic()
+  for change in changes { @changed_at[change.name] = now }
+  if changes.any(change => change.kind is :watch_ended) { @tree = none }
+  true
+}
+
+// A missing folder is looked for this often, so that two short absences don't pass for a long one.
+const poll_time = 10ms
+
+fn FolderWatch.comes_back_within(edit self, limit: Duration) -> Bool {
+  give_up_at = Clock.monotonic() + limit
+  while Clock.monotonic() < give_up_at and tasks.sleep(poll_time) is :woke {
+    if @follow_path() { return true }
+  }
+
   false
 }
 
