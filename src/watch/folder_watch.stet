@@ -16,7 +16,7 @@ internal type FolderWatch {
   internal place: Path,
   id: FileId?,
   tree: TreeWatch?,
-  changed_at: Map<List<u8>, MonotonicTime> = Map(),
+  changed_at: Map<Text, MonotonicTime> = Map(),
 }
 
 internal fn FolderWatch.start(top: Path) -> FolderWatch {
@@ -46,7 +46,7 @@ internal fn FolderWatch.wait(edit self, limit: Duration) -> Bool {
 
   changes = next else return false
   now = Clock.monotonic()
-  for change in changes { @changed_at[change.name] = now }
+  for change in changes { @changed_at[system.decode_file_name(change.name)] = now }
   if changes.any(change => change.kind is :watch_ended) { @tree = none }
   true
 }
@@ -64,11 +64,11 @@ fn FolderWatch.comes_back_within(edit self, limit: Duration) -> Bool {
 }
 
 // Returns whether `wait` has seen a change to this file, or to a folder above it, after `time`.
-internal fn FolderWatch.has_changed(self, name: [u8], time: MonotonicTime) -> Bool {
+internal fn FolderWatch.has_changed(self, name: Str, time: MonotonicTime) -> Bool {
   @changed_at.any((path, at) => at > time and is_at_or_below(name, path))
 }
 
-fn is_at_or_below(name: [u8], path: [u8]) -> Bool {
+fn is_at_or_below(name: Str, path: Str) -> Bool {
   path.is_empty() or (name.starts_with(path) and name.get(path.size) is none | some('/'))
 }
 
