@@ -195,6 +195,25 @@ test "a slow save isn't reported until it's closed, though each part of it parse
   })
 }
 
+test "a file is followed through a rename in the middle of a slow save" with scenarios {
+  watching(terminal => {
+    on_disk(() => {
+      file = io.open_to_write("ci/a.yml")
+      file.resize(0)
+      _ = tasks.sleep(2s)
+      file.add(workflow("os: [linux]"))
+      io.rename("ci/a.yml", "ci/b.yml")
+      _ = tasks.sleep(2s)
+    })
+
+    expect terminal.news().split_text("\n\n").list() == [
+      "a.yml: still open for writing",
+      "b.yml (renamed from a.yml)\nb.yml: still open for writing",
+      "b.yml\n  - test: os=mac",
+    ]
+  })
+}
+
 test "renaming a file or its folder adds and removes nothing" with scenarios {
   watching(terminal => {
     make_folder("ci/x")

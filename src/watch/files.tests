@@ -23,7 +23,10 @@ test "a new file isn't taken for one that gave up its inode and is still there" 
   expect taken_for("c", inode: each(1, 3), time: 9, listed: "a b c") is none
 }
 
+test "nor for one that was deleted" {
+  expect taken_for("c", inode: 1, time: 9, listed: "b c") is none
+}
+
 test "a file that can't be read is followed through a rename, even onto another" {
   expect taken_for(each("b", "c"), inode: 1, time: 0, listed: each("b c", "a b c")) == "a"
-  expect taken_for("c", inode: 1, time: 9, listed: "b c") == "a"
 }
