@@ -80,6 +80,9 @@ fn last_read(
   // A name that was read before is never left with nothing, which would look like a deletion.
   claim if previous.has(name) { result is not none }
 
+  // A file that has been written since never gets the jobs of another name, whatever its id.
+  claim if result is some(file) { previous.get(name) == file or file.modified == modified }
+
   same_id = previous.keys().filter(was => previous[was].id == id)
   if same_id.first_where(was => previous[was].modified == modified) is some(was) {
     return previous[was]
