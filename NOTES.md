@@ -43,7 +43,8 @@
   YAML's own, a second document, and nesting beyond 1,000 levels, which protects the stack.
 - An entry in `jobs` that gets a new name and keeps its jobs is reported as renamed, unless another
   matrix had that name or takes its old one. Then each name is compared with its own past.
-- A file that's renamed and changed at the same moment is reported as deleted and new.
+- A file that's renamed and changed at the same moment is reported as deleted and new, even if the
+  change is only the start of a slow save.
 - A copy counts as a rename if, at the same moment, the original is deleted or another renamed file
   takes its name, as in a git checkout.
 - A rename to a name that doesn't end in .yml or .yaml, or out of the folder, is a deletion. A

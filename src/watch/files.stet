@@ -8,26 +8,31 @@ internal fn is_workflow_name(name: [u8]) -> Bool {
 }
 
 // `obstacles` has a line for each file or folder that couldn't be read just now. The snapshot then
-// has what was last read there, so that its jobs aren't taken for removed.
-internal data Look { snapshot: Snapshot = Map(), obstacles: List<Text> = [] }
+// has what was last read there, so that its jobs aren't taken for removed. `unread` has the names
+// of those files, by their ids.
+internal data Look {
+  snapshot: Snapshot = Map(),
+  obstacles: List<Text> = [],
+  unread: Map<FileId, Text> = Map(),
+}
 
 // `shown` is what the user calls `top`.
-internal fn look(top: Path, shown: Str, previous: Snapshot) -> Look {
+internal fn look(top: Path, shown: Str, previous: Look) -> Look {
   look_inside(top, previous) catch e {
     if e.reason is :missing | :not_folder {
       Look { obstacles: ["{shown} is gone: waiting for it to come back"] }
     } else {
-      Look { snapshot: previous, obstacles: ["{shown}: can't be read: {e.reason}"] }
+      Look { ..previous, obstacles: ["{shown}: can't be read: {e.reason}"] }
     }
   }
 }
 
-fn look_inside(top: Path, previous: Snapshot) -> Look {
+fn look_inside(top: Path, previous: Look) -> Look {
   folder = io.Folder.open_to_read(top)
   var seen = Look {}
   entries = folder.walk(enter: _ => true, on_failure: (below, e) => {
     seen.obstacles.push("{below}: can't be read: {e.reason}")
-    for name, file in previous {
+    for name, file in previous.snapshot {
       if name.starts_with("{below}/") { seen.snapshot[name] = file }
     }
   })
@@ -41,7 +46,7 @@ fn look_inside(top: Path, previous: Snapshot) -> Look {
   seen
 }
 
-fn Look.add(edit self, folder: io.Folder, entry: io.Entry, all: [io.Entry], previous: Snapshot) {
+fn Look.add(edit self, folder: io.Folder, entry: io.Entry, all: [io.Entry], previous: Look) {
   saved = read_if_saved(folder, entry.name) catch e {
     // A file that has just gone is also a change that the watch reports.
     if e.reason is not :missing {
@@ -60,38 +65,36 @@ fn read_if_saved(folder: io.Folder, name: Str) -> List<u8>? {
   if folder.is_open_for_writing(name) == true { none } else { folder.read(name) }
 }
 
-fn Look.keep_last(edit self, entry: io.Entry, all: [io.Entry], previous: Snapshot, obstacle: Str) {
+fn Look.keep_last(edit self, entry: io.Entry, all: [io.Entry], previous: Look, obstacle: Str) {
   @obstacles.push("{entry.name}: {obstacle}")
 
   (id, modified) = (id_of(entry.stat), entry.stat.modified)
-  last = last_read(entry.name, id, modified, previous, name => all.any(each => each.name == name))
+  @unread[id] = entry.name
+
+  last = last_read(entry.name, id, modified, previous.snapshot) else previous.in_mid_save(id, all)
   if last is some(file) { @snapshot[entry.name] = File { ..file, id, modified } }
 }
 
+// Returns what was kept of a file that was already being written, if its name isn't among `all`.
+fn Look.in_mid_save(self, id: FileId, all: [io.Entry]) -> File? {
+  name = try @unread.get(id)
+  if all.any(entry => entry.name == name) { none } else { @snapshot.get(name) }
+}
+
 // Returns what was last read of a file that can't be read now. Its id alone doesn't show that it
-// was renamed, since a new file may reuse the id that another gave up when it was saved.
-fn last_read(
-  name: Str,
-  id: FileId,
-  modified: FileTime,
-  previous: Snapshot,
-  exists: fn(Str) -> Bool,
-) -> File? {
+// was renamed, since a new file may reuse the id of one that was saved or deleted.
+fn last_read(name: Str, id: FileId, modified: FileTime, previous: Snapshot) -> File? {
   // A name that was read before is never left with nothing, which would look like a deletion.
   claim if previous.has(name) { result is not none }
 
   // A file that has been written since never gets the jobs of another name, whatever its id.
   claim if result is some(file) { previous.get(name) == file or file.modified == modified }
 
-  same_id = previous.keys().filter(was => previous[was].id == id)
-  if same_id.first_where(was => previous[was].modified == modified) is some(was) {
-    return previous[was]
+  for _, file in previous {
+    if file.id == id and file.modified == modified { return file }
   }
 
-  if previous.get(name) is some(own) { return own }
-
-  // It may have been renamed while it was being written.
-  previous[try same_id.first_where(was => not exists(was))]
+  previous.get(name)
 }
 
 internal fn id_of(stat: io.Stat) -> FileId { FileId { device: stat.device, inode: stat.inode } }

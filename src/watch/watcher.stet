@@ -3,10 +3,9 @@ pub module
 
 import printf
 import tasks
-import ./files
+import ./files { Look }
 import ./folder_watch { FolderWatch }
 import ./report
-import ./snapshots { Snapshot }
 import ./workflows { Workflows }
 
 // One save can be several steps, such as moving the old file aside and then writing the new one.
@@ -23,13 +22,13 @@ const retry_time = 1s
 pub fn run(top: Path) {
   // The watch starts before the first look, so that no change can fall between them.
   var watch = FolderWatch.start(top), all = Workflows()
-  var last = settled_look(top, edit watch, Snapshot()) else return
+  var last = settled_look(top, edit watch, Look {}) else return
   print(report.opening(top.display(), all.update(last.snapshot)) + last.obstacles)
 
   while not tasks.is_canceled() {
     if not watch.wait(retry_time) and last.obstacles.is_empty() { continue }
 
-    look = settled_look(top, edit watch, last.snapshot) else return
+    look = settled_look(top, edit watch, last) else return
     new_obstacles = look.obstacles.filter(line => not last.obstacles.has(line))
     lines = report.changes(all.update(look.snapshot)) + new_obstacles
     if not lines.is_empty() { print([""] + lines) }
@@ -38,7 +37,7 @@ pub fn run(top: Path) {
 }
 
 // Returns none if the task is canceled.
-fn settled_look(top: Path, edit watch: FolderWatch, previous: Snapshot) -> files.Look? {
+fn settled_look(top: Path, edit watch: FolderWatch, previous: Look) -> Look? {
   while not tasks.is_canceled() {
     watch.forget_changes()
     give_up_at = Clock.monotonic() + max_settle_time
@@ -49,7 +48,7 @@ fn settled_look(top: Path, edit watch: FolderWatch, previous: Snapshot) -> files
     if watch.wait(confirm_time) { continue }
 
     // However busy the folder is, a file that has only just gone may be about to come back.
-    missing = previous.keys().filter(name => not look.snapshot.has(name))
+    missing = previous.snapshot.keys().filter(name => not look.snapshot.has(name))
     if not missing.any(name => watch.has_changed(name, settled_at)) { return look }
   }
 
