@@ -257,6 +257,23 @@ test "a folder that can't be read keeps its workflows" with scenarios {
   })
 }
 
+test "a folder that can't be read keeps its workflows through a rename" with scenarios {
+  watching(terminal => {
+    make_folder("ci/x")
+    rename("ci/a.yml", "ci/x/a.yml")
+    expect terminal.news() == "x/a.yml (renamed from a.yml)"
+
+    set_mode("ci/x", 0)
+    expect terminal.news() == "x: can't be read: access is denied"
+
+    rename("ci/x", "ci/y")
+    expect terminal.news() == "y/a.yml (renamed from x/a.yml)\ny: can't be read: access is denied"
+
+    set_mode("ci/y", 0o755)
+    expect terminal.news() == ""
+  })
+}
+
 test "a folder that can't be read doesn't keep a file whose name only begins like it"
     with scenarios {
   watching(terminal => {
