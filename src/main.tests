@@ -274,6 +274,44 @@ test "a folder that can't be read keeps its workflows through a rename" with sce
   })
 }
 
+// The parts of the path ci/outer/inner/a.yml.
+type Level = Int where 0 <= it <= 2
+type Move = lock(Level) | unlock(Level) | rename(Level)
+
+fn path_to(level: Level, names: [Text]) -> Path {
+  top: Path = "ci"
+  top.inside(names[..level + 1].join("/")) else panic("the names are plain")
+}
+
+test "no locking and renaming of a file and its folders adds or removes a job" (moves: Few<Move>)
+    with scenarios {
+  watching(terminal => {
+    var names: List<Text> = ["outer", "inner", "a.yml"], is_locked = [false; 3]
+    make_folder(path_to(1, names))
+    rename("ci/a.yml", path_to(2, names))
+    _ = terminal.news()
+
+    for move in moves {
+      level = match move {
+        :lock(at) | :unlock(at) | :rename(at) => at
+      }
+
+      if is_locked[..level].has(true) { continue }  // Nobody can reach it.
+
+      path = path_to(level, names)
+      if move is :rename(_) {
+        names[level] = "new-{names[level]}"
+        rename_at_once(path, path_to(level, names))
+      } else {
+        is_locked[level] = move is :lock(_)
+        set_mode(path, if is_locked[level] { 0 } else { 0o755 })
+      }
+
+      expect not terminal.news().contains("test: ")
+    }
+  })
+}
+
 test "a folder that can't be read doesn't keep a file whose name only begins like it"
     with scenarios {
   watching(terminal => {
