@@ -54,9 +54,8 @@
   change, a pause of 10 ms after reading them is enough. Either way, a file only counts as gone once
   it has been missing for 100 ms.
 - A file that's still open for writing, or a file or subfolder that can't be read, is reported once
-  and keeps its jobs. Linux only tells whether a file is open if it's your own and on a local disk,
-  so any other is read as it stands. Such a file is followed through a rename, but a subfolder
-  that's renamed while it can't be read counts as deleted.
+  and keeps its jobs, even through a later rename. Linux only tells whether a file is open if it's
+  your own and on a local disk, so any other is read as it stands.
 - If the folder itself goes away, its workflows count as deleted, and the program looks for it
   every 10 ms. While the path that was given leads nowhere, as `.` does once it's removed, it looks
   where that path last led. If the folder can no longer be read, its workflows keep their jobs.

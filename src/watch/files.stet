@@ -9,7 +9,7 @@ internal fn is_workflow_name(name: [u8]) -> Bool {
 
 // `obstacles` has a line for each file or folder that couldn't be read just now. The snapshot then
 // has what was last read there, so that its jobs aren't taken for removed. `unread` has the names
-// of those files, by their ids.
+// of those files and folders, by their ids.
 internal data Look {
   snapshot: Snapshot = Map(),
   obstacles: List<Text> = [],
@@ -29,21 +29,34 @@ internal fn look(top: Path, shown: Str, previous: Look) -> Look {
 
 fn look_inside(top: Path, previous: Look) -> Look {
   folder = io.Folder.open_to_read(top)
-  var seen = Look {}
+  var seen = Look {}, not_entered = Set<Text>()
   entries = folder.walk(enter: _ => true, on_failure: (below, e) => {
     seen.obstacles.push("{below}: can't be read: {e.reason}")
-    for name, file in previous.snapshot {
-      if name.starts_with("{below}/") { seen.snapshot[name] = file }
-    }
+    not_entered.add(below)
   })
 
   for entry in entries {
-    if entry.stat.kind is :file and is_workflow_name(entry.name) {
+    if not_entered.has(entry.name) {
+      seen.keep_last_inside(entry, previous)
+    } else if entry.stat.kind is :file and is_workflow_name(entry.name) {
       seen.add(folder, entry, entries, previous)
     }
   }
 
   seen
+}
+
+// Keeps the files of a subfolder that can't be read. One that already couldn't may have a new name.
+fn Look.keep_last_inside(edit self, subfolder: io.Entry, previous: Look) {
+  id = id_of(subfolder.stat)
+  @unread[id] = subfolder.name
+
+  old_name = previous.unread.get(id) else subfolder.name
+  for name, file in previous.snapshot {
+    if name.strip_prefix("{old_name}/") is some(rest) {
+      @snapshot["{subfolder.name}/{rest}"] = file
+    }
+  }
 }
 
 fn Look.add(edit self, folder: io.Folder, entry: io.Entry, all: [io.Entry], previous: Look) {
