@@ -96,6 +96,13 @@ test "a checkout may give a file the name that another gives up" {
     == ["a (renamed from b)", "b (renamed from a)"]
 }
 
+test "edits that give each file the next one's old contents aren't renames" {
+  var all = starting_with([("a", file("n: [1]")), ("b", file("n: [2]")), ("c", file("n: [3]"))])
+  later = [("a", file("n: [2]", time: 9)), ("b", file("n: [3]", time: 9)), ("c", file("n: [4]"))]
+  expect all.see(later).join(";")
+    == "a;  - ci: n=1;  + ci: n=2;b;  - ci: n=2;  + ci: n=3;c;  - ci: n=3;  + ci: n=4"
+}
+
 test "a broken file takes the jobs that it kept to its new name" {
   var all = starting_with([("a", file("n: [1]"))])
   _ = all.see([("a", file("n: 1"))])
