@@ -203,3 +203,37 @@ test "no set of renames adds or removes a job, even if some are done by copying 
   expect all.update(renamed).all(each => each.event is :renamed(_) and each.changes.is_empty())
   expect all.update(repaired).all(each => each.event is :repaired and each.changes.is_empty())
 }
+
+// NOTES.md's rule: a copy is a rename if the original is deleted, or if another renamed file takes
+// its name. File n had the contents n, and now has `contents[n]` unless it's gone.
+fn is_renamed_copy(name: Int, contents: [Int?]) -> Bool {
+  var at = name
+  for _ in contents {
+    at = contents[at] else return true
+    if at >= contents.size { return false }
+  }
+
+  contents[name] != name  // They've traded names.
+}
+
+test "copies and edits at one moment are renames just when the rule says so" (
+  swaps: List<(Place, Place)>,
+  is_deleted: [Bool; 4],
+) {
+  var versions = [0, 1, 2, 3, 4, 5]
+  for (first, second) in swaps { versions.swap(first, second) }
+
+  var before = Snapshot(), after = Snapshot(), contents = List<Int?>()
+  for name in 0..4 {
+    before["{name}"] = file("n: [{name}]", name)
+    contents.push(if is_deleted[name] { none } else { versions[name] })
+    if not is_deleted[name] {
+      after["{name}"] = file("n: [{versions[name]}]", name, time: 9)
+    }
+  }
+
+  var all = Workflows()
+  _ = all.update(before)
+  expect all.update(after).filter(each => each.event is :renamed(_)).map(each => each.name)
+    == [0, 1, 2, 3].filter(n => not is_deleted[n] and is_renamed_copy(n, contents)).map(n => "{n}")
+}
