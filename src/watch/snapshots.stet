@@ -63,7 +63,7 @@ internal fn earlier_names(before: Snapshot, after: Snapshot) -> Map<Text, Text> 
     invariant done <= Int(Likeness.edited) or pairing.has_used_up(:edited, pairing.unpaired)
     invariant if is_only_renamed(before, after) { pairing.is_balanced() }
 
-    pairing.pair_by(likeness)
+    if likeness is :rewritten { pairing.pair_all_rewritten() } else { pairing.pair_by(likeness) }
   }
 
   proof has_counterparts(pairing)
@@ -147,6 +147,19 @@ fn Pairing.pair_by(edit self, likeness: Likeness) {
     proof has_counterparts(self)
     found = @unclaimed.find_where(old_name => @is_alike(likeness, @unpaired[at], old_name))
     if found is some(old_at) { @pair(at, old_at) } else { at += 1 }
+  }
+}
+
+// Once a file counts as rewritten, a copy of its old contents is no rename, and so may count too.
+fn Pairing.pair_all_rewritten(edit self) {
+  claim @continues(old self, :rewritten)
+
+  loop {
+    invariant @continues(old self, :rewritten)
+
+    left = @unpaired.size
+    @pair_by(:rewritten)
+    if @unpaired.size == left { return }
   }
 }
 
