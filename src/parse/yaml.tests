@@ -29,6 +29,10 @@ test "a plain scalar ends at a comment, and may go on for several lines" {
   expect parsed("a: one\n  two\n\n  - three\nb: 1") == "(a=<one two\n- three> b=<1>)"
 }
 
+test "a tab may follow the indentation of a scalar's next line" {
+  expect parsed("if: a &&\n  \tb") == "(if=<a && b>)"
+}
+
 test "document markers, a byte-order mark and CR LF are accepted" {
   expect parsed("\u{feff}%YAML 1.2\r\n---\r\na: 1\r\n...\r\n") == "(a=<1>)"
   expect parsed("a: 1\rb: 2\r\nc") == "3: expected a key and a colon"
