@@ -33,6 +33,26 @@ test "a tab may follow the indentation of a scalar's next line" {
   expect parsed("if: a &&\n  \tb") == "(if=<a && b>)"
 }
 
+test "after enough spaces, any blanks may come before a value, but no tab before a key or a dash" (
+  is_tab: List<Bool>,
+) {
+  blanks = " " + is_tab.map(tab => if tab { "\t" } else { " " }).join("")
+  for (start, rest) in [
+    ("", "x"),
+    ("", "'x'"),
+    ("", "[x]"),
+    ("x", "y"),
+    ("'x", "y'"),
+    ("[x,", "y]"),
+  ] {
+    expect parsed("a: {start}\n{blanks}{rest}") == parsed("a: {start} {rest}")
+  }
+
+  for line in ["b: 1", "- b"] {
+    expect (parsed("a:\n{blanks}{line}") == "2: a tab can't be used to indent") == is_tab.has(true)
+  }
+}
+
 test "document markers, a byte-order mark and CR LF are accepted" {
   expect parsed("\u{feff}%YAML 1.2\r\n---\r\na: 1\r\n...\r\n") == "(a=<1>)"
   expect parsed("a: 1\rb: 2\r\nc") == "3: expected a key and a colon"
