@@ -85,3 +85,8 @@ internal fn Cursor.indent(self) -> Int {
   if @text.bytes[@line_start..@at].has('\t') { fail @problem("a tab can't be used to indent") }
   @column()
 }
+
+// Returns whether more than `parent` spaces begin the line. A value may have tabs after those.
+internal fn Cursor.is_indented_beyond(self, parent: Int) -> Bool {
+  not @is_at_document_end() and @text.bytes.skip(@line_start, " ") - @line_start > parent
+}

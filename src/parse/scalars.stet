@@ -57,7 +57,7 @@ internal fn read_plain(edit input: Cursor, context: Context) -> Text {
     var next = input
     separator = fold_breaks(edit next)
     if ends_plain(next, context) or next.is_at_document_end() { break }
-    if context is :block(parent) and next.indent() <= parent { break }
+    if context is :block(parent) and not next.is_indented_beyond(parent) { break }
 
     input = next
     text += separator + read_plain_line(edit input, context)

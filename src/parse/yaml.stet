@@ -92,8 +92,8 @@ fn Parser.block_value(edit self, parent: Int, place: Place, has_properties: Bool
 
 // A list may be indented as far as its key, and anything else has to go further.
 fn Parser.is_inside(self, parent: Int, place: Place) -> Bool {
-  indent = @input.indent()
-  indent > parent or (indent == parent and place is :after_key and @input.is_at_mark("-"))
+  @input.is_indented_beyond(parent)
+    or (@input.indent() == parent and place is :after_key and @input.is_at_mark("-"))
 }
 
 // Moves to the next line that has a token, and returns whether it's indented by `indent`.
