@@ -19,6 +19,15 @@ pub fn Job.new(settings: [Setting]) -> Job {
   Job { settings: settings.sorted() }
 }
 
+// Two jobs are the same just when they have the same settings, in any order.
+pub proof fn identity_is_the_settings(first: [Setting], second: [Setting]) {
+  claim (Job(first) == Job(second)) == is_permutation(first, second)
+
+  if is_permutation(first, second) {
+    permutation_sorted(first.sorted(), second.sorted(), (a, b) => a < b)
+  }
+}
+
 pub fn Job.text(self) -> Text {
   @settings.map(each => "{values.quote_if_needed(each.axis)}={each.value.text}").join(" ")
 }
