@@ -154,3 +154,17 @@ prints 'watching link: 1 workflow, 1 job'
 ln -s earlier/ci next
 mv -T next link
 prints '' 'a.yml' '  - test: n=3' '  + test: n=1'
+
+rm -r earlier/ci
+prints '' 'a.yml (deleted)' '  - test: n=1' 'link is gone: waiting for it to come back'
+
+# The working folder may be renamed.
+kill $watcher
+rm expected
+env -C repo "$PROGRAM" ci > out 2>&1 &
+watcher=$!
+prints 'watching ci: 1 workflow, 1 job'
+
+mv repo renamed
+workflow 'n: [4]' > renamed/ci/a.yml
+prints '' 'a.yml' '  - test: n=3' '  + test: n=4'
