@@ -57,6 +57,7 @@
   and keeps its jobs, even through a later rename. Linux only tells whether a file is open if it's
   your own and on a local disk, so any other is read as it stands.
 - If the folder itself goes away, its workflows count as deleted, and the program looks for it
-  every 10 ms. While the path that was given leads nowhere, as `.` does once it's removed, it looks
-  where that path last led. If the folder can no longer be read, its workflows keep their jobs.
+  every 10 ms. If it can no longer be read, they keep their jobs.
+- While the path that was given leads nowhere, as `.` or a link does once it's removed, the folder
+  is looked for where it was at the start, unless the path has since led to another one.
 - Parse failures are part of the report, so they go to standard output.

@@ -1,5 +1,6 @@
 // Notices changes to the workflows at a path, even if the folder there is removed and made again,
 // as it may be when git switches branches.
+import file_details
 import file_watch { TreeWatch }
 import io
 import system
@@ -8,11 +9,13 @@ import unix
 import ./files
 import ./snapshots { FileId }
 
-// `place` is where `top` last led. It still names the folder after the working folder is removed.
+// `place` is the path in use, which is `top` unless that leads nowhere, and then `fallback`. That
+// starts as the absolute path, which still works after the working folder has been removed.
 // `id` is the folder that `tree` watches. There's no tree while there's no folder to watch.
 // `changed_at` has when each path below it last changed, and the empty path stands for all of them.
 internal type FolderWatch {
   top: Path,
+  fallback: Path,
   internal place: Path,
   id: FileId?,
   tree: TreeWatch?,
@@ -21,11 +24,14 @@ internal type FolderWatch {
 
 internal fn FolderWatch.start(top: Path) -> FolderWatch {
   id = id_at(top)
-  FolderWatch { top, place: place_of(top), id, tree: file_watch.watch_tree(top, []) }
+  fallback = system.any_path(io.real_path(top))  // The limits in package.stet still apply to it.
+  FolderWatch { top, fallback, place: top, id, tree: file_watch.watch_tree(top, []) }
 }
 
-// The limits in package.stet still apply to this path.
-fn place_of(top: Path) -> Path { system.any_path(io.real_path(top)) }
+// A working folder that has been removed can still be found as ".", but it has no links.
+fn leads_somewhere(path: Path) -> Bool {
+  file_details.metadata(path, follow: true) is some(found) and found.links > 0
+}
 
 fn id_at(top: Path) -> FileId? { io.stat(top).map(stat => files.id_of(stat)) }
 
@@ -78,12 +84,16 @@ internal fn FolderWatch.forget_changes(edit self) { @changed_at.clear() }
 fn FolderWatch.follow_path(edit self) -> Bool {
   was_watching = @tree is not none
   {
-    @place = place_of(@top) catch io.Error { reason: :missing | :not_folder, .. } { @place }
+    can_use_top = leads_somewhere(@top)
+    @place = if can_use_top { @top } else { @fallback }
     id = id_at(@place)
     if was_watching and id == @id { return false }
 
     @tree = file_watch.watch_tree(@place, [])
     @id = id
+
+    // The folder that `top` first led to is no longer the one that the user means.
+    if can_use_top and id_at(@fallback) != id { @fallback = @top }
   } catch io.Error { reason: :missing | :not_folder | :denied, .. } {
     @tree = none
     return was_watching
