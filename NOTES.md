@@ -14,6 +14,17 @@
   copying the file and editing the original, which is how it's reported. `mv` isn't affected.
 - **Does a save through a hard link count?** Linux announces it under the name that was used. If
   that isn't a workflow in the folder, the save is only found at the next change, despite rule 6.
+- **Must slow saves be waited for in other people's files, or on a network disk?** Linux doesn't
+  tell whether those are open. They're read as they stand, so a save that stalls for 100 ms shows
+  as lost jobs until it ends, despite rule 6.
+- **Will anything else be busy in the folder?** While a workflow or any subfolder changes every few
+  milliseconds, as in a build, nothing is reported until that stops.
+- **Should a rename and an edit at the same moment be one file?** They're reported as deleted and
+  new, so if the edit breaks the file, it has no jobs to keep.
+- **Which is the copy, if several files get the same contents at once?** The first by name is. The
+  report still leads to the right jobs, but may list an edited file as deleted or new.
+- **Should symbolic links be followed?** They're ignored without a word, so a workflow that's
+  replaced by a link counts as deleted.
 
 ## Rules that must always hold
 1. Reordering axes, or the values within an axis, never reports a change.
@@ -43,19 +54,16 @@
   YAML's own, a second document, and nesting beyond 1,000 levels, which protects the stack.
 - An entry in `jobs` that gets a new name and keeps its jobs is reported as renamed, unless another
   matrix had that name or takes its old one. Then each name is compared with its own past.
-- A file that's renamed and changed at the same moment is reported as deleted and new, even if the
-  change is only the start of a slow save.
+- The start of a slow save counts as an edit, if the file is renamed at the same moment.
 - A copy counts as a rename if, at the same moment, the original is deleted or another renamed file
   takes its name, as in a git checkout.
 - A rename to a name that doesn't end in .yml or .yaml, or out of the folder, is a deletion. A
   rename onto another workflow deletes that one.
-- Symbolic links below the folder are ignored.
 - Changes are reported once the workflows have been still for 100 ms. After a second of constant
   change, a pause of 10 ms after reading them is enough. Either way, a file only counts as gone once
   it has been missing for 100 ms.
 - A file that's still open for writing, or a file or subfolder that can't be read, is reported once
-  and keeps its jobs, even through a later rename. Linux only tells whether a file is open if it's
-  your own and on a local disk, so any other is read as it stands.
+  and keeps its jobs, even through a later rename.
 - If the folder itself goes away, its workflows count as deleted, and the program looks for it
   every 10 ms. If it can no longer be read, they keep their jobs.
 - While the path that was given leads nowhere, as `.` or a link does once it's removed, the folder

@@ -51,6 +51,7 @@ with the changes that are to be printed. They don't say that the program never p
 memory.
 
 **Expanding a matrix**
+- Two jobs are the same just when they have the same names and values, in any order.
 - Reordering its axes, their values or both makes no difference to its jobs.
 - No job has all the names and values of one of its exclude entries.
 - It has a job for each choice of one value from each axis, and for each include entry that extends
@@ -75,12 +76,13 @@ memory.
   listed as deleted.
 
 ## What's only tested
-- Reading YAML, finding its matrices, and the line of each mistake. That includes that reordering a
-  file's text only reorders what's read.
+- Reading YAML, finding its matrices, showing a `${{ … }}`, and the line of each mistake. That
+  includes that reordering a file's text only reorders what's read.
 - Which values count as equal, and which fields a mapping has for an entry to match. Both are
   compared with a plain model.
-- Which earlier file is chosen when several would do. For example, two broken files with the same
-  contents each keep their own jobs when they're moved.
+- Which earlier file is chosen when several would do, and so whether a copy counts as a rename if
+  the original was also edited. For example, a file that's copied and then broken at once is only
+  tested to keep its own jobs.
 - Noticing saves, waiting for those that are under way, and keeping what can't be read.
 - The printed reports, their order and their counts. Tests apply them and compare the result with
   the folder, also while several editors save at once. The scripts in test/ use real files.

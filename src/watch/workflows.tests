@@ -122,6 +122,12 @@ test "a copy is a new workflow, even if the original is edited at once" {
     == ["a", "  + ci: n=2", "b (new)", "  + ci: n=1"]
 }
 
+test "a file that's copied and broken at once keeps its jobs" {
+  var all = starting_with([("b", file("n: [1]", 1))])
+  expect all.see([("a", file("n: [1]", 2)), ("b", file("n: 1", 1, time: 9))])
+    == ["a (new)", "  + ci: n=1", "b:4: the axis n has to be a list (keeping its 1 job)"]
+}
+
 test "a file that's moved is renamed, even if a new one takes its name at once" {
   var all = starting_with([("a", file("n: [1]", 1))])
   expect all.see([("a", file("n: [2]", 2)), ("b", file("n: [1]", 1))])
