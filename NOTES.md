@@ -54,7 +54,7 @@
   YAML's own, a second document, and nesting beyond 1,000 levels, which protects the stack.
 - An entry in `jobs` that gets a new name and keeps its jobs is reported as renamed, unless another
   matrix had that name or takes its old one. Then each name is compared with its own past.
-- The start of a slow save counts as an edit, if the file is renamed at the same moment.
+- A file that's renamed just as a slow save of it begins is reported as deleted, and later as new.
 - A copy counts as a rename if, at the same moment, the original is deleted or another renamed file
   takes its name, as in a git checkout.
 - A rename to a name that doesn't end in .yml or .yaml, or out of the folder, is a deletion. A

@@ -47,6 +47,8 @@ fn combinations(axes: [Axis]) -> List<List<Setting>> {
   for at, axis in axes {
     // `chosen` has just the ways to choose from the axes so far.
     invariant every start in chosen { chooses_from(start, axes[..at]) }
+
+    // And it has every one of them.
     invariant every start: List<Setting> {
       if chooses_from(start, axes[..at]) { chosen.has(start) }
     }
