@@ -4,27 +4,10 @@
 - **May an include entry bring back what an exclude entry matches?** On GitHub it may. SPEC.md says
   that no expansion ever contains such a combination, so here the exclude wins, and GitHub can run
   a job that this program doesn't list.
-- **Which format are the pipeline files in?** SPEC.md doesn't say. Its words are those of GitHub
-  Actions, so they're read as its YAML, with a matrix at `jobs.NAME.strategy.matrix`.
-- **Are equal combinations in two matrices one job?** Here they aren't. Each matrix is compared
-  with its own past, so dropping Windows from `test` shows even while `build` still has it.
 - **Should a huge matrix be refused?** GitHub stops at 256 jobs. SPEC.md gives no limit, so there's
   none, and a matrix of many millions of jobs can use up the memory.
-- **Is it a rename if git moves a file and puts a new one in its place?** That looks the same as
-  copying the file and editing the original, which is how it's reported. `mv` isn't affected.
-- **Does a save through a hard link count?** Linux announces it under the name that was used. If
-  that isn't a workflow in the folder, the save is only found at the next change, despite rule 6.
-- **Must slow saves be waited for in other people's files, or on a network disk?** Linux doesn't
-  tell whether those are open. They're read as they stand, so a save that stalls for 100 ms shows
-  as lost jobs until it ends, despite rule 6.
 - **Will anything else be busy in the folder?** While a workflow or any subfolder changes every few
   milliseconds, as in a build, nothing is reported until that stops.
-- **Should a rename and an edit at the same moment be one file?** They're reported as deleted and
-  new, so if the edit breaks the file, it has no jobs to keep.
-- **Which is the copy, if several files get the same contents at once?** The first by name is. The
-  report still leads to the right jobs, but may list an edited file as deleted or new.
-- **Should symbolic links be followed?** They're ignored without a word, so a workflow that's
-  replaced by a link counts as deleted.
 
 ## Rules that must always hold
 1. Reordering axes, or the values within an axis, never reports a change.
@@ -34,9 +17,15 @@
 4. Renaming a file without changing its contents reports nothing added or removed.
 5. A file that fails to parse is reported with its line, and its previous expansion is kept until
    it parses again.
-6. Every save is noticed, and a save that's still under way is never reported as lost jobs.
+6. Every save is noticed, and a save that's still under way is never reported as lost jobs. This
+   doesn't cover a save through a hard link outside the folder, which is only found at the next
+   change. Nor does it cover a save that stalls for 100 ms where Linux can't tell that the file is
+   open, as in other people's files or on a network disk. Those are read as they stand.
 
 ## Other rules
+- The files are GitHub Actions YAML, with a matrix at `jobs.NAME.strategy.matrix`.
+- Each matrix is compared with its own past, so dropping Windows from `test` shows even while
+  `build` still has it.
 - Values are compared as the text that a job would see. So `18` equals `"18"`, null equals `""`,
   and an unquoted `3.10` is `3.1`. Case matters, except in `true`, `false` and `null`.
 - A value can be a list or a mapping. A mapping in an include or exclude entry only has to name
@@ -56,7 +45,13 @@
   matrix had that name or takes its old one. Then each name is compared with its own past.
 - A file that's renamed just as a slow save of it begins is reported as deleted, and later as new.
 - A copy counts as a rename if, at the same moment, the original is deleted or another renamed file
-  takes its name, as in a git checkout.
+  takes its name, as in a git checkout. If several files get the same contents at once, the first
+  by name is the rename.
+- If git moves a file and puts a new one in its place, that's a copy and an edit. `mv` isn't
+  affected.
+- A rename with an edit at the same moment is a deletion and a new file, so if the edit breaks the
+  file, it has no jobs to keep.
+- Symbolic links below the folder are ignored, so a workflow that's replaced by one is deleted.
 - A rename to a name that doesn't end in .yml or .yaml, or out of the folder, is a deletion. A
   rename onto another workflow deletes that one.
 - Changes are reported once the workflows have been still for 100 ms. After a second of constant

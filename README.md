@@ -38,9 +38,11 @@ rename the file:
 A save that changes no job prints nothing. Ctrl-C stops the program. It exits with 1 if it can't
 watch the folder, and with 2 for a wrong command line.
 
-Every .yml and .yaml file is read, at any depth. Includes and excludes work as on GitHub, with one
-difference: **an include can't bring back a job that an exclude matches.** NOTES.md has the smaller
-rules.
+Every .yml and .yaml file is read, at any depth. Symbolic links below the folder are ignored.
+NOTES.md has the smaller rules.
+
+Includes and excludes work as on GitHub, with one difference: **an include can't bring back a job
+that an exclude matches.**
 
 There's no limit on a matrix's size but memory, at about 2 KB a job. One with 100,000 jobs takes
 half a second.
