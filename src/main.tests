@@ -424,6 +424,74 @@ test "a file that keeps changing doesn't hold up a deletion" with scenarios {
   })
 }
 
+fn pause(ms: Int) { _ = tasks.sleep(Duration.from_ms(ms)) }
+fn write_at_once(path: Path, text: Str) { on_disk(() => io.save(path, text, durable: false)) }
+
+// Runs `scene` from half a second after `step` has begun to be repeated. Each step gets its number.
+fn while_repeating(step: concurrent fn(Int), scene: fn()) {
+  _ = tasks.race(
+    () => {
+      pause(500)
+      scene()
+    },
+    () => {
+      var count = 0
+      while not tasks.is_canceled() {
+        tasks.uncanceled(5s, () => step(count))
+        count += 1
+      }
+    },
+  )
+}
+
+fn make_and_remove(path: Path) {
+  on_disk(() => io.make_folders(path, durable: false))
+  pause(1)
+  on_disk(() => io.remove_tree(path, durable: false))
+  pause(1)
+}
+
+fn move_aside_and_rewrite(path: Path, text: Str) {
+  rename_at_once(path, "{path}~")
+  pause(40)
+  write_at_once(path, text)
+  pause(2)
+}
+
+test "a subfolder that keeps coming and going doesn't hold up a save or a rename" with scenarios {
+  watching(terminal => {
+    while_repeating(
+      _ => make_and_remove("ci/build/t"),
+      () => {
+        save("ci/a.yml", workflow("os: [linux, mac, bsd]"))
+        expect terminal.news() == "a.yml\n  + test: os=bsd"
+
+        rename("ci/a.yml", "ci/main.yml")
+        expect terminal.news() == "main.yml (renamed from a.yml)"
+      },
+    )
+  })
+}
+
+test "a file that keeps being moved aside keeps its jobs, and doesn't hold up a deletion"
+    with scenarios {
+  watching(terminal => {
+    save("ci/gen.yml", workflow("n: [1]"))
+    expect terminal.news() == "gen.yml (new)\n  + test: n=1"
+
+    while_repeating(
+      _ => move_aside_and_rewrite("ci/gen.yml", workflow("n: [1]")),
+      () => {
+        remove("ci/a.yml")
+        expect terminal.news() == "a.yml (deleted)\n  - test: os=linux\n  - test: os=mac"
+        expect terminal.news() == ""
+      },
+    )
+
+    expect terminal.news() == ""
+  })
+}
+
 test "a file can't send control characters to the terminal" with scenarios {
   watching(terminal => {
     save("ci/a.yml", `{"\e[2J": 1, "\e[2J": 2}`)
