@@ -492,6 +492,112 @@ test "a file that keeps being moved aside keeps its jobs, and doesn't hold up a 
   })
 }
 
+// What a script may do over and over, beside ci/a.yml. Its own workflow starts as ci/x0/gen0.yml.
+type Neighbor =
+  | makes_a_folder
+  | makes_new_folders
+  | makes_new_workflows
+  | sets_the_top_mode
+  | rewrites
+  | empties_and_rewrites
+  | moves_aside
+  | moves_its_folder_and_back
+  | renames_its_folder
+  | renames_its_file
+
+fn Neighbor.step(self, count: Int, gap: Int) {
+  own: Path = "ci/x0/gen0.yml"
+  text = workflow("n: [1]")
+  match self {
+    :makes_a_folder => make_and_remove("ci/a")
+    :makes_new_folders => make_and_remove("ci/t{count}")
+    :makes_new_workflows => {
+      write_at_once("ci/t{count}.yml", workflow("n: [2]"))
+      pause(gap)
+      on_disk(() => io.remove("ci/t{count}.yml", durable: false))
+    }
+    :sets_the_top_mode => set_mode("ci", 0o755)
+    :rewrites => write_at_once(own, text)
+    :empties_and_rewrites => {
+      write_at_once(own, "")
+      pause(gap)
+      write_at_once(own, text)
+    }
+    :moves_aside => move_aside_and_rewrite(own, text)
+    :moves_its_folder_and_back => rename_at_once("ci/x{count % 2}", "ci/x{(count + 1) % 2}")
+    :renames_its_folder => rename_at_once("ci/x{count}", "ci/x{count + 1}")
+    :renames_its_file => rename_at_once("ci/x0/gen{count}.yml", "ci/x0/gen{count + 1}.yml")
+  }
+
+  pause(gap)
+}
+
+// What the user may do to ci/a.yml, and its report in a quiet folder.
+table Act          | report: Str {
+  saves            | "a.yml\n  - test: os=mac"
+  saves_by_aside   | "a.yml\n  - test: os=mac"
+  saves_by_parts   | "a.yml\n  - test: os=mac"
+  renames          | "b.yml (renamed from a.yml)"
+  renames_twice    | "b.yml (renamed from a.yml)"
+  copies_deletes   | "b.yml (renamed from a.yml)"
+  deletes_rewrites | "b.yml (renamed from a.yml)"
+  renames_replaces | "a.yml (new)\n  + test: os=linux\nb.yml (renamed from a.yml)"
+  deletes          | "a.yml (deleted)\n  - test: os=linux\n  - test: os=mac"
+}
+
+// Most acts have two steps, with `gap` milliseconds between them.
+fn Act.perform(self, gap: Int) {
+  (first, edited) = (workflow("os: [linux, mac]"), workflow("os: [linux]"))
+  match self {
+    :saves => {}
+    :saves_by_aside => rename_at_once("ci/a.yml", "ci/a.yml~")
+    :saves_by_parts => write_at_once("ci/a.yml", "")
+    :renames | :renames_replaces => rename_at_once("ci/a.yml", "ci/b.yml")
+    :renames_twice => rename_at_once("ci/a.yml", "ci/c.yml")
+    :copies_deletes => write_at_once("ci/b.yml", first)
+    :deletes_rewrites | :deletes => remove("ci/a.yml")
+  }
+
+  pause(gap)
+  match self {
+    :saves | :saves_by_aside | :saves_by_parts | :renames_replaces =>
+      write_at_once("ci/a.yml", edited)
+    :renames_twice => rename_at_once("ci/c.yml", "ci/b.yml")
+    :copies_deletes => remove("ci/a.yml")
+    :deletes_rewrites => write_at_once("ci/b.yml", first)
+    :renames | :deletes => {}
+  }
+}
+
+type Beat = Int where 2 <= it <= 40
+type Delay = Int where 0 <= it <= 700
+
+test "whatever a neighbor keeps doing, a change gets its usual report within two seconds" (
+  neighbor: Neighbor,
+  beat: Beat,
+  act: Act,
+  delay: Delay,
+  gap: Gap,
+) with scenarios {
+  watching(terminal => {
+    make_folder("ci/x0")
+    save("ci/x0/gen0.yml", workflow("n: [1]"))
+    expect terminal.news() == "x0/gen0.yml (new)\n  + test: n=1"
+
+    while_repeating(
+      count => neighbor.step(count, beat),
+      () => {
+        pause(delay)
+        act.perform(gap)
+        expect terminal.news() == act.report
+      },
+    )
+
+    // The neighbor's own workflow has kept its jobs, and may now have another name.
+    expect terminal.news().lines().all(line => line.ends_with(".yml (renamed from x0/gen0.yml)"))
+  })
+}
+
 test "a file can't send control characters to the terminal" with scenarios {
   watching(terminal => {
     save("ci/a.yml", `{"\e[2J": 1, "\e[2J": 2}`)
