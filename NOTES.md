@@ -6,8 +6,6 @@
   a job that this program doesn't list.
 - **Should a huge matrix be refused?** GitHub stops at 256 jobs. SPEC.md gives no limit, so there's
   none, and a matrix of many millions of jobs can use up the memory.
-- **Will anything else be busy in the folder?** While a workflow or any subfolder changes every few
-  milliseconds, as in a build, nothing is reported until that stops.
 
 ## Rules that must always hold
 1. Reordering axes, or the values within an axis, never reports a change.
@@ -21,6 +19,8 @@
    doesn't cover a save through a hard link outside the folder, which is only found at the next
    change. Nor does it cover a save that stalls for 100 ms where Linux can't tell that the file is
    open, as in other people's files or on a network disk. Those are read as they stand.
+7. A finished save, rename or deletion of a small workflow is reported within two seconds, however
+   busy other files and subfolders are.
 
 ## Other rules
 - The files are GitHub Actions YAML, with a matrix at `jobs.NAME.strategy.matrix`.
@@ -55,8 +55,10 @@
 - A rename to a name that doesn't end in .yml or .yaml, or out of the folder, is a deletion. A
   rename onto another workflow deletes that one.
 - Changes are reported once the workflows have been still for 100 ms. After a second of constant
-  change, a pause of 10 ms after reading them is enough. Either way, a file only counts as gone once
-  it has been missing for 100 ms.
+  change, those that have themselves been still for 100 ms are reported, and the rest wait.
+- A workflow that's never still, or whose subfolder keeps moving, keeps its jobs and its old name
+  until it settles. If it's like that from the start, it's left out of the opening, and is new later.
+- A rename doesn't wait if another file takes the old name, and only one of the two is never still.
 - A file that's still open for writing, or a file or subfolder that can't be read, is reported once
   and keeps its jobs, even through a later rename.
 - If the folder itself goes away, its workflows count as deleted, and the program looks for it

@@ -598,6 +598,155 @@ test "whatever a neighbor keeps doing, a change gets its usual report within two
   })
 }
 
+// The folder is first read half a second into the scene.
+test "a change isn't split in two when a busy folder is read in the middle of it" with scenarios {
+  (act, delay) = (each(Act.all), each(340, 380, 410, 460, 490, 505))
+  watching(terminal => {
+    while_repeating(
+      count => Neighbor.makes_a_folder.step(count, 3),
+      () => {
+        pause(delay)
+        act.perform(gap: 70)
+        expect terminal.news() == act.report
+      },
+    )
+  })
+}
+
+test "a file that's saved often is reported in a busy folder, however the saves fall"
+    with scenarios {
+  (period, delay) = (each(125, 170, 255), each(0, 40, 80, 120))
+  watching(terminal => {
+    while_repeating(
+      _ => make_and_remove("ci/t"),
+      () => {
+        pause(delay)
+        for count in 0..3000 / period {
+          write_at_once("ci/a.yml", workflow("n: [{count}]"))
+          pause(period)
+        }
+
+        expect terminal.process.stdout().count("a.yml") >= 2
+      },
+    )
+  })
+}
+
+test "a file that's never still is reported once it settles, even if it was just renamed"
+    with scenarios {
+  watching(terminal => {
+    rename_at_once("ci/a.yml", "ci/b.yml")
+    while_repeating(
+      _ => move_aside_and_rewrite("ci/b.yml", workflow("os: [mac, linux]")),
+      () => { expect terminal.news() == "" },
+    )
+
+    write_at_once("ci/b.yml", workflow("os: [linux, mac]"))
+    expect terminal.news() == "b.yml (renamed from a.yml)"
+  })
+}
+
+fn touch(path: Path) {
+  set_mode(path, 0o644)
+  pause(5)
+}
+
+test "a rename doesn't wait for a file that's never still at the old name" with scenarios {
+  watching(terminal => {
+    rename_at_once("ci/a.yml", "ci/b.yml")
+    write_at_once("ci/a.yml", workflow("n: [1]"))
+    while_repeating(
+      _ => touch("ci/a.yml"),
+      () => { expect terminal.news() == "b.yml (renamed from a.yml)" },
+    )
+
+    expect terminal.news() == "a.yml (new)\n  + test: n=1"
+  })
+}
+
+test "nor does a new file at the old name wait for the renamed one to be still" with scenarios {
+  watching(terminal => {
+    rename_at_once("ci/a.yml", "ci/b.yml")
+    write_at_once("ci/a.yml", workflow("n: [1]"))
+    while_repeating(
+      _ => touch("ci/b.yml"),
+      () => {
+        expect terminal.news() == "a.yml (new)\n  + test: n=1\nb.yml (renamed from a.yml)"
+      },
+    )
+
+    expect terminal.news() == ""
+  })
+}
+
+test "a copy of a file that's never still doesn't wait for it, and nor does its deletion"
+    with scenarios {
+  watching(terminal => {
+    text = workflow("os: [linux, mac]")
+    while_repeating(
+      _ => move_aside_and_rewrite("ci/a.yml", text),
+      () => {
+        pause(each(0, 300))
+        save("ci/b.yml", text)
+        expect terminal.news() == "b.yml (new)\n  + test: os=linux\n  + test: os=mac"
+
+        remove("ci/b.yml")
+        expect terminal.news() == "b.yml (deleted)\n  - test: os=linux\n  - test: os=mac"
+      },
+    )
+  })
+}
+
+test "a folder that can't be read keeps its workflows while it keeps moving" with scenarios {
+  watching(terminal => {
+    make_folder("ci/x0")
+    rename("ci/a.yml", "ci/x0/a.yml")
+    _ = terminal.news()
+    set_mode("ci/x0", 0)
+    expect terminal.news() == "x0: can't be read: access is denied"
+
+    for count in 0..500 { Neighbor.renames_its_folder.step(count, 5) }
+    expect terminal.news()
+      == "x500/a.yml (renamed from x0/a.yml)\nx500: can't be read: access is denied"
+  })
+}
+
+test "a slow save that never pauses is still reported as open, and followed through a rename"
+    with scenarios {
+  watching(terminal => {
+    on_disk(() => {
+      file = io.open_to_write("ci/a.yml")
+      file.resize(0)
+      for count in 0..200 {
+        if count == 100 { io.rename("ci/a.yml", "ci/b.yml") }
+        file.add("# a comment\n")
+        pause(30)
+      }
+
+      file.add(workflow("os: [linux]"))
+    })
+
+    expect terminal.news().split_text("\n\n").list() == [
+      "a.yml: still open for writing",
+      "b.yml (renamed from a.yml)\nb.yml: still open for writing",
+      "b.yml\n  - test: os=mac",
+    ]
+  })
+}
+
+test "a folder that's busy from the start doesn't hold up the opening" with scenarios {
+  scenarios.run(main, autostart: false, files: [("ci/a.yml", workflow("n: [1]"))], () => {
+    while_repeating(
+      _ => make_and_remove("ci/t"),
+      () => {
+        var terminal = Terminal { process: start_command("ci") }
+        expect terminal.news() == "watching ci: 1 workflow, 1 job"
+        terminal.process.signal(:kill)
+      },
+    )
+  })
+}
+
 test "a file can't send control characters to the terminal" with scenarios {
   watching(terminal => {
     save("ci/a.yml", `{"\e[2J": 1, "\e[2J": 2}`)

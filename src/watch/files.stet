@@ -7,22 +7,25 @@ internal fn is_workflow_name(name: [u8]) -> Bool {
   name.ends_with(".yml") or name.ends_with(".yaml")
 }
 
-// `obstacles` has a line for each file or folder that couldn't be read just now. The snapshot then
-// has what was last read there, so that its jobs aren't taken for removed. `unread` has the names
-// of those files and folders, by their ids.
+// `obstacles` has a line for each file or folder that couldn't be read just now, by its path below
+// the top. The snapshot then has what was last read there, so that its jobs aren't taken for
+// removed. `unread` has the names of those files and folders, by their ids.
 internal data Look {
   snapshot: Snapshot = Map(),
-  obstacles: List<Text> = [],
+  obstacles: Map<Text, Text> = Map(),
   unread: Map<FileId, Text> = Map(),
 }
+
+internal fn Look.names(self) -> List<Text> { @snapshot.keys() + @obstacles.keys() }
+internal fn Look.has(self, name: Str) -> Bool { @snapshot.has(name) or @obstacles.has(name) }
 
 // `shown` is what the user calls `top`.
 internal fn look(top: Path, shown: Str, previous: Look) -> Look {
   look_inside(top, previous) catch e {
     if e.reason is :missing | :not_folder {
-      Look { obstacles: ["{shown} is gone: waiting for it to come back"] }
+      Look { obstacles: Map.of_pairs([("", "{shown} is gone: waiting for it to come back")]) }
     } else {
-      Look { ..previous, obstacles: ["{shown}: can't be read: {e.reason}"] }
+      Look { ..previous, obstacles: Map.of_pairs([("", "{shown}: can't be read: {e.reason}")]) }
     }
   }
 }
@@ -31,7 +34,7 @@ fn look_inside(top: Path, previous: Look) -> Look {
   folder = io.Folder.open_to_read(top)
   var seen = Look {}, not_entered = Set<Text>()
   entries = folder.walk(enter: _ => true, on_failure: (below, e) => {
-    seen.obstacles.push("{below}: can't be read: {e.reason}")
+    seen.obstacles[below] = "{below}: can't be read: {e.reason}"
     not_entered.add(below)
   })
 
@@ -79,7 +82,7 @@ fn read_if_saved(folder: io.Folder, name: Str) -> List<u8>? {
 }
 
 fn Look.keep_last(edit self, entry: io.Entry, all: [io.Entry], previous: Look, obstacle: Str) {
-  @obstacles.push("{entry.name}: {obstacle}")
+  @obstacles[entry.name] = "{entry.name}: {obstacle}"
 
   (id, modified) = (id_of(entry.stat), entry.stat.modified)
   @unread[id] = entry.name

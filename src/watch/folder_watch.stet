@@ -6,26 +6,30 @@ import io
 import system
 import tasks
 import unix
+import ./activity { Activity }
 import ./files
 import ./snapshots { FileId }
 
 // `place` is the path in use, which is `top` unless that leads nowhere, and then `fallback`. That
 // starts as the absolute path, which still works after the working folder has been removed.
 // `id` is the folder that `tree` watches. There's no tree while there's no folder to watch.
-// `changed_at` has when each path below it last changed, and the empty path stands for all of them.
 internal type FolderWatch {
   top: Path,
   fallback: Path,
   internal place: Path,
   id: FileId?,
   tree: TreeWatch?,
-  changed_at: Map<Text, MonotonicTime> = Map(),
+  internal activity: Activity,
 }
 
 internal fn FolderWatch.start(top: Path) -> FolderWatch {
   id = id_at(top)
   fallback = system.any_path(io.real_path(top))  // The limits in package.stet still apply to it.
-  FolderWatch { top, fallback, place: top, id, tree: file_watch.watch_tree(top, []) }
+  tree = file_watch.watch_tree(top, [])
+
+  var activity = Activity()
+  activity.touch("", Clock.monotonic())  // A save may already be under way.
+  FolderWatch { top, fallback, place: top, id, tree, activity }
 }
 
 // A working folder that has been removed can still be found as ".", but it has no links.
@@ -40,19 +44,20 @@ fn id_at(top: Path) -> FileId? { io.stat(top).map(stat => files.id_of(stat)) }
 // of a call.
 internal fn FolderWatch.wait(edit self, limit: Duration) -> Bool {
   if @follow_path() or (@tree is none and @comes_back_within(limit)) {
-    @changed_at[""] = Clock.monotonic()
+    @activity.touch("", Clock.monotonic())
     return true
   }
 
   edit tree = @tree else return false
   next = next_that_matter(edit tree, limit) catch io.Error { reason: :denied, .. } {
     @tree = none  // It starts again once the folder can be read.
+    @activity.touch("", Clock.monotonic())
     return true
   }
 
   changes = next else return false
   now = Clock.monotonic()
-  for change in changes { @changed_at[system.decode_file_name(change.name)] = now }
+  for change in changes.filter(matters) { @activity.hear(change, now) }
   if changes.any(change => change.kind is :watch_ended) { @tree = none }
   true
 }
@@ -68,17 +73,6 @@ fn FolderWatch.comes_back_within(edit self, limit: Duration) -> Bool {
 
   false
 }
-
-// Returns whether `wait` has seen a change to this file, or to a folder above it, after `time`.
-internal fn FolderWatch.has_changed(self, name: Str, time: MonotonicTime) -> Bool {
-  @changed_at.any((path, at) => at > time and is_at_or_below(name, path))
-}
-
-fn is_at_or_below(name: Str, path: Str) -> Bool {
-  path.is_empty() or (name.starts_with(path) and name.get(path.size) is none | some('/'))
-}
-
-internal fn FolderWatch.forget_changes(edit self) { @changed_at.clear() }
 
 // Moves the watch to the folder that's at the path now, and returns whether anything was done.
 fn FolderWatch.follow_path(edit self) -> Bool {

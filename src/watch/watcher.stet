@@ -3,17 +3,23 @@ pub module
 
 import printf
 import tasks
-import ./files { Look }
+import ./activity { Activity }
+import ./files
 import ./folder_watch { FolderWatch }
 import ./report
+import ./waiting { Cutoff, View }
 import ./workflows { Workflows }
 
 // One save can be several steps, such as moving the old file aside and then writing the new one.
 // So the folder is read once it has been still for `settle_time`, or after `max_settle_time` if it
-// never is. What was read only counts if nothing changes until `confirm_time` after that.
+// never is. Either way, what's read of a file only counts if that file has been still for
+// `settle_time`, and stays so until `confirm_time` after the reading.
 const settle_time = 100ms
 const max_settle_time = 1s
 const confirm_time = 10ms
+
+// For this long, a change may wait for another that looks like the rest of the same rename.
+const pairing_time = 400ms
 
 // Nothing may announce that an obstacle has gone, so the folder is read again this often till then.
 const retry_time = 1s
@@ -22,37 +28,57 @@ const retry_time = 1s
 pub fn run(top: Path) {
   // The watch starts before the first look, so that no change can fall between them.
   var watch = FolderWatch.start(top), all = Workflows()
-  var last = settled_look(top, edit watch, Look {}) else return
-  print(report.opening(top.display(), all.update(last.snapshot)) + last.obstacles)
+  var last = settled_view(top, edit watch, View {}) else return
+  print(
+    report.opening(top.display(), all.update(last.look.snapshot)) + last.look.obstacles.values()
+  )
 
   while not tasks.is_canceled() {
-    if not watch.wait(retry_time) and last.obstacles.is_empty() { continue }
+    if last.is_complete and not watch.wait(retry_time) and last.look.obstacles.is_empty() {
+      continue
+    }
 
-    look = settled_look(top, edit watch, last) else return
-    new_obstacles = look.obstacles.filter(line => not last.obstacles.has(line))
-    lines = report.changes(all.update(look.snapshot)) + new_obstacles
+    view = settled_view(top, edit watch, last) else return
+    new_obstacles =
+      view.look.obstacles.filter((path, line) => last.look.obstacles.get(path) != line)
+    lines = report.changes(all.update(view.look.snapshot)) + new_obstacles.values()
     if not lines.is_empty() { print([""] + lines) }
-    last = look
+    last = view
   }
 }
 
 // Returns none if the task is canceled.
-fn settled_look(top: Path, edit watch: FolderWatch, previous: Look) -> Look? {
+fn settled_view(top: Path, edit watch: FolderWatch, last: View) -> View? {
+  start = Clock.monotonic()
+  listen_until(edit watch, activity => is_time_to_look(activity, start, last.busy))
+
+  now = Clock.monotonic()
+  cutoff = Cutoff { settled_at: now - settle_time, recent_at: now - pairing_time }
+  fresh = files.look(watch.place, top.display(), last.look)
+  confirmed_at = Clock.monotonic() + confirm_time
+  listen_until(edit watch, _ => Clock.monotonic() >= confirmed_at)
+  if tasks.is_canceled() { return none }
+
+  view = waiting.hold_back(last, fresh, watch.activity, cutoff)
+  watch.activity.forget(cutoff.recent_at)
+  view
+}
+
+fn listen_until(edit watch: FolderWatch, is_done: fn(Activity) -> Bool) {
   while not tasks.is_canceled() {
-    watch.forget_changes()
-    give_up_at = Clock.monotonic() + max_settle_time
-    while watch.wait(settle_time) and Clock.monotonic() < give_up_at {}
-
-    settled_at = Clock.monotonic() - settle_time
-    look = files.look(watch.place, top.display(), previous)
-    if watch.wait(confirm_time) { continue }
-
-    // However busy the folder is, a file that has only just gone may be about to come back.
-    missing = previous.snapshot.keys().filter(name => not look.snapshot.has(name))
-    if not missing.any(name => watch.has_changed(name, settled_at)) { return look }
+    _ = watch.wait(confirm_time)
+    if is_done(watch.activity) { return }
   }
+}
 
-  none
+// A file that was `busy` at the last look is read as soon as it has settled, or one that's saved
+// often might be caught at a bad moment every time.
+fn is_time_to_look(activity: Activity, start: MonotonicTime, busy: [Text]) -> Bool {
+  now = Clock.monotonic()
+  settled_at = now - settle_time
+  activity.heard_at <= settled_at
+    or now >= start + max_settle_time
+    or (start <= settled_at and busy.any(path => not activity.has_changed(path, settled_at)))
 }
 
 // Names and messages can hold anything that a file does, which mustn't control the terminal.

@@ -1,0 +1,86 @@
+// What the system has lately announced below the folder: which paths changed when, and what moved.
+import system
+import unix
+
+// `writing_since` is set while nothing but writes has happened to a file, not even a close.
+type Touch { at: MonotonicTime, writing_since: MonotonicTime? = none }
+
+type Departure { at: MonotonicTime, path: Text }
+type Move { from: Text, to: Text }
+
+// In `touches`, the empty path stands for the whole folder. `departures` has the first half of each
+// move by its id, until the second half comes.
+internal type Activity {
+  internal readonly heard_at: MonotonicTime = MonotonicTime.distant_past(),
+  touches: Map<Text, Touch> = Map(),
+  departures: Map<Int, Departure> = Map(),
+  moves: List<Move> = [],
+}
+
+internal fn Activity.new() -> Activity { Activity {} }
+
+internal fn Activity.touch(edit self, path: Str, now: MonotonicTime) {
+  @heard_at = now
+  @touches[path] = Touch { at: now }
+}
+
+internal fn Activity.hear(edit self, change: unix.Change, now: MonotonicTime) {
+  @heard_at = now
+  path = system.decode_file_name(change.name)
+
+  // A folder's new mode or time leaves the files in it as they were.
+  if change.is_folder and change.kind is :metadata_changed | :unreadable { return }
+
+  since = @touches.get(path)?.writing_since else now
+  @touches[path] = Touch {
+    at: now,
+    writing_since: if change.kind is :written { since } else { none },
+  }
+
+  if change.kind is :moved_away {
+    @departures[change.move_id] = Departure { at: now, path }
+  } else if change.kind is :moved_here and @departures.swap_remove(change.move_id) is some(start) {
+    @moves.push(Move { from: start.path, to: path })
+  }
+}
+
+// Returns whether this path, or a folder above it, has changed after `time`.
+internal fn Activity.has_changed(self, path: Str, time: MonotonicTime) -> Bool {
+  var part = path
+  while not (@touches.get(part) is some(touch) and touch.at > time) {
+    if part.is_empty() { return false }
+    part = folder_of(part)
+  }
+
+  true
+}
+
+// Returns whether this file was being written by `time`, and hasn't been closed or moved since.
+internal fn Activity.is_slow_save(self, path: Str, time: MonotonicTime) -> Bool {
+  @touches.get(path)?.writing_since is some(since)
+    and since <= time
+    and not @has_changed(folder_of(path), time)
+}
+
+fn folder_of(path: Str) -> Str { path[..path.find_last('/') else 0] }
+
+// Returns where the moves have taken what was at `path`.
+internal fn Activity.follow(self, path: Str) -> Text {
+  var place = copy path
+  if not @has_changed(path, MonotonicTime.distant_past()) { return place }
+
+  for move in @moves {
+    if place.strip_prefix(move.from) is some(rest) and rest.get(0) is none | some('/') {
+      place = "{move.to}{rest}"
+    }
+  }
+
+  place
+}
+
+// Forgets the moves, and whatever else happened by `time`.
+internal fn Activity.forget(edit self, time: MonotonicTime) {
+  @touches.retain((_, touch) => touch.at > time)
+  @departures.retain((_, departure) => departure.at > time)
+  @moves.clear()
+}

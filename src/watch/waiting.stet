@@ -1,0 +1,96 @@
+// Decides which workflows have to wait because they're still changing. Those stay as they were at
+// the previous look, so that the others can be reported.
+import ./activity { Activity }
+import ./files { Look }
+
+// A path is busy if it has changed after `settled_at`, and recent if it has after `recent_at`.
+internal data Cutoff { settled_at: MonotonicTime, recent_at: MonotonicTime }
+
+// `look` is the folder as it's reported. `busy` has the paths that something in it is waiting for,
+// and `moved_to` says where each waiting file or unreadable folder is by now. It's complete if
+// nothing at all was busy.
+internal data View {
+  look: Look = Look {},
+  busy: List<Text> = [],
+  moved_to: Map<Text, Text> = Map(),
+  is_complete: Bool = true,
+}
+
+// Returns `fresh`, with what `last` had in place of whatever has to wait.
+internal fn hold_back(last: View, fresh: Look, activity: Activity, cutoff: Cutoff) -> View {
+  previous = last.look
+  moved_to = Map.of(previous.names(), name => {
+    (copy name, activity.follow(last.moved_to.get(name) else name))
+  })
+
+  names = Set.of(previous.names() + fresh.names()).keys().sorted()
+  busy = Set.of(names + moved_to.values()).keys().filter(path => {
+    activity.has_changed(path, cutoff.settled_at)
+      and not (fresh.obstacles.has(path) and activity.is_slow_save(path, cutoff.settled_at))
+  })
+
+  // A file that keeps moving waits under its old name, however long ago it left that.
+  var waiting = Set.of(busy)
+  for name, place in moved_to {
+    if waiting.has(place) and not fresh.has(name) { waiting.add(name) }
+  }
+
+  recent = names.filter(name => activity.has_changed(name, cutoff.recent_at))
+  add_other_halves(edit waiting, recent, previous, fresh)
+
+  // If one of a rename's names has settled and the other hasn't, the file is at its new name.
+  var vacated = Set<Text>()
+  for name, place in moved_to {
+    if waiting.has(name) == waiting.has(place) { continue }
+    if previous.snapshot.get(name)?.contents != fresh.snapshot.get(place)?.contents { continue }
+    if waiting.has(name) { vacated.add(name) } else { waiting.swap_remove(place) }
+  }
+
+  View {
+    look: combine(names.filter(name => not vacated.has(name)), waiting, previous, fresh),
+    busy,
+    moved_to: moved_to.filter((name, place) => waiting.has(name) and waiting.has(place)),
+    is_complete: activity.heard_at <= cutoff.settled_at,
+  }
+}
+
+// A rename can be two steps, such as a copy and a deletion, and the cutoff may fall between them.
+// So a recent change also waits if it gains or loses the same contents as one that's waiting.
+fn add_other_halves(edit waiting: Set<Text>, recent: [Text], previous: Look, fresh: Look) {
+  loop {
+    in_flux = Set.of(waiting.keys().flat_map(name => changed_contents(name, previous, fresh)))
+    halves = recent.filter(name => {
+      not waiting.has(name)
+        and changed_contents(name, previous, fresh).any(each => in_flux.has(each))
+    })
+
+    if halves.is_empty() { return }
+    waiting.extend(halves)
+  }
+}
+
+// Returns the contents that a name has lost and gained.
+fn changed_contents(name: Str, previous: Look, fresh: Look) -> List<List<u8>> {
+  versions = [previous.snapshot.get(name)?.contents, fresh.snapshot.get(name)?.contents]
+  if versions[0] == versions[1] { [] } else { versions.filter_map(contents => contents) }
+}
+
+fn combine(names: [Text], waiting: Set<Text>, previous: Look, fresh: Look) -> Look {
+  var look = Look {}
+  for name in names {
+    source = if waiting.has(name) { previous } else { fresh }
+    if source.snapshot.get(name) is some(file) { look.snapshot[name] = file }
+  }
+
+  look.obstacles = fresh.obstacles.filter((name, _) => not waiting.has(name))
+  for name, line in previous.obstacles {
+    if waiting.has(name) { look.obstacles[name] = line }
+  }
+
+  look.unread = fresh.unread.filter((_, name) => not waiting.has(name))
+  for id, name in previous.unread {
+    if waiting.has(name) and not look.unread.has(id) { look.unread[id] = name }
+  }
+
+  look
+}
