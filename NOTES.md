@@ -59,6 +59,9 @@
 - A workflow that's never still, or whose subfolder keeps moving, keeps its jobs and its old name
   until it settles. If it's like that from the start, it's left out of the opening, and is new later.
 - A rename doesn't wait if another file takes the old name, and only one of the two is never still.
+- Once Linux has dropped events, and until the folder is next still, three more things wait: a file
+  that's renamed and then can't be found, one that gains or loses the contents that a waiting file
+  does, and one that's saved more often than every 200 ms.
 - A file that's still open for writing, or a file or subfolder that can't be read, is reported once
   and keeps its jobs, even through a later rename.
 - If the folder itself goes away, its workflows count as deleted, and the program looks for it

@@ -9,9 +9,11 @@ type Departure { at: MonotonicTime, path: Text }
 type Move { from: Text, to: Text }
 
 // In `touches`, the empty path stands for the whole folder. `departures` has the first half of each
-// move by its id, until the second half comes.
+// move by its id, until the second half comes. Once `has_lost_events` is set, it stays so until the
+// folder is still.
 internal type Activity {
-  internal readonly heard_at: MonotonicTime = MonotonicTime.distant_past(),
+  heard_at: MonotonicTime = MonotonicTime.distant_past(),
+  internal has_lost_events: Bool = false,
   touches: Map<Text, Touch> = Map(),
   departures: Map<Int, Departure> = Map(),
   moves: List<Move> = [],
@@ -26,11 +28,15 @@ internal fn Activity.touch(edit self, path: Str, now: MonotonicTime) {
 
 internal fn Activity.hear(edit self, change: unix.Change, now: MonotonicTime) {
   @heard_at = now
-  path = system.decode_file_name(change.name)
+  if change.kind is :events_lost {
+    @has_lost_events = true
+    return
+  }
 
   // A folder's new mode or time leaves the files in it as they were.
   if change.is_folder and change.kind is :metadata_changed | :unreadable { return }
 
+  path = system.decode_file_name(change.name)
   since = @touches.get(path)?.writing_since else now
   @touches[path] = Touch {
     at: now,
@@ -43,6 +49,8 @@ internal fn Activity.hear(edit self, change: unix.Change, now: MonotonicTime) {
     @moves.push(Move { from: start.path, to: path })
   }
 }
+
+internal fn Activity.is_still_since(self, time: MonotonicTime) -> Bool { @heard_at <= time }
 
 // Returns whether this path, or a folder above it, has changed after `time`.
 internal fn Activity.has_changed(self, path: Str, time: MonotonicTime) -> Bool {

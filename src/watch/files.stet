@@ -113,4 +113,23 @@ fn last_read(name: Str, id: FileId, modified: FileTime, previous: Snapshot) -> F
   previous.get(name)
 }
 
+// Returns those of `names` that aren't as `snapshot` has them just now, without reading any.
+internal fn unlike(top: Path, names: [Text], snapshot: Snapshot) -> List<Text> {
+  folder = io.Folder.open_to_read(top) catch _ { return names }
+  names.filter(name => {
+    stat = folder.stat(name) catch e {
+      if e.reason is not :link { return true }
+      none
+    }
+
+    found = if stat is some(file) and file.kind is :file {
+      (id_of(file), file.modified)
+    } else {
+      none
+    }
+
+    found != snapshot.get(name).map(file => (file.id, file.modified))
+  })
+}
+
 internal fn id_of(stat: io.Stat) -> FileId { FileId { device: stat.device, inode: stat.inode } }

@@ -29,13 +29,17 @@ internal fn hold_back(last: View, fresh: Look, activity: Activity, cutoff: Cutof
       and not (fresh.obstacles.has(path) and activity.is_slow_save(path, cutoff.settled_at))
   })
 
-  // A file that keeps moving waits under its old name, however long ago it left that.
+  // A file that keeps moving waits under its old name, however long ago it left that. One whose
+  // later moves may have been lost can't be told from a deleted one, so it waits too.
   var waiting = Set.of(busy)
   for name, place in moved_to {
-    if waiting.has(place) and not fresh.has(name) { waiting.add(name) }
+    if place == name or fresh.has(name) { continue }
+    is_astray = activity.has_lost_events and not fresh.has(place)
+    if is_astray or waiting.has(place) { waiting.extend([name, place]) }
   }
 
-  recent = names.filter(name => activity.has_changed(name, cutoff.recent_at))
+  recent =
+    names.filter(name => activity.has_lost_events or activity.has_changed(name, cutoff.recent_at))
   add_other_halves(edit waiting, recent, previous, fresh)
 
   // If one of a rename's names has settled and the other hasn't, the file is at its new name.
@@ -50,7 +54,7 @@ internal fn hold_back(last: View, fresh: Look, activity: Activity, cutoff: Cutof
     look: combine(names.filter(name => not vacated.has(name)), waiting, previous, fresh),
     busy,
     moved_to: moved_to.filter((name, place) => waiting.has(name) and waiting.has(place)),
-    is_complete: activity.heard_at <= cutoff.settled_at,
+    is_complete: activity.is_still_since(cutoff.settled_at),
   }
 }
 

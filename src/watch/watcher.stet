@@ -7,6 +7,7 @@ import ./activity { Activity }
 import ./files
 import ./folder_watch { FolderWatch }
 import ./report
+import ./snapshots { Snapshot }
 import ./waiting { Cutoff, View }
 import ./workflows { Workflows }
 
@@ -29,9 +30,8 @@ pub fn run(top: Path) {
   // The watch starts before the first look, so that no change can fall between them.
   var watch = FolderWatch.start(top), all = Workflows()
   var last = settled_view(top, edit watch, View {}) else return
-  print(
-    report.opening(top.display(), all.update(last.look.snapshot)) + last.look.obstacles.values()
-  )
+  opening = report.opening(top.display(), all.update(last.look.snapshot))
+  print(opening + last.look.obstacles.values())
 
   while not tasks.is_canceled() {
     if last.is_complete and not watch.wait(retry_time) and last.look.obstacles.is_empty() {
@@ -57,11 +57,32 @@ fn settled_view(top: Path, edit watch: FolderWatch, last: View) -> View? {
   fresh = files.look(watch.place, top.display(), last.look)
   confirmed_at = Clock.monotonic() + confirm_time
   listen_until(edit watch, _ => Clock.monotonic() >= confirmed_at)
-  if tasks.is_canceled() { return none }
 
-  view = waiting.hold_back(last, fresh, watch.activity, cutoff)
+  is_still = watch.activity.is_still_since(cutoff.settled_at)
+  if is_still { watch.activity.has_lost_events = false }
+
+  var view = waiting.hold_back(last, fresh, watch.activity, cutoff)
+  if not is_still {
+    poll(watch.place, edit watch.activity, last.look.snapshot, view.look.snapshot)
+    view = waiting.hold_back(last, fresh, watch.activity, cutoff)
+  }
+
   watch.activity.forget(cutoff.recent_at)
-  view
+  if tasks.is_canceled() { none } else { view }
+}
+
+// In a busy folder events can come late, so a file that seems gone is checked on for `settle_time`.
+// So is one that has changed, if events have been lost. Any that isn't still counts as touched.
+fn poll(top: Path, edit activity: Activity, before: Snapshot, after: Snapshot) {
+  var doubtful = before.keys().filter(name => not after.has(name))
+  if activity.has_lost_events {
+    doubtful += after.keys().filter(name => before.get(name) != after.get(name))
+  }
+
+  done_at = Clock.monotonic() + settle_time
+  while not doubtful.is_empty() and Clock.monotonic() < done_at and tasks.sleep(1ms) is :woke {
+    for name in files.unlike(top, doubtful, after) { activity.touch(name, Clock.monotonic()) }
+  }
 }
 
 fn listen_until(edit watch: FolderWatch, is_done: fn(Activity) -> Bool) {
@@ -76,7 +97,7 @@ fn listen_until(edit watch: FolderWatch, is_done: fn(Activity) -> Bool) {
 fn is_time_to_look(activity: Activity, start: MonotonicTime, busy: [Text]) -> Bool {
   now = Clock.monotonic()
   settled_at = now - settle_time
-  activity.heard_at <= settled_at
+  activity.is_still_since(settled_at)
     or now >= start + max_settle_time
     or (start <= settled_at and busy.any(path => not activity.has_changed(path, settled_at)))
 }
