@@ -747,6 +747,24 @@ test "a folder that's busy from the start doesn't hold up the opening" with scen
   })
 }
 
+// An axis with these values for each of the names.
+fn axes(names: Str, values: Str = "0, 1, 2, 3, 4, 5, 6, 7, 8, 9") -> Text {
+  names.words().map(name => "{name}: [{values}]").join(", ")
+}
+
+const too_large = "a.yml:4: the matrix has more than 100,000 combinations"
+
+test "a matrix with too many combinations is refused, even if an exclude entry takes them away"
+    with scenarios {
+  watching(terminal => {
+    save(
+      "ci/a.yml",
+      workflow(axes("b c d e") + ", a: [0, 1, 2, 3, 4, 5, 6, 7, 8, 9, 10], exclude: [a: 10]"),
+    )
+    expect terminal.news() == "{too_large} (keeping its 2 jobs)"
+  })
+}
+
 test "a file can't send control characters to the terminal" with scenarios {
   watching(terminal => {
     save("ci/a.yml", `{"\e[2J": 1, "\e[2J": 2}`)
