@@ -7,6 +7,7 @@ import ./values { Value }
 // An Axis and a Matrix sort what they're given, so the order in the file is gone before any job is
 // made from them.
 pub type Axis { pub readonly name: Text, pub readonly values: List<Value> }
+  claim @values.all_distinct(value => value)
 
 Axis is Equal
 
@@ -41,6 +42,8 @@ fn combinations(axes: [Axis]) -> List<List<Setting>> {
     if is_combination(combination, axes) { result.has(combination) }
   }
 
+  claim result.size <= combination_count(axes)
+
   if axes.is_empty() { return [] }
 
   var chosen: List<List<Setting>> = [[]]
@@ -52,6 +55,9 @@ fn combinations(axes: [Axis]) -> List<List<Setting>> {
     invariant every start: List<Setting> {
       if chooses_from(start, axes[..at]) { chosen.has(start) }
     }
+
+    // It never holds more than there will be in the end.
+    invariant chosen.size == combination_count(axes[..at]) <= combination_count(axes)
 
     spec shorter = chosen
     chosen = chosen.flat_map(start => {
@@ -205,6 +211,12 @@ pub fn Matrix.expand(self) -> Set<Job> {
 
   // The excludes apply again, or an include could bring back what they match.
   Set.of(candidates.filter(job => not @is_excluded(job.settings)))
+}
+
+// The product of the axes' numbers of values.
+spec fn combination_count(axes: [Axis]) -> Int {
+  last = axes.last() else return 1
+  combination_count(axes[..axes.size - 1]) * last.values.size
 }
 
 // The settings have one value from each axis, in order.

@@ -189,3 +189,45 @@ test "an expression for entries is shown, and leaves the jobs that are written a
   // Excluding what an include entry adds can take away every job that would show it.
   expect jobs.any(job => job.contains(mark)) or entries[1].any(((name, _)) => name is :b)
 }
+
+fn problem_in(text: Str) -> Problem? {
+  _ = read_matrices(text) catch problem { return problem }
+  none
+}
+
+fn too_large(line: Int) -> Problem {
+  Problem { line, message: "the matrix has more than 100,000 combinations" }
+}
+
+// Many products of these are at the limit, or close to it.
+table Length | count: Int {
+  empty      | 0
+  one        | 1
+  two        | 2
+  ten        | 10
+  eleven     | 11
+  hundred    | 100
+  under_root | 316
+  over_root  | 317
+  thousand   | 1000
+}
+
+type Lengths = List<(Length, Bool)> where it.size <= 9
+
+test "a matrix is refused just when its axes' different values give over 100,000 combinations" (
+  axes: Lengths,
+  has_entries: Bool,
+) {
+  var text = "jobs:\n  ci:\n    strategy:\n      matrix:", product = i128(1)
+  for at, (length, has_repeats) in axes {
+    items = List.filled_by(length.count, n => if has_repeats { "{n}, '{n}'" } else { "{n}" })
+    text += "\n        a{at}: [" + items.join(", ") + "]"
+    product *= length.count
+  }
+
+  if has_entries {
+    text += "\n        exclude: [a0: 0]\n        include: [a0: new]"
+  }
+
+  expect problem_in(text) == if product > 100_000 { too_large(4) } else { none }
+}
