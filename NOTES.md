@@ -4,8 +4,6 @@
 - **May an include entry bring back what an exclude entry matches?** On GitHub it may. SPEC.md says
   that no expansion ever contains such a combination, so here the exclude wins, and GitHub can run
   a job that this program doesn't list.
-- **Should a huge matrix be refused?** GitHub stops at 256 jobs. SPEC.md gives no limit, so there's
-  none, and a matrix of many millions of jobs can use up the memory.
 
 ## Rules that must always hold
 1. Reordering axes, or the values within an axis, never reports a change.
@@ -21,6 +19,8 @@
    open, as in other people's files or on a network disk. Those are read as they stand.
 7. A finished save, rename or deletion of a small workflow is reported within two seconds, however
    busy other files and subfolders are.
+8. A matrix is refused for its size just when the numbers of different values in its axes multiply
+   to over 100,000. That's a failure to parse, at the line of its `matrix` key.
 
 ## Other rules
 - The files are GitHub Actions YAML, with a matrix at `jobs.NAME.strategy.matrix`.

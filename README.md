@@ -44,8 +44,9 @@ NOTES.md has the smaller rules.
 Includes and excludes work as on GitHub, with one difference: **an include can't bring back a job
 that an exclude matches.**
 
-There's no limit on a matrix's size but memory, at about 2 KB a job. One with 100,000 jobs takes
-half a second.
+A matrix may have up to 100,000 combinations. That's the product of the numbers of different values
+in its axes, before any include or exclude. A file with a larger one fails to parse, and keeps its
+jobs. One at the limit takes half a second, and about 2 KB a job.
 
 ## What's proved
 The proofs begin with the files' contents and the matrices that the parser finds in them, and end

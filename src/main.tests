@@ -765,6 +765,28 @@ test "a matrix with too many combinations is refused, even if an exclude entry t
   })
 }
 
+test "a runaway matrix keeps its jobs, until an empty axis leaves it none" with scenarios {
+  watching(terminal => {
+    save("ci/a.yml", workflow(axes("a b c d e f g h")))
+    expect terminal.news() == "{too_large} (keeping its 2 jobs)"
+
+    save("ci/a.yml", workflow(axes("a b c d e f g h") + ", z: []"))
+    expect terminal.news() == "a.yml (parses again)\n  - test: os=linux\n  - test: os=mac"
+  })
+}
+
+test "a value that's repeated counts once toward the limit" with scenarios {
+  watching(terminal => {
+    save("ci/a.yml", workflow(axes("a b c d e f g h", "1, 1, 1, 1, 1, 1, 1, 1, 1, 1")))
+    expect terminal.news().lines() == [
+      "a.yml",
+      "  - test: os=linux",
+      "  - test: os=mac",
+      "  + test: a=1 b=1 c=1 d=1 e=1 f=1 g=1 h=1",
+    ]
+  })
+}
+
 test "a file can't send control characters to the terminal" with scenarios {
   watching(terminal => {
     save("ci/a.yml", `{"\e[2J": 1, "\e[2J": 2}`)

@@ -35,3 +35,14 @@ test "$(grep -c '^  - test: a=7 ' out)" -eq 10000
 mv ci/small ci/moved
 wait_for_lines 11004
 test "$(grep -c '^moved/\(.*\) (renamed from small/\1)$' out)" -eq 1000
+
+# A value that's spelled twice leaves the matrix at the limit, and another takes it over.
+big_workflow a b c d e > ci/big.yml
+wait_for_lines 21006
+sed -i 's/a: \[/a: ["9", /' ci/big.yml
+sleep 1
+{ big_workflow a b c d e | sed 's/a: \[/a: [10, /'; echo '        exclude: [a: 10]'; } > next
+mv next ci/big.yml
+wait_for_lines 21008
+test "$(tail -n 1 out)" = \
+  'big.yml:4: the matrix has more than 100,000 combinations (keeping its 100,000 jobs)'

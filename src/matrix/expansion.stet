@@ -7,14 +7,21 @@ import ./values { Value }
 // An Axis and a Matrix sort what they're given, so the order in the file is gone before any job is
 // made from them.
 pub type Axis { pub readonly name: Text, pub readonly values: List<Value> }
-  claim @values.all_distinct(value => value)
 
 Axis is Equal
 
 pub fn Axis.new(name: Str, values: [Value]) -> Axis {
-  claim result.name == name and is_permutation(result.values, values)
+  claim result.name == name and result.values.all_distinct(value => value)
+  claim every value: Value { result.values.has(value) == values.has(value) }
 
-  Axis { name, values: values.sorted() }
+  var different = values.sorted()
+  spec all = different
+  prove all.sorted((a, b) => a < b)
+  different.dedup()
+  prove every i in 1..different.size { not (different[i] < different[i - 1]) }
+  prove every i in 1..different.size { different[i - 1] < different[i] }
+  prove different.strictly_sorted((a, b) => a < b)
+  Axis { name, values: different }
 }
 
 // One entry of an include list or an exclude list.
@@ -44,7 +51,7 @@ fn combinations(axes: [Axis]) -> List<List<Setting>> {
 
   claim result.size <= combination_count(axes)
 
-  if axes.is_empty() { return [] }
+  if axes.is_empty() or axes.any(axis => axis.values.is_empty()) { return [] }
 
   var chosen: List<List<Setting>> = [[]]
   for at, axis in axes {
@@ -70,6 +77,9 @@ fn combinations(axes: [Axis]) -> List<List<Setting>> {
       prove shorter.has(longer[..at])
       prove longer == longer[..at] + [Setting { axis: axis.name, value: longer[at].value }]
     }
+
+    prove chosen.size == shorter.size * axis.values.size by { size_of_extending(shorter, axis) }
+    proof count_only_grows(axes, at + 1)
   }
 
   chosen
@@ -137,6 +147,26 @@ fn Matrix.with_includes(self, combination: [Setting]) -> Job {
   }
 
   Job(settings)
+}
+
+pub const max_combinations = 100_000
+
+// Returns whether the axes have too many combinations to expand, before any include or exclude.
+pub fn Matrix.is_too_large(self) -> Bool {
+  claim result == (combination_count(@axes) > 100_000)
+
+  if @axes.any(axis => axis.values.is_empty()) { return false }
+
+  var count = 1
+  for at, axis in @axes {
+    invariant count == combination_count(@axes[..at]) <= max_combinations
+
+    proof count_only_grows(@axes, at + 1)
+    count *= axis.values.size
+    if count > max_combinations { return true }
+  }
+
+  false
 }
 
 pub fn Matrix.expand(self) -> Set<Job> {
@@ -215,8 +245,27 @@ pub fn Matrix.expand(self) -> Set<Job> {
 
 // The product of the axes' numbers of values.
 spec fn combination_count(axes: [Axis]) -> Int {
+  claim result >= 0
+  claim (result == 0) == any axis in axes { axis.values.size == 0 }
+
   last = axes.last() else return 1
   combination_count(axes[..axes.size - 1]) * last.values.size
+}
+
+proof fn size_of_extending(starts: [List<Setting>], axis: Axis) {
+  claim starts.flat_map(start => {
+    axis.values.map(value => start + [Setting { axis: axis.name, value }])
+  }).size == starts.size * axis.values.size
+
+  if starts.size > 0 { size_of_extending(starts[..starts.size - 1], axis) }
+}
+
+proof fn count_only_grows(axes: [Axis], at: Int) {
+  require 0 <= at <= axes.size, every axis in axes { axis.values.size > 0 }
+
+  claim combination_count(axes[..at]) <= combination_count(axes)
+
+  if at < axes.size { count_only_grows(axes[..axes.size - 1], at) }
 }
 
 // The settings have one value from each axis, in order.

@@ -1,7 +1,7 @@
 // Finds the matrices in a workflow file, at jobs.NAME.strategy.matrix.
 pub module
 
-import /src/matrix/expansion { Axis, Entry, Matrix }
+import /src/matrix/expansion { Axis, Entry, Matrix, max_combinations }
 import /src/matrix/jobs { Setting }
 import /src/matrix/values { Value }
 import ./plain
@@ -10,6 +10,10 @@ import ./yaml { Node }
 
 // Returns each matrix under the name of the entry in `jobs` that has it.
 pub fn read_matrices(contents: [u8]) -> Map<Text, Matrix> fails Problem {
+  claim if succeeds {
+    every _, matrix in result { not matrix.is_too_large() }
+  }
+
   root = fields_of(yaml.parse(contents), "a workflow")
   var matrices = Map<Text, Matrix>()
   all_jobs = root.get("jobs") else return matrices
@@ -48,7 +52,13 @@ fn matrix_of(strategy: Node) -> Matrix? {
     }
   }
 
-  Matrix(axes, includes + stand_ins, excludes)
+  found = Matrix(axes, includes + stand_ins, excludes)
+  if found.is_too_large() {
+    message = "the matrix has more than {max_combinations.with_commas()} combinations"
+    fail Problem { line: matrix.key_line, message }
+  }
+
+  found
 }
 
 // An expression has no value until the pipeline runs. It's shown as an axis whose only value is

@@ -231,3 +231,13 @@ test "a matrix is refused just when its axes' different values give over 100,000
 
   expect problem_in(text) == if product > 100_000 { too_large(4) } else { none }
 }
+
+test "a matrix that's too large is reported at its key, however it's written" {
+  axes = List.filled_by(each(17, 200), n => "a{n}: [0, 1]")
+  flow = "\{" + axes.join(", ") + "}"
+  start = "big: &big {flow}\njobs:\n  ci:\n    strategy:"
+  expect problem_in(start + "\n      matrix:\n\n        " + axes.join("\n        ")) == too_large(5)
+  expect problem_in(start + "\n      matrix:\n        " + each(flow, "*big", "<<: *big"))
+    == too_large(5)
+  expect problem_in(start + " \{\n      matrix:\n        {flow}}") == too_large(5)
+}

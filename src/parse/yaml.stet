@@ -3,10 +3,15 @@ import ./cursor { Cursor }
 import ./problems { Problem }
 import ./scalars { Context }
 
-// An alias shares its anchor's shape, so that aliases of aliases can't fill the memory.
-internal data Node { line: Int, shape: Frozen<Shape> }
+// An alias shares its anchor's shape, so that aliases of aliases can't fill the memory. `key_line`
+// is where a mapping's value has its key, and is the same as `line` for any other node.
+internal data Node { line: Int, key_line: Int, shape: Frozen<Shape> }
 
-fn Node.new(line: Int, take shape: Shape) -> Node { Node { line, shape: Frozen.of(shape) } }
+fn Node.new(line: Int, take shape: Shape) -> Node {
+  Node { line, key_line: line, shape: Frozen.of(shape) }
+}
+
+fn Node.under_key(take self, key_line: Int) -> Node { Node { ..self, key_line } }
 
 // Only a plain scalar can stand for a number, a Boolean or null. A value that's left out is an
 // empty plain scalar, and one that begins with | or > counts as quoted.
@@ -121,8 +126,9 @@ fn Parser.block_mapping(edit self) -> Node {
   var fields = Map<Text, Node>()
   while @continues_block(indent) {
     key = read_key(edit @input) else fail @input.problem("expected a key and a colon")
-    if fields.has(key) { fail repeated_key(@input.line, key) }
-    fields[key] = @block_value(indent, :after_key)
+    key_line = @input.line
+    if fields.has(key) { fail repeated_key(key_line, key) }
+    fields[key] = @block_value(indent, :after_key).under_key(key_line)
   }
 
   with_merges(line, fields)
@@ -240,7 +246,7 @@ fn Parser.flow_field_value(edit self, key: Node) -> Node? {
   if @input.line != key.line or not @input.eat(':') { return none }
 
   @input.skip_to_token()
-  @flow_value_if_any()
+  @flow_value_if_any().under_key(key.line)
 }
 
 fn Parser.flow_value_if_any(edit self) -> Node {
@@ -289,7 +295,7 @@ fn Parser.apply(edit self, property: Property, take node: Node) -> Node {
 fn Parser.alias(edit self, context: Context) -> Node {
   name = @read_name(context)
   anchored = @anchors.get(name) else fail @input.problem("there's no anchor named {name} above")
-  Node { line: @input.line, shape: anchored.shape }
+  Node { line: @input.line, key_line: @input.line, shape: anchored.shape }
 }
 
 // Makes a mapping, in which the key `<<` stands for the fields of one or more other mappings.
