@@ -1,9 +1,7 @@
 # Notes
 
 ## Open questions
-- **May an include entry bring back what an exclude entry matches?** On GitHub it may. SPEC.md says
-  that no expansion ever contains such a combination, so here the exclude wins, and GitHub can run
-  a job that this program doesn't list.
+None.
 
 ## Rules that must always hold
 1. Reordering axes, or the values within an axis, never reports a change.
@@ -21,6 +19,7 @@
    busy other files and subfolders are.
 8. A matrix is refused for its size just when the numbers of different values in its axes multiply
    to over 100,000. That's a failure to parse, at the line of its `matrix` key.
+9. No include entry that would be a job of its own is dropped without the user being told.
 
 ## Other rules
 - The files are GitHub Actions YAML, with a matrix at `jobs.NAME.strategy.matrix`.
@@ -32,6 +31,11 @@
   some of the value's fields.
 - A job that a matrix would make twice counts once. An axis with no values gives no combinations.
 - The order of include entries matters, since a later one overwrites what an earlier one added.
+- The lines for cancelled include entries come last among their file's, in order of matrix and then
+  job, without repeats or a heading. They never count as jobs.
+- After the start, such a line is only printed if the file's last good expansion didn't have it under
+  that matrix's name. So renaming the matrix or copying the file repeats it, but reordering, renaming
+  the file, or breaking and repairing it doesn't. Nothing is printed when one goes away.
 - An exclude entry that names something that a job doesn't have doesn't match that job.
 - A `${{ … }}` isn't evaluated. In place of a strategy, a matrix or an axis's list, it's shown as an
   axis whose one value is the expression. In place of include or exclude entries, it's shown on each
