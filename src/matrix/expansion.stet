@@ -99,6 +99,15 @@ fn Matrix.is_excluded(self, settings: [Setting]) -> Bool {
   @excludes.any(exclude => matches(exclude, settings))
 }
 
+fn Matrix.kept_combinations(self) -> List<List<Setting>> {
+  claim every combination in result { @keeps(combination) }
+  claim every combination: List<Setting> {
+    if @keeps(combination) { result.has(combination) }
+  }
+
+  combinations(@axes).filter(combination => not @is_excluded(combination))
+}
+
 // An include entry extends a combination unless they disagree about one of its axes.
 fn extends(include: [Setting], combination: [Setting]) -> Bool {
   claim result == not any has in combination {
@@ -218,13 +227,8 @@ pub fn Matrix.expand(self) -> Set<Job> {
     }
   }
 
-  kept = combinations(@axes).filter(combination => not @is_excluded(combination))
+  kept = @kept_combinations()
   var candidates = kept.map(combination => @with_includes(combination))
-  prove every combination in kept { @keeps(combination) }
-  prove every combination: List<Setting> {
-    if @keeps(combination) { kept.has(combination) }
-  }
-
   spec extended = candidates
   for at, include in @includes {
     invariant extended.is_prefix_of(candidates)
@@ -241,6 +245,30 @@ pub fn Matrix.expand(self) -> Set<Job> {
 
   // The excludes apply again, or an include could bring back what they match.
   Set.of(candidates.filter(job => not @is_excluded(job.settings)))
+}
+
+// Returns the include entries that would be jobs of their own, but that an exclude entry matches.
+pub fn Matrix.cancelled_includes(self) -> Set<Job> {
+  claim every job in result {
+    @is_excluded(job.settings)
+      and any include in @includes { @stands_alone(include) and job == Job(include) }
+  }
+
+  // An include entry that extends no combination is either a job or one of these, and never both.
+  claim every include in @includes {
+    if @stands_alone(include) { result.has(Job(include)) != @expand().has(Job(include)) }
+  }
+
+  excluded = @includes.filter(include => @is_excluded(Job(include).settings))
+  if excluded.is_empty() { return Set() }
+
+  kept = @kept_combinations()
+  alone = excluded.filter(include => not kept.any(combination => extends(include, combination)))
+  prove every include in alone {
+    @includes.has(include) and @stands_alone(include) and @is_excluded(Job(include).settings)
+  }
+
+  Set.of(alone.map(include => Job(include)))
 }
 
 // The product of the axes' numbers of values.

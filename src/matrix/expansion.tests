@@ -92,7 +92,8 @@ fn model_excludes(excludes: [Row], row: Row) -> Bool {
 }
 
 // Tries all 64 rows, and applies the includes one at a time as GitHub's documentation describes.
-fn model(lists: [Few<Digit>], includes: [Row], excludes: [Row]) -> List<Row> {
+// Returns the jobs, and then the include entries that are cancelled.
+fn model(lists: [Few<Digit>], includes: [Row], excludes: [Row]) -> (List<Row>, List<Row>) {
   choices: List<Digit?> = [none, 0, 1, 2]
   var originals = List<Row>()
   for n in 1..64 {
@@ -122,7 +123,8 @@ fn model(lists: [Few<Digit>], includes: [Row], excludes: [Row]) -> List<Row> {
     if not was_added { rows.push(include) }
   }
 
-  rows.filter(row => not model_excludes(excludes, row))
+  cancelled = rows[originals.size..].filter(row => model_excludes(excludes, row))
+  (rows.filter(row => not model_excludes(excludes, row)), cancelled)
 }
 
 test "an expansion agrees with the model, in any order of axes and values" (
@@ -136,6 +138,8 @@ test "an expansion agrees with the model, in any order of axes and values" (
   var axes = axes_of(shuffled)
   rng.shuffle(edit axes)
 
-  expect Matrix(axes, includes.map(row_entry), excludes.map(row_entry)).expand()
-    == Set.of(model(lists, includes, excludes).map(row => Job(row_entry(row))))
+  matrix = Matrix(axes, includes.map(row_entry), excludes.map(row_entry))
+  (rows, cancelled) = model(lists, includes, excludes)
+  expect matrix.expand() == Set.of(rows.map(row => Job(row_entry(row))))
+  expect matrix.cancelled_includes() == Set.of(cancelled.map(row => Job(row_entry(row))))
 }
