@@ -42,7 +42,9 @@ Every .yml and .yaml file is read, at any depth. Symbolic links below the folder
 NOTES.md has the smaller rules.
 
 Includes and excludes work as on GitHub, with one difference: **an include can't bring back a job
-that an exclude matches.**
+that an exclude matches.** GitHub would run that job, so you're told once, when it first appears:
+
+    ci.yml: test: cc=clang os=mac is included but also excluded (GitHub would run it)
 
 A matrix may have up to 100,000 combinations. That's the product of the numbers of different values
 in its axes, before any include or exclude. A file with a larger one fails to parse, and keeps its

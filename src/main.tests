@@ -787,6 +787,44 @@ test "a value that's repeated counts once toward the limit" with scenarios {
   })
 }
 
+fn cancelled(file: Str, job: Str) -> Text {
+  "{file}: test: {job} is included but also excluded (GitHub would run it)"
+}
+
+test "an include entry that an exclude entry cancels is told of once" with scenarios {
+  watching(terminal => {
+    save("ci/a.yml", workflow("os: [linux, mac], cc: [gcc], exclude: [os: mac]"))
+    _ = terminal.news()
+
+    entries = "exclude: [os: mac], include: [\{os: mac, cc: clang}]"
+    save("ci/a.yml", workflow("os: [linux, mac], cc: [gcc], {entries}"))
+    expect terminal.news() == cancelled("a.yml", "cc=clang os=mac")
+
+    save("ci/a.yml", workflow("cc: [gcc], os: [linux, mac], {entries}"))
+    expect terminal.news() == ""
+
+    rename("ci/a.yml", "ci/main.yml")
+    expect terminal.news() == "main.yml (renamed from a.yml)"
+  })
+}
+
+test "the opening tells of each cancelled include entry, in order" with scenarios {
+  matrix = `os: [linux, mac], include: [{os: mac, v: 2}, {os: mac, v: 1}, {v: 2, os: mac}]`
+  first = workflow("{matrix}, exclude: [os: mac]")
+  scenarios.run(main, autostart: false, files: [("wf/ci.yml", first)], () => {
+    var terminal = Terminal { process: start_command("wf") }
+    expect terminal.news().lines() == [
+      "watching wf: 1 workflow, 1 job",
+      cancelled("ci.yml", "os=mac v=1"),
+      cancelled("ci.yml", "os=mac v=2"),
+    ]
+
+    save("wf/ci.yml", workflow(matrix))
+    expect terminal.news() == "ci.yml\n  + test: os=mac v=2"
+    terminal.process.signal(:kill)
+  })
+}
+
 test "a file can't send control characters to the terminal" with scenarios {
   watching(terminal => {
     save("ci/a.yml", `{"\e[2J": 1, "\e[2J": 2}`)

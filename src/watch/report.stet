@@ -9,7 +9,7 @@ internal fn opening(folder: Str, updates: [Update]) -> List<Text> {
   var lines: List<Text> = [
     "watching {folder}: {files}, {jobs(updates.sum(each => each.job_count))}",
   ]
-  lines + updates.filter_map(problem_line)
+  lines + updates.flat_map(warnings)
 }
 
 internal fn changes(updates: [Update]) -> List<Text> {
@@ -20,7 +20,7 @@ internal fn changes(updates: [Update]) -> List<Text> {
     }
 
     lines += update.changes.flat_map(change_lines)
-    if problem_line(update) is some(line) { lines.push(line) }
+    lines += warnings(update)
   }
 
   lines
@@ -45,6 +45,18 @@ fn change_lines(change: diff.Change) -> List<Text> {
         + added.map(job => "  + {matrix}: {job.text()}")
     }
   }
+}
+
+// These lines name their file, so they need no heading.
+fn warnings(update: Update) -> List<Text> {
+  var lines = List<Text>()
+  if problem_line(update) is some(line) { lines.push(line) }
+  for each in update.cancelled {
+    job = "{quote_if_needed(each.matrix)}: {each.job.text()}"
+    lines.push("{update.name}: {job} is included but also excluded (GitHub would run it)")
+  }
+
+  lines
 }
 
 fn problem_line(update: Update) -> Text? {

@@ -1,34 +1,64 @@
 // Remembers each workflow's last good expansion, and works out what a new look at the folder
 // changes. Nothing here touches the disk.
 import /src/matrix/diff { Expansion }
+import /src/matrix/jobs { Job }
 import /src/parse/problems { Problem }
 import /src/parse/workflow
 import ./snapshots { File, Snapshot }
 
+// An include entry that would be a job of its own, but that an exclude entry matches.
+internal data Cancelled { matrix: Text, job: Job }
+
+Cancelled is Ordered
+
+// What a file's matrices come to.
+data Expanded { jobs: Expansion = Map(), cancelled: Set<Cancelled> = Set() }
+
 // `problem` is why `file` doesn't parse, and `expansion` is then from the last version that did.
-type Workflow { file: File, expansion: Frozen<Expansion>, problem: Problem? }
+type Workflow { file: File, expansion: Frozen<Expanded>, problem: Problem? }
   // What's remembered is never out of date.
-  claim if expand(@file.contents) returns jobs {
-    @problem is none and identical(@expansion.value, jobs)
+  claim if expand(@file.contents) returns expanded {
+    @problem is none and identical(@expansion.value, expanded)
   }
   claim if expand(@file.contents) fails problem { @problem == problem }
 
-fn expand(contents: [u8]) -> Expansion {
+fn expand(contents: [u8]) -> Expanded {
   // Each matrix that's read from the file is expanded, under its own name.
   claim if workflow.read_matrices(contents) returns matrices {
     succeeds
-      and (every name, _ in result { matrices.has(name) })
-      and every name, matrix in matrices { result.get(name) == matrix.expand() }
+      and (every name, _ in result.jobs { matrices.has(name) })
+      and every name, matrix in matrices { result.jobs.get(name) == matrix.expand() }
+  }
+
+  // It has the cancelled include entries of each, and no others.
+  claim if workflow.read_matrices(contents) returns matrices {
+    succeeds and every each: Cancelled {
+      result.cancelled.has(each)
+        == (matrices.get(each.matrix) is some(matrix) and matrix.cancelled_includes().has(each.job))
+    }
   }
 
   claim if workflow.read_matrices(contents) fails problem { fails problem }
 
-  var expansion = Expansion()
-  for name, matrix in workflow.read_matrices(contents) { expansion[name] = matrix.expand() }
-  expansion
+  var expanded = Expanded {}
+  matrices = workflow.read_matrices(contents)
+  for name, matrix in matrices {
+    invariant every each: Cancelled {
+      expanded.cancelled.has(each)
+        == (not _rest.has(each.matrix)
+          and matrices.get(each.matrix) is some(done)
+          and done.cancelled_includes().has(each.job))
+    }
+
+    expanded.jobs[name] = matrix.expand()
+    expanded.cancelled.extend(matrix.cancelled_includes()
+      .map(job => Cancelled { matrix: name, job }))
+  }
+
+  expanded
 }
 
-fn Workflow.new(file: File, previous: Frozen<Expansion>) -> Workflow {
+fn Workflow.new(file: File, previous: Frozen<Expanded>) -> Workflow {
   // A file that fails to parse keeps its previous expansion.
   claim if result.problem is not none { identical(result.expansion, previous) }
 
@@ -39,7 +69,7 @@ fn Workflow.new(file: File, previous: Frozen<Expansion>) -> Workflow {
   Workflow { file, expansion: Frozen.of(expansion), problem: none }
 }
 
-fn Workflow.job_count(self) -> Int { @expansion.value.map((_, jobs) => jobs.size).sum() }
+fn Workflow.job_count(self) -> Int { @expansion.jobs.map((_, each) => each.size).sum() }
 
 internal type Event =
   | created
@@ -48,11 +78,13 @@ internal type Event =
   | renamed(from: Text)
   | deleted
 
-// What happened to one workflow. `job_count` is how many jobs it has now.
+// What happened to one workflow. `job_count` is how many jobs it has now, and `cancelled` has the
+// cancelled include entries that its last good expansion didn't.
 internal data Update {
   name: Text,
   event: Event,
   changes: List<diff.Change> = [],
+  cancelled: List<Cancelled> = [],
   problem: Problem? = none,
   job_count: Int = 0,
 }
@@ -158,7 +190,7 @@ internal fn Workflows.update(edit self, snapshot: Snapshot) -> List<Update> {
       every update in updates { update.event is :renamed(_) }
     }
 
-    changes = diff.compare(gone.expansion.value, Map())
+    changes = diff.compare(gone.expansion.jobs, Map())
     updates.push(Update { name, event: :deleted, changes })
   }
 
@@ -182,11 +214,11 @@ fn begin(name: Str, file: File) -> (Workflow, Update?) {
   claim result.1 is some(update)
     and update.name == name
     and update.event is :created
-    and update.describes(Map(), result.0)
+    and update.describes(Expanded {}, result.0)
 
-  nothing = Frozen.of(Expansion())
+  nothing = Frozen.of(Expanded {})
   current = Workflow(file, nothing)
-  (current, current.update(name, :created, diff.compare(nothing.value, current.expansion.value)))
+  (current, current.update_since(nothing.value, name, :created))
 }
 
 // Works out what has become of a workflow that was known as `old_name`.
@@ -202,7 +234,7 @@ fn follow(name: Str, file: File, old_name: Str, previous: Workflow) -> (Workflow
   }
 
   claim if file.contents == previous.file.contents and result.1 is some(update) {
-    update.changes.is_empty()
+    update.changes.is_empty() and update.cancelled.is_empty()
   }
 
   claim result.0.file == file
@@ -219,17 +251,23 @@ fn follow(name: Str, file: File, old_name: Str, previous: Workflow) -> (Workflow
   if file.contents == previous.file.contents {
     current = Workflow { ..previous, file }
     if name == old_name { return (current, none) }
-    return (current, current.update(name, :renamed(old_name), []))
+    return (current, current.update(name, :renamed(old_name)))
   }
 
   current = Workflow(file, previous.expansion)
   is_repaired = previous.problem is not none and current.problem is none
-  changes = diff.compare(previous.expansion.value, current.expansion.value)
-  (current, current.update(name, if is_repaired { :repaired } else { :edited }, changes))
+  event: Event = if is_repaired { :repaired } else { :edited }
+  (current, current.update_since(previous.expansion.value, name, event))
 }
 
-fn Workflow.update(self, name: Str, event: Event, take changes: List<diff.Change>) -> Update {
-  Update { name, event, changes, problem: @problem, job_count: @job_count() }
+fn Workflow.update(self, name: Str, event: Event) -> Update {
+  Update { name, event, problem: @problem, job_count: @job_count() }
+}
+
+fn Workflow.update_since(self, before: Expanded, name: Str, event: Event) -> Update {
+  changes = diff.compare(before.jobs, @expansion.jobs)
+  cancelled = @expansion.cancelled.keys().filter(each => not before.cancelled.has(each)).sorted()
+  Update { ..@update(name, event), changes, cancelled }
 }
 
 // The name that the workflow had, unless it's new.
@@ -241,19 +279,25 @@ spec fn Update.source(self) -> Text? {
   }
 }
 
-// The update has the exact changes from `jobs` to the workflow's, and its problem. One that has a
-// problem keeps `jobs`.
-spec fn Update.describes(self, jobs: Expansion, current: Workflow) -> Bool {
-  diff.is_exact(@changes, jobs, current.expansion.value)
+// The update has the exact changes from `before` to the workflow's expansion, each newly cancelled
+// include entry once, and its problem. One that has a problem keeps `before`.
+spec fn Update.describes(self, before: Expanded, current: Workflow) -> Bool {
+  diff.is_exact(@changes, before.jobs, current.expansion.jobs)
+    and @cancelled.all_distinct(each => each)
+    and (every each: Cancelled {
+      @cancelled.has(each)
+        == (current.expansion.cancelled.has(each) and not before.cancelled.has(each))
+    })
     and @problem == current.problem
-    and (current.problem is none or identical(current.expansion.value, jobs))
+    and (current.problem is none or identical(current.expansion.value, before))
 }
 
 spec fn Update.is_right(self, before: ByName, after: ByName) -> Bool {
   match @event {
-    :created => after.get(@name) is some(current) and @describes(Map(), current)
-    :deleted =>
-      before.get(@name) is some(gone) and diff.is_exact(@changes, gone.expansion.value, Map())
+    :created => after.get(@name) is some(current) and @describes(Expanded {}, current)
+    :deleted => before.get(@name) is some(gone)
+      and diff.is_exact(@changes, gone.expansion.jobs, Map())
+      and @cancelled.is_empty()
     :edited | :repaired => before.get(@name) is some(previous)
       and after.get(@name) is some(current)
       and @describes(previous.expansion.value, current)
@@ -261,6 +305,7 @@ spec fn Update.is_right(self, before: ByName, after: ByName) -> Bool {
       and after.get(@name) is some(current)
       and current.is_like(previous)
       and @changes.is_empty()
+      and @cancelled.is_empty()
       and @problem == current.problem
   }
 }

@@ -243,3 +243,48 @@ test "copies and edits at one moment are renames just when the rule says so" (
   expect all.update(after).filter(each => each.event is :renamed(_)).map(each => each.name)
     == [0, 1, 2, 3].filter(n => not is_deleted[n] and is_renamed_copy(n, contents)).map(n => "{n}")
 }
+
+// A workflow with a matrix for each name, which has the job n=0 and cancels an entry for each word.
+fn cancelling(matrices: [(Str, Str)]) -> File {
+  lines = matrices.map(((name, words)) => {
+    includes = words.words().map(word => "\{n: 1, v: {word}}").join(", ")
+    "  {name}: \{strategy: \{matrix: \{n: [0], exclude: [n: 1], include: [{includes}]}}}\n"
+  })
+
+  File { ..file(""), contents: concat(["jobs:\n", lines.join("")]) }
+}
+
+fn told(start: Str) -> Text {
+  "{start} is included but also excluded (GitHub would run it)"
+}
+
+test "cancelled include entries come last in their file, by matrix and then job" {
+  var all = Workflows()
+  expect all.see([("a", cancelling([("z", "2 1"), ("y z", "3")])), ("b", file("n: [1]"))]) == [
+    "a (new)",
+    `  + "y z": n=0`,
+    "  + z: n=0",
+    told(`a: "y z": n=1 v=3`),
+    told("a: z: n=1 v=1"),
+    told("a: z: n=1 v=2"),
+    "b (new)",
+    "  + ci: n=1",
+  ]
+}
+
+test "a cancelled include entry isn't repeated when its file is broken and repaired" {
+  var all = starting_with([("a", cancelling([("ci", "1")]))])
+  expect all.see([("a", file("n: 1"))]) == ["a:4: the axis n has to be a list (keeping its 1 job)"]
+  _ = all.see([("b", file("n: 1"))])
+  expect all.see([("b", cancelling([("ci", "2 1")]))])
+    == ["b (parses again)", told("b: ci: n=1 v=2")]
+}
+
+test "it's repeated if it comes back, or under another matrix's name, and goes without a word" {
+  var all = starting_with([("a", cancelling([("ci", "1")]))])
+  expect all.see([("a", cancelling([("ci", "")]))]).is_empty()
+  expect all.see([("a", cancelling([("ci", "1")]))]) == [told("a: ci: n=1 v=1")]
+  expect all.see([("a", cancelling([("cd", "1")]))])
+    == ["a", "  cd (renamed from ci)", told("a: cd: n=1 v=1")]
+  expect all.see([]) == ["a (deleted)", "  - cd: n=0"]
+}
