@@ -679,6 +679,24 @@ test "nor does a new file at the old name wait for the renamed one to be still" 
   })
 }
 
+test "files that trade names keep their jobs, even if one is then never still" with scenarios {
+  watching(terminal => {
+    save("ci/b.yml", workflow("n: [1]"))
+    _ = terminal.news()
+
+    rename_at_once("ci/a.yml", "ci/c.yml")
+    rename_at_once("ci/b.yml", "ci/a.yml")
+    rename_at_once("ci/c.yml", "ci/b.yml")
+    name = each("a.yml", "b.yml")
+    while_repeating(
+      _ => touch("ci/{name}"),
+      () => {
+        expect terminal.news() == "a.yml (renamed from b.yml)\nb.yml (renamed from a.yml)"
+      },
+    )
+  })
+}
+
 test "a copy of a file that's never still doesn't wait for it, and nor does its deletion"
     with scenarios {
   watching(terminal => {
@@ -939,5 +957,44 @@ test "no save is missed when several editors work at once" (saves: [Few<(u8, Few
     _ = terminal.news()
     wanted: Jobs = Map.of_pairs([("a.yml", a), ("b.yml", b), ("c.yml", c)])
     expect replay(terminal.process.stdout()) == wanted.filter((_, set) => not set.is_empty())
+  })
+}
+
+// a.yml and b.yml have jobs, and each move takes one of them to the name that's free.
+test "no renames add or remove a job, whichever names are never still" (
+  moves: Few<(Bool, u8)>,
+  is_touched: [Bool; 3],
+  delay: Delay,
+) with scenarios {
+  watching(terminal => {
+    save("ci/b.yml", workflow("n: [1]"))
+    _ = terminal.news()
+
+    touch_some = File.all.filter(file => is_touched[Int(file)])
+    while_repeating(
+      _ => {
+        for file in touch_some {
+          on_disk(
+            () => file_details.chmod(file.path, 0o644) catch io.Error { reason: :missing, .. } {}
+          )
+        }
+
+        pause(10)
+      },
+      () => {
+        pause(delay)
+        var places = File.all
+        for (is_first, gap) in moves {
+          at = if is_first { 0 } else { 1 }
+          rename_at_once(places[at].path, places[2].path)
+          places.swap(at, 2)
+          pause(gap)
+        }
+
+        expect not terminal.news().contains("test: ")
+      },
+    )
+
+    expect not terminal.news().contains("test: ")
   })
 }

@@ -18,16 +18,23 @@ internal data View {
 
 // Returns `fresh`, with what `last` had in place of whatever has to wait.
 internal fn hold_back(last: View, fresh: Look, activity: Activity, cutoff: Cutoff) -> View {
+  // Nothing half saved is used: a busy name only ever has contents that were there before.
+  claim every name, file in result.look.snapshot {
+    if is_busy(name, fresh, activity, cutoff) { had_contents(last.look, file.contents) }
+  }
+
   previous = last.look
   moved_to = Map.of(previous.names(), name => {
     (copy name, activity.follow(last.moved_to.get(name) else name))
   })
 
   names = Set.of(previous.names() + fresh.names()).keys().sorted()
-  busy = Set.of(names + moved_to.values()).keys().filter(path => {
-    activity.has_changed(path, cutoff.settled_at)
-      and not (fresh.obstacles.has(path) and activity.is_slow_save(path, cutoff.settled_at))
-  })
+  busy =
+    Set.of(names + moved_to.values()).keys().filter(path => is_busy(path, fresh, activity, cutoff))
+
+  prove every name in names {
+    if is_busy(name, fresh, activity, cutoff) { busy.has(name) }
+  }
 
   // A file that keeps moving waits under its old name, however long ago it left that. One whose
   // later moves may have been lost can't be told from a deleted one, so it waits too.
@@ -45,22 +52,39 @@ internal fn hold_back(last: View, fresh: Look, activity: Activity, cutoff: Cutof
   // If one of a rename's names has settled and the other hasn't, the file is at its new name.
   var vacated = Set<Text>()
   for name, place in moved_to {
+    invariant every path, file in fresh.snapshot {
+      if busy.has(path) { waiting.has(path) or had_contents(previous, file.contents) }
+    }
+
     if waiting.has(name) == waiting.has(place) { continue }
     if previous.snapshot.get(name)?.contents != fresh.snapshot.get(place)?.contents { continue }
     if waiting.has(name) { vacated.add(name) } else { waiting.swap_remove(place) }
   }
 
+  present = names.filter(name => not (waiting.has(name) and vacated.has(name)))
   View {
-    look: combine(names.filter(name => not vacated.has(name)), waiting, previous, fresh),
+    look: combine(present, waiting, previous, fresh),
     busy,
     moved_to: moved_to.filter((name, place) => waiting.has(name) and waiting.has(place)),
     is_complete: activity.is_still_since(cutoff.settled_at),
   }
 }
 
+spec fn had_contents(look: Look, contents: [u8]) -> Bool {
+  any _, file in look.snapshot { file.contents == contents }
+}
+
+// A file that has long been open for writing needn't wait, since `fresh` has its earlier contents.
+fn is_busy(path: Str, fresh: Look, activity: Activity, cutoff: Cutoff) -> Bool {
+  activity.has_changed(path, cutoff.settled_at)
+    and not (fresh.obstacles.has(path) and activity.is_slow_save(path, cutoff.settled_at))
+}
+
 // A rename can be two steps, such as a copy and a deletion, and the cutoff may fall between them.
 // So a recent change also waits if it gains or loses the same contents as one that's waiting.
 fn add_other_halves(edit waiting: Set<Text>, recent: [Text], previous: Look, fresh: Look) {
+  claim every name in old waiting { waiting.has(name) }
+
   loop {
     in_flux = Set.of(waiting.keys().flat_map(name => changed_contents(name, previous, fresh)))
     halves = recent.filter(name => {
@@ -80,6 +104,11 @@ fn changed_contents(name: Str, previous: Look, fresh: Look) -> List<List<u8>> {
 }
 
 fn combine(names: [Text], waiting: Set<Text>, previous: Look, fresh: Look) -> Look {
+  claim every name, file in result.snapshot {
+    names.has(name)
+      and (if waiting.has(name) { previous } else { fresh }).snapshot.get(name) == file
+  }
+
   var look = Look {}
   for name in names {
     source = if waiting.has(name) { previous } else { fresh }
