@@ -35,8 +35,11 @@ rename the file:
 
     build.yml (renamed from ci.yml)
 
-A save that changes no job prints nothing. Ctrl-C stops the program. It exits with 1 if it can't
-watch the folder, and with 2 for a wrong command line.
+A save that changes no job prints nothing. A save is reported within two seconds, however busy the
+rest of the folder is. A workflow that's itself never still keeps its jobs until it settles.
+
+Ctrl-C stops the program. It exits with 1 if it can't watch the folder, and with 2 for a wrong
+command line.
 
 Every .yml and .yaml file is read, at any depth. Symbolic links below the folder are ignored.
 NOTES.md has the smaller rules.
@@ -62,6 +65,11 @@ memory.
 - It has a job for each choice of one value from each axis, and for each include entry that extends
   none of those that are kept, unless an exclude entry matches it. It has no other jobs.
 - An include entry never overwrites an axis, and the last one to give a name a value wins.
+- An include entry that extends no kept combination is either a job or listed as cancelled, and
+  never both. Only such entries are listed, and only if an exclude entry matches them.
+- A matrix counts as too large just when the numbers of different values in its axes multiply to
+  over 100,000, and the parser never returns one that does. The list of combinations is never longer
+  than that product, even on the way.
 
 **Comparing two expansions of a workflow**
 - A matrix's added and removed lists share no job, repeat none and hold only real changes. Equal
@@ -75,20 +83,27 @@ memory.
   same one.
 - The jobs that are listed for each file are exactly those that it gained and lost, and no file that
   gained or lost any is left out. None are listed for a rename.
+- The cancelled include entries that are listed for a file are exactly those that the earlier one
+  didn't have under that matrix's name, once each.
 - If files were only renamed, nothing but renames is listed. That holds whether they were moved, or
   copied and deleted, and even if they traded names.
 - Whatever else changed, no file is listed as new while one that had its name or its contents is
   listed as deleted.
+- A file that's found to be still changing is only given contents that were already known. Finding
+  such files, and that they keep their own jobs, is only tested.
 
 ## What's only tested
 - Reading YAML, finding its matrices, showing a `${{ … }}`, and the line of each mistake. That
-  includes that reordering a file's text only reorders what's read.
+  includes that reordering a file's text only reorders what's read, and that a matrix within the
+  limit is accepted.
 - Which values count as equal, and which fields a mapping has for an entry to match. Both are
   compared with a plain model.
 - Which earlier file is chosen when several would do, and so whether a copy counts as a rename if
   the original was also edited. For example, a file that's copied and then broken at once is only
   tested to keep its own jobs.
 - Noticing saves, waiting for those that are under way, and keeping what can't be read.
+- That a busy neighbor holds back no report. The two seconds are tested in simulation, and a script
+  tests that reports go on while Linux drops events.
 - The printed reports, their order and their counts. Tests apply them and compare the result with
   the folder, also while several editors save at once. The scripts in test/ use real files.
 

@@ -5,7 +5,7 @@ import ./jobs { Job, Setting }
 import ./values { Value }
 
 // An Axis and a Matrix sort what they're given, so the order in the file is gone before any job is
-// made from them.
+// made from them. An Axis also drops repeated values.
 pub type Axis { pub readonly name: Text, pub readonly values: List<Value> }
 
 Axis is Equal
