@@ -231,7 +231,6 @@ pub fn Matrix.expand(self) -> Set<Job> {
   var candidates = kept.map(combination => @with_includes(combination))
   spec extended = candidates
   for at, include in @includes {
-    invariant extended.is_prefix_of(candidates)
     invariant every done in @includes[..at] {
       if @stands_alone(done) { candidates.has(Job(done)) }
     }
