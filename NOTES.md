@@ -12,9 +12,10 @@ None.
 5. A file that fails to parse is reported with its line, and its previous expansion is kept until
    it parses again.
 6. Every save is noticed, and a save that's still under way is never reported as lost jobs. This
-   doesn't cover a save through a hard link outside the folder, which is only found at the next
-   change. Nor does it cover a save that stalls for 100 ms where Linux can't tell that the file is
-   open, as in other people's files or on a network disk. Those are read as they stand.
+   doesn't cover a save through an outside hard link, meaning one that isn't a workflow in the
+   folder. That's only found at the next change. Nor does it cover a save that stalls for 100 ms
+   where Linux can't tell that the file is open, as in other people's files or on a network disk.
+   Those are read as they stand.
 7. A finished save, rename or deletion of a small workflow is reported within two seconds, however
    busy other files and subfolders are.
 8. A matrix is refused for its size just when the numbers of different values in its axes multiply
@@ -33,9 +34,9 @@ None.
 - The order of include entries matters, since a later one overwrites what an earlier one added.
 - The lines for cancelled include entries come last among their file's, in order of matrix and then
   job, without repeats or a heading. They never count as jobs.
-- After the start, such a line is only printed if the file's last good expansion didn't have it under
-  that matrix's name. So renaming the matrix or copying the file repeats it, but reordering, renaming
-  the file, or breaking and repairing it doesn't. Nothing is printed when one goes away.
+- After the start, such a line is only printed if the file's last good expansion didn't have it
+  under that matrix's name. So renaming the matrix or copying the file repeats it, but reordering,
+  renaming the file, or breaking and repairing it doesn't. Nothing is printed when one goes away.
 - An exclude entry that names something that a job doesn't have doesn't match that job.
 - A `${{ … }}` isn't evaluated. In place of a strategy, a matrix or an axis's list, it's shown as an
   axis whose one value is the expression. In place of include or exclude entries, it's shown on each
@@ -61,7 +62,8 @@ None.
 - Changes are reported once the workflows have been still for 100 ms. After a second of constant
   change, those that have themselves been still for 100 ms are reported, and the rest wait.
 - A workflow that's never still, or whose subfolder keeps moving, keeps its jobs and its old name
-  until it settles. If it's like that from the start, it's left out of the opening, and is new later.
+  until it settles. If it's like that from the start, it's left out of the opening, and is new
+  later.
 - A rename doesn't wait if another file takes the old name, and only one of the two is never still.
 - Once Linux has dropped events, and until the folder is next still, three more things wait: a file
   that's renamed and then can't be found, one that gains or loses the contents that a waiting file

@@ -752,6 +752,19 @@ test "a slow save that never pauses is still reported as open, and followed thro
   })
 }
 
+test "a file that's never still from the start is left out of the opening" with scenarios {
+  scenarios.run(main, autostart: false, files: [("ci/a.yml", workflow("n: [1]"))], () => {
+    var terminal = Terminal { process: start_command("ci") }
+    while_repeating(
+      _ => touch("ci/a.yml"),
+      () => { expect terminal.news() == "watching ci: 0 workflows, 0 jobs" },
+    )
+
+    expect terminal.news() == "a.yml (new)\n  + test: n=1"
+    terminal.process.signal(:kill)
+  })
+}
+
 test "a folder that's busy from the start doesn't hold up the opening" with scenarios {
   scenarios.run(main, autostart: false, files: [("ci/a.yml", workflow("n: [1]"))], () => {
     while_repeating(
