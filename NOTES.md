@@ -1,7 +1,13 @@
 # Notes
 
 ## Open questions
-None.
+- **Should the user also be told when an include entry gets a combination excluded?** With
+  `include: [cc: gcc]` and `exclude: [cc: gcc]`, each combination gains `cc=gcc` and is dropped. The
+  entry wouldn't be a job of its own, so no line explains that.
+- **May anything wait longer once Linux has dropped events?** That takes over 16,384 changes before
+  the program can read them. Until the folder is next still, three things then wait despite rule 7,
+  so as to keep rules 4 and 6: a file that's renamed and then can't be found, one that gains or
+  loses the contents that a waiting file does, and one that's saved more often than every 200 ms.
 
 ## Rules that must always hold
 1. Reordering axes, or the values within an axis, never reports a change.
@@ -17,7 +23,8 @@ None.
    where Linux can't tell that the file is open, as in other people's files or on a network disk.
    Those are read as they stand.
 7. A finished save, rename or deletion of a small workflow is reported within two seconds, however
-   busy other files and subfolders are.
+   busy other files and subfolders are. Only a workflow that's itself never still, or whose own
+   subfolder keeps moving, may wait.
 8. A matrix is refused for its size just when the numbers of different values in its axes multiply
    to over 100,000. That's a failure to parse, at the line of its `matrix` key.
 9. No include entry that would be a job of its own is dropped without the user being told.
@@ -61,13 +68,9 @@ None.
   rename onto another workflow deletes that one.
 - Changes are reported once the workflows have been still for 100 ms. After a second of constant
   change, those that have themselves been still for 100 ms are reported, and the rest wait.
-- A workflow that's never still, or whose subfolder keeps moving, keeps its jobs and its old name
-  until it settles. If it's like that from the start, it's left out of the opening, and is new
-  later.
+- A workflow that waits keeps its jobs and its old name until it settles. One that waits from the
+  start is left out of the opening, and is new later.
 - A rename doesn't wait if another file takes the old name, and only one of the two is never still.
-- Once Linux has dropped events, and until the folder is next still, three more things wait: a file
-  that's renamed and then can't be found, one that gains or loses the contents that a waiting file
-  does, and one that's saved more often than every 200 ms.
 - A file that's still open for writing, or a file or subfolder that can't be read, is reported once
   and keeps its jobs, even through a later rename.
 - If the folder itself goes away, its workflows count as deleted, and the program looks for it
