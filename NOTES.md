@@ -1,13 +1,9 @@
 # Notes
 
 ## Open questions
-- **Should the user also be told when an include entry gets a combination excluded?** With
-  `include: [cc: gcc]` and `exclude: [cc: gcc]`, each combination gains `cc=gcc` and is dropped. The
-  entry wouldn't be a job of its own, so no line explains that.
-- **May anything wait longer once Linux has dropped events?** That takes over 16,384 changes before
-  the program can read them. Until the folder is next still, three things then wait despite rule 7,
-  so as to keep rules 4 and 6: a file that's renamed and then can't be found, one that gains or
-  loses the contents that a waiting file does, and one that's saved more often than every 200 ms.
+- **Should a comparison list the cancelled include entries of a file that only keeps its jobs?** A
+  file that's broken or can't be read may no longer have them, so it gets just the line that says
+  why. Any that it turns out to have are told of at its first good save.
 
 ## Rules that must always hold
 1. Reordering axes, or the values within an axis, never reports a change.
@@ -24,10 +20,17 @@
    Those are read as they stand.
 7. A finished save, rename or deletion of a small workflow is reported within two seconds, however
    busy other files and subfolders are. Only a workflow that's itself never still, or whose own
-   subfolder keeps moving, may wait.
+   subfolder keeps moving, may wait. The two seconds don't cover times when Linux's events are late
+   or dropped.
 8. A matrix is refused for its size just when the numbers of different values in its axes multiply
    to over 100,000. That's a failure to parse, at the line of its `matrix` key.
 9. No include entry that would be a job of its own is dropped without the user being told.
+10. Applying a comparison to the base's jobs gives exactly the folder's, and its net line agrees
+    with it.
+11. While every workflow parses and is still, the live comparison is what `--once` would print for
+    the same base, whatever saves came between.
+12. `--once` exits with 0 just when every workflow in the folder was read whole and parses, and no
+    job is added or removed.
 
 ## Other rules
 - The files are GitHub Actions YAML, with a matrix at `jobs.NAME.strategy.matrix`.
@@ -44,6 +47,7 @@
 - After the start, such a line is only printed if the file's last good expansion didn't have it
   under that matrix's name. So renaming the matrix or copying the file repeats it, but reordering,
   renaming the file, or breaking and repairing it doesn't. Nothing is printed when one goes away.
+- An include entry that only gets combinations excluded has no line.
 - An exclude entry that names something that a job doesn't have doesn't match that job.
 - A `${{ … }}` isn't evaluated. In place of a strategy, a matrix or an axis's list, it's shown as an
   axis whose one value is the expression. In place of include or exclude entries, it's shown on each
@@ -62,14 +66,14 @@
 - If git moves a file and puts a new one in its place, that's a copy and an edit. `mv` isn't
   affected.
 - A rename with an edit at the same moment is a deletion and a new file, so if the edit breaks the
-  file, it has no jobs to keep.
+  file, it has no jobs to keep. Only a comparison pairs the two, by the jobs that they share.
 - Symbolic links below the folder are ignored, so a workflow that's replaced by one is deleted.
 - A rename to a name that doesn't end in .yml or .yaml, or out of the folder, is a deletion. A
   rename onto another workflow deletes that one.
 - Changes are reported once the workflows have been still for 100 ms. After a second of constant
   change, those that have themselves been still for 100 ms are reported, and the rest wait.
 - A workflow that waits keeps its jobs and its old name until it settles. One that waits from the
-  start is left out of the opening, and is new later.
+  start is left out of the opening, and is new later, unless the base has it.
 - A rename doesn't wait if another file takes the old name, and only one of the two is never still.
 - A file that's still open for writing, or a file or subfolder that can't be read, is reported once
   and keeps its jobs, even through a later rename.
@@ -78,3 +82,14 @@
 - While the path that was given leads nowhere, as `.` or a link does once it's removed, the folder
   is looked for where it was at the start, unless the path has since led to another one.
 - Parse failures are part of the report, so they go to standard output.
+- A comparison waits about a second for workflows that are changing, in the base and the folder
+  together. The folder's are then listed last, as `still changing`. So is one that's missing just
+  then, but was there within the last 100 ms.
+- Of the deleted and new files that share a job, the pair that shares most is made first, with ties
+  by old name and then new name. Each file is in at most one pair.
+- A file that's broken, unreadable or never still from the start keeps the jobs of the base file
+  with its name, unless that was renamed. So does each base file below a subfolder that can't be
+  read. They count in the `watching` line too.
+- A renamed file or matrix adds and removes no job, so `--once` exits with 0 for it.
+- At Ctrl-C the folder is read once more, so the comparison has any save that wasn't reported yet.
+  Nothing is printed if Ctrl-C comes before the opening, or for another signal.
