@@ -1,7 +1,7 @@
 // Words what has changed. Each function returns lines.
 import /src/matrix/diff
 import /src/matrix/values { quote_if_needed }
-import ./workflows { Update }
+import ./workflows { Comparison, Update }
 
 // The first look has nothing to compare with, so it only counts the jobs.
 internal fn opening(folder: Str, updates: [Update]) -> List<Text> {
@@ -15,7 +15,7 @@ internal fn opening(folder: Str, updates: [Update]) -> List<Text> {
 internal fn changes(updates: [Update]) -> List<Text> {
   var lines = List<Text>()
   for update in updates {
-    if not update.changes.is_empty() or update.event is :repaired | :renamed(_) {
+    if not update.changes.is_empty() or update.event is not :created | :edited | :deleted {
       lines.push(heading(update))
     }
 
@@ -26,12 +26,21 @@ internal fn changes(updates: [Update]) -> List<Text> {
   lines
 }
 
+internal fn comparison(net: Comparison) -> List<Text> { changes(net.updates) + [net_line(net)] }
+
+fn net_line(net: Comparison) -> Text {
+  (added, removed) = workflows.added_and_removed(net.updates)
+  totals = "{jobs(net.job_count)}, was {net.base_job_count.with_commas()}"
+  "net: {added.with_commas()} added, {removed.with_commas()} removed ({totals})"
+}
+
 fn heading(update: Update) -> Text {
   match update.event {
     :created => "{update.name} (new)"
     :edited => update.name
     :repaired => "{update.name} (parses again)"
     :renamed(from) => "{update.name} (renamed from {from})"
+    :renamed_and_edited(from) => "{update.name} (renamed from {from} and edited)"
     :deleted => "{update.name} (deleted)"
   }
 }

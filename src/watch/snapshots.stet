@@ -70,6 +70,22 @@ internal fn earlier_names(before: Snapshot, after: Snapshot) -> Map<Text, Text> 
   pairing.names
 }
 
+// The same, if git had turned `before` into `after`. So only names and contents count.
+internal fn checkout_names(before: Snapshot, after: Snapshot) -> Map<Text, Text> {
+  var first = Snapshot(), second = Snapshot()
+  for name, file in before { first[name] = file.written_at(0) }
+  for name, file in after {
+    is_left_alone = before.get(name) is some(was) and was.contents == file.contents
+    second[name] = file.written_at(if is_left_alone { 0 } else { 1 })
+  }
+
+  earlier_names(first, second)
+}
+
+fn File.written_at(self, seconds: u8) -> File {
+  File { ..self, id: FileId { device: 0, inode: 0 }, modified: FileTime.from_seconds(seconds) }
+}
+
 // The files may have any names, inodes and times, but no contents have come or gone.
 internal spec fn is_only_renamed(before: Snapshot, after: Snapshot) -> Bool {
   every contents: List<u8> {

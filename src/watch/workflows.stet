@@ -1,5 +1,7 @@
 // Remembers each workflow's last good expansion, and works out what a new look at the folder
 // changes. Nothing here touches the disk.
+part comparison
+
 import /src/matrix/diff { Expansion }
 import /src/matrix/jobs { Job }
 import /src/parse/problems { Problem }
@@ -76,6 +78,7 @@ internal type Event =
   | edited
   | repaired  // It parses again.
   | renamed(from: Text)
+  | renamed_and_edited(from: Text)  // Only a comparison with a base has these.
   | deleted
 
 // What happened to one workflow. `job_count` is how many jobs it has now, and `cancelled` has the
@@ -274,7 +277,7 @@ fn Workflow.update_since(self, before: Expanded, name: Str, event: Event) -> Upd
 spec fn Update.source(self) -> Text? {
   match @event {
     :created => none
-    :renamed(from) => from
+    :renamed(from) | :renamed_and_edited(from) => from
     :edited | :repaired | :deleted => @name
   }
 }
@@ -307,6 +310,7 @@ spec fn Update.is_right(self, before: ByName, after: ByName) -> Bool {
       and @changes.is_empty()
       and @cancelled.is_empty()
       and @problem == current.problem
+    :renamed_and_edited(_) => false
   }
 }
 

@@ -288,3 +288,67 @@ test "it's repeated if it comes back, or under another matrix's name, and goes w
     == ["a", "  cd (renamed from ci)", told("a: cd: n=1 v=1")]
   expect all.see([]) == ["a (deleted)", "  - cd: n=0"]
 }
+
+fn snapshot_of(files: [(Str, File)]) -> Snapshot {
+  Map.of(files, ((name, each)) => (copy name, each))
+}
+
+fn base_with(files: [(Str, File)]) -> Workflows { Workflows().checked_out(snapshot_of(files)) }
+
+fn Workflows.since(self, base: Workflows) -> List<Text> { report.comparison(@compare_with(base)) }
+
+fn compared(before: [(Str, File)], after: [(Str, File)]) -> List<Text> {
+  base = base_with(before)
+  base.checked_out(snapshot_of(after)).since(base)
+}
+
+test "a comparison pairs files by names and contents, and never by inodes" {
+  expect compared([("a", file("n: [1]", 1))], [("a", file("n: [2]", 2)), ("b", file("n: [1]", 1))])
+    == [
+      "a",
+      "  - ci: n=1",
+      "  + ci: n=2",
+      "b (new)",
+      "  + ci: n=1",
+      "net: 2 added, 1 removed (2 jobs, was 1)",
+    ]
+}
+
+test "a renamed file or matrix counts for nothing in the net line" {
+  before = [("a", file("n: [1]")), ("c", several([("lint", "2")]))]
+  expect compared(before, [("b", file("n: [1]")), ("c", several([("check", "2")]))]) == [
+    "b (renamed from a)",
+    "c",
+    "  check (renamed from lint)",
+    "net: 0 added, 0 removed (2 jobs, was 2)",
+  ]
+}
+
+test "a comparison has the folder's warnings, even those that the base had too" {
+  files = [("a", cancelling([("ci", "1")])), ("b", file("n: 1"))]
+  expect compared(files, files) == [
+    told("a: ci: n=1 v=1"),
+    "b:4: the axis n has to be a list",
+    "net: 0 added, 0 removed (1 job, was 1)",
+  ]
+}
+
+test "a broken file keeps its base file's jobs, but not its cancelled include entries" {
+  expect compared([("a", cancelling([("ci", "1")]))], [("a", file("n: 1"))]) == [
+    "a:4: the axis n has to be a list (keeping its 1 job)",
+    "net: 0 added, 0 removed (1 job, was 1)",
+  ]
+}
+
+test "a file that breaks counts with the jobs that it keeps, even if it's the base's again" {
+  base = base_with([("a", file("n: 1"))])
+  var all = copy base
+  _ = all.see([("a", file("n: [1]"))])
+  _ = all.see([("a", file("n: 1"))])
+  expect all.since(base) == [
+    "a",
+    "  + ci: n=1",
+    "a:4: the axis n has to be a list (keeping its 1 job)",
+    "net: 1 added, 0 removed (1 job, was 0)",
+  ]
+}

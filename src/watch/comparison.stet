@@ -1,0 +1,102 @@
+// Compares the folder with a base, which is another folder of workflows.
+part of workflows
+
+// `updates` has one for each file of the folder, changed or not, and for each deleted one.
+internal data Comparison { updates: List<Update>, job_count: Int, base_job_count: Int }
+
+// Returns what these workflows would be if git turned them into `snapshot` all at once.
+internal fn Workflows.checked_out(self, snapshot: Snapshot) -> Workflows {
+  sources = snapshots.checkout_names(files_of(@by_name), snapshot)
+  var by_name = ByName()
+  for name, file in snapshot {
+    by_name[name] = match sources.get(name) {
+      some(old_name) => @by_name[old_name].saved_as(file)
+      none => Workflow(file, Frozen.of(Expanded {}))
+    }
+  }
+
+  Workflows { by_name }
+}
+
+fn Workflow.saved_as(self, file: File) -> Workflow {
+  if file.contents == @file.contents {
+    Workflow { ..self, file }
+  } else {
+    Workflow(file, @expansion)
+  }
+}
+
+fn Workflows.job_count(self) -> Int { @by_name.map((_, each) => each.job_count()).sum() }
+
+// It's worked out afresh each time, so the saves that came between leave no trace.
+internal fn Workflows.compare_with(self, base: Workflows) -> Comparison {
+  sources = snapshots.checkout_names(files_of(base.by_name), files_of(@by_name))
+
+  var updates = List<Update>()
+  for name, current in @by_name {
+    updates.push(match sources.get(name) {
+      some(old_name) => current.compare_with(base.by_name[old_name], name, old_name)
+      none => current.in_full(name, :created, diff.compare(Map(), current.expansion.jobs))
+    })
+  }
+
+  claimed = Set.of(sources.values())
+  for name, gone in base.by_name {
+    if claimed.has(name) { continue }
+    updates.push(Update {
+      name,
+      event: :deleted,
+      changes: diff.compare(gone.expansion.jobs, Map()),
+    })
+  }
+
+  Comparison {
+    updates: updates.sorted_by(update => (update.name, update.event is not :deleted)),
+    job_count: @job_count(),
+    base_job_count: base.job_count(),
+  }
+}
+
+fn Workflow.compare_with(self, was: Workflow, name: Str, old_name: Str) -> Update {
+  // Two broken files may keep different jobs, even if they have the same contents.
+  is_same = @file.contents == was.file.contents
+  changes: List<diff.Change> = if is_same and @problem is none {
+    []
+  } else {
+    diff.compare(was.expansion.jobs, @expansion.jobs)
+  }
+
+  event: Event = if name == old_name {
+    if was.problem is not none and @problem is none { :repaired } else { :edited }
+  } else if is_same and changes.is_empty() {
+    :renamed(old_name)
+  } else {
+    :renamed_and_edited(old_name)
+  }
+
+  @in_full(name, event, changes)
+}
+
+// Returns an update that has all of this workflow's warnings, and not only the new ones.
+fn Workflow.in_full(self, name: Str, event: Event, take changes: List<diff.Change>) -> Update {
+  Update { ..@update(name, event), changes, cancelled: @cancelled_now() }
+}
+
+// A broken file may no longer have the entries of its last good expansion.
+fn Workflow.cancelled_now(self) -> List<Cancelled> {
+  if @problem is none { @expansion.cancelled.keys().sorted() } else { [] }
+}
+
+// Returns how many jobs the updates list as added, and how many as removed.
+internal fn added_and_removed(updates: [Update]) -> (Int, Int) {
+  var added = 0, removed = 0
+  for update in updates {
+    for change in update.changes {
+      :edited(_, jobs) = change else continue
+      added += jobs.added.size
+      removed += jobs.removed.size
+    }
+  }
+
+  (added, removed)
+}
