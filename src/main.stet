@@ -1,15 +1,27 @@
-// matrix-watch FOLDER
+// matrix-watch [--base OLD] [--once] FOLDER
 import cli
 import io
 import ./watch/watcher
 
 // Watches a folder of workflows, and prints the matrix jobs that each save adds and removes.
-data Options { folder: cli.File }
+data Options {
+  folder: cli.File,
+  base: cli.File?,  // show the net change against the workflows in this folder
+  once: Bool,       // print just the net change, and exit with 3 if a job is added or removed
+}
 
-Options is cli.Cli { folder as "FOLDER" }
+Options is cli.Cli { folder as "FOLDER", base as "--base OLD" }
 
 fn main() -> u8 {
   options = cli.read<Options>("matrix-watch") catch e { return cli.report(e) }
-  watcher.run(options.folder.path()) catch e { return io.report(1, "matrix-watch: {e}") }
+  run(options) catch e { io.report(1, "matrix-watch: {e}") }
+}
+
+fn run(options: Options) -> u8 {
+  if options.once {
+    return watcher.compare_once(options.folder.path(), options.base?.path())
+  }
+
+  watcher.run(options.folder.path())
   0
 }

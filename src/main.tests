@@ -1011,3 +1011,152 @@ test "no renames add or remove a job, whichever names are never still" (
     expect not terminal.news().contains("test: ")
   })
 }
+
+const usual = "os: [linux, mac], v: [1, 2]"
+const runaway = "ci.yml:4: the matrix has more than 100,000 combinations (keeping its 4 jobs)"
+const no_change = "net: 0 added, 0 removed (4 jobs, was 4)"
+
+// Runs `scene` with the usual matrix in old/ci.yml, and these matrices in the files of wf.
+fn beside_base(matrices: [(Str, Str)], scene: fn()) {
+  scenarios.run(main, autostart: false, files: [("old/ci.yml", workflow(usual))], () => {
+    make_folder("wf")
+    for (name, matrix) in matrices { save("wf/{name}", workflow(matrix)) }
+    scene()
+  })
+}
+
+// Returns the exit code and the lines of a run, which has to end within two seconds.
+fn once(arguments: Str = "--base old wf") -> (Int?, List<Text>) {
+  process = start_command("--once {arguments}")
+  code = process.wait_for_exit(2s)
+  expect process.stderr() == ""
+  (code, process.stdout().lines().map(line => copy line))
+}
+
+const usual_jobs: List<Text> = [
+  "  + test: os=linux v=1",
+  "  + test: os=linux v=2",
+  "  + test: os=mac v=1",
+  "  + test: os=mac v=2",
+]
+
+test "reordering is no net change, and with no base every job is listed" with scenarios {
+  beside_base([("ci.yml", "v: [2, 1], os: [mac, linux]")], () => {
+    expect once() == (0, [no_change])
+    expect once("--base wf wf") == (0, [no_change])
+    expect once("wf")
+      == (3, ["ci.yml (new)"] + usual_jobs + ["net: 4 added, 0 removed (4 jobs, was 0)"])
+  })
+}
+
+test "the net line counts the lines above it" with scenarios {
+  beside_base([("ci.yml", `os: [linux, mac], v: [2, 3], exclude: [{os: mac, v: 3}]`)], () => {
+    expect once()
+      == (
+        3,
+        [
+          "ci.yml",
+          "  - test: os=linux v=1",
+          "  - test: os=mac v=1",
+          "  + test: os=linux v=3",
+          "net: 1 added, 2 removed (3 jobs, was 4)",
+        ],
+      )
+  })
+}
+
+test "a broken file keeps its base file's jobs, and a broken base file has none" with scenarios {
+  beside_base([("ci.yml", axes("a b c d e f g h")), ("x.yml", "os: [a]")], () => {
+    expect once()
+      == (1, [runaway, "x.yml (new)", "  + test: os=a", "net: 1 added, 0 removed (5 jobs, was 4)"])
+
+    rest: List<Text> = [
+      "x.yml (deleted)",
+      "  - test: os=a",
+      "net: 4 added, 1 removed (4 jobs, was 1)",
+    ]
+    expect once("--base wf old") == (3, ["ci.yml (parses again)"] + usual_jobs + rest)
+  })
+}
+
+const cancels = `os: [linux, mac], exclude: [{os: mac}], include: [{os: mac, v: 1}]`
+
+test "a cancelled include entry is listed though the base had it, and is no change" with scenarios {
+  beside_base([("ci.yml", cancels)], () => {
+    save("old/ci.yml", workflow(cancels))
+    expect once()
+      == (0, [cancelled("ci.yml", "os=mac v=1"), "net: 0 added, 0 removed (1 job, was 1)"])
+  })
+}
+
+test "a renamed file or matrix is no change either" with scenarios {
+  beside_base([("main.yml", usual)], () => {
+    expect once() == (0, ["main.yml (renamed from ci.yml)", no_change])
+
+    remove("wf/main.yml")
+    save("wf/ci.yml", workflow(usual).replace("test:", "check:"))
+    expect once() == (0, ["ci.yml", "  check (renamed from test)", no_change])
+  })
+}
+
+// Runs `scene` while the file at `path` has been emptied and is held open.
+fn while_open(path: Path, scene: fn()) {
+  while_repeating(
+    _ => on_disk(() => {
+      file = io.open_to_write(path)
+      file.resize(0)
+      pause(4000)
+    }),
+    scene,
+  )
+}
+
+test "a file that's open for writing keeps its base file's jobs" with scenarios {
+  beside_base([("ci.yml", usual)], () => {
+    while_open("wf/ci.yml", () => {
+      expect once() == (1, ["ci.yml: still open for writing", no_change])
+    })
+  })
+}
+
+test "what can't be read keeps its base files' jobs, but not their warnings" with scenarios {
+  beside_base([("ci.yml", usual)], () => {
+    make_folder("old/x")
+    make_folder("wf/x")
+    save("old/x/broken.yml", workflow("n: 1"))
+    save("old/x/cancels.yml", workflow(cancels))
+    for name in ["broken.yml", "cancels.yml"] { save("wf/x/{name}", workflow("n: [1]")) }
+
+    locked: List<Text> = if each(false, true) { ["x"] } else { ["x/broken.yml", "x/cancels.yml"] }
+    top: Path = "wf"
+    for name in locked {
+      set_mode(top.inside(name) else panic("the names are plain"), 0)
+    }
+
+    lines = locked.map(name => "{name}: can't be read: access is denied")
+    expect once() == (1, lines + ["net: 0 added, 0 removed (5 jobs, was 5)"])
+  })
+}
+
+// Returns what a run with the base old says of it, on standard error.
+fn refusal() -> Text {
+  process = start_command("--once --base old wf")
+  expect process.wait_for_exit(2s) == 1 and process.stdout() == ""
+  process.stderr().trim_prefix("matrix-watch: ").trim()
+}
+
+test "a base is refused unless all of it can be read" with scenarios {
+  beside_base([("ci.yml", usual)], () => {
+    while_open("old/ci.yml", () => {
+      expect refusal() == "can't use the base old: ci.yml: still open for writing"
+    })
+
+    make_folder("old/x")
+    set_mode("old/x", 0)
+    expect refusal() == "can't use the base old: x: can't be read: access is denied"
+
+    set_mode("old/x", 0o755)
+    remove("old")
+    expect refusal() == `"old": no such file or folder`
+  })
+}

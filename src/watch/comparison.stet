@@ -28,16 +28,19 @@ fn Workflow.saved_as(self, file: File) -> Workflow {
 
 fn Workflows.job_count(self) -> Int { @by_name.map((_, each) => each.job_count()).sum() }
 
-// It's worked out afresh each time, so the saves that came between leave no trace.
-internal fn Workflows.compare_with(self, base: Workflows) -> Comparison {
+// It's worked out afresh each time, so the saves that came between leave no trace. The `unread`
+// files get no warnings, since those would be about contents that they may no longer have.
+internal fn Workflows.compare_with(self, base: Workflows, unread: Set<Text>) -> Comparison {
   sources = snapshots.checkout_names(files_of(base.by_name), files_of(@by_name))
 
   var updates = List<Update>()
   for name, current in @by_name {
-    updates.push(match sources.get(name) {
+    update = match sources.get(name) {
       some(old_name) => current.compare_with(base.by_name[old_name], name, old_name)
-      none => current.in_full(name, :created, diff.compare(Map(), current.expansion.jobs))
-    })
+      none => Update { name, event: :created, changes: diff.compare(Map(), current.expansion.jobs) }
+    }
+
+    updates.push(if unread.has(name) { update } else { current.with_warnings(update) })
   }
 
   claimed = Set.of(sources.values())
@@ -74,17 +77,25 @@ fn Workflow.compare_with(self, was: Workflow, name: Str, old_name: Str) -> Updat
     :renamed_and_edited(old_name)
   }
 
-  @in_full(name, event, changes)
+  Update { name, event, changes }
 }
 
-// Returns an update that has all of this workflow's warnings, and not only the new ones.
-fn Workflow.in_full(self, name: Str, event: Event, take changes: List<diff.Change>) -> Update {
-  Update { ..@update(name, event), changes, cancelled: @cancelled_now() }
+// Gives the update all of this workflow's warnings, and not only the new ones. A broken file may no
+// longer have the cancelled include entries of its last good expansion.
+fn Workflow.with_warnings(self, take update: Update) -> Update {
+  cancelled: List<Cancelled> = if @problem is none {
+    @expansion.cancelled.keys().sorted()
+  } else {
+    []
+  }
+
+  Update { ..update, cancelled, problem: @problem, job_count: @job_count() }
 }
 
-// A broken file may no longer have the entries of its last good expansion.
-fn Workflow.cancelled_now(self) -> List<Cancelled> {
-  if @problem is none { @expansion.cancelled.keys().sorted() } else { [] }
+// `is_whole` says whether everything in the folder could be read.
+internal fn Comparison.exit_code(self, is_whole: Bool) -> u8 {
+  if not is_whole or @updates.any(update => update.problem is not none) { return 1 }
+  if @updates.any(update => update.changes.any(change => change is :edited(_, _))) { 3 } else { 0 }
 }
 
 // Returns how many jobs the updates list as added, and how many as removed.

@@ -19,6 +19,11 @@ internal data Look {
 internal fn Look.names(self) -> List<Text> { @snapshot.keys() + @obstacles.keys() }
 internal fn Look.has(self, name: Str) -> Bool { @snapshot.has(name) or @obstacles.has(name) }
 
+// Returns whether there's an obstacle at this path, or at a folder above it.
+internal fn Look.is_blocked(self, path: Str) -> Bool {
+  @obstacles.any((at, _) => at.is_empty() or at == path or path.starts_with("{at}/"))
+}
+
 // `shown` is what the user calls `top`.
 internal fn look(top: Path, shown: Str, previous: Look) -> Look {
   look_inside(top, previous) catch e {

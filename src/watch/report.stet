@@ -26,7 +26,10 @@ internal fn changes(updates: [Update]) -> List<Text> {
   lines
 }
 
-internal fn comparison(net: Comparison) -> List<Text> { changes(net.updates) + [net_line(net)] }
+// `trouble` has the lines for whatever couldn't be read.
+internal fn comparison(net: Comparison, trouble: [Text]) -> List<Text> {
+  changes(net.updates) + trouble + [net_line(net)]
+}
 
 fn net_line(net: Comparison) -> Text {
   (added, removed) = workflows.added_and_removed(net.updates)

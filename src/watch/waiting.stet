@@ -16,6 +16,14 @@ internal data View {
   is_complete: Bool = true,
 }
 
+// Returns a line for each thing that keeps this view from being the whole folder as it is.
+internal fn View.trouble(self) -> List<Text> { @look.obstacles.values() }
+
+// Returns the workflows that only have the contents that they had before.
+internal fn View.unread(self) -> Set<Text> {
+  Set.of(@look.snapshot.keys().filter(name => @look.is_blocked(name)))
+}
+
 // Returns `fresh`, with what `last` had in place of whatever has to wait.
 internal fn hold_back(last: View, fresh: Look, activity: Activity, cutoff: Cutoff) -> View {
   // Nothing half saved is used: a busy name only ever has contents that were there before.

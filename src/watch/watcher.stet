@@ -1,10 +1,12 @@
 // The loop that waits for a change, looks at the folder and prints the difference.
 pub module
 
+import error
 import printf
+import system
 import tasks
 import ./activity { Activity }
-import ./files
+import ./files { Look }
 import ./folder_watch { FolderWatch }
 import ./report
 import ./snapshots { Snapshot }
@@ -45,6 +47,34 @@ pub fn run(top: Path) {
     if not lines.is_empty() { print([""] + lines) }
     last = view
   }
+}
+
+// Prints the comparison with the folder at `old`, or else with an empty one. Returns the exit code.
+pub fn compare_once(top: Path, old: Path?) -> u8 {
+  var old_files = Snapshot()
+  if old is some(path) { old_files = read_base(path) else return 1 }
+
+  // Starting from the base's files, any that can't be read keeps its base file's jobs.
+  var watch = FolderWatch.start(top)
+  view = settled_view(top, edit watch, View { look: Look { snapshot: old_files } }) else return 1
+
+  base = Workflows().checked_out(old_files)
+  net = base.checked_out(view.look.snapshot).compare_with(base, view.unread())
+  print(report.comparison(net, view.trouble()))
+  net.exit_code(is_whole: view.trouble().is_empty())
+}
+
+// The base is watched while it's read, to see that it's still. Returns none if the task is
+// canceled. still.
+fn read_base(old: Path) -> Snapshot? {
+  var watch = FolderWatch.start(old)
+  view = try settled_view(old, edit watch, View {})
+  if not view.trouble().is_empty() {
+    lines = view.trouble().join("; ")
+    fail error.other("can't use the base {old}: {system.unquoted_line(lines)}")
+  }
+
+  view.look.snapshot
 }
 
 // Returns none if the task is canceled.

@@ -295,7 +295,9 @@ fn snapshot_of(files: [(Str, File)]) -> Snapshot {
 
 fn base_with(files: [(Str, File)]) -> Workflows { Workflows().checked_out(snapshot_of(files)) }
 
-fn Workflows.since(self, base: Workflows) -> List<Text> { report.comparison(@compare_with(base)) }
+fn Workflows.since(self, base: Workflows) -> List<Text> {
+  report.comparison(@compare_with(base, unread: Set()), trouble: [])
+}
 
 fn compared(before: [(Str, File)], after: [(Str, File)]) -> List<Text> {
   base = base_with(before)
