@@ -1160,3 +1160,107 @@ test "a base is refused unless all of it can be read" with scenarios {
     expect refusal() == `"old": no such file or folder`
   })
 }
+
+fn rewrite(path: Path) {
+  write_at_once(path, workflow("os: [a]"))
+  pause(2)
+}
+
+test "a file that's never still keeps its base file's jobs" with scenarios {
+  beside_base([("ci.yml", usual)], () => {
+    while_repeating(
+      _ => rewrite("wf/ci.yml"),
+      () => { expect once() == (1, ["ci.yml: still changing", no_change]) },
+    )
+  })
+}
+
+test "a base that's never still is refused" with scenarios {
+  beside_base([("ci.yml", usual)], () => {
+    while_repeating(
+      _ => rewrite("old/ci.yml"),
+      () => {
+        expect refusal() == "can't use the base old: ci.yml: still changing"
+      },
+    )
+  })
+}
+
+test "a base that's slow to settle leaves time for a folder that never does" with scenarios {
+  beside_base([("ci.yml", usual)], () => {
+    busy_until = Clock.monotonic() + 500ms + each(300ms, 800ms, 870ms)
+    while_repeating(
+      _ => {
+        if Clock.monotonic() < busy_until { set_mode("old/ci.yml", 0o644) }
+        make_and_remove("old/t")
+        rewrite("wf/ci.yml")
+      },
+      () => { expect once() == (1, ["ci.yml: still changing", no_change]) },
+    )
+  })
+}
+
+test "one save, at any moment of a run, isn't taken for a file that's never still" with scenarios {
+  (delay, is_busy) = (each(0, 50, 100, 105, 150, 155, 210, 215, 310, 315), each(false, true))
+  beside_base([("ci.yml", usual)], () => {
+    while_repeating(
+      _ => if is_busy { make_and_remove("wf/t") } else { pause(50) },
+      () => {
+        (result, _) = tasks.all(
+          () => once("--base wf wf"),
+          () => {
+            pause(delay)
+            write_at_once("wf/ci.yml", workflow("v: [2, 1], os: [mac, linux]"))
+          },
+        )
+
+        expect result == (0, [no_change])
+      },
+    )
+  })
+}
+
+test "whatever a neighbor keeps doing, a run ends in time, and fails just if a workflow is busy" (
+  neighbor: Neighbor,
+  beat: Beat,
+  delay: Delay,
+  is_in_base: Bool,
+) with scenarios {
+  beside_base([], () => {
+    for top in ["ci", "old"] {
+      make_folder("./{top}/x0")
+      save("./{top}/ci.yml", workflow(usual))
+      if top == "ci" or is_in_base { save("./{top}/x0/gen0.yml", workflow("")) }
+    }
+
+    while_repeating(
+      count => neighbor.step(count, beat),
+      () => {
+        pause(delay)
+        (code, lines) = once("--base old ci")
+        changing = lines.count(line => line.ends_with(".yml: still changing"))
+        match neighbor {
+          :makes_a_folder | :makes_new_folders | :sets_the_top_mode =>
+            expect (code, lines) == (0, [no_change])
+          else => expect code == 1 and changing > 0 and lines[changing..] == [no_change]
+        }
+
+        // Only this neighbor has several workflows.
+        expect changing <= 1 or neighbor is :makes_new_workflows
+      },
+    )
+  })
+}
+
+test "a new workflow that's missing at every look is still changing" with scenarios {
+  beside_base([("ci.yml", usual)], () => {
+    while_repeating(
+      _ => {
+        write_at_once("wf/gen.yml", workflow("n: [1]"))
+        rename_at_once("wf/gen.yml", "wf/gen.yml~")
+        pause(60)
+      },
+      () => { expect once() == (1, ["gen.yml: still changing", no_change]) },
+    )
+  })
+}

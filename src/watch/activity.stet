@@ -3,7 +3,8 @@ import system
 import unix
 
 // `writing_since` is set while nothing but writes has happened to a file, not even a close.
-type Touch { at: MonotonicTime, writing_since: MonotonicTime? = none }
+// `is_file` is cleared once the file is known to have another name.
+type Touch { at: MonotonicTime, writing_since: MonotonicTime? = none, is_file: Bool = false }
 
 type Departure { at: MonotonicTime, path: Text }
 type Move { from: Text, to: Text }
@@ -41,12 +42,14 @@ internal fn Activity.hear(edit self, change: unix.Change, now: MonotonicTime) {
   @touches[path] = Touch {
     at: now,
     writing_since: if change.kind is :written { since } else { none },
+    is_file: not change.is_folder,
   }
 
   if change.kind is :moved_away {
     @departures[change.move_id] = Departure { at: now, path }
   } else if change.kind is :moved_here and @departures.swap_remove(change.move_id) is some(start) {
     @moves.push(Move { from: start.path, to: path })
+    if edit @touches.get(start.path) is some(left) { left.is_file = false }
   }
 }
 
@@ -61,6 +64,11 @@ internal fn Activity.has_changed(self, path: Str, time: MonotonicTime) -> Bool {
   }
 
   true
+}
+
+// Returns the files that have changed after `time`, even if they're gone.
+internal fn Activity.files_changed(self, time: MonotonicTime) -> List<Text> {
+  @touches.filter((_, touch) => touch.is_file and touch.at > time).keys()
 }
 
 // Returns whether this file was being written by `time`, and hasn't been closed or moved since.

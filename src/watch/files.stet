@@ -30,7 +30,10 @@ internal fn look(top: Path, shown: Str, previous: Look) -> Look {
     if e.reason is :missing | :not_folder {
       Look { obstacles: Map.of_pairs([("", "{shown} is gone: waiting for it to come back")]) }
     } else {
-      Look { ..previous, obstacles: Map.of_pairs([("", "{shown}: can't be read: {e.reason}")]) }
+      Look {
+        ..copy previous,
+        obstacles: Map.of_pairs([("", "{shown}: can't be read: {e.reason}")]),
+      }
     }
   }
 }

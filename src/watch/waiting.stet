@@ -8,20 +8,25 @@ internal data Cutoff { settled_at: MonotonicTime, recent_at: MonotonicTime }
 
 // `look` is the folder as it's reported. `busy` has the paths that something in it is waiting for,
 // and `moved_to` says where each waiting file or unreadable folder is by now. It's complete if
-// nothing at all was busy.
+// nothing at all was busy. `unsettled` has the paths that are busy or waiting, and `changing` a
+// line for each of their workflows, once `name_changing` has been called.
 internal data View {
   look: Look = Look {},
   busy: List<Text> = [],
   moved_to: Map<Text, Text> = Map(),
   is_complete: Bool = true,
+  unsettled: Set<Text> = Set(),
+  changing: Map<Text, Text> = Map(),
 }
 
 // Returns a line for each thing that keeps this view from being the whole folder as it is.
-internal fn View.trouble(self) -> List<Text> { @look.obstacles.values() }
+internal fn View.trouble(self) -> List<Text> {
+  @look.obstacles.filter((path, _) => not @changing.has(path)).values() + @changing.values()
+}
 
 // Returns the workflows that only have the contents that they had before.
 internal fn View.unread(self) -> Set<Text> {
-  Set.of(@look.snapshot.keys().filter(name => @look.is_blocked(name)))
+  Set.of(@look.snapshot.keys().filter(name => @unsettled.has(name) or @look.is_blocked(name)))
 }
 
 // Returns `fresh`, with what `last` had in place of whatever has to wait.
@@ -75,6 +80,33 @@ internal fn hold_back(last: View, fresh: Look, activity: Activity, cutoff: Cutof
     busy,
     moved_to: moved_to.filter((name, place) => waiting.has(name) and waiting.has(place)),
     is_complete: activity.is_still_since(cutoff.settled_at),
+    unsettled: Set.of(busy).union(waiting),
+  }
+}
+
+// Gives each workflow that's still changing a line. One that keeps moving has had many names, and
+// is told of under one. `shown` is what the user calls the folder.
+internal fn View.name_changing(
+  edit self,
+  shown: Str,
+  fresh: Look,
+  activity: Activity,
+  cutoff: Cutoff,
+) {
+  kept = @look.names().filter(name => @unsettled.has(name))
+  var places = Set.of(kept.map(name => @moved_to.get(name) else name))
+  found =
+    fresh.names().filter(name => @unsettled.has(name) and not places.has(activity.follow(name)))
+  places.extend(found.map(name => activity.follow(name)))
+
+  // A file that keeps being moved aside may have been missing at every look.
+  missed = activity.files_changed(cutoff.settled_at)
+    .filter(name => files.is_workflow_name(name) and not @look.has(name) and not fresh.has(name))
+    .map(name => activity.follow(name))
+    .filter(place => not places.has(place))
+
+  for name in (kept + found + missed).sorted() {
+    @changing[name] = "{if name.is_empty() { shown } else { name }}: still changing"
   }
 }
 

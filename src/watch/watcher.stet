@@ -21,6 +21,13 @@ const settle_time = 100ms
 const max_settle_time = 1s
 const confirm_time = 10ms
 
+// A look for a comparison waits less, and may be repeated, so that the base and the folder can
+// share one `max_settle_time`.
+table Purpose | max_wait: Duration {
+  report      | max_settle_time
+  comparison  | settle_time + 50ms
+}
+
 // For this long, a change may wait for another that looks like the rest of the same rename.
 const pairing_time = 400ms
 
@@ -31,7 +38,7 @@ const retry_time = 1s
 pub fn run(top: Path) {
   // The watch starts before the first look, so that no change can fall between them.
   var watch = FolderWatch.start(top), all = Workflows()
-  var last = settled_view(top, edit watch, View {}) else return
+  var last = settled_view(top, edit watch, View {}, :report) else return
   opening = report.opening(top.display(), all.update(last.look.snapshot))
   print(opening + last.look.obstacles.values())
 
@@ -40,7 +47,7 @@ pub fn run(top: Path) {
       continue
     }
 
-    view = settled_view(top, edit watch, last) else return
+    view = settled_view(top, edit watch, last, :report) else return
     new_obstacles =
       view.look.obstacles.filter((path, line) => last.look.obstacles.get(path) != line)
     lines = report.changes(all.update(view.look.snapshot)) + new_obstacles.values()
@@ -51,12 +58,12 @@ pub fn run(top: Path) {
 
 // Prints the comparison with the folder at `old`, or else with an empty one. Returns the exit code.
 pub fn compare_once(top: Path, old: Path?) -> u8 {
+  give_up_at = Clock.monotonic() + max_settle_time
   var old_files = Snapshot()
-  if old is some(path) { old_files = read_base(path) else return 1 }
+  if old is some(path) { old_files = read_base(path, give_up_at) else return 1 }
 
-  // Starting from the base's files, any that can't be read keeps its base file's jobs.
   var watch = FolderWatch.start(top)
-  view = settled_view(top, edit watch, View { look: Look { snapshot: old_files } }) else return 1
+  view = first_view(top, edit watch, old_files, give_up_at) else return 1
 
   base = Workflows().checked_out(old_files)
   net = base.checked_out(view.look.snapshot).compare_with(base, view.unread())
@@ -66,9 +73,9 @@ pub fn compare_once(top: Path, old: Path?) -> u8 {
 
 // The base is watched while it's read, to see that it's still. Returns none if the task is
 // canceled. still.
-fn read_base(old: Path) -> Snapshot? {
+fn read_base(old: Path, give_up_at: MonotonicTime) -> Snapshot? {
   var watch = FolderWatch.start(old)
-  view = try settled_view(old, edit watch, View {})
+  view = try first_view(old, edit watch, Map(), give_up_at)
   if not view.trouble().is_empty() {
     lines = view.trouble().join("; ")
     fail error.other("can't use the base {old}: {system.unquoted_line(lines)}")
@@ -77,10 +84,25 @@ fn read_base(old: Path) -> Snapshot? {
   view.look.snapshot
 }
 
+// Looks until no workflow is changing, or it's time to give up. One that can't be read, or is never
+// still, has its contents from `fallback`.
+fn first_view(
+  top: Path,
+  edit watch: FolderWatch,
+  fallback: Snapshot,
+  give_up_at: MonotonicTime,
+) -> View? {
+  var view = View { look: Look { snapshot: fallback } }
+  loop {
+    view = try settled_view(top, edit watch, view, :comparison)
+    if view.changing.is_empty() or Clock.monotonic() >= give_up_at { return view }
+  }
+}
+
 // Returns none if the task is canceled.
-fn settled_view(top: Path, edit watch: FolderWatch, last: View) -> View? {
+fn settled_view(top: Path, edit watch: FolderWatch, last: View, purpose: Purpose) -> View? {
   start = Clock.monotonic()
-  listen_until(edit watch, activity => is_time_to_look(activity, start, last.busy))
+  listen_until(edit watch, activity => is_time_to_look(activity, start, last.busy, purpose))
 
   now = Clock.monotonic()
   cutoff = Cutoff { settled_at: now - settle_time, recent_at: now - pairing_time }
@@ -95,6 +117,10 @@ fn settled_view(top: Path, edit watch: FolderWatch, last: View) -> View? {
   if not is_still {
     poll(watch.place, edit watch.activity, last.look.snapshot, view.look.snapshot)
     view = waiting.hold_back(last, fresh, watch.activity, cutoff)
+  }
+
+  if purpose is :comparison {
+    view.name_changing(top.display(), fresh, watch.activity, cutoff)
   }
 
   watch.activity.forget(cutoff.recent_at)
@@ -124,11 +150,16 @@ fn listen_until(edit watch: FolderWatch, is_done: fn(Activity) -> Bool) {
 
 // A file that was `busy` at the last look is read as soon as it has settled, or one that's saved
 // often might be caught at a bad moment every time.
-fn is_time_to_look(activity: Activity, start: MonotonicTime, busy: [Text]) -> Bool {
+fn is_time_to_look(
+  activity: Activity,
+  start: MonotonicTime,
+  busy: [Text],
+  purpose: Purpose,
+) -> Bool {
   now = Clock.monotonic()
   settled_at = now - settle_time
   activity.is_still_since(settled_at)
-    or now >= start + max_settle_time
+    or now >= start + purpose.max_wait
     or (start <= settled_at and busy.any(path => not activity.has_changed(path, settled_at)))
 }
 
