@@ -1264,3 +1264,20 @@ test "a new workflow that's missing at every look is still changing" with scenar
     )
   })
 }
+
+test "a file that was renamed and edited is paired by the jobs that it shares" with scenarios {
+  edited = usual + `, exclude: [{os: mac, v: 1}]`
+  beside_base([("a.yml", "os: [linux], v: [1]"), ("b.yml", edited)], () => {
+    expect once()
+      == (
+        3,
+        [
+          "a.yml (new)",
+          "  + test: os=linux v=1",
+          "b.yml (renamed from ci.yml and edited)",
+          "  - test: os=mac v=1",
+          "net: 1 added, 1 removed (4 jobs, was 4)",
+        ],
+      )
+  })
+}

@@ -31,7 +31,8 @@ fn Workflows.job_count(self) -> Int { @by_name.map((_, each) => each.job_count()
 // It's worked out afresh each time, so the saves that came between leave no trace. The `unread`
 // files get no warnings, since those would be about contents that they may no longer have.
 internal fn Workflows.compare_with(self, base: Workflows, unread: Set<Text>) -> Comparison {
-  sources = snapshots.checkout_names(files_of(base.by_name), files_of(@by_name))
+  var sources = snapshots.checkout_names(files_of(base.by_name), files_of(@by_name))
+  pair_by_jobs(edit sources, base.by_name, @by_name)
 
   var updates = List<Update>()
   for name, current in @by_name {
@@ -58,6 +59,55 @@ internal fn Workflows.compare_with(self, base: Workflows, unread: Set<Text>) -> 
     job_count: @job_count(),
     base_job_count: base.job_count(),
   }
+}
+
+// Pairs files that would be deleted with files that would be new, if they share jobs.
+fn pair_by_jobs(edit sources: Map<Text, Text>, before: ByName, after: ByName) {
+  var claimed = Set.of(sources.values())
+  deleted = before.keys().filter(name => not claimed.has(name)).sorted()
+  created = after.keys().filter(name => not sources.has(name)).sorted()
+  if created.is_empty() { return }
+
+  pairs = overlaps(
+    deleted.map(name => before[name].expansion),
+    created.map(name => after[name].expansion),
+  )
+  for pair in pairs.sorted_by(each => (-each.shared, each.old_at, each.at)) {
+    if not sources.has(created[pair.at]) and claimed.add(deleted[pair.old_at]) {
+      sources[created[pair.at]] = deleted[pair.old_at]
+    }
+  }
+}
+
+// Two workflows, by their positions, and how many jobs they both have under the same matrix name.
+data Overlap { old_at: Int, at: Int, shared: Int }
+
+// Returns the pairs that share any job. An index saves comparing each file's jobs with every
+// other's.
+fn overlaps(before: [Frozen<Expanded>], after: [Frozen<Expanded>]) -> List<Overlap> {
+  var holders = Map<Text, Map<Job, List<Int>>>()
+  for old_at, expansion in before {
+    for matrix, jobs in expansion.jobs {
+      edit by_job = holders.get_or_insert(matrix, Map())
+      for job in jobs { by_job.get_or_insert(job, []).push(old_at) }
+    }
+  }
+
+  var found = List<Overlap>()
+  for at, expansion in after {
+    var counts = Map<Int, Int>()
+    for matrix, jobs in expansion.jobs {
+      by_job = holders.get(matrix) else continue
+      for job in jobs {
+        holding = by_job.get(job) else continue
+        for old_at in holding { counts.increment(old_at) }
+      }
+    }
+
+    for old_at, shared in counts { found.push(Overlap { old_at, at, shared }) }
+  }
+
+  found
 }
 
 fn Workflow.compare_with(self, was: Workflow, name: Str, old_name: Str) -> Update {

@@ -354,3 +354,60 @@ test "a file that breaks counts with the jobs that it keeps, even if it's the ba
     "net: 1 added, 0 removed (1 job, was 0)",
   ]
 }
+
+test "a pair has its heading even if no job differs, but needs the same matrix name" {
+  before = [("a", file("n: [1, 2]"))]
+  expect compared(before, [("b", file("n: [2, 1]"))])
+    == ["b (renamed from a and edited)", "net: 0 added, 0 removed (2 jobs, was 2)"]
+  expect compared(before, [("b", several([("cd", "1")]))]) == [
+    "a (deleted)",
+    "  - ci: n=1",
+    "  - ci: n=2",
+    "b (new)",
+    "  + cd: n=1",
+    "net: 1 added, 2 removed (1 job, was 2)",
+  ]
+}
+
+test "a broken file is paired by the jobs that it keeps" {
+  base = base_with([("a", file("n: [1]"))])
+  var all = copy base
+  _ = all.see([("b", file("n: [1]"))])
+  _ = all.see([("b", file("n: 1"))])
+  expect all.since(base) == [
+    "b (renamed from a and edited)",
+    "b:4: the axis n has to be a list (keeping its 1 job)",
+    "net: 0 added, 0 removed (1 job, was 1)",
+  ]
+}
+
+// Whether a file has each of the jobs n=0, n=1 and n=2 in the matrix x, and then in y.
+type Chosen = [Bool; 6]
+
+// The comment keeps any two files from having the same contents.
+fn choosing(chosen: Chosen, name: Str) -> File {
+  x = [0, 1, 2].filter(n => chosen[n]).map(n => "{n}").join(", ")
+  y = [0, 1, 2].filter(n => chosen[n + 3]).map(n => "{n}").join(", ")
+  File { ..file(""), contents: concat([several([("x", x), ("y", y)]).contents, "# {name}"]) }
+}
+
+test "the pair that shares most goes first, with ties by old name and then new name" (
+  before: [Chosen; 3],
+  after: [Chosen; 3],
+) {
+  var wanted = List<(Int, Int)>()
+  for shared in reverse 1..=6 {
+    for was in 0..3 {
+      for now in 0..3 {
+        is_free = wanted.all(((from, to)) => from != was and to != now)
+        count = [0, 1, 2, 3, 4, 5].count(job => before[was][job] and after[now][job])
+        if is_free and count == shared { wanted.push((was, now)) }
+      }
+    }
+  }
+
+  base = Workflows().checked_out(Map.of([2, 0, 1], n => ("old{n}", choosing(before[n], "old{n}"))))
+  all = base.checked_out(Map.of([1, 2, 0], n => ("new{n}", choosing(after[n], "new{n}"))))
+  expect all.since(base).filter(line => line.ends_with("and edited)"))
+    == wanted.map(((from, to)) => "new{to} (renamed from old{from} and edited)").sorted()
+}
