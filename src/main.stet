@@ -18,10 +18,9 @@ fn main() -> u8 {
 }
 
 fn run(options: Options) -> u8 {
-  if options.once {
-    return watcher.compare_once(options.folder.path(), options.base?.path())
-  }
+  (top, old) = (options.folder.path(), options.base?.path())
+  if options.once { return watcher.compare_once(top, old) }
 
-  watcher.run(options.folder.path())
+  if old is some(base) { watcher.run_against(top, base) } else { watcher.run(top) }
   0
 }

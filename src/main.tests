@@ -1140,7 +1140,7 @@ test "what can't be read keeps its base files' jobs, but not their warnings" wit
 
 // Returns what a run with the base old says of it, on standard error.
 fn refusal() -> Text {
-  process = start_command("--once --base old wf")
+  process = start_command(each("--once --base old wf", "--base old wf"))
   expect process.wait_for_exit(2s) == 1 and process.stdout() == ""
   process.stderr().trim_prefix("matrix-watch: ").trim()
 }
@@ -1279,5 +1279,121 @@ test "a file that was renamed and edited is paired by the jobs that it shares" w
           "net: 1 added, 1 removed (4 jobs, was 4)",
         ],
       )
+  })
+}
+
+fn live(arguments: Str = "--base old wf") -> Terminal {
+  Terminal { process: start_command(arguments) }
+}
+
+test "a report that adds or removes a job ends with the net line" with scenarios {
+  beside_base([("ci.yml", usual)], () => {
+    var terminal = live("--base wf wf")
+    expect terminal.news() == "watching wf: 1 workflow, 4 jobs\n{no_change}"
+
+    save("wf/ci.yml", workflow("os: [linux, mac], v: [1, 2, 3]"))
+    expect terminal.news().lines() == [
+      "ci.yml",
+      "  + test: os=linux v=3",
+      "  + test: os=mac v=3",
+      "net: 2 added, 0 removed (6 jobs, was 4)",
+    ]
+
+    rename("wf/ci.yml", "wf/main.yml")
+    expect terminal.news() == "main.yml (renamed from ci.yml)"
+
+    save("wf/main.yml", workflow("os: [linux, mac], v: [1, 2, 4]"))
+    expect terminal.news().lines() == [
+      "main.yml",
+      "  - test: os=linux v=3",
+      "  - test: os=mac v=3",
+      "  + test: os=linux v=4",
+      "  + test: os=mac v=4",
+      "net: 2 added, 0 removed (6 jobs, was 4)",
+    ]
+
+    terminal.process.signal(:kill)
+  })
+}
+
+const without_mac =
+  "  - test: os=mac v=1\n  - test: os=mac v=2\nnet: 0 added, 2 removed (2 jobs, was 4)"
+
+test "a file that's broken from the start is compared with a base that has since gone"
+    with scenarios {
+  beside_base([("ci.yml", axes("a b c d e f g h"))], () => {
+    var terminal = live()
+    expect terminal.news().lines() == ["watching wf: 1 workflow, 4 jobs", runaway, no_change]
+
+    remove("old")
+    save("wf/ci.yml", workflow("os: [linux], v: [1, 2]"))
+    expect terminal.news() == "ci.yml (parses again)\n{without_mac}"
+    terminal.process.signal(:kill)
+  })
+}
+
+// The reasons that wf/ci.yml may not be read.
+table Hindrance | line: Str {
+  locked        | "ci.yml: can't be read: access is denied"
+  open          | "ci.yml: still open for writing"
+  never_still   | "ci.yml: still changing"
+}
+
+// Runs `scene` while wf/ci.yml is hindered in this way, and then saves it with `matrix`.
+fn Hindrance.until_saved(self, matrix: Str, scene: fn()) {
+  match self {
+    :locked => {
+      set_mode("wf/ci.yml", 0)
+      scene()
+    }
+    :open => while_open("wf/ci.yml", scene)
+    :never_still => while_repeating(_ => rewrite("wf/ci.yml"), scene)
+  }
+
+  write_at_once("wf/next", workflow(matrix))
+  rename_at_once("wf/next", "wf/ci.yml")
+}
+
+// Starts the program while wf/ci.yml is hindered, and then saves that. Returns the opening too.
+fn Hindrance.start_then_save(self, matrix: Str) -> (Terminal, Text) {
+  var started: (Terminal, Text)? = none
+  @until_saved(matrix, () => {
+    var terminal = live()
+    opening = terminal.news()
+    started = (terminal, opening)
+  })
+
+  started else panic("the scene has run")
+}
+
+test "so is one that can't be read at the start, whatever the reason" with scenarios {
+  hindrance = each(Hindrance.all)
+  beside_base([("ci.yml", "os: [a]")], () => {
+    var (terminal, opening) = hindrance.start_then_save("os: [linux], v: [1, 2]")
+    expect opening.lines() == ["watching wf: 1 workflow, 4 jobs", hindrance.line, no_change]
+    expect terminal.news() == "ci.yml\n{without_mac}"
+    terminal.process.signal(:kill)
+  })
+}
+
+test "the net line comes after a report's warnings, and counts the jobs that are kept"
+    with scenarios {
+  beside_base([("ci.yml", "os: [linux], v: [1, 2]")], () => {
+    var terminal = live()
+    _ = terminal.news()
+
+    save("wf/ci.yml", workflow("os: 1"))
+    expect terminal.news() == "ci.yml:4: the axis os has to be a list (keeping its 2 jobs)"
+
+    save("wf/a.yml", workflow("n: [1]"))
+    set_mode("wf/ci.yml", 0)
+    expect terminal.news().lines() == [
+      "a.yml (new)",
+      "  + test: n=1",
+      Hindrance.locked.line,
+      "net: 1 added, 2 removed (3 jobs, was 4)",
+    ]
+
+    terminal.process.signal(:kill)
   })
 }

@@ -145,7 +145,11 @@ fn Workflow.with_warnings(self, take update: Update) -> Update {
 // `is_whole` says whether everything in the folder could be read.
 internal fn Comparison.exit_code(self, is_whole: Bool) -> u8 {
   if not is_whole or @updates.any(update => update.problem is not none) { return 1 }
-  if @updates.any(update => update.changes.any(change => change is :edited(_, _))) { 3 } else { 0 }
+  if changes_jobs(@updates) { 3 } else { 0 }
+}
+
+internal fn changes_jobs(updates: [Update]) -> Bool {
+  updates.any(update => update.changes.any(change => change is :edited(_, _)))
 }
 
 // Returns how many jobs the updates list as added, and how many as removed.

@@ -1,15 +1,16 @@
-// Words what has changed. Each function returns lines.
+// Words what has changed. Each function returns a line or lines.
 import /src/matrix/diff
 import /src/matrix/values { quote_if_needed }
 import ./workflows { Comparison, Update }
 
 // The first look has nothing to compare with, so it only counts the jobs.
 internal fn opening(folder: Str, updates: [Update]) -> List<Text> {
-  files = updates.size.with_noun("workflow", "workflows")
-  var lines: List<Text> = [
-    "watching {folder}: {files}, {jobs(updates.sum(each => each.job_count))}",
-  ]
-  lines + updates.flat_map(warnings)
+  [watching(folder, updates.size, updates.sum(each => each.job_count))] + updates.flat_map(warnings)
+}
+
+internal fn watching(folder: Str, file_count: Int, job_count: Int) -> Text {
+  files = file_count.with_noun("workflow", "workflows")
+  "watching {folder}: {files}, {jobs(job_count)}"
 }
 
 internal fn changes(updates: [Update]) -> List<Text> {
@@ -31,7 +32,7 @@ internal fn comparison(net: Comparison, trouble: [Text]) -> List<Text> {
   changes(net.updates) + trouble + [net_line(net)]
 }
 
-fn net_line(net: Comparison) -> Text {
+internal fn net_line(net: Comparison) -> Text {
   (added, removed) = workflows.added_and_removed(net.updates)
   totals = "{jobs(net.job_count)}, was {net.base_job_count.with_commas()}"
   "net: {added.with_commas()} added, {removed.with_commas()} removed ({totals})"

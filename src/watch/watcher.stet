@@ -11,7 +11,7 @@ import ./folder_watch { FolderWatch }
 import ./report
 import ./snapshots { Snapshot }
 import ./waiting { Cutoff, View }
-import ./workflows { Workflows }
+import ./workflows { Comparison, Workflows }
 
 // One save can be several steps, such as moving the old file aside and then writing the new one.
 // So the folder is read once it has been still for `settle_time`, or after `max_settle_time` if it
@@ -34,41 +34,75 @@ const pairing_time = 400ms
 // Nothing may announce that an obstacle has gone, so the folder is read again this often till then.
 const retry_time = 1s
 
+// `all` has the workflows of the `last` look at the folder `top`.
+type Session { top: Path, watch: FolderWatch, last: View, all: Workflows }
+
 // Runs until the task is canceled.
 pub fn run(top: Path) {
   // The watch starts before the first look, so that no change can fall between them.
   var watch = FolderWatch.start(top), all = Workflows()
-  var last = settled_view(top, edit watch, View {}, :report) else return
+  last = settled_view(top, edit watch, View {}, :report) else return
   opening = report.opening(top.display(), all.update(last.look.snapshot))
   print(opening + last.look.obstacles.values())
 
-  while not tasks.is_canceled() {
-    if last.is_complete and not watch.wait(retry_time) and last.look.obstacles.is_empty() {
-      continue
-    }
+  var session = Session { top, watch, last, all }
+  session.report_saves(base: none)
+}
 
-    view = settled_view(top, edit watch, last, :report) else return
-    new_obstacles =
-      view.look.obstacles.filter((path, line) => last.look.obstacles.get(path) != line)
-    lines = report.changes(all.update(view.look.snapshot)) + new_obstacles.values()
-    if not lines.is_empty() { print([""] + lines) }
-    last = view
-  }
+// The same, and also shows the net change against the folder at `old`.
+pub fn run_against(top: Path, old: Path) {
+  var (session, base) = start_against(top, old) else return
+  net = session.compare_with(base)
+  watching = report.watching(top.display(), session.last.look.snapshot.size, net.job_count)
+  print([watching] + report.comparison(net, session.last.trouble()))
+  session.report_saves(base)
 }
 
 // Prints the comparison with the folder at `old`, or else with an empty one. Returns the exit code.
 pub fn compare_once(top: Path, old: Path?) -> u8 {
+  (session, base) = start_against(top, old) else return 1
+  net = session.compare_with(base)
+  trouble = session.last.trouble()
+  print(report.comparison(net, trouble))
+  net.exit_code(is_whole: trouble.is_empty())
+}
+
+// Reads the base, and then has a first look at the folder. Returns none if the task is canceled.
+fn start_against(top: Path, old: Path?) -> (Session, Workflows)? {
   give_up_at = Clock.monotonic() + max_settle_time
   var old_files = Snapshot()
-  if old is some(path) { old_files = read_base(path, give_up_at) else return 1 }
+  if old is some(path) { old_files = try read_base(path, give_up_at) }
 
   var watch = FolderWatch.start(top)
-  view = first_view(top, edit watch, old_files, give_up_at) else return 1
-
+  last = try first_view(top, edit watch, old_files, give_up_at)
   base = Workflows().checked_out(old_files)
-  net = base.checked_out(view.look.snapshot).compare_with(base, view.unread())
-  print(report.comparison(net, view.trouble()))
-  net.exit_code(is_whole: view.trouble().is_empty())
+  all = base.checked_out(last.look.snapshot)
+  (Session { top, watch, last, all }, base)
+}
+
+fn Session.compare_with(self, base: Workflows) -> Comparison {
+  @all.compare_with(base, @last.unread())
+}
+
+fn Session.report_saves(edit self, base: read Workflows?) {
+  while not tasks.is_canceled() {
+    if @last.is_complete and not @watch.wait(retry_time) and @last.look.obstacles.is_empty() {
+      continue
+    }
+
+    view = settled_view(@top, edit @watch, @last, :report) else return
+    new_obstacles =
+      view.look.obstacles.filter((path, line) => @last.look.obstacles.get(path) != line)
+    updates = @all.update(view.look.snapshot)
+    @last = view
+
+    var lines = report.changes(updates) + new_obstacles.values()
+    if base is some(before) and workflows.changes_jobs(updates) {
+      lines.push(report.net_line(@compare_with(before)))
+    }
+
+    if not lines.is_empty() { print([""] + lines) }
+  }
 }
 
 // The base is watched while it's read, to see that it's still. Returns none if the task is
