@@ -1397,3 +1397,64 @@ test "the net line comes after a report's warnings, and counts the jobs that are
     terminal.process.signal(:kill)
   })
 }
+
+test "a file's warnings are told once it can be read, even if its base file had them too"
+    with scenarios {
+  hindrance = each(Hindrance.all)
+  broken = "ci.yml:4: the axis n has to be a list"
+  (was, now, wanted) = each(
+    (cancels, cancels, cancelled("ci.yml", "os=mac v=1")),
+    (cancels, "{cancels} ", cancelled("ci.yml", "os=mac v=1")),
+    (cancels, "n: 1", "{broken} (keeping its 1 job)"),
+    ("n: 1", "n: 1", broken),
+    (usual, usual, ""),
+  )
+
+  beside_base([("ci.yml", "os: [a]")], () => {
+    save("old/ci.yml", workflow(was))
+    var (terminal, _) = hindrance.start_then_save(now)
+    expect terminal.news() == wanted
+
+    save("wf/ci.yml", workflow(now))
+    expect terminal.news() == ""
+    terminal.process.signal(:kill)
+  })
+}
+
+test "so are those of a file that's broken from the start, once it parses under any name"
+    with scenarios {
+  beside_base([("ci.yml", "n: 1")], () => {
+    save("old/ci.yml", workflow(cancels))
+    var terminal = live()
+    expect not terminal.news().contains("included")
+
+    rename("wf/ci.yml", "wf/b.yml")
+    expect not terminal.news().contains("included")
+
+    save("wf/b.yml", workflow(cancels))
+    save("wf/c.yml", workflow("n: 1"))
+    expect terminal.news().lines() == [
+      "b.yml (parses again)",
+      cancelled("b.yml", "os=mac v=1"),
+      "c.yml:4: the axis n has to be a list",
+    ]
+
+    save("wf/b.yml", workflow("{cancels} "))
+    expect terminal.news() == ""
+    terminal.process.signal(:kill)
+  })
+}
+
+test "a file that has never been read doesn't get its base file's mistake at a rename"
+    with scenarios {
+  beside_base([("ci.yml", usual)], () => {
+    save("old/ci.yml", workflow("n: 1"))
+    set_mode("wf/ci.yml", 0)
+    var terminal = live()
+    _ = terminal.news()
+
+    rename("wf/ci.yml", "wf/b.yml")
+    expect terminal.news() == "b.yml (renamed from ci.yml)\nb.yml: can't be read: access is denied"
+    terminal.process.signal(:kill)
+  })
+}

@@ -11,7 +11,7 @@ import ./folder_watch { FolderWatch }
 import ./report
 import ./snapshots { Snapshot }
 import ./waiting { Cutoff, View }
-import ./workflows { Comparison, Workflows }
+import ./workflows { Comparison, Untold, Workflows }
 
 // One save can be several steps, such as moving the old file aside and then writing the new one.
 // So the folder is read once it has been still for `settle_time`, or after `max_settle_time` if it
@@ -35,7 +35,13 @@ const pairing_time = 400ms
 const retry_time = 1s
 
 // `all` has the workflows of the `last` look at the folder `top`.
-type Session { top: Path, watch: FolderWatch, last: View, all: Workflows }
+type Session {
+  top: Path,
+  watch: FolderWatch,
+  last: View,
+  all: Workflows,
+  untold: Untold = Untold(),
+}
 
 // Runs until the task is canceled.
 pub fn run(top: Path) {
@@ -77,7 +83,8 @@ fn start_against(top: Path, old: Path?) -> (Session, Workflows)? {
   last = try first_view(top, edit watch, old_files, give_up_at)
   base = Workflows().checked_out(old_files)
   all = base.checked_out(last.look.snapshot)
-  (Session { top, watch, last, all }, base)
+  untold = all.untold(last.unread())
+  (Session { top, watch, last, all, untold }, base)
 }
 
 fn Session.compare_with(self, base: Workflows) -> Comparison {
@@ -93,7 +100,8 @@ fn Session.report_saves(edit self, base: read Workflows?) {
     view = settled_view(@top, edit @watch, @last, :report) else return
     new_obstacles =
       view.look.obstacles.filter((path, line) => @last.look.obstacles.get(path) != line)
-    updates = @all.update(view.look.snapshot)
+    var updates = @all.update(view.look.snapshot)
+    if not @untold.is_empty() { @untold.tell(edit updates, @all, view.unread()) }
     @last = view
 
     var lines = report.changes(updates) + new_obstacles.values()
