@@ -1286,7 +1286,19 @@ fn live(arguments: Str = "--base old wf") -> Terminal {
   Terminal { process: start_command(arguments) }
 }
 
-test "a report that adds or removes a job ends with the net line" with scenarios {
+// Presses Ctrl-C, and returns what's printed after that, which has to begin with an empty line.
+fn Terminal.interrupt(self) -> List<Text> {
+  before = @process.stdout().size
+  @process.signal(:int)
+  expect @process.wait_for_exit(1s) == 130 and @process.stderr() == ""
+
+  output = @process.stdout()
+  expect output[before..].starts_with("\n")
+  output[before + 1..].lines().map(line => copy line)
+}
+
+test "a report that adds or removes a job ends with the net line, and Ctrl-C sums up"
+    with scenarios {
   beside_base([("ci.yml", usual)], () => {
     var terminal = live("--base wf wf")
     expect terminal.news() == "watching wf: 1 workflow, 4 jobs\n{no_change}"
@@ -1312,7 +1324,12 @@ test "a report that adds or removes a job ends with the net line" with scenarios
       "net: 2 added, 0 removed (6 jobs, was 4)",
     ]
 
-    terminal.process.signal(:kill)
+    expect terminal.interrupt() == [
+      "main.yml (renamed from ci.yml and edited)",
+      "  + test: os=linux v=4",
+      "  + test: os=mac v=4",
+      "net: 2 added, 0 removed (6 jobs, was 4)",
+    ]
   })
 }
 
@@ -1456,5 +1473,79 @@ test "a file that has never been read doesn't get its base file's mistake at a r
     rename("wf/ci.yml", "wf/b.yml")
     expect terminal.news() == "b.yml (renamed from ci.yml)\nb.yml: can't be read: access is denied"
     terminal.process.signal(:kill)
+  })
+}
+
+test "at Ctrl-C a file that can't be read counts with the jobs that it keeps" with scenarios {
+  hindrance = each(Hindrance.all)
+  beside_base([("ci.yml", "os: [linux], v: [1, 2]")], () => {
+    var terminal = live()
+    _ = terminal.news()
+
+    hindrance.until_saved(usual, () => {
+      _ = terminal.news()
+      expect terminal.interrupt() == [
+        "ci.yml",
+        "  - test: os=mac v=1",
+        "  - test: os=mac v=2",
+        hindrance.line,
+        "net: 0 added, 2 removed (2 jobs, was 4)",
+      ]
+    })
+  })
+}
+
+test "Ctrl-C has the latest change and no half of one, whenever it comes and whatever is busy" (
+  neighbor: Neighbor?,
+  beat: Beat,
+  act: Act,
+  gap: Gap,
+  delay: Delay,
+) with scenarios {
+  beside_base([], () => {
+    make_folder("ci/x0")
+    save("ci/a.yml", workflow("os: [linux, mac]"))
+    save("ci/x0/gen0.yml", workflow("n: [1]"))
+    var terminal = live("--base ci ci")
+    _ = terminal.news()
+
+    while_repeating(
+      count => if neighbor is some(busy) { busy.step(count, beat) } else { pause(50) },
+      () => {
+        act.perform(gap)
+        pause(delay)
+
+        // A comparison takes this for a copy and an edit, since it has no inodes to go by.
+        wanted = if act is :renames_replaces {
+          "a.yml\n  - test: os=mac\nb.yml (new)\n  + test: os=linux\n  + test: os=mac"
+        } else {
+          act.report
+        }
+
+        lines = terminal.interrupt()
+        expect lines
+            .filter(line => not line.starts_with("net: ") and not is_neighbors(line))
+            .join("\n")
+          == wanted
+      },
+    )
+  })
+}
+
+fn is_neighbors(line: Str) -> Bool {
+  line.ends_with(".yml: still changing") and (line.starts_with("x") or line.starts_with("t"))
+}
+
+test "Ctrl-C before the opening, or another signal, prints nothing more" with scenarios {
+  beside_base([("ci.yml", usual)], () => {
+    early = start_command("--base old wf")
+    pause(each(50, 150))
+    early.signal(:int)
+    expect early.wait_for_exit(1s) == 130 and early.stdout() == ""
+
+    var terminal = live()
+    _ = terminal.news()
+    terminal.process.signal(:term)
+    expect terminal.process.wait_for_exit(1s) == 143 and terminal.news() == ""
   })
 }

@@ -2,7 +2,9 @@
 pub module
 
 import error
+import io
 import printf
+import sockets
 import system
 import tasks
 import ./activity { Activity }
@@ -55,13 +57,21 @@ pub fn run(top: Path) {
   session.report_saves(base: none)
 }
 
-// The same, and also shows the net change against the folder at `old`.
+// The same, and also shows the net change against the folder at `old`, at the start and at Ctrl-C.
 pub fn run_against(top: Path, old: Path) {
   var (session, base) = start_against(top, old) else return
-  net = session.compare_with(base)
-  watching = report.watching(top.display(), session.last.look.snapshot.size, net.job_count)
-  print([watching] + report.comparison(net, session.last.trouble()))
-  session.report_saves(base)
+
+  // A second Ctrl-C ends the program at once, however long the comparison takes.
+  (_, received) = sockets.until_signal([:int], forever, () => {
+    net = session.compare_with(base)
+    watching = report.watching(top.display(), session.last.look.snapshot.size, net.job_count)
+    print([watching] + report.comparison(net, session.last.trouble()))
+
+    session.report_saves(base) catch io.Error { reason: :canceled, .. } {}
+    tasks.uncanceled(forever, () => session.sum_up(base))
+  })
+
+  if received is some(signal) { Signals.exit_with_signal(signal) }
 }
 
 // Prints the comparison with the folder at `old`, or else with an empty one. Returns the exit code.
@@ -111,6 +121,13 @@ fn Session.report_saves(edit self, base: read Workflows?) {
 
     if not lines.is_empty() { print([""] + lines) }
   }
+}
+
+// Looks once more, since the latest saves may not have been reported yet.
+fn Session.sum_up(edit self, base: Workflows) {
+  @last = settled_view(@top, edit @watch, @last, :comparison) else return
+  _ = @all.update(@last.look.snapshot)
+  print([""] + report.comparison(@compare_with(base), @last.trouble()))
 }
 
 // The base is watched while it's read, to see that it's still. Returns none if the task is
@@ -165,8 +182,10 @@ fn settled_view(top: Path, edit watch: FolderWatch, last: View, purpose: Purpose
     view.name_changing(top.display(), fresh, watch.activity, cutoff)
   }
 
+  if tasks.is_canceled() { return none }  // The moves are kept, for the look at Ctrl-C.
+
   watch.activity.forget(cutoff.recent_at)
-  if tasks.is_canceled() { none } else { view }
+  view
 }
 
 // In a busy folder events can come late, so a file that seems gone is checked on for `settle_time`.
