@@ -892,7 +892,7 @@ fn apply(edit jobs: Jobs, report: Str) {
       expect changed[name].add(job) and not removed.has(job)
     } else if not line.contains(":") {
       (file, note) = line.trim_suffix(")").cut_text(" (")
-      source = note?.strip_prefix("renamed from ") else file
+      source = note?.trim_suffix(" and edited").strip_prefix("renamed from ") else file
       name = file
       changed[name] = if note == "new" { Set() } else { jobs.swap_remove(source) else Set() }
       removed.clear()
@@ -1547,5 +1547,71 @@ test "Ctrl-C before the opening, or another signal, prints nothing more" with sc
     _ = terminal.news()
     terminal.process.signal(:term)
     expect terminal.process.wait_for_exit(1s) == 143 and terminal.news() == ""
+  })
+}
+
+fn job_count(jobs: Jobs) -> Int { jobs.map((_, set) => set.size).sum() }
+
+// Checks that a comparison takes `base` to `folder`, and that its net line agrees.
+fn check_comparison(lines: [Text], base: Jobs, folder: Jobs) {
+  var jobs = copy base
+  apply(edit jobs, lines.join("\n"))
+  expect jobs.filter((_, set) => not set.is_empty())
+    == folder.filter((_, set) => not set.is_empty())
+
+  added = lines.count(line => line.starts_with("  + "))
+  removed = lines.count(line => line.starts_with("  - "))
+  totals = "{job_count(folder).with_noun("job")}, was {job_count(base)}"
+  expect lines.last() == "net: {added} added, {removed} removed ({totals})"
+}
+
+// Follows a step in a model that has the names of the broken files.
+fn note_damage(step: Step, edit broken: Set<Text>, present: Jobs) {
+  match step {
+    :write(file, _) | :delete(file) => broken.swap_remove(file.file_name)
+    :damage(file) => broken.add(file.file_name)
+    :move(from, to) => if present.has(from.file_name) {
+      was_broken = broken.swap_remove(from.file_name)
+      if was_broken { broken.add(to.file_name) } else { broken.swap_remove(to.file_name) }
+    }
+  }
+}
+
+test "after any saves the comparison applies exactly, and is what a new run would print" (
+  first: [Few<Os>?; 3],
+  steps: Few<Step>,
+) with scenarios {
+  beside_base([], () => {
+    remove("old/ci.yml")
+    make_folder("ci")
+    var base = Jobs(), broken = Set<Text>()
+    for file in File.all {
+      systems = first[Int(file)] else continue
+      take_step(:write(file, systems), edit base)
+      on_disk(() => io.copy_file(file.path, "old/{file.file_name}"))
+    }
+
+    var terminal = live("--base old ci"), model = copy base
+    _ = terminal.news()
+    for step in steps {
+      note_damage(step, edit broken, model)
+      take_step(step, edit model)
+      news = terminal.news()
+      expect news.contains("net: ") == news.contains(" test: os=")
+      if news.contains("net: ") {
+        expect news.ends_with("({job_count(model).with_noun("job")}, was {job_count(base)})")
+      }
+    }
+
+    summary = terminal.interrupt()
+    check_comparison(summary, base, model)
+
+    (code, lines) = once("--base old ci")
+    if broken.is_empty() {
+      expect lines == summary
+      expect code == if lines.any(line => line.contains(" test: os=")) { 3 } else { 0 }
+    } else {
+      expect code == 1 and lines.count(line => line.contains(".yml:4: ")) == broken.size
+    }
   })
 }

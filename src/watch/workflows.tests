@@ -411,3 +411,55 @@ test "the pair that shares most goes first, with ties by old name and then new n
   expect all.since(base).filter(line => line.ends_with("and edited)"))
     == wanted.map(((from, to)) => "new{to} (renamed from old{from} and edited)").sorted()
 }
+
+// A file that's none is broken. Only a few contents occur, so that many files have the same.
+type Folder = [(Name, Version?, Bool); 3]
+
+fn snapshot_for(folder: Folder, time: Int) -> Snapshot {
+  var files = Snapshot()
+  for (name, version, has_other_matrix_name) in folder.sorted_by(each => each.0) {
+    matrix = if has_other_matrix_name { "y" } else { "x" }
+    made = if version is some(n) { several([(matrix, "{n}, {n + 1}")]) } else { file("n: 1") }
+    files["{name}"] = File { ..file("", name, time), contents: made.contents }
+  }
+
+  files
+}
+
+// The prover has each change exact, so this is about the counts.
+test "the net line adds up, and owes nothing to earlier saves if every file parses" (
+  first: Folder,
+  saves: [Folder; 2],
+) {
+  base = Workflows().checked_out(snapshot_for(first, time: 0))
+  var all = copy base
+  for time, folder in saves {
+    snapshot = snapshot_for(folder, time)
+    _ = all.update(snapshot)
+    net = all.compare_with(base, unread: Set())
+    (added, removed) = added_and_removed(net.updates)
+    expect net.base_job_count + added - removed == net.job_count
+
+    if folder.all(each => each.1 is not none) {
+      expect all.since(base) == base.checked_out(snapshot).since(base)
+    }
+  }
+}
+
+test "a comparison is the report of a checkout, unless it pairs by jobs" (
+  first: Folder,
+  next: Folder,
+) {
+  (before, after) = (snapshot_for(first, time: 0), snapshot_for(next, time: 9))
+  var watched = Workflows()
+  _ = watched.update(before)
+  wanted = report.changes(watched.update(after))
+
+  base = Workflows().checked_out(before)
+  lines = base.checked_out(after).since(base)
+  if lines.any(line => line.ends_with("and edited)")) { return }
+
+  // A comparison also repeats the mistakes that the base had.
+  expect lines[..lines.size - 1].filter(line => not line.contains(":4: "))
+    == wanted.filter(line => not line.contains(":4: "))
+}
