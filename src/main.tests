@@ -1615,3 +1615,17 @@ test "after any saves the comparison applies exactly, and is what a new run woul
     }
   })
 }
+
+test "a subfolder that keeps moving is no hindrance if it's seen to have no workflows"
+    with scenarios {
+  beside_base([("ci.yml", usual)], () => {
+    make_folder("wf/x0")
+    while_repeating(
+      count => {
+        rename_at_once("wf/x{count}", "wf/x{count + 1}")
+        pause(3)
+      },
+      () => { expect once() == (0, [no_change]) },
+    )
+  })
+}

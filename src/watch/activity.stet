@@ -11,13 +11,14 @@ type Move { from: Text, to: Text }
 
 // In `touches`, the empty path stands for the whole folder. `departures` has the first half of each
 // move by its id, until the second half comes. Once `has_lost_events` is set, it stays so until the
-// folder is still.
+// folder is still. `moved_folders` has the latest name of each subfolder that has moved.
 internal type Activity {
   heard_at: MonotonicTime = MonotonicTime.distant_past(),
   internal has_lost_events: Bool = false,
   touches: Map<Text, Touch> = Map(),
   departures: Map<Int, Departure> = Map(),
   moves: List<Move> = [],
+  internal moved_folders: Set<Text> = Set(),
 }
 
 internal fn Activity.new() -> Activity { Activity {} }
@@ -50,6 +51,12 @@ internal fn Activity.hear(edit self, change: unix.Change, now: MonotonicTime) {
   } else if change.kind is :moved_here and @departures.swap_remove(change.move_id) is some(start) {
     @moves.push(Move { from: start.path, to: path })
     if edit @touches.get(start.path) is some(left) { left.is_file = false }
+    if change.is_folder {
+      @moved_folders.swap_remove(start.path)
+      @moved_folders.add(path)
+    }
+  } else if change.kind is :removed {
+    @moved_folders.swap_remove(path)
   }
 }
 
@@ -98,5 +105,6 @@ internal fn Activity.follow(self, path: Str) -> Text {
 internal fn Activity.forget(edit self, time: MonotonicTime) {
   @touches.retain((_, touch) => touch.at > time)
   @departures.retain((_, departure) => departure.at > time)
+  @moved_folders.retain(path => @touches.has(path))
   @moves.clear()
 }

@@ -9,11 +9,13 @@ internal fn is_workflow_name(name: [u8]) -> Bool {
 
 // `obstacles` has a line for each file or folder that couldn't be read just now, by its path below
 // the top. The snapshot then has what was last read there, so that its jobs aren't taken for
-// removed. `unread` has the names of those files and folders, by their ids.
+// removed. `unread` has the names of those files and folders, by their ids. `entered` has the
+// subfolders that stayed where they were while they were listed.
 internal data Look {
   snapshot: Snapshot = Map(),
   obstacles: Map<Text, Text> = Map(),
   unread: Map<FileId, Text> = Map(),
+  entered: List<Text> = [],
 }
 
 internal fn Look.names(self) -> List<Text> { @snapshot.keys() + @obstacles.keys() }
@@ -45,6 +47,13 @@ fn look_inside(top: Path, previous: Look) -> Look {
     seen.obstacles[below] = "{below}: can't be read: {e.reason}"
     not_entered.add(below)
   })
+
+  // The walk passes over a subfolder that moves before it gets there.
+  for entry in entries {
+    if entry.stat.kind is :folder and (folder.stat(entry.name) catch _ { none }) is not none {
+      seen.entered.push(entry.name)
+    }
+  }
 
   for entry in entries {
     if not_entered.has(entry.name) {

@@ -105,7 +105,14 @@ internal fn View.name_changing(
     .map(name => activity.follow(name))
     .filter(place => not places.has(place))
 
-  for name in (kept + found + missed).sorted() {
+  // A subfolder may move too fast for anyone to see whether it has workflows.
+  places.extend(missed + fresh.entered.map(name => activity.follow(name)))
+  unseen = activity.moved_folders.keys().filter(path => {
+    activity.has_changed(path, cutoff.settled_at)
+      and not places.any(place => place == path or place.starts_with("{path}/"))
+  })
+
+  for name in (kept + found + missed + unseen).sorted() {
     @changing[name] = "{if name.is_empty() { shown } else { name }}: still changing"
   }
 }

@@ -28,3 +28,29 @@ test "a file whose later moves were lost waits, whether it's found or not" {
   view = hold_back(View { look: look_with(["a.yml"]) }, look_with(found), activity, cutoff)
   expect view.look.snapshot == look_with(if is_lost { ["a.yml"] } else { found }).snapshot
 }
+
+test "a subfolder that keeps moving is still changing, unless it was entered or has been removed" {
+  now = Clock.monotonic()
+  var activity = Activity()
+  events: List<(unix.ChangeKind, Str)> = [
+    (:moved_away, "x0"),
+    (:moved_here, "x1"),
+    (:moved_away, "x1"),
+    (:moved_here, "x2"),
+  ]
+  for (kind, name) in events {
+    activity.hear(unix.Change { id: 0, kind, is_folder: true, name: concat([name]) }, now)
+  }
+
+  (was_entered, is_removed) = (each(false, true), each(false, true))
+  if is_removed {
+    activity.hear(unix.Change { id: 0, kind: :removed, is_folder: true, name: concat(["x2"]) }, now)
+  }
+
+  fresh = Look { entered: if was_entered { ["x1"] } else { [] } }
+  cutoff = Cutoff { settled_at: now - 100ms, recent_at: now - 400ms }
+  var view = hold_back(View {}, fresh, activity, cutoff)
+  view.name_changing("ci", fresh, activity, cutoff)
+  expect view.trouble().join("")
+    == if was_entered or is_removed { "" } else { "x2: still changing" }
+}
