@@ -131,7 +131,7 @@ fn Session.sum_up(edit self, base: Workflows) {
 }
 
 // The base is watched while it's read, to see that it's still. Returns none if the task is
-// canceled. still.
+// canceled.
 fn read_base(old: Path, give_up_at: MonotonicTime) -> Snapshot? {
   var watch = FolderWatch.start(old)
   view = try first_view(old, edit watch, Map(), give_up_at)
