@@ -6,6 +6,8 @@ internal data Comparison { updates: List<Update>, job_count: Int, base_job_count
 
 // Returns what these workflows would be if git turned them into `snapshot` all at once.
 internal fn Workflows.checked_out(self, snapshot: Snapshot) -> Workflows {
+  claim every name: Text { result.by_name.get(name)?.file == snapshot.get(name) }
+
   sources = snapshots.checkout_names(files_of(@by_name), snapshot)
   var by_name = ByName()
   for name, file in snapshot {
@@ -31,11 +33,35 @@ fn Workflows.job_count(self) -> Int { @by_name.map((_, each) => each.job_count()
 // It's worked out afresh each time, so the saves that came between leave no trace. The `unread`
 // files get no warnings, since those would be about contents that they may no longer have.
 internal fn Workflows.compare_with(self, base: Workflows, unread: Set<Text>) -> Comparison {
+  // Each update has the exact changes from one of the base's files, or none, to one of the
+  // folder's.
+  claim every update in result.updates { update.is_net_change(base.by_name, @by_name, unread) }
+
+  // Every file on either side is in just one update, so together they give exactly the folder's
+  // jobs.
+  claim every name: Text {
+    times_leaving(name, result.updates) == Int(base.by_name.has(name))
+      and times_arriving(name, result.updates) == Int(@by_name.has(name))
+  }
+
   var sources = snapshots.checkout_names(files_of(base.by_name), files_of(@by_name))
   pair_by_jobs(edit sources, base.by_name, @by_name)
 
   var updates = List<Update>()
   for name, current in @by_name {
+    invariant every update in updates { update.is_net_change(base.by_name, @by_name, unread) }
+    invariant every other: Text {
+      times_arriving(other, updates) == Int(@by_name.has(other) and not _rest.has(other))
+    }
+
+    invariant every other, old_name in sources {
+      times_leaving(old_name, updates) == Int(not _rest.has(other))
+    }
+
+    invariant every other: Text {
+      sources.values().has(other) or times_leaving(other, updates) == 0
+    }
+
     update = match sources.get(name) {
       some(old_name) => current.compare_with(base.by_name[old_name], name, old_name)
       none => Update { name, event: :created, changes: diff.compare(Map(), current.expansion.jobs) }
@@ -46,6 +72,13 @@ internal fn Workflows.compare_with(self, base: Workflows, unread: Set<Text>) -> 
 
   claimed = Set.of(sources.values())
   for name, gone in base.by_name {
+    invariant every update in updates { update.is_net_change(base.by_name, @by_name, unread) }
+    invariant every other: Text { times_arriving(other, updates) == Int(@by_name.has(other)) }
+    invariant every other: Text {
+      times_leaving(other, updates)
+        == Int(claimed.has(other) or (base.by_name.has(other) and not _rest.has(other)))
+    }
+
     if claimed.has(name) { continue }
     updates.push(Update {
       name,
@@ -63,6 +96,9 @@ internal fn Workflows.compare_with(self, base: Workflows, unread: Set<Text>) -> 
 
 // Pairs files that would be deleted with files that would be new, if they share jobs.
 fn pair_by_jobs(edit sources: Map<Text, Text>, before: ByName, after: ByName) {
+  proved require is_pairing(sources, before, after)
+  claim is_pairing(sources, before, after)
+
   var claimed = Set.of(sources.values())
   deleted = before.keys().filter(name => not claimed.has(name)).sorted()
   created = after.keys().filter(name => not sources.has(name)).sorted()
@@ -73,6 +109,9 @@ fn pair_by_jobs(edit sources: Map<Text, Text>, before: ByName, after: ByName) {
     created.map(name => after[name].expansion),
   )
   for pair in pairs.sorted_by(each => (-each.shared, each.old_at, each.at)) {
+    invariant is_pairing(sources, before, after)
+    invariant every _, old_name in sources { claimed.has(old_name) }
+
     if not sources.has(created[pair.at]) and claimed.add(deleted[pair.old_at]) {
       sources[created[pair.at]] = deleted[pair.old_at]
     }
@@ -111,17 +150,15 @@ fn overlaps(before: [Frozen<Expanded>], after: [Frozen<Expanded>]) -> List<Overl
 }
 
 fn Workflow.compare_with(self, was: Workflow, name: Str, old_name: Str) -> Update {
-  // Two broken files may keep different jobs, even if they have the same contents.
-  is_same = @file.contents == was.file.contents
-  changes: List<diff.Change> = if is_same and @problem is none {
-    []
-  } else {
-    diff.compare(was.expansion.jobs, @expansion.jobs)
-  }
+  claim result.name == name and result.source() == old_name and result.event is not :deleted
+  claim diff.is_exact(result.changes, was.expansion.jobs, @expansion.jobs)
+  claim result.problem is none and result.cancelled.is_empty()
 
+  // Two broken files may keep different jobs, even if they have the same contents.
+  changes = diff.compare(was.expansion.jobs, @expansion.jobs)
   event: Event = if name == old_name {
     if was.problem is not none and @problem is none { :repaired } else { :edited }
-  } else if is_same and changes.is_empty() {
+  } else if @file.contents == was.file.contents and changes.is_empty() {
     :renamed(old_name)
   } else {
     :renamed_and_edited(old_name)
@@ -205,4 +242,73 @@ internal fn Untold.tell(edit self, edit updates: List<Update>, all: Workflows, u
   }
 
   updates.sort_by(update => (update.name, update.event is not :deleted))
+}
+
+spec fn is_pairing(sources: Map<Text, Text>, before: ByName, after: ByName) -> Bool {
+  snapshots.is_one_to_one(sources)
+    and every name, old_name in sources { after.has(name) and before.has(old_name) }
+}
+
+// A file that was read has its problem, or else all of its cancelled include entries.
+spec fn Update.is_net_change(self, base: ByName, folder: ByName, unread: Set<Text>) -> Bool {
+  if @event is :deleted {
+    return base.get(@name) is some(gone)
+      and diff.is_exact(@changes, gone.expansion.jobs, Map())
+      and @problem is none
+      and @cancelled.is_empty()
+  }
+
+  current = folder.get(@name) else return false
+  has_exact_changes = match @source() {
+    some(old_name) => base.get(old_name) is some(was)
+      and diff.is_exact(@changes, was.expansion.jobs, current.expansion.jobs)
+    none => diff.is_exact(@changes, Map(), current.expansion.jobs)
+  }
+
+  has_exact_changes
+    and @problem == (if unread.has(@name) { none } else { current.problem })
+    and every each: Cancelled {
+      @cancelled.has(each)
+        == (not unread.has(@name)
+          and current.problem is none
+          and current.expansion.cancelled.has(each))
+    }
+}
+
+spec fn times_leaving(name: Text, updates: [Update]) -> Int {
+  updates.count(update => update.source() == name)
+}
+
+spec fn times_arriving(name: Text, updates: [Update]) -> Int {
+  updates.count(update => update.name == name and update.event is not :deleted)
+}
+
+// What a commit hook relies on. It requires what `compare_with` claims, if no file is unread.
+internal proof fn exit_code_is_right(
+  net: Comparison,
+  folder: Workflows,
+  base: Workflows,
+  is_whole: Bool,
+) {
+  require every update in net.updates { update.is_net_change(base.by_name, folder.by_name, Set()) }
+  require every name: Text {
+    times_arriving(name, net.updates) == Int(folder.by_name.has(name))
+  }
+
+  spec is_sound = is_whole and every _, each in folder.by_name { each.problem is none }
+  spec has_job_lines = any update in net.updates {
+    any change in update.changes {
+      change is :edited(_, jobs) and jobs.added.size + jobs.removed.size > 0
+    }
+  }
+
+  claim net.exit_code(is_whole) == if not is_sound { 1 } else if has_job_lines { 3 } else { 0 }
+
+  prove every name, each in folder.by_name {
+    any update in net.updates {
+      update.name == name and update.event is not :deleted and update.problem == each.problem
+    }
+  } by {
+    prove times_arriving(name, net.updates) == 1
+  }
 }

@@ -72,9 +72,19 @@ internal fn earlier_names(before: Snapshot, after: Snapshot) -> Map<Text, Text> 
 
 // The same, if git had turned `before` into `after`. So only names and contents count.
 internal fn checkout_names(before: Snapshot, after: Snapshot) -> Map<Text, Text> {
+  claim is_one_to_one(result)
+  claim every name, old_name in result { after.has(name) and before.has(old_name) }
+
   var first = Snapshot(), second = Snapshot()
-  for name, file in before { first[name] = file.written_at(0) }
+  for name, file in before {
+    invariant every other, _ in first { before.has(other) }
+
+    first[name] = file.written_at(0)
+  }
+
   for name, file in after {
+    invariant every other, _ in second { after.has(other) }
+
     is_left_alone = before.get(name) is some(was) and was.contents == file.contents
     second[name] = file.written_at(if is_left_alone { 0 } else { 1 })
   }
@@ -104,7 +114,7 @@ spec fn have_same_contents(before: Snapshot, old_name: Text, after: Snapshot, na
     and file.contents == was.contents
 }
 
-spec fn is_one_to_one(names: Map<Text, Text>) -> Bool {
+internal spec fn is_one_to_one(names: Map<Text, Text>) -> Bool {
   every name, old_name in names {
     every other, other_old_name in names { name == other or old_name != other_old_name }
   }
