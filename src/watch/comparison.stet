@@ -308,7 +308,5 @@ internal proof fn exit_code_is_right(
     any update in net.updates {
       update.name == name and update.event is not :deleted and update.problem == each.problem
     }
-  } by {
-    prove times_arriving(name, net.updates) == 1
   }
 }
