@@ -84,12 +84,14 @@
 - Parse failures are part of the report, so they go to standard output.
 - A comparison waits about a second for workflows that are changing, in the base and the folder
   together. The folder's are then listed last, as `still changing`. So is one that's missing just
-  then, but was there within the last 100 ms.
-- Of the deleted and new files that share a job, the pair that shares most is made first, with ties
-  by old name and then new name. Each file is in at most one pair.
+  then but was there within the last 100 ms, and a subfolder that moves too fast to be listed.
+- Of the deleted and new files that share a job under the same matrix name, the pair that shares
+  most is made first, with ties by old name and then new name. Each file is in at most one pair.
 - A file that's broken, unreadable or never still from the start keeps the jobs of the base file
-  with its name, unless that was renamed. So does each base file below a subfolder that can't be
-  read. They count in the `watching` line too.
+  that it's paired with. So does each base file below a subfolder that can't be read. They count in
+  the `watching` line too.
+- Such a file never shows its base file's parse failure or cancelled include entries. Its own are
+  told of once it's read, even if the base had them too.
 - A renamed file or matrix adds and removes no job, so `--once` exits with 0 for it.
 - At Ctrl-C the folder is read once more, so the comparison has any save that wasn't reported yet.
   Nothing is printed if Ctrl-C comes before the opening, or for another signal.

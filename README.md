@@ -2,7 +2,7 @@
 
 Shows what an edit does to your build matrices before you commit it. Leave it running on a folder
 of GitHub Actions workflows, and after each save it prints the jobs that appeared and disappeared.
-It runs on Linux, and only reads that folder.
+It runs on Linux, and only reads the folders that you name.
 
     stet release -o out/matrix-watch
     out/matrix-watch .github/workflows
@@ -36,7 +36,8 @@ rename the file:
     build.yml (renamed from ci.yml)
 
 A save that changes no job prints nothing. A save is reported within two seconds, however busy the
-rest of the folder is. A workflow that's itself never still keeps its jobs until it settles.
+rest of the folder is, unless Linux's events are late or dropped. A workflow that's itself never
+still keeps its jobs until it settles.
 
 Ctrl-C stops the program. It exits with 1 if it can't watch the folder, and with 2 for a wrong
 command line.
@@ -52,6 +53,49 @@ that an exclude matches.** GitHub would run that job, so you're told once, when 
 A matrix may have up to 100,000 combinations. That's the product of the numbers of different values
 in its axes, before any include or exclude. A file with a larger one fails to parse, and keeps its
 jobs. One at the limit takes half a second, and about 2 KB a job.
+
+## The net change
+`--base OLD` names a second folder of workflows, and shows what your edits add up to. It's read
+once, at the start, and may be the watched folder itself. The program never runs git, so to watch
+against the last commit, export that first:
+
+    old=$(mktemp -d)
+    git archive HEAD:.github/workflows | tar -x -C "$old"
+    out/matrix-watch --base "$old" .github/workflows
+
+The opening then has the comparison with the base, and Ctrl-C prints it again as it stands. Each
+report in between that adds or removes a job ends with the net line.
+
+    main.yml (renamed from ci.yml and edited)
+      + test: cc=clang os=windows
+      + test: cc=gcc os=windows
+    net: 2 added, 0 removed (5 jobs, was 3)
+
+A comparison is the report that you'd get if git turned the base into the folder all at once. But it
+also pairs a deleted file with a new one that shares its jobs, as above, and has a line for every
+parse failure, unreadable file and cancelled include that the folder has now. A workflow that's
+broken, unreadable or never still from the start keeps its base file's jobs. A base file that fails
+to parse has none. If any of the base can't be read, or is still being written, the program says so
+and exits with 1.
+
+`--once` prints just the comparison and exits. Without `--base`, it lists every job.
+
+| Exit code | Meaning |
+|-|-|
+| 0 | Every workflow was read and parses, and no job is added or removed |
+| 1 | Something in the folder is broken, unreadable or still being written, or the base can't be used |
+| 2 | The command line is wrong |
+| 3 | A job is added or removed |
+
+With matrix-watch on your PATH, this .git/hooks/pre-commit stops a commit that breaks a workflow or
+changes its jobs. It checks what's staged. If you meant the change, use `git commit --no-verify`.
+
+    #!/bin/sh
+    old=$(mktemp -d) new=$(mktemp -d)
+    trap 'rm -rf "$old" "$new"' EXIT
+    git archive HEAD:.github/workflows | tar -x -C "$old"
+    git archive "$(git write-tree):.github/workflows" | tar -x -C "$new"
+    matrix-watch --once --base "$old" "$new"
 
 ## What's proved
 The proofs begin with the files' contents and the matrices that the parser finds in them, and end
@@ -92,6 +136,16 @@ memory.
 - A file that's found to be still changing is only given contents that were already known. Finding
   such files, and that they keep their own jobs, is only tested.
 
+**Comparing the folder with a base**
+- Each file of the base and each of the folder is accounted for just once, with exactly the jobs
+  that it gained and lost. So applying a comparison to the base's jobs gives exactly the folder's.
+- Each file that was read is listed with its parse failure, or else with all of its cancelled
+  include entries, whatever the base had.
+- If every file was read, the exit code is 1 just when one fails to parse. Otherwise it's 3 if a job
+  is listed as added or removed, and else 0. It's 1 if some file wasn't read, but finding that out
+  is only tested.
+- A report of saves never pairs files by their jobs.
+
 ## What's only tested
 - Reading YAML, finding its matrices, showing a `${{ … }}`, and the line of each mistake. That
   includes that reordering a file's text only reorders what's read, and that a matrix within the
@@ -104,6 +158,10 @@ memory.
 - Noticing saves, waiting for those that are under way, and keeping what can't be read.
 - That a busy neighbor holds back no report. The two seconds are tested in simulation, and a script
   tests that reports go on while Linux drops events.
+- Which files a comparison pairs, which is compared with a plain model, and that a workflow keeps its
+  base file's jobs.
+- That the net line agrees with its comparison, and that the one at Ctrl-C is what `--once` prints.
+  Both are tried after generated saves. The two seconds of `--once` are tested in simulation.
 - The printed reports, their order and their counts. Tests apply them and compare the result with
   the folder, also while several editors save at once. The scripts in test/ use real files.
 
@@ -112,4 +170,4 @@ memory.
 |-|-|
 | src/matrix | Jobs, expansion and the difference between two expansions |
 | src/parse | YAML, and the matrices in a workflow |
-| src/watch | The watch, each workflow's last good expansion, and the reports |
+| src/watch | The watch, each workflow's last good expansion, the comparison with a base, and the reports |
