@@ -83,7 +83,7 @@ and exits with 1.
 | Exit code | Meaning |
 |-|-|
 | 0 | Every workflow was read and parses, and no job is added or removed |
-| 1 | Something in the folder is broken, unreadable or still being written, or the base can't be used |
+| 1 | Something in the folder is broken, unreadable or still being written, or the base is refused |
 | 2 | The command line is wrong |
 | 3 | A job is added or removed |
 
@@ -158,8 +158,8 @@ memory.
 - Noticing saves, waiting for those that are under way, and keeping what can't be read.
 - That a busy neighbor holds back no report. The two seconds are tested in simulation, and a script
   tests that reports go on while Linux drops events.
-- Which files a comparison pairs, which is compared with a plain model, and that a workflow keeps its
-  base file's jobs.
+- Which files a comparison pairs, which is compared with a plain model, and that a workflow keeps
+  its base file's jobs.
 - That the net line agrees with its comparison, and that the one at Ctrl-C is what `--once` prints.
   Both are tried after generated saves. The two seconds of `--once` are tested in simulation.
 - The printed reports, their order and their counts. Tests apply them and compare the result with
@@ -170,4 +170,4 @@ memory.
 |-|-|
 | src/matrix | Jobs, expansion and the difference between two expansions |
 | src/parse | YAML, and the matrices in a workflow |
-| src/watch | The watch, each workflow's last good expansion, the comparison with a base, and the reports |
+| src/watch | The watch, each workflow's last good expansion, comparisons and the reports |
