@@ -1,15 +1,19 @@
 # Notes
 
 ## Open questions
-- **Should a comparison list the cancelled include entries of a file that only keeps its jobs?** A
-  file that's broken or can't be read may no longer have them, so it gets just the line that says
-  why. Any that it turns out to have are told of at its first good save.
+- **May `--hide` show a hidden field when an added job and a removed one would read the same?** It
+  does today. Changing only a hidden image would otherwise print `- test: os=linux` and then
+  `+ test: os=linux`, against rule 3, and rule 13 doesn't let the two lines be dropped.
+- **Should it also show one when two added jobs read the same, or a removed one reads like one that
+  stays?** It doesn't today. Each line stands for one job, so with `--hide v` the line
+  `- test: os=linux` says that one Linux job went, and not that all did.
 
 ## Rules that must always hold
 1. Reordering axes, or the values within an axis, never reports a change.
 2. No expansion contains a combination that an exclude entry matches.
 3. The added and removed lists never share a job, and applying them to the previous expansion gives
-   exactly the new one.
+   exactly the new one. With `--hide`, no line is in both of a matrix's lists, and applying them is
+   exact in the fields that aren't hidden, with a job for each line. The same goes for rule 10.
 4. Renaming a file without changing its contents reports nothing added or removed.
 5. A file that fails to parse is reported with its line, and its previous expansion is kept until
    it parses again.
@@ -31,6 +35,9 @@
     the same base, whatever saves came between.
 12. `--once` exits with 0 just when every workflow in the folder was read whole and parses, and no
     job is added or removed.
+13. With or without `--hide`, the same files and saves give the same headings, the same number of
+    `+` and `-` lines under each, the same counts and the same exit code.
+14. Every field that a line shows has that job's real value.
 
 ## Other rules
 - The files are GitHub Actions YAML, with a matrix at `jobs.NAME.strategy.matrix`.
@@ -90,8 +97,13 @@
 - A file that's broken, unreadable or never still from the start keeps the jobs of the base file
   that it's paired with. So does each base file below a subfolder that can't be read. They count in
   the `watching` line too.
-- Such a file never shows its base file's parse failure or cancelled include entries. Its own are
-  told of once it's read, even if the base had them too.
+- A file that only keeps its jobs gets just the line that says why, and never its base file's parse
+  failure or cancelled include entries. Its own cancelled include entries are told of once it's read
+  and parses, and its own parse failure once it's read, even if the base had them too.
 - A renamed file or matrix adds and removes no job, so `--once` exits with 0 for it.
 - At Ctrl-C the folder is read once more, so the comparison has any save that wasn't reported yet.
   Nothing is printed if Ctrl-C comes before the opening, or for another signal.
+- `--hide` takes a name as the file means it, without the quotes that a line may put around it. One
+  that starts with a dash is given as `--hide=-x`.
+- Where a matrix's added and removed jobs would read the same, all that read so show the hidden
+  fields that they don't all share. The matrix's other lines stay short.
