@@ -28,6 +28,10 @@ pub proof fn identity_is_the_settings(first: [Setting], second: [Setting]) {
   }
 }
 
+pub fn Job.filter(self, keeps: fn(Setting) -> Bool) -> Job {
+  Job { settings: @settings.filter(keeps) }
+}
+
 pub fn Job.text(self) -> Text {
   @settings.map(each => "{values.quote_if_needed(each.axis)}={each.value.text}").join(" ")
 }
