@@ -1,4 +1,3 @@
-import ./jobs { Setting }
 import ./values
 
 // Makes a job from text such as "os=linux v=1".
@@ -31,4 +30,58 @@ test "a job that would have nothing left is shown whole" {
 
 test "each job keeps its line and its place, even if another then reads the same" {
   expect hide("a", ["+ a=1 b=2", "+ a=2 b=1", "+ a=3 b=2"]) == ["+ b=2", "+ b=1", "+ b=2"]
+}
+
+test "an added and a removed job that would read the same show just what tells them apart" {
+  expect hide("a b", ["- a=1 b=1 os=mac", "+ a=1 b=2 os=mac", "+ a=1 b=2 os=bsd"])
+    == ["- b=1 os=mac", "+ b=2 os=mac", "+ os=bsd"]
+  expect hide("a b", ["- a=1 os=mac", "+ a=1 b=2 os=mac"]) == ["- os=mac", "+ b=2 os=mac"]
+  expect hide("a b", ["- a=1 os=mac", "+ os=mac"]) == ["- a=1 os=mac", "+ os=mac"]
+}
+
+test "when more than two would, they all show the same fields" {
+  expect hide("a b c", ["- a=1 b=1 c=1 v=1", "+ a=2 b=1 c=1 v=1", "+ a=2 b=2 c=1 v=1"])
+    == ["- a=1 b=1 v=1", "+ a=2 b=1 v=1", "+ a=2 b=2 v=1"]
+}
+
+// Names and values are few, so that generated jobs often read the same.
+type Name = a | b | c
+type Sketch = [Bool?; 3]
+
+fn jobs_of(sketches: [Sketch]) -> Set<Job> {
+  Set.of(sketches.map(sketch => {
+    job_of(Name.all.filter_map(name => "{name.name}={try sketch[Int(name)]}").join(" "))
+  }))
+}
+
+// The rule in NOTES.md, one job at a time.
+fn slow_text(job: Job, full: Diff, hidden: Set<Text>) -> Text {
+  visible = job.settings.filter(each => not hidden.has(each.axis))
+  if visible.is_empty() { return job.text() }
+
+  alike = (full.added + full.removed).filter(
+    other => other.settings.filter(each => not hidden.has(each.axis)) == visible
+  )
+  if not alike.any(other => full.added.has(other))
+      or not alike.any(other => full.removed.has(other)) {
+    return Job(visible).text()
+  }
+
+  telling = job.settings.filter(each => alike.any(other => not other.settings.has(each)))
+  Job(visible + telling).text()
+}
+
+test "what's shown matches a plain model, and no text is both added and removed" (
+  before: List<Sketch>,
+  after: List<Sketch>,
+  names: List<Name>,
+) {
+  full = diff.between(jobs_of(before), jobs_of(after))
+  hidden = Set.of(names.map(name => copy name.name))
+  short = shorten(full, hidden)
+  (added, removed) = (short.added.map(job => job.text()), short.removed.map(job => job.text()))
+
+  expect added == full.added.map(job => slow_text(job, full, hidden))
+  expect removed == full.removed.map(job => slow_text(job, full, hidden))
+  expect not added.any(text => removed.has(text))
 }
