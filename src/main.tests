@@ -1629,3 +1629,135 @@ test "a subfolder that keeps moving is no hindrance if it's seen to have no work
     )
   })
 }
+
+// A matrix whose include entries give each job an image and a timeout.
+fn noisy(versions: Str = "1, 2", linux_image: Str = "ubuntu") -> Text {
+  images = "\{os: linux, image: {linux_image}}, \{os: mac, image: macos}"
+  "os: [linux, mac], v: [{versions}], include: [{images}, \{timeout: 30}]"
+}
+
+test "hidden fields are left out, and the lines keep their order" with scenarios {
+  beside_base([("ci.yml", noisy())], () => {
+    expect once("--hide image --hide timeout wf")
+      == (
+        3,
+        [
+          "ci.yml (new)",
+          "  + test: os=mac v=1",
+          "  + test: os=mac v=2",
+          "  + test: os=linux v=1",
+          "  + test: os=linux v=2",
+          "net: 4 added, 0 removed (4 jobs, was 0)",
+        ],
+      )
+  })
+}
+
+test "an axis can be hidden, and a name that's unknown or repeated is no mistake" with scenarios {
+  beside_base([("ci.yml", noisy())], () => {
+    expect once("--hide Image --hide time --hide os --hide os wf")
+      == (
+        3,
+        [
+          "ci.yml (new)",
+          "  + test: image=macos timeout=30 v=1",
+          "  + test: image=macos timeout=30 v=2",
+          "  + test: image=ubuntu timeout=30 v=1",
+          "  + test: image=ubuntu timeout=30 v=2",
+          "net: 4 added, 0 removed (4 jobs, was 0)",
+        ],
+      )
+  })
+}
+
+test "a report of a save hides fields, except one that's all that changed" with scenarios {
+  beside_base([("ci.yml", noisy())], () => {
+    var terminal = live("--hide image --hide timeout wf")
+    expect terminal.news() == "watching wf: 1 workflow, 4 jobs"
+
+    save("wf/ci.yml", workflow(noisy("2, 3")))
+    expect terminal.news().lines() == [
+      "ci.yml",
+      "  - test: os=mac v=1",
+      "  - test: os=linux v=1",
+      "  + test: os=mac v=3",
+      "  + test: os=linux v=3",
+    ]
+
+    save("wf/ci.yml", workflow(noisy("2", linux_image: "debian")))
+    expect terminal.news().lines() == [
+      "ci.yml",
+      "  - test: os=mac v=3",
+      "  - test: image=ubuntu os=linux v=2",
+      "  - test: os=linux v=3",
+      "  + test: image=debian os=linux v=2",
+    ]
+
+    terminal.process.signal(:kill)
+  })
+}
+
+test "the comparisons at Ctrl-C and at the opening hide fields too" with scenarios {
+  beside_base([("ci.yml", noisy())], () => {
+    wanted: List<Text> = [
+      "ci.yml",
+      "  + test: os=mac timeout=30 v=3",
+      "  + test: os=linux timeout=30 v=3",
+      "net: 2 added, 0 removed (6 jobs, was 4)",
+    ]
+
+    var terminal = live("--base wf --hide image wf")
+    expect terminal.news() == "watching wf: 1 workflow, 4 jobs\n{no_change}"
+    save("wf/ci.yml", workflow(noisy("1, 2, 3")))
+    expect terminal.news() == wanted.join("\n")
+    expect terminal.interrupt() == wanted
+
+    save("old/ci.yml", workflow(noisy()))
+    terminal = live("--base old --hide image wf")
+    expect terminal.news() == "watching wf: 1 workflow, 6 jobs\n" + wanted.join("\n")
+    terminal.process.signal(:kill)
+  })
+}
+
+test "a mapping's keys aren't fields, and a job with nothing left is printed whole" with scenarios {
+  beside_base([("ci.yml", `cfg: [{cc: gcc, image: a}], os: [linux]`)], () => {
+    (name, line) = each(
+      ("image", `  + test: cfg={cc: gcc, image: a}`),
+      ("cfg", `  + test: cfg={cc: gcc, image: a} os=linux`),
+    )
+
+    expect once("--hide {name} --hide os wf")
+      == (3, ["ci.yml (new)", line, "net: 1 added, 0 removed (1 job, was 0)"])
+  })
+}
+
+test "a cancelled include entry is shown whole, whatever is hidden" with scenarios {
+  includes = `include: [{os: linux, image: ubuntu}, {os: mac, image: macos}]`
+  beside_base([("ci.yml", "os: [linux, mac], exclude: [\{os: mac}], {includes}")], () => {
+    expect once("--hide image wf")
+      == (
+        3,
+        [
+          "ci.yml (new)",
+          "  + test: os=linux",
+          cancelled("ci.yml", "image=macos os=mac"),
+          "net: 1 added, 0 removed (1 job, was 0)",
+        ],
+      )
+  })
+}
+
+test "a name to hide is given without a line's quotes, and may start with a dash" with scenarios {
+  beside_base([("ci.yml", `"a:b": [1], "-x": [2], os: [linux]`)], () => {
+    expect once("wf").1[1] == `  + test: -x=2 "a:b"=1 os=linux`
+    expect once("--hide a:b --hide=-x wf").1[1] == "  + test: os=linux"
+  })
+}
+
+test "--hide needs a name, and the help describes it" with scenarios {
+  beside_base([("ci.yml", noisy())], () => {
+    refused = run_command(each("--once wf --hide", "--hide --once wf"))
+    expect refused.exit_code == 2 and refused.stdout == ""
+    expect run_command("--help").stdout.contains("--hide NAME  leave this field out")
+  })
+}

@@ -1,5 +1,6 @@
 // Words what has changed. Each function returns a line or lines.
 import /src/matrix/diff
+import /src/matrix/hiding
 import /src/matrix/values { quote_if_needed }
 import ./workflows { Comparison, Update }
 
@@ -13,14 +14,15 @@ internal fn watching(folder: Str, file_count: Int, job_count: Int) -> Text {
   "watching {folder}: {files}, {jobs(job_count)}"
 }
 
-internal fn changes(updates: [Update]) -> List<Text> {
+// `hidden` names the fields to leave out of the lines for added and removed jobs.
+internal fn changes(updates: [Update], hidden: Set<Text>) -> List<Text> {
   var lines = List<Text>()
   for update in updates {
     if not update.changes.is_empty() or update.event is not :created | :edited | :deleted {
       lines.push(heading(update))
     }
 
-    lines += update.changes.flat_map(change_lines)
+    lines += update.changes.flat_map(change => change_lines(change, hidden))
     lines += warnings(update)
   }
 
@@ -28,8 +30,8 @@ internal fn changes(updates: [Update]) -> List<Text> {
 }
 
 // `trouble` has the lines for whatever couldn't be read.
-internal fn comparison(net: Comparison, trouble: [Text]) -> List<Text> {
-  changes(net.updates) + trouble + [net_line(net)]
+internal fn comparison(net: Comparison, trouble: [Text], hidden: Set<Text>) -> List<Text> {
+  changes(net.updates, hidden) + trouble + [net_line(net)]
 }
 
 internal fn net_line(net: Comparison) -> Text {
@@ -49,15 +51,18 @@ fn heading(update: Update) -> Text {
   }
 }
 
-fn change_lines(change: diff.Change) -> List<Text> {
+fn change_lines(change: diff.Change, hidden: Set<Text>) -> List<Text> {
   match change {
     :renamed(from, to) => ["  {quote_if_needed(to)} (renamed from {quote_if_needed(from)})"]
-    :edited(name, diff.Diff { added, removed }) => {
-      matrix = quote_if_needed(name)
-      removed.map(job => "  - {matrix}: {job.text()}")
-        + added.map(job => "  + {matrix}: {job.text()}")
-    }
+    :edited(name, full) if hidden.is_empty() => job_lines(name, full)
+    :edited(name, full) => job_lines(name, hiding.shorten(full, hidden))
   }
+}
+
+fn job_lines(name: Str, shown: diff.Diff) -> List<Text> {
+  matrix = quote_if_needed(name)
+  shown.removed.map(job => "  - {matrix}: {job.text()}")
+    + shown.added.map(job => "  + {matrix}: {job.text()}")
 }
 
 // These lines name their file, so they need no heading.

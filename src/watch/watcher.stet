@@ -36,9 +36,11 @@ const pairing_time = 400ms
 // Nothing may announce that an obstacle has gone, so the folder is read again this often till then.
 const retry_time = 1s
 
-// `all` has the workflows of the `last` look at the folder `top`.
+// `all` has the workflows of the `last` look at the folder `top`. `hidden` names the fields that
+// the user wants left out of job lines.
 type Session {
   top: Path,
+  hidden: Set<Text>,
   watch: FolderWatch,
   last: View,
   all: Workflows,
@@ -46,26 +48,26 @@ type Session {
 }
 
 // Runs until the task is canceled.
-pub fn run(top: Path) {
+pub fn run(top: Path, hidden: Set<Text>) {
   // The watch starts before the first look, so that no change can fall between them.
   var watch = FolderWatch.start(top), all = Workflows()
   last = settled_view(top, edit watch, View {}, :report) else return
   opening = report.opening(top.display(), all.update(last.look.snapshot))
   print(opening + last.look.obstacles.values())
 
-  var session = Session { top, watch, last, all }
+  var session = Session { top, hidden, watch, last, all }
   session.report_saves(base: none)
 }
 
 // The same, and also shows the net change against the folder at `old`, at the start and at Ctrl-C.
-pub fn run_against(top: Path, old: Path) {
-  var (session, base) = start_against(top, old) else return
+pub fn run_against(top: Path, old: Path, hidden: Set<Text>) {
+  var (session, base) = start_against(top, old, hidden) else return
 
   // A second Ctrl-C ends the program at once, however long the comparison takes.
   (_, received) = sockets.until_signal([:int], forever, () => {
     net = session.compare_with(base)
     watching = report.watching(top.display(), session.last.look.snapshot.size, net.job_count)
-    print([watching] + report.comparison(net, session.last.trouble()))
+    print([watching] + report.comparison(net, session.last.trouble(), hidden))
 
     session.report_saves(base) catch io.Error { reason: :canceled, .. } {}
     tasks.uncanceled(forever, () => session.sum_up(base))
@@ -75,16 +77,16 @@ pub fn run_against(top: Path, old: Path) {
 }
 
 // Prints the comparison with the folder at `old`, or else with an empty one. Returns the exit code.
-pub fn compare_once(top: Path, old: Path?) -> u8 {
-  (session, base) = start_against(top, old) else return 1
+pub fn compare_once(top: Path, old: Path?, hidden: Set<Text>) -> u8 {
+  (session, base) = start_against(top, old, hidden) else return 1
   net = session.compare_with(base)
   trouble = session.last.trouble()
-  print(report.comparison(net, trouble))
+  print(report.comparison(net, trouble, hidden))
   net.exit_code(is_whole: trouble.is_empty())
 }
 
 // Reads the base, and then has a first look at the folder. Returns none if the task is canceled.
-fn start_against(top: Path, old: Path?) -> (Session, Workflows)? {
+fn start_against(top: Path, old: Path?, hidden: Set<Text>) -> (Session, Workflows)? {
   give_up_at = Clock.monotonic() + max_settle_time
   var old_files = Snapshot()
   if old is some(path) { old_files = try read_base(path, give_up_at) }
@@ -94,7 +96,7 @@ fn start_against(top: Path, old: Path?) -> (Session, Workflows)? {
   base = Workflows().checked_out(old_files)
   all = base.checked_out(last.look.snapshot)
   untold = all.untold(last.unread())
-  (Session { top, watch, last, all, untold }, base)
+  (Session { top, hidden, watch, last, all, untold }, base)
 }
 
 fn Session.compare_with(self, base: Workflows) -> Comparison {
@@ -114,7 +116,7 @@ fn Session.report_saves(edit self, base: read Workflows?) {
     if not @untold.is_empty() { @untold.tell(edit updates, @all, view.unread()) }
     @last = view
 
-    var lines = report.changes(updates) + new_obstacles.values()
+    var lines = report.changes(updates, @hidden) + new_obstacles.values()
     if base is some(before) and workflows.changes_jobs(updates) {
       lines.push(report.net_line(@compare_with(before)))
     }
@@ -127,7 +129,7 @@ fn Session.report_saves(edit self, base: read Workflows?) {
 fn Session.sum_up(edit self, base: Workflows) {
   @last = settled_view(@top, edit @watch, @last, :comparison) else return
   _ = @all.update(@last.look.snapshot)
-  print([""] + report.comparison(@compare_with(base), @last.trouble()))
+  print([""] + report.comparison(@compare_with(base), @last.trouble(), @hidden))
 }
 
 // The base is watched while it's read, to see that it's still. Returns none if the task is

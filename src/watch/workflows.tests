@@ -11,7 +11,7 @@ fn file(matrix: Str, inode: Int = 0, time: Int = 0) -> File {
 }
 
 fn Workflows.see(edit self, files: [(Str, File)]) -> List<Text> {
-  report.changes(@update(Map.of(files, ((name, each)) => (copy name, each))))
+  report.changes(@update(Map.of(files, ((name, each)) => (copy name, each))), hidden: Set())
 }
 
 fn starting_with(files: [(Str, File)]) -> Workflows {
@@ -296,7 +296,7 @@ fn snapshot_of(files: [(Str, File)]) -> Snapshot {
 fn base_with(files: [(Str, File)]) -> Workflows { Workflows().checked_out(snapshot_of(files)) }
 
 fn Workflows.since(self, base: Workflows) -> List<Text> {
-  report.comparison(@compare_with(base, unread: Set()), trouble: [])
+  report.comparison(@compare_with(base, unread: Set()), trouble: [], hidden: Set())
 }
 
 fn compared(before: [(Str, File)], after: [(Str, File)]) -> List<Text> {
@@ -453,7 +453,7 @@ test "a comparison is the report of a checkout, unless it pairs by jobs" (
   (before, after) = (snapshot_for(first, time: 0), snapshot_for(next, time: 9))
   var watched = Workflows()
   _ = watched.update(before)
-  wanted = report.changes(watched.update(after))
+  wanted = report.changes(watched.update(after), hidden: Set())
 
   base = Workflows().checked_out(before)
   lines = base.checked_out(after).since(base)
