@@ -1761,3 +1761,61 @@ test "--hide needs a name, and the help describes it" with scenarios {
     expect run_command("--help").stdout.contains("--hide NAME  leave this field out")
   })
 }
+
+type Field = os | v | image
+type Build { is_mac: Bool, is_new: Bool, has_new_image: Bool? }
+
+// Each build is a job of its own. Without any, the file is broken.
+fn save_builds(path: Path, builds: Few<Build>?) {
+  entries = (builds else return save(path, workflow("os: ["))).map(build => {
+    image = build.has_new_image.map(is_new => ", image: {Int(is_new)}") else ""
+    "\{os: {if build.is_mac { "mac" } else { "linux" }}, v: {Int(build.is_new)}{image}}"
+  })
+
+  save(path, workflow("include: [" + entries.join(", ") + "]"))
+}
+
+// Checks that `short` is `full` with nothing but hidden fields taken out of its job lines, and that
+// it lists no job as both removed and added. Both are about one matrix.
+fn check_hiding(short: [Text], full: [Text], hidden: [Field]) {
+  expect short.size == full.size
+  for at, line in short {
+    if not line.starts_with("  ") {
+      expect line == full[at]
+      continue
+    }
+
+    (shown, whole) = (line.words().list(), full[at].words().list())
+    expect shown.size > 2
+    expect shown == whole.filter(word => {
+      shown.has(word) or not hidden.any(field => word.starts_with("{field.name}="))
+    })
+
+    if line.strip_prefix("  - ") is some(job) { expect not short.has("  + {job}") }
+  }
+}
+
+fn Terminal.new_lines(edit self) -> List<Text> { @news().lines().map(line => copy line) }
+
+test "whatever is hidden and saved, only the hidden fields differ from a run without --hide" (
+  hidden: Few<Field>,
+  first: Few<Build>,
+  saves: [Few<Build>?; 3],
+) with scenarios {
+  beside_base([], () => {
+    for folder in ["old", "wf"] { save_builds("./{folder}/ci.yml", first) }
+    arguments = hidden.map(field => "--hide {field.name} ").join("") + "--base old wf"
+    var short = live(arguments), full = live()
+    check_hiding(short.new_lines(), full.new_lines(), hidden)
+
+    for builds in saves {
+      save_builds("wf/ci.yml", builds)
+      check_hiding(short.new_lines(), full.new_lines(), hidden)
+    }
+
+    check_hiding(short.interrupt(), full.interrupt(), hidden)
+    ((code, lines), (full_code, full_lines)) = (once(arguments), once())
+    expect code == full_code
+    check_hiding(lines, full_lines, hidden)
+  })
+}
