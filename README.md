@@ -97,6 +97,27 @@ changes its jobs. It checks what's staged. If you meant the change, use `git com
     git archive "$(git write-tree):.github/workflows" | tar -x -C "$new"
     matrix-watch --once --base "$old" "$new"
 
+## Hiding fields
+`--hide NAME` leaves the field NAME out of the `+` and `-` lines, in reports of saves and in
+comparisons. It may be given several times, and applies to every workflow and matrix.
+
+    out/matrix-watch --hide image --hide flags .github/workflows
+
+NAME is the whole name of an axis, or of a field from an include entry, and case matters. The keys
+inside a value aren't fields. A name that no job has is no mistake.
+
+Each job still has its line, in the same order, so two `+` lines or two `-` lines may read the same.
+The headings, the counts and the exit code don't change.
+
+It's there to make reports easier to read, and **doesn't keep secrets.** A cancelled include entry
+is shown whole, and so is a job that would have nothing left. And where a matrix's `+` line would
+read the same as one of its `-` lines, both show the hidden fields that tell them apart. So if you
+change just the image, the command above shows that, and still hides the flags:
+
+    ci.yml
+      - test: image=ubuntu os=linux v=3
+      + test: image=debian os=linux v=3
+
 ## What's proved
 The proofs begin with the files' contents and the matrices that the parser finds in them, and end
 with the changes that are to be printed. They don't say that the program never panics or runs out of
@@ -146,6 +167,13 @@ memory.
   is only tested.
 - A report of saves never pairs files by their jobs.
 
+**Hiding fields in a matrix's added and removed jobs**
+- Each job keeps its place in its list. All that's shown of it is its own names and values, and only
+  hidden fields are left out.
+- A job whose fields are all hidden is shown whole. Any other only shows a hidden field if a job in
+  the opposite list has the same names and values apart from the hidden ones.
+- An added job and a removed one that differ in any field are still different after hiding.
+
 ## What's only tested
 - Reading YAML, finding its matrices, showing a `${{ … }}`, and the line of each mistake. That
   includes that reordering a file's text only reorders what's read, and that a matrix within the
@@ -162,12 +190,15 @@ memory.
   its base file's jobs.
 - That the net line agrees with its comparison, and that the one at Ctrl-C is what `--once` prints.
   Both are tried after generated saves. The two seconds of `--once` are tested in simulation.
+- Which hidden fields are shown to tell jobs apart, which is compared with a plain model.
+- That `--hide` reaches every `+` and `-` line, and changes no other line and no exit code. Runs
+  with and without it are compared after generated saves.
 - The printed reports, their order and their counts. Tests apply them and compare the result with
   the folder, also while several editors save at once. The scripts in test/ use real files.
 
 ## The code
 | Folder | What it does |
 |-|-|
-| src/matrix | Jobs, expansion and the difference between two expansions |
+| src/matrix | Jobs, expansion, the difference between two expansions, and hiding fields in it |
 | src/parse | YAML, and the matrices in a workflow |
 | src/watch | The watch, each workflow's last good expansion, comparisons and the reports |
