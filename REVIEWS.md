@@ -15,7 +15,7 @@ Files that can't be read weren't tried, since the review ran as root.
 
 ### Bugs
 **1. A save that's under way is reported as lost jobs, if another workflow is a hard link to it.**
-wf/a.yml has a matrix `test` with `os: [linux, mac]`. Run `ln wf/a.yml wf/b.yml`, watch wf, and then:
+wf/a.yml has a matrix `test` with `os: [linux, mac]`. Run `ln wf/a.yml wf/b.yml`, watch wf, and run:
 
     t=$(cat wf/a.yml)
     for i in $(seq 80); do : > wf/a.yml; sleep 0.03; echo "$t" > wf/a.yml; sleep 0.03; done
@@ -63,8 +63,8 @@ The first six are gaps that README.md or NOTES.md names. I saw each of them.
   `v: [1, 2]` to `v: [1]` prints `- test: os=linux`. This is NOTES.md's second open question.
 - **Renaming `test` to `deploy` in `jobs` exits with 0,** so the commit hook lets it through, though
   anything that refers to the job by its name would break.
-- **A file that's renamed and broken at once loses its jobs.** So does, for a moment, one that's moved
-  aside and only written again 300 ms later. Both are reported as deleted.
+- **A file that's renamed and broken at once loses its jobs.** So does, for a moment, one that's
+  moved aside and only written again 300 ms later. Both are reported as deleted.
 - **A save through a hard link outside the folder** had no report after three seconds.
 - **Values that differ only in an invisible character can print the same.** Changing `"a\u200e"` to
   `"a\u200f"` gives the same text after `-` and `+`. The counts are right.
