@@ -120,42 +120,46 @@ change just the image, the command above shows that, and still hides the flags:
 
 ## What's proved
 The proofs begin with the files' contents and the matrices that the parser finds in them, and end
-with the changes that are to be printed. They don't say that the program never panics or runs out of
-memory.
+with lists of changes. Reading the files at the right moment, and printing those lists, are only
+tested. The proofs don't say that the program is quick, or never panics or runs out of memory.
 
-**Expanding a matrix**
+**Expanding a matrix.** A combination is a choice of one value from each axis. An include entry
+extends it if the two agree on every axis that the entry names.
 - Two jobs are the same just when they have the same names and values, in any order.
-- Reordering its axes, their values or both makes no difference to its jobs.
-- No job has all the names and values of one of its exclude entries.
-- It has a job for each choice of one value from each axis, and for each include entry that extends
-  none of those that are kept, unless an exclude entry matches it. It has no other jobs.
+- Reordering a matrix's axes, their values or both makes no difference to its jobs.
+- No job has all the names and values of one of the matrix's exclude entries.
+- Each combination is a job, with the fields of the include entries that extend it, unless an
+  exclude entry matches that job.
 - An include entry never overwrites an axis, and the last one to give a name a value wins.
-- An include entry that extends no kept combination is either a job or listed as cancelled, and
-  never both. Only such entries are listed, and only if an exclude entry matches them.
+- An include entry that extends nothing, once the excluded combinations are gone, is a job of its
+  own. But if an exclude entry matches it, it's cancelled, and listed as included but also excluded.
+- There are no other jobs, and no other cancelled entries.
 - A matrix counts as too large just when the numbers of different values in its axes multiply to
-  over 100,000, and the parser never returns one that does. The list of combinations is never longer
-  than that product, even on the way.
+  over 100,000, and the parser never returns one that does. Expanding a matrix never holds a list of
+  more combinations than that product.
 
 **Comparing two expansions of a workflow**
 - A matrix's added and removed lists share no job, repeat none and hold only real changes. Equal
   expansions give no changes.
 - Applying the changes, including any renamed matrices, gives exactly the new expansion.
 
-**Comparing two looks at the folder**
-- Each file that parses has the jobs of its present contents. One that doesn't has the parser's
-  problem, and the jobs of the earlier file that it's paired with.
-- A file is only paired with one that had its name or its contents, and no two are paired with the
-  same one.
+**Reporting saves.** A report compares two readings of the folder, and pairs each file with the
+earlier one that it's taken to be, if any.
+- Each file that parses has the jobs of the contents that were read. One that doesn't is listed with
+  its mistake when it changes, and keeps the jobs of the earlier file.
+- A file is only paired with one that had its name or its contents, and never just for sharing its
+  jobs. No two are paired with the same one.
 - The jobs that are listed for each file are exactly those that it gained and lost, and no file that
   gained or lost any is left out. None are listed for a rename.
 - The cancelled include entries that are listed for a file are exactly those that the earlier one
   didn't have under that matrix's name, once each.
-- If files were only renamed, nothing but renames is listed. That holds whether they were moved, or
-  copied and deleted, and even if they traded names.
+- If files were only renamed between the two readings, nothing but renames is listed. That holds
+  whether they were moved, or copied and deleted, and even if they traded names. But a copy that's
+  reported before its original is deleted is a new file.
 - Whatever else changed, no file is listed as new while one that had its name or its contents is
   listed as deleted.
-- A file that's found to be still changing is only given contents that were already known. Finding
-  such files, and that they keep their own jobs, is only tested.
+- Nothing new is taken from a file that's found to be still changing. Finding such files, and that
+  they keep their own jobs, is only tested.
 
 **Comparing the folder with a base**
 - Each file of the base and each of the folder is accounted for just once, with exactly the jobs
@@ -165,7 +169,6 @@ memory.
 - If every file was read, the exit code is 1 just when one fails to parse. Otherwise it's 3 if a job
   is listed as added or removed, and else 0. It's 1 if some file wasn't read, but finding that out
   is only tested.
-- A report of saves never pairs files by their jobs.
 
 **Hiding fields in a matrix's added and removed jobs**
 - Each job keeps its place in its list. All that's shown of it is its own names and values, and only
@@ -188,6 +191,8 @@ memory.
   tests that reports go on while Linux drops events.
 - Which files a comparison pairs, which is compared with a plain model, and that a workflow keeps
   its base file's jobs.
+- That a workflow which starts out with its base file's jobs gets its own parse failure or cancelled
+  include entries once it's read. That step changes a report of saves after the proved code is done.
 - That the net line agrees with its comparison, and that the one at Ctrl-C is what `--once` prints.
   Both are tried after generated saves. The two seconds of `--once` are tested in simulation.
 - Which hidden fields are shown to tell jobs apart, which is compared with a plain model.
