@@ -1819,3 +1819,36 @@ test "whatever is hidden and saved, only the hidden fields differ from a run wit
     check_hiding(lines, full_lines, hidden)
   })
 }
+
+test "a removed job shows the hidden field that tells it from one that stays" with scenarios {
+  images = `include: [{os: linux, image: ubuntu}, {os: mac, image: macos}]`
+  beside_base([("ci.yml", "os: [linux, mac], v: [1], {images}")], () => {
+    save("old/ci.yml", workflow("os: [linux, mac], v: [1, 2], {images}"))
+    expect once("--base old --hide v --hide image wf")
+      == (
+        3,
+        [
+          "ci.yml",
+          "  - test: os=mac v=2",
+          "  - test: os=linux v=2",
+          "net: 0 added, 2 removed (2 jobs, was 4)",
+        ],
+      )
+  })
+}
+
+test "so do a new file's jobs that would read the same, and its others stay short" with scenarios {
+  beside_base([("ci.yml", `os: [linux], v: [1, 2], include: [{os: mac, v: 1}]`)], () => {
+    expect once("--hide v wf")
+      == (
+        3,
+        [
+          "ci.yml (new)",
+          "  + test: os=linux v=1",
+          "  + test: os=linux v=2",
+          "  + test: os=mac",
+          "net: 3 added, 0 removed (3 jobs, was 0)",
+        ],
+      )
+  })
+}
