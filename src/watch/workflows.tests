@@ -463,3 +463,60 @@ test "a comparison is the report of a checkout, unless it pairs by jobs" (
   expect lines[..lines.size - 1].filter(line => not line.contains(":4: "))
     == wanted.filter(line => not line.contains(":4: "))
 }
+
+// A job has a value or none for each of a, b and c, so that many differ in just one field.
+type Field = a | b | c
+type Sketch = [Bool?; 3]
+
+// Each sketch that has a field is a job of its own.
+fn sketched(sketches: [Sketch]) -> File {
+  entries = sketches
+    .map(sketch => Field.all.filter_map(field => "{field.name}: {try sketch[Int(field)]}"))
+    .filter(fields => not fields.is_empty())
+    .map(fields => "\{" + fields.join(", ") + "}")
+  file("include: [" + entries.join(", ") + "]")
+}
+
+// Returns the job in each + and - line.
+fn job_texts(updates: [Update], hidden: Set<Text>) -> List<Text> {
+  report.changes(updates, hidden).filter_map(line => copy try line.cut_text(" ci: ").1)
+}
+
+test "whatever is hidden, each line picks out its own job from all that its matrix had or has" (
+  before: List<Sketch>?,
+  after: List<Sketch>?,
+  fields: List<Field>,
+  is_renamed: Bool,
+) {
+  hidden = Set.of(fields.map(field => copy field.name))
+  var first = Snapshot(), second = Snapshot(), all_sketches = List<Sketch>()
+  if before is some(sketches) {
+    first["a"] = sketched(sketches)
+    all_sketches += sketches
+  }
+
+  if after is some(sketches) {
+    second["a"] = sketched(sketches)
+    all_sketches += sketches
+  }
+
+  // A new file that has every job shows how each of them reads. No two may read the same.
+  var empty = Workflows()
+  listing = empty.update(snapshot_of([("a", sketched(all_sketches))]))
+  (jobs, readings) = (job_texts(listing, Set()), job_texts(listing, hidden))
+  expect Set.of(readings).size == jobs.size
+
+  base = Workflows().checked_out(first)
+  var all = copy base
+  saved = all.update(second)
+  if is_renamed {
+    _ = all.update(Map.of(second.values(), each => ("b", copy each)))
+  }
+
+  // Files that share no job aren't paired, and are then two matrices.
+  net = all.compare_with(base, unread: Set()).updates
+  for updates in [saved, net].filter(updates => updates.size == 1) {
+    picked_out = job_texts(updates, hidden).filter_map(line => copy jobs[try readings.find(line)])
+    expect picked_out == job_texts(updates, Set())
+  }
+}
