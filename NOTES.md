@@ -1,19 +1,13 @@
 # Notes
 
 ## Open questions
-- **May `--hide` show a hidden field when an added job and a removed one would read the same?** It
-  does today. Changing only a hidden image would otherwise print `- test: os=linux` and then
-  `+ test: os=linux`, against rule 3, and rule 13 doesn't let the two lines be dropped.
-- **Should it also show one when two added jobs read the same, or a removed one reads like one that
-  stays?** It doesn't today. Each line stands for one job, so with `--hide v` the line
-  `- test: os=linux` says that one Linux job went, and not that all did.
+None.
 
 ## Rules that must always hold
 1. Reordering axes, or the values within an axis, never reports a change.
 2. No expansion contains a combination that an exclude entry matches.
 3. The added and removed lists never share a job, and applying them to the previous expansion gives
-   exactly the new one. With `--hide`, no line is in both of a matrix's lists, and applying them is
-   exact in the fields that aren't hidden, with a job for each line. The same goes for rule 10.
+   exactly the new one.
 4. Renaming a file without changing its contents reports nothing added or removed.
 5. A file that fails to parse is reported with its line, and its previous expansion is kept until
    it parses again.
@@ -38,6 +32,7 @@
 13. With or without `--hide`, the same files and saves give the same headings, the same number of
     `+` and `-` lines under each, the same counts and the same exit code.
 14. Every field that a line shows has that job's real value.
+15. With any `--hide`, no `+` or `-` line reads like another job of its matrix, before or after.
 
 ## Other rules
 - The files are GitHub Actions YAML, with a matrix at `jobs.NAME.strategy.matrix`.
@@ -105,5 +100,5 @@
   Nothing is printed if Ctrl-C comes before the opening, or for another signal.
 - `--hide` takes a name as the file means it, without the quotes that a line may put around it. One
   that starts with a dash is given as `--hide=-x`.
-- Where a matrix's added and removed jobs would read the same, all that read so show the hidden
-  fields that they don't all share. The matrix's other lines stay short.
+- A job that only differs from another by lacking a hidden field has nothing more to show. It's the
+  other's line that has the field.

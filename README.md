@@ -106,13 +106,14 @@ comparisons. It may be given several times, and applies to every workflow and ma
 NAME is the whole name of an axis, or of a field from an include entry, and case matters. The keys
 inside a value aren't fields. A name that no job has is no mistake.
 
-Each job still has its line, in the same order, so two `+` lines or two `-` lines may read the same.
-The headings, the counts and the exit code don't change.
+Each job still has its line, in the same order. The headings, the counts and the exit code don't
+change.
 
 It's there to make reports easier to read, and **doesn't keep secrets.** A cancelled include entry
-is shown whole, and so is a job that would have nothing left. And where a matrix's `+` line would
-read the same as one of its `-` lines, both show the hidden fields that tell them apart. So if you
-change just the image, the command above shows that, and still hides the flags:
+is shown whole, and so is a job that would have nothing left. And a line always picks out its one
+job. Where several of a matrix's jobs would read the same, before or after and changed or not, their
+lines show the hidden fields that they don't all share. So if you change just the image, the command
+above shows that, and still hides the flags:
 
     ci.yml
       - test: image=ubuntu os=linux v=3
@@ -173,9 +174,9 @@ earlier one that it's taken to be, if any.
 **Hiding fields in a matrix's added and removed jobs**
 - Each job keeps its place in its list. All that's shown of it is its own names and values, and only
   hidden fields are left out.
-- A job whose fields are all hidden is shown whole. Any other only shows a hidden field if a job in
-  the opposite list has the same names and values apart from the hidden ones.
-- An added job and a removed one that differ in any field are still different after hiding.
+- A job whose fields are all hidden is shown whole. Any other shows a hidden field just if one of
+  the matrix's jobs, before or after, has the same visible fields and lacks that name and value.
+- What's shown of a job is never what would be shown of another of those jobs.
 
 ## What's only tested
 - Reading YAML, finding its matrices, showing a `${{ … }}`, and the line of each mistake. That
@@ -195,7 +196,7 @@ earlier one that it's taken to be, if any.
   include entries once it's read. That step changes a report of saves after the proved code is done.
 - That the net line agrees with its comparison, and that the one at Ctrl-C is what `--once` prints.
   Both are tried after generated saves. The two seconds of `--once` are tested in simulation.
-- Which hidden fields are shown to tell jobs apart, which is compared with a plain model.
+- That each printed line is shortened against all of its own matrix's jobs.
 - That `--hide` reaches every `+` and `-` line, and changes no other line and no exit code. Runs
   with and without it are compared after generated saves.
 - The printed reports, their order and their counts. Tests apply them and compare the result with

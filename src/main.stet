@@ -8,7 +8,7 @@ data Options {
   folder: cli.File,
   base: cli.File?,   // show the net change against the workflows in this folder
   once: Bool,        // print just the net change, and exit with 3 if a job is added or removed
-  hide: List<Text>,  // leave this field out of + and - lines, unless a + would match a -
+  hide: List<Text>,  // leave this field out of + and - lines, unless it tells two jobs apart
 }
 
 Options is cli.Cli {

@@ -36,3 +36,12 @@ test "$(tail -n 1 out)" = 'net: 100,000 added, 100,000 removed (100,000 jobs, wa
 # Here 20,000 jobs would read the same as each other.
 once --base old --hide b --hide c --hide d --hide e --hide image --hide flags wf
 cmp expected out
+
+# Each removed job would read like nine that stay.
+cp wf/ci.yml old/ci.yml
+echo '        exclude: [a: 7]' >> wf/ci.yml
+once --base old wf
+sed 's/ flags=.*//' out > expected
+once --base old --hide a --hide image --hide flags wf
+cmp expected out
+test "$(grep -c '^  - test: a=7 b=. c=. d=. e=.$' out)" -eq 10000

@@ -8,14 +8,16 @@ fn job_of(text: Str) -> Job {
   }))
 }
 
-// Takes and returns lines such as "+ os=linux v=1", with the removed jobs first.
-fn hide(names: Str, lines: [Str]) -> List<Text> {
+// Takes and returns lines such as "+ os=linux v=1", with the removed jobs first. `staying` has the
+// matrix's other jobs.
+fn hide(names: Str, lines: [Str], staying: [Str] = []) -> List<Text> {
   full = Diff {
     added: lines.filter_map(line => job_of(try line.strip_prefix("+ "))),
     removed: lines.filter_map(line => job_of(try line.strip_prefix("- "))),
   }
 
-  short = shorten(full, Set.of(names.words().map(name => copy name)))
+  current = Set.of(full.added + staying.map(job_of))
+  short = shorten(full, current, Set.of(names.words().map(name => copy name)))
   short.removed.map(job => "- {job.text()}") + short.added.map(job => "+ {job.text()}")
 }
 
@@ -28,8 +30,13 @@ test "a job that would have nothing left is shown whole" {
   expect hide("a b", ["- a=1 b=1", "+ a=1 b=2", "+ a=1 c=3"]) == ["- a=1 b=1", "+ a=1 b=2", "+ c=3"]
 }
 
-test "each job keeps its line and its place, even if another then reads the same" {
-  expect hide("a", ["+ a=1 b=2", "+ a=2 b=1", "+ a=3 b=2"]) == ["+ b=2", "+ b=1", "+ b=2"]
+test "each job keeps its line and its place, and two added jobs never read the same" {
+  expect hide("a", ["+ a=1 b=2", "+ a=2 b=1", "+ a=3 b=2"]) == ["+ a=1 b=2", "+ b=1", "+ a=3 b=2"]
+}
+
+test "a job that would read like one that stays shows just what tells them apart" {
+  expect hide("a b", ["- a=1 b=1 os=mac", "+ a=1 b=1 os=bsd"], staying: ["a=2 b=1 os=mac"])
+    == ["- a=1 os=mac", "+ os=bsd"]
 }
 
 test "an added and a removed job that would read the same show just what tells them apart" {
@@ -55,18 +62,11 @@ fn jobs_of(sketches: [Sketch]) -> Set<Job> {
 }
 
 // The rule in NOTES.md, one job at a time.
-fn slow_text(job: Job, full: Diff, hidden: Set<Text>) -> Text {
+fn slow_text(job: Job, all: [Job], hidden: Set<Text>) -> Text {
   visible = job.settings.filter(each => not hidden.has(each.axis))
   if visible.is_empty() { return job.text() }
 
-  alike = (full.added + full.removed).filter(
-    other => other.settings.filter(each => not hidden.has(each.axis)) == visible
-  )
-  if not alike.any(other => full.added.has(other))
-      or not alike.any(other => full.removed.has(other)) {
-    return Job(visible).text()
-  }
-
+  alike = all.filter(other => other.settings.filter(each => not hidden.has(each.axis)) == visible)
   telling = job.settings.filter(each => alike.any(other => not other.settings.has(each)))
   Job(visible + telling).text()
 }
@@ -78,10 +78,11 @@ test "what's shown matches a plain model, and no text is both added and removed"
 ) {
   full = diff.between(jobs_of(before), jobs_of(after))
   hidden = Set.of(names.map(name => copy name.name))
-  short = shorten(full, hidden)
+  all = jobs_of(before + after).keys()
+  short = shorten(full, jobs_of(after), hidden)
   (added, removed) = (short.added.map(job => job.text()), short.removed.map(job => job.text()))
 
-  expect added == full.added.map(job => slow_text(job, full, hidden))
-  expect removed == full.removed.map(job => slow_text(job, full, hidden))
+  expect added == full.added.map(job => slow_text(job, all, hidden))
+  expect removed == full.removed.map(job => slow_text(job, all, hidden))
   expect not added.any(text => removed.has(text))
 }

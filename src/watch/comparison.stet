@@ -28,7 +28,7 @@ fn Workflow.saved_as(self, file: File) -> Workflow {
   }
 }
 
-fn Workflows.job_count(self) -> Int { @by_name.map((_, each) => each.job_count()).sum() }
+fn Workflows.job_count(self) -> Int { @by_name.map((_, each) => each.expansion.job_count()).sum() }
 
 // It's worked out afresh each time, so the saves that came between leave no trace. The `unread`
 // files get no warnings, since those would be about contents that they may no longer have.
@@ -64,7 +64,12 @@ internal fn Workflows.compare_with(self, base: Workflows, unread: Set<Text>) -> 
 
     update = match sources.get(name) {
       some(old_name) => current.compare_with(base.by_name[old_name], name, old_name)
-      none => Update { name, event: :created, changes: diff.compare(Map(), current.expansion.jobs) }
+      none => Update {
+        name,
+        event: :created,
+        changes: diff.compare(Map(), current.expansion.jobs),
+        expansion: current.expansion,
+      }
     }
 
     updates.push(if unread.has(name) { update } else { current.with_warnings(update) })
@@ -153,6 +158,7 @@ fn Workflow.compare_with(self, was: Workflow, name: Str, old_name: Str) -> Updat
   claim result.name == name and result.source() == old_name and result.event is not :deleted
   claim diff.is_exact(result.changes, was.expansion.jobs, @expansion.jobs)
   claim result.problem is none and result.cancelled.is_empty()
+  claim identical(result.expansion, @expansion)
 
   // Two broken files may keep different jobs, even if they have the same contents.
   changes = diff.compare(was.expansion.jobs, @expansion.jobs)
@@ -164,7 +170,7 @@ fn Workflow.compare_with(self, was: Workflow, name: Str, old_name: Str) -> Updat
     :renamed_and_edited(old_name)
   }
 
-  Update { name, event, changes }
+  Update { name, event, changes, expansion: @expansion }
 }
 
 // Gives the update all of this workflow's warnings, and not only the new ones. A broken file may no
@@ -176,7 +182,7 @@ fn Workflow.with_warnings(self, take update: Update) -> Update {
     []
   }
 
-  Update { ..update, cancelled, problem: @problem, job_count: @job_count() }
+  Update { ..update, cancelled, problem: @problem, expansion: @expansion }
 }
 
 // `is_whole` says whether everything in the folder could be read.
@@ -254,6 +260,7 @@ spec fn Update.is_net_change(self, base: ByName, folder: ByName, unread: Set<Tex
   if @event is :deleted {
     return base.get(@name) is some(gone)
       and diff.is_exact(@changes, gone.expansion.jobs, Map())
+      and @expansion.jobs.is_empty()
       and @problem is none
       and @cancelled.is_empty()
   }
@@ -266,6 +273,7 @@ spec fn Update.is_net_change(self, base: ByName, folder: ByName, unread: Set<Tex
   }
 
   has_exact_changes
+    and identical(@expansion, current.expansion)
     and @problem == (if unread.has(@name) { none } else { current.problem })
     and every each: Cancelled {
       @cancelled.has(each)

@@ -1,12 +1,14 @@
 // Words what has changed. Each function returns a line or lines.
-import /src/matrix/diff
+import /src/matrix/diff { Expansion }
 import /src/matrix/hiding
+import /src/matrix/jobs { Job }
 import /src/matrix/values { quote_if_needed }
 import ./workflows { Comparison, Update }
 
 // The first look has nothing to compare with, so it only counts the jobs.
 internal fn opening(folder: Str, updates: [Update]) -> List<Text> {
-  [watching(folder, updates.size, updates.sum(each => each.job_count))] + updates.flat_map(warnings)
+  job_count = updates.sum(each => each.expansion.job_count())
+  [watching(folder, updates.size, job_count)] + updates.flat_map(warnings)
 }
 
 internal fn watching(folder: Str, file_count: Int, job_count: Int) -> Text {
@@ -22,7 +24,7 @@ internal fn changes(updates: [Update], hidden: Set<Text>) -> List<Text> {
       lines.push(heading(update))
     }
 
-    lines += update.changes.flat_map(change => change_lines(change, hidden))
+    lines += update.changes.flat_map(change => change_lines(change, update.expansion.jobs, hidden))
     lines += warnings(update)
   }
 
@@ -51,11 +53,14 @@ fn heading(update: Update) -> Text {
   }
 }
 
-fn change_lines(change: diff.Change, hidden: Set<Text>) -> List<Text> {
+fn change_lines(change: diff.Change, current: Expansion, hidden: Set<Text>) -> List<Text> {
   match change {
     :renamed(from, to) => ["  {quote_if_needed(to)} (renamed from {quote_if_needed(from)})"]
     :edited(name, full) if hidden.is_empty() => job_lines(name, full)
-    :edited(name, full) => job_lines(name, hiding.shorten(full, hidden))
+    :edited(name, full) => {
+      no_jobs = Set<Job>()
+      job_lines(name, hiding.shorten(full, current.get(name) else no_jobs, hidden))
+    }
   }
 }
 
@@ -79,7 +84,8 @@ fn warnings(update: Update) -> List<Text> {
 
 fn problem_line(update: Update) -> Text? {
   problem = try update.problem
-  kept = if update.job_count > 0 { " (keeping its {jobs(update.job_count)})" } else { "" }
+  count = update.expansion.job_count()
+  kept = if count > 0 { " (keeping its {jobs(count)})" } else { "" }
   "{update.name}:{problem.line}: {problem.message}{kept}"
 }
 

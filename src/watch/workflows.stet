@@ -14,7 +14,9 @@ internal data Cancelled { matrix: Text, job: Job }
 Cancelled is Ordered
 
 // What a file's matrices come to.
-data Expanded { jobs: Expansion = Map(), cancelled: Set<Cancelled> = Set() }
+internal data Expanded { jobs: Expansion = Map(), cancelled: Set<Cancelled> = Set() }
+
+internal fn Expanded.job_count(self) -> Int { @jobs.map((_, each) => each.size).sum() }
 
 // `problem` is why `file` doesn't parse, and `expansion` is then from the last version that did.
 type Workflow { file: File, expansion: Frozen<Expanded>, problem: Problem? }
@@ -71,8 +73,6 @@ fn Workflow.new(file: File, previous: Frozen<Expanded>) -> Workflow {
   Workflow { file, expansion: Frozen.of(expansion), problem: none }
 }
 
-fn Workflow.job_count(self) -> Int { @expansion.jobs.map((_, each) => each.size).sum() }
-
 internal type Event =
   | created
   | edited
@@ -81,15 +81,15 @@ internal type Event =
   | renamed_and_edited(from: Text)  // Only a comparison with a base has these.
   | deleted
 
-// What happened to one workflow. `job_count` is how many jobs it has now, and `cancelled` has the
-// cancelled include entries that its last good expansion didn't.
+// What happened to one workflow. `expansion` is what it has now, and `cancelled` has the cancelled
+// include entries that its last good expansion didn't.
 internal data Update {
   name: Text,
   event: Event,
   changes: List<diff.Change> = [],
   cancelled: List<Cancelled> = [],
   problem: Problem? = none,
-  job_count: Int = 0,
+  expansion: Frozen<Expanded> = Frozen.of(Expanded {}),
 }
 
 type ByName = Map<Text, Workflow>
@@ -264,7 +264,7 @@ fn follow(name: Str, file: File, old_name: Str, previous: Workflow) -> (Workflow
 }
 
 fn Workflow.update(self, name: Str, event: Event) -> Update {
-  Update { name, event, problem: @problem, job_count: @job_count() }
+  Update { name, event, problem: @problem, expansion: @expansion }
 }
 
 fn Workflow.update_since(self, before: Expanded, name: Str, event: Event) -> Update {
@@ -286,6 +286,7 @@ spec fn Update.source(self) -> Text? {
 // include entry once, and its problem. One that has a problem keeps `before`.
 spec fn Update.describes(self, before: Expanded, current: Workflow) -> Bool {
   diff.is_exact(@changes, before.jobs, current.expansion.jobs)
+    and identical(@expansion, current.expansion)
     and @cancelled.all_distinct(each => each)
     and (every each: Cancelled {
       @cancelled.has(each)
@@ -300,6 +301,7 @@ spec fn Update.is_right(self, before: ByName, after: ByName) -> Bool {
     :created => after.get(@name) is some(current) and @describes(Expanded {}, current)
     :deleted => before.get(@name) is some(gone)
       and diff.is_exact(@changes, gone.expansion.jobs, Map())
+      and @expansion.jobs.is_empty()
       and @cancelled.is_empty()
     :edited | :repaired => before.get(@name) is some(previous)
       and after.get(@name) is some(current)
