@@ -1852,3 +1852,36 @@ test "so do a new file's jobs that would read the same, and its others stay shor
       )
   })
 }
+
+// Changes files as someone whom permissions don't bind. The program is stopped meanwhile, so that
+// they always bind it.
+fn Terminal.as_root(self, change: fn() fails io.Error) {
+  @process.signal(:stop)
+  main_host().edit_disk(disk => { disk.ignores_modes = true })
+  on_disk(change)
+  main_host().edit_disk(disk => { disk.ignores_modes = false })
+  @process.signal(:cont)
+}
+
+test "saves are noticed in a folder that was made while its parent was locked" with scenarios {
+  watching(terminal => {
+    make_folder("ci/sub")
+    _ = terminal.news()
+    set_mode("ci/sub", 0)
+    expect terminal.news() == "sub: can't be read: access is denied"
+
+    terminal.as_root(() => {
+      io.make_folders("ci/sub/new", durable: false)
+      io.save("ci/sub/new/b.yml", workflow("os: [b]"), durable: false)
+    })
+
+    expect terminal.news() == ""
+    set_mode("ci/sub", 0o755)
+    expect terminal.news() == "sub/new/b.yml (new)\n  + test: os=b"
+
+    for (was, now) in [("b", "c"), ("c", "d")] {
+      save("ci/sub/new/b.yml", workflow("os: [{now}]"))
+      expect terminal.news() == "sub/new/b.yml\n  - test: os={was}\n  + test: os={now}"
+    }
+  })
+}
