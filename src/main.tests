@@ -1885,3 +1885,77 @@ test "saves are noticed in a folder that was made while its parent was locked" w
     }
   })
 }
+
+table Lock | mode: Int {
+  open     | 0o755
+  closed   | 0
+  no_entry | 0o644
+  no_list  | 0o311
+}
+
+// Each number picks one of the folders so far, and 0 is the watched one.
+type Pick = Int where 0 <= it <= 3
+type Chore = set(Pick, Lock) | make_in(Pick) | move(Pick, into: Pick)
+
+fn below_top(path: Str) -> Path {
+  top: Path = "ci"
+  if path.is_empty() { top } else { top.inside(path) else panic("the names are plain") }
+}
+
+// `folders` has their paths, each of which ends with a slash unless it's empty. Each has a b.yml.
+fn Chore.perform(self, edit folders: List<Text>, new_name: Str) {
+  match self {
+    :set(at, lock) =>
+      file_details.chmod(below_top(folders[at % folders.size].trim_suffix("/")), lock.mode)
+    :make_in(at) => {
+      path = "{folders[at % folders.size]}{new_name}"
+      io.make_folders(below_top(path), durable: false)
+      io.save(below_top("{path}/b.yml"), workflow("n: [0]"), durable: false)
+      folders.push("{path}/")
+    }
+    :move(at, into) => {
+      from = copy folders[at % folders.size]
+      to = "{folders[into % folders.size]}{new_name}"
+      if to.starts_with(from) { return }
+
+      io.rename(below_top(from.trim_suffix("/")), below_top(to), durable: false)
+      for edit path in folders {
+        if path.strip_prefix(from) is some(rest) { path = "{to}/{rest}" }
+      }
+    }
+  }
+}
+
+test "every later save is noticed, however folders were locked, made and moved" (
+  first_lock: Lock,
+  chores: Few<(Chore, u8)>,
+  unlocks_inner_first: Bool,
+) with scenarios {
+  watching(terminal => {
+    var folders: List<Text> = [""]
+    var all: List<(Chore, u8)> = [(:make_in(0), 0), (:make_in(1), 200), (:set(1, first_lock), 0)]
+    all += chores
+    for count, (chore, wait) in all {
+      terminal.as_root(() => chore.perform(edit folders, "f{count}"))
+      pause(Int(wait) + 1)
+    }
+
+    // Only those that are locked are touched, since a folder's own new mode gets it watched.
+    in_order = if unlocks_inner_first { folders.sorted().reversed() } else { folders.sorted() }
+    for path in in_order.map(each => below_top(each.trim_suffix("/"))) {
+      terminal.as_root(() => {
+        if file_details.metadata(path, follow: false)?.mode != Lock.open.mode {
+          file_details.chmod(path, Lock.open.mode)
+        }
+      })
+
+      pause(20)
+    }
+
+    _ = terminal.news()
+    for path in folders[1..] {
+      save(below_top("{path}b.yml"), workflow("n: [1]"))
+      expect terminal.news() == "{path}b.yml\n  - test: n=0\n  + test: n=1"
+    }
+  })
+}
