@@ -11,11 +11,11 @@ None.
 4. Renaming a file without changing its contents reports nothing added or removed.
 5. A file that fails to parse is reported with its line, and its previous expansion is kept until
    it parses again.
-6. Every save is noticed, and a save that's still under way is never reported as lost jobs. This
-   doesn't cover a save through an outside hard link, meaning one that isn't a workflow in the
-   folder. That's only found at the next change. Nor does it cover a save that stalls for 100 ms
-   where Linux can't tell that the file is open, as in other people's files or on a network disk.
-   Those are read as they stand.
+6. Every save of a workflow that can be read is noticed, whatever was locked before, and a save
+   that's still under way is never reported as lost jobs. This doesn't cover a save through an
+   outside hard link, meaning one that isn't a workflow in the folder. That's only found at the next
+   change. Nor does it cover a save that stalls for 100 ms where Linux can't tell that the file is
+   open, as in other people's files or on a network disk. Those are read as they stand.
 7. A finished save, rename or deletion of a small workflow is reported within two seconds, however
    busy other files and subfolders are. Only a workflow that's itself never still, or whose own
    subfolder keeps moving, may wait. The two seconds don't cover times when Linux's events are late

@@ -187,7 +187,8 @@ earlier one that it's taken to be, if any.
 - Which earlier file is chosen when several would do, and so whether a copy counts as a rename if
   the original was also edited. For example, a file that's copied and then broken at once is only
   tested to keep its own jobs.
-- Noticing saves, waiting for those that are under way, and keeping what can't be read.
+- Noticing saves, waiting for those that are under way, and keeping what can't be read. That includes
+  saves in folders that were made or moved while one above them was locked.
 - That a busy neighbor holds back no report. The two seconds are tested in simulation, and a script
   tests that reports go on while Linux drops events.
 - Which files a comparison pairs, which is compared with a plain model, and that a workflow keeps

@@ -1959,3 +1959,27 @@ test "every later save is noticed, however folders were locked, made and moved" 
     }
   })
 }
+
+// Each new mode then makes the program set up its watches again.
+test "a change gets its usual report while modes keep changing after a lock" (
+  beat: Beat,
+  act: Act,
+  delay: Delay,
+  gap: Gap,
+) with scenarios {
+  watching(terminal => {
+    on_disk(() => file_details.make_folder("ci/x", 0))
+    expect terminal.news() == "x: can't be read: access is denied"
+
+    while_repeating(
+      count => Neighbor.sets_the_top_mode.step(count, beat),
+      () => {
+        pause(delay)
+        act.perform(gap)
+        expect terminal.news() == act.report
+      },
+    )
+
+    expect terminal.news() == ""
+  })
+}

@@ -13,12 +13,14 @@ import ./snapshots { FileId }
 // `place` is the path in use, which is `top` unless that leads nowhere, and then `fallback`. That
 // starts as the absolute path, which still works after the working folder has been removed.
 // `id` is the folder that `tree` watches. There's no tree while there's no folder to watch.
+// `has_gaps` is set while it has left out a subfolder that it couldn't reach.
 internal type FolderWatch {
   top: Path,
   fallback: Path,
   internal place: Path,
   id: FileId?,
   tree: TreeWatch?,
+  has_gaps: Bool = false,
   internal activity: Activity,
 }
 
@@ -58,6 +60,15 @@ internal fn FolderWatch.wait(edit self, limit: Duration) -> Bool {
   changes = next else return false
   now = Clock.monotonic()
   for change in changes.filter(matters) { @activity.hear(change, now) }
+
+  // The tree only tries a folder again when that folder's own mode changes, but the lock may have
+  // been on one above it. After lost events, it doesn't even say which ones it has left out.
+  if changes.any(change => change.kind is :unreadable) { @has_gaps = true }
+  if (@has_gaps or @activity.has_lost_events) and changes.any(may_change_access) {
+    tree.rescan()
+    @has_gaps = false
+  }
+
   if changes.any(change => change.kind is :watch_ended) { @tree = none }
   true
 }
@@ -104,6 +115,10 @@ fn next_that_matter(edit tree: TreeWatch, limit: Duration) -> List<unix.Change>?
 
     none
   })
+}
+
+fn may_change_access(change: unix.Change) -> Bool {
+  change.is_folder and change.kind is :metadata_changed
 }
 
 fn matters(change: unix.Change) -> Bool {
