@@ -1983,3 +1983,33 @@ test "a change gets its usual report while modes keep changing after a lock" (
     expect terminal.news() == ""
   })
 }
+
+// Replaces a file's contents and closes it, as `echo >` does. Its other names get them too.
+fn overwrite(path: Path, text: Str) {
+  on_disk(() => {
+    file = io.open_to_write(path, durable: false)
+    file.resize(0)
+    file.add(text)
+  })
+}
+
+fn link(from: Path, at: Path) { on_disk(() => file_details.make_hard_link(from, at)) }
+
+test "a save that's under way loses no jobs of a hard link to the file" with scenarios {
+  watching(terminal => {
+    link("ci/a.yml", "ci/b.yml")
+    expect terminal.news() == "b.yml (new)\n  + test: os=linux\n  + test: os=mac"
+
+    rest = each(30, 33, 37)  // So that some looks fall while it's empty.
+    for _ in 0..80 {
+      overwrite("ci/a.yml", "")
+      pause(30)
+      overwrite("ci/a.yml", workflow("os: [linux, mac]"))
+      pause(rest)
+    }
+
+    expect terminal.news() == ""
+    overwrite("ci/a.yml", workflow("os: [linux]"))
+    expect terminal.news() == "a.yml\n  - test: os=mac\nb.yml\n  - test: os=mac"
+  })
+}
