@@ -1985,13 +1985,13 @@ test "a change gets its usual report while modes keep changing after a lock" (
 }
 
 // Replaces a file's contents and closes it, as `echo >` does. Its other names get them too.
-fn overwrite(path: Path, text: Str) {
-  on_disk(() => {
-    file = io.open_to_write(path, durable: false)
-    file.resize(0)
-    file.add(text)
-  })
+fn write_in_place(path: Path, text: Str) {
+  file = io.open_to_write(path, durable: false)
+  file.resize(0)
+  file.add(text)
 }
+
+fn overwrite(path: Path, text: Str) { on_disk(() => write_in_place(path, text)) }
 
 fn link(from: Path, at: Path) { on_disk(() => file_details.make_hard_link(from, at)) }
 
@@ -2011,5 +2011,92 @@ test "a save that's under way loses no jobs of a hard link to the file" with sce
     expect terminal.news() == ""
     overwrite("ci/a.yml", workflow("os: [linux]"))
     expect terminal.news() == "a.yml\n  - test: os=mac\nb.yml\n  - test: os=mac"
+  })
+}
+
+// How a.yml may be saved through another name, x/b.yml.
+type Route =
+  | directly
+  | with_old_times  // as `cp -p` does
+  | moving_the_link
+  | moving_its_folder
+  | behind_a_lock
+
+fn Route.write(self, terminal: Terminal, path: Path, text: Str) {
+  if self is :behind_a_lock { return terminal.as_root(() => write_in_place(path, text)) }
+
+  overwrite(path, text)
+  long_ago = system.FileTime.from_seconds(0)
+  if self is :with_old_times {
+    on_disk(() => file_details.set_times(path, long_ago, long_ago))
+  }
+}
+
+type Stall = Int where 20 <= it <= 80
+
+// The file is empty for `gap` milliseconds.
+fn Route.save(self, terminal: Terminal, text: Str, gap: Int) {
+  name: Path = "ci/x/b.yml"
+  @write(terminal, name, "")
+  if self is :moving_the_link { rename_at_once(name, "ci/x/b.yml~") }
+  if self is :moving_its_folder { rename_at_once("ci/x", "ci/y") }
+
+  pause(gap)
+  if self is :moving_the_link { rename_at_once("ci/x/b.yml~", name) }
+  if self is :moving_its_folder { rename_at_once("ci/y", "ci/x") }
+  @write(terminal, name, text)
+}
+
+test "no save that's under way loses a job, whichever of a file's names it's made through" (
+  rhythm: [(Stall, Gap); 3],
+  is_busy: Bool,
+) with scenarios {
+  route = each(Route.all)
+  watching(terminal => {
+    terminal.as_root(() => {
+      file_details.make_folder("ci/x", if route is :behind_a_lock { 0 } else { 0o755 })
+
+      // The simulated disk announces every write under the file's first name.
+      io.rename("ci/a.yml", "ci/x/b.yml")
+      file_details.make_hard_link("ci/x/b.yml", "ci/a.yml")
+    })
+
+    _ = terminal.news()
+    while_repeating(
+      count => if is_busy { Neighbor.makes_a_folder.step(count, 20) } else { pause(50) },
+      () => {
+        for round in 0..30 {
+          (gap, rest) = rhythm[round % 3]
+          route.save(terminal, workflow("os: [linux, mac]"), gap)
+          pause(rest)
+        }
+
+        expect terminal.news() == ""
+        route.save(terminal, workflow("os: [linux]"), rhythm[0].0)
+        link_report = if route is :behind_a_lock { "" } else { " x/b.yml - test: os=mac" }
+        expect terminal.news().words().list().join(" ") == "a.yml - test: os=mac{link_report}"
+      },
+    )
+  })
+}
+
+test "a link that keeps being moved or replaced doesn't hold up a save of the file" (
+  neighbor: Neighbor,
+  beat: Beat,
+  delay: Delay,
+) with scenarios {
+  watching(terminal => {
+    make_folder("ci/x0")
+    link("ci/a.yml", "ci/x0/gen0.yml")
+    _ = terminal.news()
+
+    while_repeating(
+      count => neighbor.step(count, beat),
+      () => {
+        pause(delay)
+        overwrite("ci/a.yml", workflow("os: [linux]"))
+        expect terminal.news().starts_with("a.yml\n  - test: os=mac")
+      },
+    )
   })
 }
