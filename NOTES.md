@@ -74,6 +74,8 @@ None.
   rename onto another workflow deletes that one.
 - Changes are reported once the workflows have been still for 100 ms. After a second of constant
   change, those that have themselves been still for 100 ms are reported, and the rest wait.
+- A save through one of a file's hard links makes all of them wait, and is reported under each. A
+  file with new contents also waits while its modification time is within 100 ms of the present.
 - A workflow that waits keeps its jobs and its old name until it settles. One that waits from the
   start is left out of the opening, and is new later, unless the base has it.
 - A rename doesn't wait if another file takes the old name, and only one of the two is never still.

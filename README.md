@@ -159,8 +159,8 @@ earlier one that it's taken to be, if any.
   reported before its original is deleted is a new file.
 - Whatever else changed, no file is listed as new while one that had its name or its contents is
   listed as deleted.
-- Nothing new is taken from a file that's found to be still changing. Finding such files, and that
-  they keep their own jobs, is only tested.
+- Nothing new is taken from a file that's found to be still changing, or from a hard link to one
+  that's found being written. Finding such files, and that they keep their own jobs, is only tested.
 
 **Comparing the folder with a base**
 - Each file of the base and each of the folder is accounted for just once, with exactly the jobs

@@ -2100,3 +2100,12 @@ test "a link that keeps being moved or replaced doesn't hold up a save of the fi
     )
   })
 }
+
+test "a file whose time is ahead of the clock doesn't wait for it" with scenarios {
+  watching(terminal => {
+    ahead = system.FileTime.of(Clock.now() + each(150ms, 3s, 24h))
+    overwrite("ci/a.yml", workflow("os: [linux]"))
+    on_disk(() => file_details.set_times("ci/a.yml", ahead, ahead))
+    expect terminal.news() == "a.yml\n  - test: os=mac"
+  })
+}

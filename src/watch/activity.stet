@@ -12,10 +12,12 @@ type Move { from: Text, to: Text }
 // In `touches`, the empty path stands for the whole folder. `departures` has the first half of each
 // move by its id, until the second half comes. Once `has_lost_events` is set, it stays so until the
 // folder is still. `moved_folders` has the latest name of each subfolder that has moved.
+// `writes` says when each name was last written through.
 internal type Activity {
   heard_at: MonotonicTime = MonotonicTime.distant_past(),
   internal has_lost_events: Bool = false,
   touches: Map<Text, Touch> = Map(),
+  writes: Map<Text, MonotonicTime> = Map(),
   departures: Map<Int, Departure> = Map(),
   moves: List<Move> = [],
   internal moved_folders: Set<Text> = Set(),
@@ -45,6 +47,8 @@ internal fn Activity.hear(edit self, change: unix.Change, now: MonotonicTime) {
     writing_since: if change.kind is :written { since } else { none },
     is_file: not change.is_folder,
   }
+
+  if change.kind is :written | :closed_after_write and not change.was_listed { @writes[path] = now }
 
   if change.kind is :moved_away {
     @departures[change.move_id] = Departure { at: now, path }
@@ -78,6 +82,10 @@ internal fn Activity.files_changed(self, time: MonotonicTime) -> List<Text> {
   @touches.filter((_, touch) => touch.is_file and touch.at > time).keys()
 }
 
+internal fn Activity.was_written(self, path: Str, time: MonotonicTime) -> Bool {
+  @writes.get(path) is some(at) and at > time
+}
+
 // Returns whether this file was being written by `time`, and hasn't been closed or moved since.
 internal fn Activity.is_slow_save(self, path: Str, time: MonotonicTime) -> Bool {
   @touches.get(path)?.writing_since is some(since)
@@ -104,6 +112,7 @@ internal fn Activity.follow(self, path: Str) -> Text {
 // Forgets the moves, and whatever else happened by `time`.
 internal fn Activity.forget(edit self, time: MonotonicTime) {
   @touches.retain((_, touch) => touch.at > time)
+  @writes.retain((_, at) => at > time)
   @departures.retain((_, departure) => departure.at > time)
   @moved_folders.retain(path => @touches.has(path))
   @moves.clear()

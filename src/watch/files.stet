@@ -149,4 +149,13 @@ internal fn unlike(top: Path, names: [Text], snapshot: Snapshot) -> List<Text> {
   })
 }
 
+// Returns those of `names` whose own times say that they were written in this period.
+internal fn written_between(top: Path, names: [Text], start: Moment, end: Moment) -> List<Text> {
+  folder = io.Folder.open_to_read(top) catch _ { return names }
+  names.filter(name => {
+    stat = folder.stat(name) catch _ { return true }
+    stat is some(file) and FileTime.of(start) < file.modified <= FileTime.of(end)
+  })
+}
+
 internal fn id_of(stat: io.Stat) -> FileId { FileId { device: stat.device, inode: stat.inode } }

@@ -36,6 +36,11 @@ internal fn hold_back(last: View, fresh: Look, activity: Activity, cutoff: Cutof
     if is_busy(name, fresh, activity, cutoff) { had_contents(last.look, file.contents) }
   }
 
+  // Nor is it used under any other name of a file that's being written.
+  claim every name, file in result.look.snapshot {
+    if shares_a_write(name, fresh, activity, cutoff) { had_contents(last.look, file.contents) }
+  }
+
   previous = last.look
   moved_to = Map.of(previous.names(), name => {
     (copy name, activity.follow(last.moved_to.get(name) else name))
@@ -49,9 +54,12 @@ internal fn hold_back(last: View, fresh: Look, activity: Activity, cutoff: Cutof
     if is_busy(name, fresh, activity, cutoff) { busy.has(name) }
   }
 
+  links = names_being_written(fresh, activity, cutoff)
+  var waiting = Set.of(busy)
+  waiting.extend(links)
+
   // A file that keeps moving waits under its old name, however long ago it left that. One whose
   // later moves may have been lost can't be told from a deleted one, so it waits too.
-  var waiting = Set.of(busy)
   for name, place in moved_to {
     if place == name or fresh.has(name) { continue }
     is_astray = activity.has_lost_events and not fresh.has(place)
@@ -66,7 +74,9 @@ internal fn hold_back(last: View, fresh: Look, activity: Activity, cutoff: Cutof
   var vacated = Set<Text>()
   for name, place in moved_to {
     invariant every path, file in fresh.snapshot {
-      if busy.has(path) { waiting.has(path) or had_contents(previous, file.contents) }
+      if busy.has(path) or links.has(path) {
+        waiting.has(path) or had_contents(previous, file.contents)
+      }
     }
 
     if waiting.has(name) == waiting.has(place) { continue }
@@ -121,10 +131,32 @@ spec fn had_contents(look: Look, contents: [u8]) -> Bool {
   any _, file in look.snapshot { file.contents == contents }
 }
 
+spec fn shares_a_write(name: Text, fresh: Look, activity: Activity, cutoff: Cutoff) -> Bool {
+  fresh.snapshot.get(name) is some(file) and any other, same in fresh.snapshot {
+    same.id == file.id and is_being_written(other, fresh, activity, cutoff)
+  }
+}
+
 // A file that has long been open for writing needn't wait, since `fresh` has its earlier contents.
 fn is_busy(path: Str, fresh: Look, activity: Activity, cutoff: Cutoff) -> Bool {
   activity.has_changed(path, cutoff.settled_at)
     and not (fresh.obstacles.has(path) and activity.is_slow_save(path, cutoff.settled_at))
+}
+
+fn is_being_written(path: Str, fresh: Look, activity: Activity, cutoff: Cutoff) -> Bool {
+  activity.was_written(path, cutoff.settled_at) and is_busy(path, fresh, activity, cutoff)
+}
+
+// A write is only announced under the name that it's made through, but changes all of a file's hard
+// links. A move or a removal leaves the others as they were.
+fn names_being_written(fresh: Look, activity: Activity, cutoff: Cutoff) -> List<Text> {
+  claim every name: Text {
+    result.has(name) == shares_a_write(name, fresh, activity, cutoff)
+  }
+
+  written = fresh.snapshot.filter((name, _) => is_being_written(name, fresh, activity, cutoff))
+  ids = Set.of(written.map((_, file) => file.id))
+  fresh.snapshot.keys().filter(name => ids.has(fresh.snapshot[name].id))
 }
 
 // A rename can be two steps, such as a copy and a deletion, and the cutoff may fall between them.

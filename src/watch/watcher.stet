@@ -165,17 +165,17 @@ fn settled_view(top: Path, edit watch: FolderWatch, last: View, purpose: Purpose
   start = Clock.monotonic()
   listen_until(edit watch, activity => is_time_to_look(activity, start, last.busy, purpose))
 
-  now = Clock.monotonic()
+  (now, looked_at) = (Clock.monotonic(), Clock.now())
   cutoff = Cutoff { settled_at: now - settle_time, recent_at: now - pairing_time }
   fresh = files.look(watch.place, top.display(), last.look)
   confirmed_at = Clock.monotonic() + confirm_time
   listen_until(edit watch, _ => Clock.monotonic() >= confirmed_at)
 
-  is_still = watch.activity.is_still_since(cutoff.settled_at)
-  if is_still { watch.activity.has_lost_events = false }
+  if watch.activity.is_still_since(cutoff.settled_at) { watch.activity.has_lost_events = false }
 
   var view = waiting.hold_back(last, fresh, watch.activity, cutoff)
-  if not is_still {
+  check_times(watch.place, edit watch.activity, last, view, looked_at)
+  if not watch.activity.is_still_since(cutoff.settled_at) {
     poll(watch.place, edit watch.activity, last.look.snapshot, view.look.snapshot)
     view = waiting.hold_back(last, fresh, watch.activity, cutoff)
   }
@@ -188,6 +188,19 @@ fn settled_view(top: Path, edit watch: FolderWatch, last: View, purpose: Purpose
 
   watch.activity.forget(cutoff.recent_at)
   view
+}
+
+// A file may have been written through a name that the look didn't find, as behind a lock. So one
+// with new contents counts as touched if its own time is recent. A time that's far ahead isn't.
+fn check_times(top: Path, edit activity: Activity, last: View, view: View, looked_at: Moment) {
+  (before, after, unread) = (last.look.snapshot, view.look.snapshot, view.unread())
+  changed = after.keys()
+    .filter(name => not unread.has(name) and before.get(name)?.contents != after[name].contents)
+
+  (start, end) = (looked_at - settle_time, Clock.now() + settle_time)
+  for name in files.written_between(top, changed, start, end) {
+    activity.touch(name, Clock.monotonic())
+  }
 }
 
 // In a busy folder events can come late, so a file that seems gone is checked on for `settle_time`.
