@@ -2109,3 +2109,29 @@ test "a file whose time is ahead of the clock doesn't wait for it" with scenario
     expect terminal.news() == "a.yml\n  - test: os=mac"
   })
 }
+
+// Each of the first eight lines has ten times the values of the one before. `matrix` is on line 12.
+fn nested_aliases(axis: Str) -> Text {
+  var text = "x0: &a0 [q, q, q, q, q, q, q, q, q, q]\n"
+  for n in 1..8 {
+    text += "x{n}: &a{n} [" + List.filled(10, "*a{n - 1}").join(", ") + "]\n"
+  }
+
+  text + "jobs:\n  test:\n    strategy:\n      matrix:\n        v: [{axis}]\n"
+}
+
+test "a file whose aliases run away is refused, and keeps its jobs" with scenarios {
+  beside_base([], () => {
+    save("wf/ci.yml", nested_aliases("*a5"))
+    refused = "ci.yml:12: the file's matrices hold more than 1,000,000 values"
+    (code, lines) = once("wf")
+    expect code == 1 and lines == [refused, "net: 0 added, 0 removed (0 jobs, was 0)"]
+
+    save("wf/ci.yml", nested_aliases("*a7"))
+    expect once() == (1, ["{refused} (keeping its 4 jobs)", no_change])
+
+    save("wf/ci.yml", nested_aliases("*a4"))
+    (listed_code, listed) = once("wf")
+    expect listed_code == 3 and listed[2..] == ["net: 1 added, 0 removed (1 job, was 0)"]
+  })
+}
