@@ -241,3 +241,81 @@ test "a matrix that's too large is reported at its key, however it's written" {
     == too_large(5)
   expect problem_in(start + " \{\n      matrix:\n        {flow}}") == too_large(5)
 }
+
+fn too_many_values(line: Int) -> Problem {
+  Problem { line, message: "the file's matrices hold more than 1,000,000 values" }
+}
+
+// Line 1 of a file. The anchor p0 holds 1 value, p1 holds 11, p2 holds 111, and so on to p30.
+fn anchors() -> Text {
+  var text = `anchors: [&m {a: [1], b: [1, 2]}, &p0 q`
+  for n in 1..=30 {
+    text += ", &p{n} [" + List.filled(10, "*p{n - 1}").join(", ") + "]"
+  }
+
+  text + "]\n"
+}
+
+// A matrix that holds just this many values, counting itself and its one list.
+fn holding(count: Int) -> Text {
+  var items = List<Text>(), left = count - 2
+  for n in reverse 0..6 {
+    size = Int(10).pow(n + 1) / 9
+    items += List.filled(left / size, "*p{n}")
+    left %= size
+  }
+
+  "\{v: [" + items.join(", ") + "]}"
+}
+
+table Form   | spelling: Str        | count: Int {
+  scalar     | "q"                  | 1
+  null       | "~"                  | 1
+  empty_list | "[]"                 | 1
+  empty_map  | `{}`                 | 1
+  nested     | `{a: 1, b: [2, 3]}`  | 5
+  repeated   | "[q, q]"             | 3
+  pair       | "[a: 1]"             | 3
+  left_out   | `{a}`                | 2
+  alias      | "*p3"                | 1111
+  aliases    | `{a: *p2, b: [*p2]}` | 224
+  merged     | `{<<: *m, b: 2}`     | 4
+}
+
+// A strategy with a value in place of the X, and how many more values its matrix holds.
+table Use  | strategy: Str                       | count: Int? {
+  axis     | `{matrix: {v: [X]}}`                | 2
+  include  | `{matrix: {include: [{v: X}]}}`     | 3
+  exclude  | `{matrix: {exclude: [{v: X}]}}`     | 3
+  no_cells | `{matrix: {v: [X], w: []}}`         | 3
+  unused   | `{fail-fast: X, max-parallel: *p9}` | none
+}
+
+test "a file is refused at the matrix that takes it over 1,000,000 values, wherever they are" (
+  earlier: Few<(Form, Use)>,
+  is_over: Bool,
+) {
+  var text = anchors() + "jobs:\n", count = 0
+  for at, (form, use) in earlier {
+    text += "  j{at}: \{strategy: {use.strategy.replace("X", form.spelling)}}\n"
+    if use.count is some(more) { count += form.count + more }
+  }
+
+  // The file is then at the limit or one over it, and the last matrix adds one more.
+  text += "  big: \{strategy: \{matrix: {holding(1_000_000 + Int(is_over) - count)}}}\n"
+  text += `  last: {strategy: {matrix: {}}}`
+  expect problem_in(text) == too_many_values(earlier.size + if is_over { 3 } else { 4 })
+}
+
+test "a file may hold 1,000,000 values, and any number that no matrix uses" {
+  expect problem_in(anchors() + "jobs: \{ci: \{strategy: \{matrix: {holding(1_000_000)}}}}") is none
+}
+
+test "a matrix counts each time that it's used, in the file's order, however large it is" {
+  half = "\{strategy: \{matrix: {holding(500_001)}}}"
+  expect problem_in(anchors() + "jobs:\n  a: &job {half}\n  b: *job") == too_many_values(3)
+  expect problem_in(anchors() + "jobs:\n  <<: \{x: }\n  a: {half}\n  b: {half}")
+    == too_many_values(5)
+  expect problem_in(anchors() + "jobs:\n  a:\n    strategy:\n      matrix:\n        v: *p30")
+    == too_many_values(5)
+}
