@@ -1,7 +1,9 @@
 # Notes
 
 ## Open questions
-None.
+- **Should there be a limit on the size of a file's jobs, too?** The two limits don't bound it. A
+  value of 100,000 parts on each of 100,000 jobs, a long text under many aliases, or many matrices
+  of 100,000 jobs can still fill the memory from a small file. Today such a file is accepted.
 
 ## Rules that must always hold
 1. Reordering axes, or the values within an axis, never reports a change.
@@ -21,7 +23,8 @@ None.
    subfolder keeps moving, may wait. The two seconds don't cover times when Linux's events are late
    or dropped.
 8. A matrix is refused for its size just when the numbers of different values in its axes multiply
-   to over 100,000. That's a failure to parse, at the line of its `matrix` key.
+   to over 100,000, or it takes its file's matrices over 1,000,000 values in all, with aliases
+   written out. That's a failure to parse, at the line of its `matrix` key.
 9. No include entry that would be a job of its own is dropped without the user being told.
 10. Applying a comparison to the base's jobs gives exactly the folder's, and its net line agrees
     with it.
@@ -59,6 +62,8 @@ None.
   as a failure to parse.
 - So do a key that's used twice, a key that has `?`, an anchor or a tag before it, a tag that isn't
   YAML's own, a second document, and nesting beyond 1,000 levels, which protects the stack.
+- Toward the limit on values, a repeated value counts each time, and a `<<` counts as the fields
+  that it adds. If a whole job or strategy is an alias, its `matrix` key is the one in the anchor.
 - An entry in `jobs` that gets a new name and keeps its jobs is reported as renamed, unless another
   matrix had that name or takes its old one. Then each name is compared with its own past.
 - A file that's renamed just as a slow save of it begins is reported as deleted, and later as new.

@@ -54,6 +54,10 @@ A matrix may have up to 100,000 combinations. That's the product of the numbers 
 in its axes, before any include or exclude. A file with a larger one fails to parse, and keeps its
 jobs. One at the limit takes half a second, and about 2 KB a job.
 
+A file also fails to parse if its matrices hold over 1,000,000 values in all, with aliases written
+out. Each scalar, list and mapping counts as one. Keys don't count, and nor do aliases that no matrix
+uses.
+
 ## The net change
 `--base OLD` names a second folder of workflows, and shows what your edits add up to. It's read
 once, at the start, and may be the watched folder itself. The program never runs git, so to watch
@@ -181,7 +185,8 @@ earlier one that it's taken to be, if any.
 ## What's only tested
 - Reading YAML, finding its matrices, showing a `${{ … }}`, and the line of each mistake. That
   includes that reordering a file's text only reorders what's read, and that a matrix within the
-  limit is accepted.
+  limits is accepted.
+- The limit of 1,000,000 values.
 - Which values count as equal, and which fields a mapping has for an entry to match. Both are
   compared with a plain model.
 - Which earlier file is chosen when several would do, and so whether a copy counts as a rename if

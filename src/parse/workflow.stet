@@ -17,7 +17,9 @@ pub fn read_matrices(contents: [u8]) -> Map<Text, Matrix> fails Problem {
   root = fields_of(yaml.parse(contents), "a workflow")
   var matrices = Map<Text, Matrix>()
   all_jobs = root.get("jobs") else return matrices
-  for name, job in fields_of(all_jobs, "jobs") {
+  jobs = fields_of(all_jobs, "jobs")
+  check_values(jobs)
+  for name, job in jobs {
     fields = fields_of(job, "the job {name}")
     if fields.get("strategy") is some(strategy) and matrix_of(strategy) is some(matrix) {
       matrices[name] = matrix
@@ -25,6 +27,22 @@ pub fn read_matrices(contents: [u8]) -> Map<Text, Matrix> fails Problem {
   }
 
   matrices
+}
+
+const max_values = 1_000_000
+
+// This comes before any value is built, since a few aliases can stand for any number of them.
+fn check_values(jobs: Map<Text, Node>) {
+  var room = max_values
+  for job in jobs.values().sorted_by(each => each.key_line) {
+    matrix = job.field("strategy")?.field("matrix") else continue
+    nodes = matrix.all_nodes(limit: room) else {
+      message = "the file's matrices hold more than {max_values.with_commas()} values"
+      fail Problem { line: matrix.key_line, message }
+    }
+
+    room -= nodes.size
+  }
 }
 
 fn matrix_of(strategy: Node) -> Matrix? {

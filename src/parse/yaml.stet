@@ -13,6 +13,28 @@ fn Node.new(line: Int, take shape: Shape) -> Node {
 
 fn Node.under_key(take self, key_line: Int) -> Node { Node { ..self, key_line } }
 
+internal fn Node.field(self, key: Str) -> Node? {
+  if @shape is :mapping(fields) { fields.get(key) } else { none }
+}
+
+// Returns this node and all that are inside it, with aliases written out, unless there are more
+// than `limit`. It stops as soon as it knows.
+internal fn Node.all_nodes(self, limit: Int) -> List<Node>? {
+  var nodes: List<Node> = [copy self], at = 0
+  while nodes.size <= limit {
+    shape = copy (nodes.get(at) else return nodes).shape
+    match shape {
+      :plain(_) | :quoted(_) => {}
+      :sequence(items) => nodes.extend(items)
+      :mapping(fields) => nodes += fields.values()
+    }
+
+    at += 1
+  }
+
+  none
+}
+
 // Only a plain scalar can stand for a number, a Boolean or null. A value that's left out is an
 // empty plain scalar, and one that begins with | or > counts as quoted.
 internal type Shape = plain(Text) | quoted(Text) | sequence(List<Node>) | mapping(Map<Text, Node>)
