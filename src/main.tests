@@ -2135,3 +2135,17 @@ test "a file whose aliases run away is refused, and keeps its jobs" with scenari
     expect listed_code == 3 and listed[2..] == ["net: 1 added, 0 removed (1 job, was 0)"]
   })
 }
+
+test "an alias has its anchor's value, and a tag counts on a quoted value" with scenarios {
+  beside_base([], () => {
+    save("old/ci.yml", workflow(`v: ["3.10", 3.1, 16]`))
+    env = `env: {PY: !!str &py 3.10}` + "\n"
+    save("wf/ci.yml", env + workflow(`v: [*py, !!float "3.10", !!int "0x10"]`))
+    expect once() == (0, ["net: 0 added, 0 removed (3 jobs, was 3)"])
+
+    save("wf/ci.yml", env + workflow("v: [!!int abc]"))
+    (code, lines) = once()
+    expect code == 1
+    expect lines[0] == "ci.yml:5: this value doesn't fit its tag !!int (keeping its 3 jobs)"
+  })
+}
