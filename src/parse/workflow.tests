@@ -319,3 +319,101 @@ test "a matrix counts each time that it's used, in the file's order, however lar
   expect problem_in(anchors() + "jobs:\n  a:\n    strategy:\n      matrix:\n        v: *p30")
     == too_many_values(5)
 }
+
+table Tag  | spelling: Str {
+  untagged | ""
+  text     | "!!str"
+  whole    | "!!int"
+  float    | "!!float"
+  truth    | "!!bool"
+  null     | "!!null"
+  list     | "!!seq"
+  mapping  | "!!map"
+}
+
+// From YAML 1.2's core schema: what each stands for when it's plain, and the tags that it fits.
+table Sample | text: Str               | shown: Str              | tags: Str {
+  word       | "abc"                   | "abc"                   | "!!str"
+  whole      | "+016"                  | "16"                    | "!!str !!int !!float"
+  hex        | "0x10"                  | "16"                    | "!!str !!int"
+  octal      | "0o20"                  | "16"                    | "!!str !!int"
+  bad_octal  | "0o8"                   | "0o8"                   | "!!str"
+  no_digits  | "0x"                    | "0x"                    | "!!str"
+  long       | "-99999999999999999999" | "-99999999999999999999" | "!!str !!int !!float"
+  decimal    | "3.10"                  | "3.1"                   | "!!str !!float"
+  round      | "16.0"                  | "16"                    | "!!str !!float"
+  exponent   | "-.5E+1"                | "-5"                    | "!!str !!float"
+  huge       | "1e999"                 | "1e999"                 | "!!str !!float"
+  infinite   | "-.inf"                 | "-.inf"                 | "!!str !!float"
+  nan        | ".NaN"                  | ".NaN"                  | "!!str !!float"
+  signed_nan | "+.nan"                 | "+.nan"                 | "!!str"
+  dot        | "."                     | "."                     | "!!str"
+  version    | "3.10.1"                | "3.10.1"                | "!!str"
+  truth      | "True"                  | "true"                  | "!!str !!bool"
+  yes        | "yes"                   | "yes"                   | "!!str"
+  null       | "Null"                  | `""`                    | "!!str !!null"
+  empty      | ""                      | `""`                    | "!!str !!null"
+  list       | "[1.0]"                 | "[1]"                   | "!!seq"
+  mapping    | `{a: 1.0}`              | `{a: 1}`                | "!!map"
+}
+
+fn Sample.is_scalar(self) -> Bool { self is not :list | :mapping }
+
+fn Sample.written(self, quote: Str) -> Text {
+  if @is_scalar() { "{quote}{@text}{quote}" } else { @text }
+}
+
+fn misfit(line: Int, tag: Str) -> List<Text> { ["{line}: this value doesn't fit its tag {tag}"] }
+
+test "a tag decides what a value is, whatever its quotes, and has to fit it" {
+  (sample, quote) = (each(Sample.all), each("", "'", "\""))
+  tag = each(Tag.all[1..])
+  is_verbatim = tag is :text and sample is not :empty
+  wanted: List<Text> = if sample.tags.words().has(tag.spelling) {
+    ["ci: v={if is_verbatim { sample.text } else { sample.shown }}"]
+  } else {
+    misfit(6, tag.spelling)
+  }
+
+  expect jobs_of("\nv:\n- {tag.spelling} {sample.written(quote)}") == wanted
+}
+
+test "a tag has to fit anywhere in a matrix, and needn't outside of one" {
+  matrix = each(
+    `!!seq {v: [1]}`,
+    `{v: !!map [1]}`,
+    `{v: [{a: [!!seq 1]}]}`,
+    `{include: [!!seq {v: 1}]}`,
+    `{v: [1], exclude: [v: !!map 1]}`,
+    `{v: !!seq "${{ x }}"}`,
+  )
+  expect jobs_of(matrix) == misfit(4, if matrix.contains("!!seq") { "!!seq" } else { "!!map" })
+  expect jobs_of("\nv:\n- [!!int a]\n- !!bool b") == misfit(6, "!!int")
+  expect jobs_in("env: !!int abc\n" + `jobs: !!seq {ci: {strategy: {matrix: {v: [1]}}}}`)
+    == ["ci: v=1"]
+}
+
+// Where an anchor may be. The X stands for its value, and the last also has an outer anchor that
+// it takes the name from.
+table Home | text: Str {
+  field    | "env:\n  A: X\n"
+  item     | "env:\n  - X\n"
+  brackets | "env: [X, 1]\n"
+  braces   | "env: \{A: X, B: 1}\n"
+  shadows  | "env: &it\n  A: X\n"
+}
+
+test "an alias gives the same jobs as the value that its anchor marks" (
+  sample: Sample,
+  tag: Tag,
+  is_quoted: Bool,
+  is_tag_first: Bool,
+  has_line_breaks: Bool,
+  home: Home,
+) {
+  value = sample.written(if is_quoted { "'" } else { "" })
+  parts = if is_tag_first { [tag.spelling, "&it", value] } else { ["&it", tag.spelling, value] }
+  start = home.text.replace("X", parts.join(if has_line_breaks { "\n      " } else { " " }))
+    + "jobs:\n  ci:\n    strategy:\n      matrix:\n        v:\n        - "
+  expect jobs_in(start + "*it") == jobs_in(start + "{tag.spelling} {value}")
+}
