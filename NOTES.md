@@ -36,6 +36,7 @@
     `+` and `-` lines under each, the same counts and the same exit code.
 14. Every field that a line shows has that job's real value.
 15. With any `--hide`, no `+` or `-` line reads like another job of its matrix, before or after.
+16. Replacing a value by an alias of it never reports a change.
 
 ## Other rules
 - The files are GitHub Actions YAML, with a matrix at `jobs.NAME.strategy.matrix`.
@@ -43,6 +44,9 @@
   `build` still has it.
 - Values are compared as the text that a job would see. So `18` equals `"18"`, null equals `""`,
   and an unquoted `3.10` is `3.1`. Case matters, except in `true`, `false` and `null`.
+- YAML's own tags count whatever the quotes, so `!!float "3.10"` is `3.1`. A matrix that has a value
+  which doesn't fit its tag, by YAML 1.2's core schema, fails to parse at that value's line. For an
+  alias, that's the alias's line. Outside a matrix, such a value is no mistake.
 - A value can be a list or a mapping. A mapping in an include or exclude entry only has to name
   some of the value's fields.
 - A job that a matrix would make twice counts once. An axis with no values gives no combinations.

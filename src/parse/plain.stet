@@ -4,7 +4,7 @@
 // unquoted 3.10 gives "3.1".
 internal fn meaning(text: Str) -> Text {
   if is_null(text) { return "" }
-  if text is "true" | "True" | "TRUE" | "false" | "False" | "FALSE" { return text.lower_ascii() }
+  if is_bool(text) { return text.lower_ascii() }
   if whole_number(text) is some(number) { return "{number}" }
 
   // A float would round a very long whole number, and could make two of them equal.
@@ -15,6 +15,29 @@ internal fn meaning(text: Str) -> Text {
 const float_marks = ascii_set(".eE")
 
 internal fn is_null(text: Str) -> Bool { text is "" | "~" | "null" | "Null" | "NULL" }
+
+internal fn is_bool(text: Str) -> Bool {
+  text is "true" | "True" | "TRUE" | "false" | "False" | "FALSE"
+}
+
+// This and `is_float` go by the spelling, however large the number is.
+internal fn is_int(text: Str) -> Bool {
+  if text.strip_prefix("0x") is some(digits) { return are_digits(digits, 16) }
+  if text.strip_prefix("0o") is some(digits) { return are_digits(digits, 8) }
+  are_digits(unsigned(text), 10)
+}
+
+internal fn is_float(text: Str) -> Bool {
+  if unsigned(text) is ".inf" | ".Inf" | ".INF" or text is ".nan" | ".NaN" | ".NAN" { return true }
+  _ = text.parse_float() catch reason { return reason is :too_large }
+  true
+}
+
+fn unsigned(text: Str) -> Str { text.strip_prefix("-") else text.trim_prefix("+") }
+
+fn are_digits(text: Str, radix: Int) -> Bool {
+  not text.is_empty() and text.bytes.all(byte => byte.to_digit(radix) is not none)
+}
 
 fn whole_number(text: Str) -> Int? {
   if text.strip_prefix("0x") is some(digits) { return Int.of(try digits.parse_digits(16)) }

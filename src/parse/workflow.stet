@@ -42,7 +42,14 @@ fn check_values(jobs: Map<Text, Node>) {
     }
 
     room -= nodes.size
+    check_tags(nodes)
   }
+}
+
+fn check_tags(nodes: [Node]) {
+  misfits = nodes.filter_map(node => (node.line, try node.misfit))
+  (line, tag) = misfits.min_by(each => each.0) else return
+  fail Problem { line, message: "this value doesn't fit its tag !!{tag.name}" }
 }
 
 fn matrix_of(strategy: Node) -> Matrix? {

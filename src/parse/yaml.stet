@@ -1,11 +1,13 @@
 // Parses one YAML document into a tree that remembers its lines.
 import ./cursor { Cursor }
+import ./plain
 import ./problems { Problem }
 import ./scalars { Context }
 
 // An alias shares its anchor's shape, so that aliases of aliases can't fill the memory. `key_line`
-// is where a mapping's value has its key, and is the same as `line` for any other node.
-internal data Node { line: Int, key_line: Int, shape: Frozen<Shape> }
+// is where a mapping's value has its key, and is the same as `line` for any other node. `misfit` is
+// a tag that the value doesn't fit, which only matters if it's used.
+internal data Node { line: Int, key_line: Int, shape: Frozen<Shape>, misfit: Tag? = none }
 
 fn Node.new(line: Int, take shape: Shape) -> Node {
   Node { line, key_line: line, shape: Frozen.of(shape) }
@@ -36,7 +38,7 @@ internal fn Node.all_nodes(self, limit: Int) -> List<Node>? {
 }
 
 // Only a plain scalar can stand for a number, a Boolean or null. A value that's left out is an
-// empty plain scalar, and one that begins with | or > counts as quoted.
+// empty plain scalar, and one that begins with | or > counts as quoted. A tag overrides that.
 internal type Shape = plain(Text) | quoted(Text) | sequence(List<Node>) | mapping(Map<Text, Node>)
 
 fn left_out(line: Int) -> Node { Node(line, :plain("")) }
@@ -46,7 +48,9 @@ type Place = after_key | after_dash
 
 internal const max_nesting = 1000  // This only keeps the stack from overflowing.
 
-type Parser { input: Cursor, anchors: Map<Text, Node> = Map() }
+// Anchors are numbered in the order that they're written, and a name belongs to the last to have
+// it.
+type Parser { input: Cursor, anchor_count: Int = 0, anchors: Map<Text, (Int, Node)> = Map() }
 
 internal fn parse(contents: [u8]) -> Node {
   text = decode(contents)
@@ -91,7 +95,19 @@ fn Parser.skip_marker(edit self, marker: Str) {
 }
 
 // Reads a value that belongs to a list or a mapping which is indented by `parent`.
-fn Parser.block_value(edit self, parent: Int, place: Place, has_properties: Bool = false) -> Node {
+fn Parser.block_value(edit self, parent: Int, place: Place) -> Node {
+  var properties = Properties {}
+  node = @block_contents(parent, place, edit properties)
+  @apply(properties, node)
+}
+
+// Reads that value as it's written, and adds what comes before it to `properties`.
+fn Parser.block_contents(
+  edit self,
+  parent: Int,
+  place: Place,
+  edit properties: Properties,
+) -> Node {
   max_depth max_nesting
 
   line = @input.line
@@ -99,13 +115,13 @@ fn Parser.block_value(edit self, parent: Int, place: Place, has_properties: Bool
   starts_line = @input.is_first_on_line() or @input.is_at_document_end()
   if starts_line and not @is_inside(parent, place) { return left_out(line) }
 
-  if starts_line or (place is :after_dash and not has_properties) {
+  if starts_line or (place is :after_dash and properties.is_empty()) {
     if @input.is_at_mark("-") { return @block_sequence() }
     if @is_at_key() { return @block_mapping() }
   }
 
-  if @read_property(:block(parent)) is some(property) {
-    return @apply(property, @block_value(parent, place, has_properties: true))
+  if @read_property(:block(parent), edit properties) {
+    return @block_contents(parent, place, edit properties)
   }
 
   if scalars.starts_block(@input) {
@@ -188,10 +204,9 @@ fn Parser.inline_value(edit self, context: Context) -> Node {
   max_depth max_nesting
 
   line = @input.line
-  if @read_property(context) is some(property) {
-    @input.skip_to_token()
-    return @apply(property, @flow_value_if_any())
-  }
+  var properties = Properties {}
+  while @read_property(context, edit properties) { @input.skip_to_token() }
+  if not properties.is_empty() { return @apply(properties, @flow_value_if_any()) }
 
   if @input.eat('*') { return @alias(context) }
   if @input.peek() == '[' { return @flow_sequence() }
@@ -283,10 +298,13 @@ fn Node.key(self) -> Text {
   }
 }
 
-// What may come before a value, as in `&name` or `!!str`.
-type Property = anchor(Text) | text_tag | other_tag
+// What may come before a value, in any order, as in `&name !!str`.
+type Properties { anchors: List<(Int, Text)> = [], tags: List<Tag> = [] }
 
-const other_tags = ["!!int", "!!float", "!!bool", "!!null", "!!seq", "!!map"]
+fn Properties.is_empty(self) -> Bool { @anchors.is_empty() and @tags.is_empty() }
+
+// YAML's own tags, each of which is written as !! and its name.
+internal type Tag = str | int | float | bool | null | seq | map
 
 fn Parser.read_name(edit self, context: Context) -> Text {
   name = @input.eat_until(here => scalars.is_separator(here, 0, context))
@@ -294,30 +312,66 @@ fn Parser.read_name(edit self, context: Context) -> Text {
   name
 }
 
-fn Parser.read_property(edit self, context: Context) -> Property? {
-  if @input.eat('&') { return :anchor(@read_name(context)) }
-  if @input.peek() != '!' { return none }
-
-  tag = @read_name(context)
-  if tag == "!!str" { return :text_tag }
-  if other_tags.has(tag) { return :other_tag }
-  fail @input.problem("{tag} isn't a known tag: put text that begins with ! in quotes")
-}
-
-fn Parser.apply(edit self, property: Property, take node: Node) -> Node {
-  match property {
-    :anchor(name) => @anchors[name] = node
-    :text_tag => if node.shape is :plain(text) { return Node(node.line, :quoted(text)) }
-    :other_tag => {}
+// Returns whether there was one to read.
+fn Parser.read_property(edit self, context: Context, edit properties: Properties) -> Bool {
+  if @input.eat('&') {
+    @anchor_count += 1
+    properties.anchors.push((@anchor_count, @read_name(context)))
+    return true
   }
 
-  node
+  if @input.peek() != '!' { return false }
+  written = @read_name(context)
+  tag = Tag.all.first_where(each => written == "!!{each.name}")
+    else fail @input.problem("{written} isn't a known tag: put text that begins with ! in quotes")
+  properties.tags.push(tag)
+  true
+}
+
+// An anchor marks the value with its tag, whichever came first.
+fn Parser.apply(edit self, properties: Properties, take node: Node) -> Node {
+  var tagged = node
+  for tag in properties.tags { tagged = tagged.with_tag(tag) }
+  for (number, name) in properties.anchors {
+    is_taken = @anchors.get(name) is some((other, _)) and other > number
+    if not is_taken { @anchors[name] = (number, tagged) }
+  }
+
+  tagged
+}
+
+fn Node.with_tag(take self, tag: Tag) -> Node {
+  if not fits(@shape, tag) { return Node { ..self, misfit: tag } }
+
+  match @shape {
+    :plain(text) | :quoted(text) => Node {
+      ..self,
+      shape: Frozen.of(if tag is :str { :quoted(text) } else { :plain(text) }),
+    }
+    :sequence(_) | :mapping(_) => self
+  }
+}
+
+fn fits(shape: Shape, tag: Tag) -> Bool {
+  match shape {
+    :sequence(_) => tag is :seq
+    :mapping(_) => tag is :map
+    :plain(text) | :quoted(text) => match tag {
+      :str => true
+      :int => plain.is_int(text)
+      :float => plain.is_float(text)
+      :bool => plain.is_bool(text)
+      :null => plain.is_null(text)
+      :seq | :map => false
+    }
+  }
 }
 
 fn Parser.alias(edit self, context: Context) -> Node {
   name = @read_name(context)
-  anchored = @anchors.get(name) else fail @input.problem("there's no anchor named {name} above")
-  Node { line: @input.line, key_line: @input.line, shape: anchored.shape }
+  (_, anchored) =
+    @anchors.get(name) else fail @input.problem("there's no anchor named {name} above")
+  Node { ..anchored, line: @input.line, key_line: @input.line }
 }
 
 // Makes a mapping, in which the key `<<` stands for the fields of one or more other mappings.
