@@ -2149,3 +2149,11 @@ test "an alias has its anchor's value, and a tag counts on a quoted value" with 
     expect lines[0] == "ci.yml:5: this value doesn't fit its tag !!int (keeping its 3 jobs)"
   })
 }
+
+test "swapping two expressions in an exclude list is no change" with scenarios {
+  (a, b) = (`"${{ vars.A }}"`, `"${{ vars.B }}"`)
+  beside_base([("ci.yml", "os: [linux, mac], exclude: [{b}, {a}]")], () => {
+    save("old/ci.yml", workflow("os: [linux, mac], exclude: [{a}, {b}]"))
+    expect once() == (0, ["net: 0 added, 0 removed (2 jobs, was 2)"])
+  })
+}
