@@ -417,3 +417,32 @@ test "an alias gives the same jobs as the value that its anchor marks" (
     + "jobs:\n  ci:\n    strategy:\n      matrix:\n        v:\n        - "
   expect jobs_in(start + "*it") == jobs_in(start + "{tag.spelling} {value}")
 }
+
+table Item | text: Str {
+  first    | `"${{ a }}"`
+  second   | `"${{ b }}"`
+  third    | `" ${{ c }}"`
+  one_axis | "a: linux"
+  added    | "b: 1"
+  both     | `{b: 1, a: Linux}`
+}
+
+test "the order of exclude entries never matters, whatever they are" (
+  axis: Few<Word>?,
+  includes: Few<Item>,
+  excludes: List<Item>,
+  seed: u64,
+) {
+  axes = axis.map(words => field("a", words.map(word => word.spelling), in_brackets: true)) else ""
+  start = axes + field("include", includes.map(item => item.text), in_brackets: true)
+  var rng = random.new(seed), items = excludes.map(item => item.text)
+  wanted = jobs_of(start + field("exclude", items, in_brackets: true))
+
+  rng.shuffle(edit items)
+  expect jobs_of(start + field("exclude", items, in_brackets: true)) == wanted
+}
+
+test "the order of include entries does, even if they're expressions" {
+  expect jobs_of(`{os: [mac], include: ["${{ y }}", "${{ x }}"]}`)
+    == [`ci: include="${{ y }} ${{ x }}" os=mac`]
+}
