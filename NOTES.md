@@ -36,7 +36,7 @@
     `+` and `-` lines under each, the same counts and the same exit code.
 14. Every field that a line shows has that job's real value.
 15. With any `--hide`, no `+` or `-` line reads like another job of its matrix, before or after.
-16. Replacing a value by an alias of it never reports a change.
+16. Reordering exclude entries, or replacing a value by an alias of it, never reports a change.
 
 ## Other rules
 - The files are GitHub Actions YAML, with a matrix at `jobs.NAME.strategy.matrix`.
@@ -60,7 +60,7 @@
 - An exclude entry that names something that a job doesn't have doesn't match that job.
 - A `${{ … }}` isn't evaluated. In place of a strategy, a matrix or an axis's list, it's shown as an
   axis whose one value is the expression. In place of include or exclude entries, it's shown on each
-  combination, or as a job of its own if there are none.
+  combination, or as a job of its own if there are none. An exclude list's are shown sorted.
 - An entry in `jobs` that has no matrix has no jobs here, and nor has an empty file.
 - A matrix of the wrong shape, such as an axis that isn't a list or an empty exclude entry, counts
   as a failure to parse.

@@ -186,6 +186,7 @@ earlier one that it's taken to be, if any.
 - Reading YAML, finding its matrices, showing a `${{ … }}`, and the line of each mistake. That
   includes that reordering a file's text only reorders what's read, and that a matrix within the
   limits is accepted.
+- That the order of exclude entries doesn't matter.
 - The limit of 1,000,000 values, what each tag makes of a value, and that an alias equals its value.
 - Which values count as equal, and which fields a mapping has for an entry to match. Both are
   compared with a plain model.

@@ -103,7 +103,8 @@ fn entries_of(list: Node, name: Str, edit stand_ins: List<Entry>) -> List<Entry>
   if is_null(list) { return [] }
 
   items: List<Node> = if expression_in(list) is none { items_of(list, name) } else { [copy list] }
-  expressions = items.filter_map(expression_in)
+  var expressions = items.filter_map(expression_in)
+  if name == "exclude" { expressions.sort() }  // Only the order of include entries matters.
   if not expressions.is_empty() {
     stand_ins.push([Setting { axis: name, value: values.scalar(expressions.join(" ")) }])
   }
