@@ -10,7 +10,8 @@
 2. No expansion contains a combination that an exclude entry matches.
 3. The added and removed lists never share a job, and applying them to the previous expansion gives
    exactly the new one.
-4. Renaming a file without changing its contents reports nothing added or removed.
+4. Renaming a file without changing its contents reports nothing added or removed. But a subfolder
+   that's renamed and locked at the same moment may be reported as deleted, and later as new.
 5. A file that fails to parse is reported with its line, and its previous expansion is kept until
    it parses again.
 6. Every save of a workflow that can be read is noticed, whatever was locked before, and a save
@@ -21,7 +22,7 @@
 7. A finished save, rename or deletion of a small workflow is reported within two seconds, however
    busy other files and subfolders are. Only a workflow that's itself never still, or whose own
    subfolder keeps moving, may wait. The two seconds don't cover times when Linux's events are late
-   or dropped.
+   or dropped, or time spent on very large workflows, trees or comparisons.
 8. A matrix is refused for its size just when the numbers of different values in its axes multiply
    to over 100,000, or it takes its file's matrices over 1,000,000 values in all, with aliases
    written out. That's a failure to parse, at the line of its `matrix` key.

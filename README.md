@@ -36,8 +36,10 @@ rename the file:
     build.yml (renamed from ci.yml)
 
 A save that changes no job prints nothing. A save is reported within two seconds, however busy the
-rest of the folder is, unless Linux's events are late or dropped. A workflow that's itself never
-still keeps its jobs until it settles.
+rest of the folder is, unless Linux's events are late or dropped. The two seconds leave out time
+spent on very large workflows, trees or comparisons. A workflow that's itself never still keeps its
+jobs until it settles. A subfolder that's renamed and locked at the same moment may be reported as
+deleted, and later as new.
 
 Ctrl-C stops the program. It exits with 1 if it can't watch the folder, and with 2 for a wrong
 command line.
