@@ -2,8 +2,9 @@
 
 ## Open questions
 - **Should there be a limit on the size of a file's jobs, too?** The two limits don't bound it. A
-  value of 100,000 parts on each of 100,000 jobs, a long text under many aliases, or many matrices
-  of 100,000 jobs can still fill the memory from a small file. Today such a file is accepted.
+  small file could still fill the memory with a huge value on each of 100,000 jobs, a long text
+  under many aliases, a huge value deep inside mappings, or many matrices of 100,000 jobs. Today
+  such a file is accepted.
 
 ## Rules that must always hold
 1. Reordering axes, or the values within an axis, never reports a change.

@@ -57,8 +57,8 @@ in its axes, before any include or exclude. A file with a larger one fails to pa
 jobs. One at the limit takes half a second, and about 2 KB a job.
 
 A file also fails to parse if its matrices hold over 1,000,000 values in all, with aliases written
-out. Each scalar, list and mapping counts as one. Keys don't count, and nor do aliases that no matrix
-uses.
+out. Each scalar, list and mapping counts as one. Keys don't count, and nor do aliases that no
+matrix uses.
 
 ## The net change
 `--base OLD` names a second folder of workflows, and shows what your edits add up to. It's read
@@ -195,8 +195,8 @@ earlier one that it's taken to be, if any.
 - Which earlier file is chosen when several would do, and so whether a copy counts as a rename if
   the original was also edited. For example, a file that's copied and then broken at once is only
   tested to keep its own jobs.
-- Noticing saves, waiting for those that are under way, and keeping what can't be read. That includes
-  saves in folders that were made or moved while one above them was locked.
+- Noticing saves, waiting for those that are under way, and keeping what can't be read. That
+  includes saves through a hard link, and in a folder that was made or moved behind a lock.
 - That a busy neighbor holds back no report. The two seconds are tested in simulation, and a script
   tests that reports go on while Linux drops events.
 - Which files a comparison pairs, which is compared with a plain model, and that a workflow keeps

@@ -30,7 +30,7 @@ watcher=$!
 trap 'kill $watcher; chmod 755 wf/sub' EXIT
 prints 'watching wf: 0 workflows, 0 jobs'
 
-# while_locked COMMAND...: locks wf/sub for a while. Anyone who's already in wf/sub/x can work there.
+# while_locked COMMAND...: locks wf/sub, and runs COMMAND in wf/sub/x, which it has entered first.
 while_locked() {
   top=$PWD
   (

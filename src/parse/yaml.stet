@@ -48,8 +48,7 @@ type Place = after_key | after_dash
 
 internal const max_nesting = 1000  // This only keeps the stack from overflowing.
 
-// Anchors are numbered in the order that they're written, and a name belongs to the last to have
-// it.
+// Anchors are numbered in the order that they're written. A name belongs to the last that has it.
 type Parser { input: Cursor, anchor_count: Int = 0, anchors: Map<Text, (Int, Node)> = Map() }
 
 internal fn parse(contents: [u8]) -> Node {
