@@ -44,8 +44,9 @@ deleted, and later as new.
 Ctrl-C stops the program. It exits with 1 if it can't watch the folder, and with 2 for a wrong
 command line.
 
-Every .yml and .yaml file is read, at any depth. Symbolic links below the folder are ignored.
-NOTES.md has the smaller rules.
+Every .yml and .yaml file is read, at any depth, and its matrices are those at
+`jobs.NAME.strategy.matrix`. Symbolic links below the folder are ignored. NOTES.md has the smaller
+rules.
 
 Includes and excludes work as on GitHub, with one difference: **an include can't bring back a job
 that an exclude matches.** GitHub would run that job, so you're told once, when it first appears:
@@ -59,6 +60,9 @@ jobs. One at the limit takes half a second, and about 2 KB a job.
 A file also fails to parse if its matrices hold over 1,000,000 values in all, with aliases written
 out. Each scalar, list and mapping counts as one. Keys don't count, and nor do aliases that no
 matrix uses.
+
+These two limits don't bound memory. A small file could still fill it, as with a huge value on each
+of 100,000 jobs, or a long text under many aliases.
 
 ## The net change
 `--base OLD` names a second folder of workflows, and shows what your edits add up to. It's read
@@ -92,6 +96,8 @@ and exits with 1.
 | 1 | Something in the folder is broken, unreadable or still being written, or the base is refused |
 | 2 | The command line is wrong |
 | 3 | A job is added or removed |
+
+A renamed file or matrix adds and removes no job, so it gives 0.
 
 With matrix-watch on your PATH, this .git/hooks/pre-commit stops a commit that breaks a workflow or
 changes its jobs. It checks what's staged. If you meant the change, use `git commit --no-verify`.
