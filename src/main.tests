@@ -2157,3 +2157,147 @@ test "swapping two expressions in an exclude list is no change" with scenarios {
     expect once() == (0, ["net: 0 added, 0 removed (2 jobs, was 2)"])
   })
 }
+
+test "a workflow is deleted if it loses its extension, or a symbolic link takes its place"
+    with scenarios {
+  beside_base([("ci.yml", "os: [linux, mac]")], () => {
+    var terminal = live("wf")
+    expect terminal.news() == "watching wf: 1 workflow, 2 jobs"
+
+    deleted = "ci.yml (deleted)\n  - test: os=linux\n  - test: os=mac"
+    rename("wf/ci.yml", "wf/ci.yml.off")
+    expect terminal.news() == deleted
+
+    on_disk(() => io.copy_file("wf/ci.yml.off", "wf/ci.yml"))
+    expect terminal.news() == "ci.yml (new)\n  + test: os=linux\n  + test: os=mac"
+
+    on_disk(() => file_details.make_symlink("ci.yml.off", "wf/next"))
+    rename("wf/next", "wf/ci.yml")
+    expect terminal.news() == deleted
+
+    // Without a base, Ctrl-C has nothing to sum up.
+    before = terminal.process.stdout()
+    terminal.process.signal(:int)
+    expect terminal.process.wait_for_exit(1s) == 130
+    expect terminal.process.stdout() == before and terminal.process.stderr() == ""
+  })
+}
+
+// A workflow that has the matrices `build` and `test`.
+fn two_matrices(build: Str, test_matrix: Str) -> Text {
+  workflow(test_matrix) + "  build:\n    strategy:\n      matrix: \{{build}}\n"
+}
+
+test "matrices that trade names are each compared with their own past" with scenarios {
+  beside_base([], () => {
+    save("old/ci.yml", two_matrices(build: "os: [linux]", test_matrix: "os: [mac]"))
+    save("wf/ci.yml", two_matrices(build: "os: [mac]", test_matrix: "os: [linux]"))
+    (code, lines) = once()
+    expect code == 3
+    expect lines == [
+      "ci.yml",
+      "  - build: os=linux",
+      "  + build: os=mac",
+      "  - test: os=mac",
+      "  + test: os=linux",
+      "net: 2 added, 2 removed (2 jobs, was 2)",
+    ]
+  })
+}
+
+test "each matrix of a deleted file shows only the hidden fields that tell its own jobs apart"
+    with scenarios {
+  beside_base([], () => {
+    save("old/ci.yml", two_matrices("os: [linux], v: [1]", "os: [linux], v: [1, 2]"))
+    (code, lines) = once("--base old --hide v wf")
+    expect code == 3
+    expect lines == [
+      "ci.yml (deleted)",
+      "  - build: os=linux",
+      "  - test: os=linux v=1",
+      "  - test: os=linux v=2",
+      "net: 0 added, 3 removed (0 jobs, was 3)",
+    ]
+  })
+}
+
+test "a file that's renamed and edited at once is only paired at Ctrl-C, and not in the report"
+    with scenarios {
+  beside_base([("ci.yml", "os: [linux, mac]")], () => {
+    var terminal = live("--base wf wf")
+    _ = terminal.news()
+
+    save("wf/main.yml", workflow("os: [linux, bsd]"))
+    remove("wf/ci.yml")
+    net = "net: 1 added, 1 removed (2 jobs, was 2)"
+    expect terminal.news().lines() == [
+      "ci.yml (deleted)",
+      "  - test: os=linux",
+      "  - test: os=mac",
+      "main.yml (new)",
+      "  + test: os=bsd",
+      "  + test: os=linux",
+      net,
+    ]
+
+    expect terminal.interrupt()
+      == ["main.yml (renamed from ci.yml and edited)", "  - test: os=mac", "  + test: os=bsd", net]
+  })
+}
+
+test "a renamed file that has its base's broken text counts as edited if it keeps other jobs"
+    with scenarios {
+  broken = "jobs:\n  test: \{strategy: \{matrix: \{os: linux}}}\n"
+  beside_base([], () => {
+    save("wf/ci.yml", broken)
+    var terminal = live("--base wf wf")
+    _ = terminal.news()
+
+    for text in [workflow("os: [linux]"), broken] {
+      save("wf/ci.yml", text)
+      _ = terminal.news()
+    }
+
+    rename("wf/ci.yml", "wf/main.yml")
+    _ = terminal.news()
+    expect terminal.interrupt() == [
+      "main.yml (renamed from ci.yml and edited)",
+      "  + test: os=linux",
+      "main.yml:2: the axis os has to be a list (keeping its 1 job)",
+      "net: 1 added, 0 removed (1 job, was 0)",
+    ]
+  })
+}
+
+const no_jobs = "net: 0 added, 0 removed (0 jobs, was 0)"
+
+test "a value that doesn't fit its tag is reported before an earlier matrix's wrong shape"
+    with scenarios {
+  (value, failure) = each(
+    ("!!int abc", "ci.yml:3: this value doesn't fit its tag !!int"),
+    ("1", "ci.yml:2: the axis os has to be a list"),
+  )
+
+  first = `  a: {strategy: {matrix: {os: linux}}}`
+  beside_base([], () => {
+    save("wf/ci.yml", "jobs:\n{first}\n  b: \{strategy: \{matrix: \{v: [{value}]}}}\n")
+    expect once("wf") == (1, [failure, no_jobs])
+  })
+}
+
+test "a key on a line of its own can't have a question mark, an anchor or a tag" with scenarios {
+  mark = each("?", "&k", "!!str")
+  beside_base([], () => {
+    save("wf/ci.yml", "jobs:\n  test:\n    strategy:\n      matrix:\n        {mark} os: [linux]\n")
+    (code, lines) = once("wf")
+    expect code == 1 and lines[0].starts_with("ci.yml:5: ") and lines[1..] == [no_jobs]
+  })
+}
+
+test "a key between braces may have an anchor or a tag" with scenarios {
+  mark = each("&k", "!!str")
+  beside_base([("ci.yml", "{mark} os: [linux]")], () => {
+    expect once("wf")
+      == (3, ["ci.yml (new)", "  + test: os=linux", "net: 1 added, 0 removed (1 job, was 0)"])
+  })
+}
