@@ -52,7 +52,7 @@ pub fn run(top: Path, hidden: Set<Text>) {
   // The watch starts before the first look, so that no change can fall between them.
   var watch = FolderWatch.start(top), all = Workflows()
   last = settled_view(top, edit watch, View {}, :report) else return
-  opening = report.opening(top.display(), all.update(last.look.snapshot))
+  opening = report.opening(top.display(), all.catch_up(last.look.snapshot))
   print(opening + last.look.obstacles.values())
 
   var session = Session { top, hidden, watch, last, all }
@@ -112,7 +112,7 @@ fn Session.report_saves(edit self, base: read Workflows?) {
     view = settled_view(@top, edit @watch, @last, :report) else return
     new_obstacles =
       view.look.obstacles.filter((path, line) => @last.look.obstacles.get(path) != line)
-    var updates = @all.update(view.look.snapshot)
+    var updates = @all.catch_up(view.look.snapshot)
     if not @untold.is_empty() { @untold.tell(edit updates, @all, view.unread()) }
     @last = view
 
@@ -128,7 +128,7 @@ fn Session.report_saves(edit self, base: read Workflows?) {
 // Looks once more, since the latest saves may not have been reported yet.
 fn Session.sum_up(edit self, base: Workflows) {
   @last = settled_view(@top, edit @watch, @last, :comparison) else return
-  _ = @all.update(@last.look.snapshot)
+  _ = @all.catch_up(@last.look.snapshot)
   print([""] + report.comparison(@compare_with(base), @last.trouble(), @hidden))
 }
 

@@ -1,6 +1,6 @@
 // Remembers each workflow's last good expansion, and works out what a new look at the folder
 // changes. Nothing here touches the disk.
-part comparison
+part comparison, untold, updates
 
 import /src/matrix/diff { Expansion }
 import /src/matrix/jobs { Job }
@@ -73,25 +73,6 @@ fn Workflow.new(file: File, previous: Frozen<Expanded>) -> Workflow {
   Workflow { file, expansion: Frozen.of(expansion), problem: none }
 }
 
-internal type Event =
-  | created
-  | edited
-  | repaired  // It parses again.
-  | renamed(from: Text)
-  | renamed_and_edited(from: Text)  // Only a comparison with a base has these.
-  | deleted
-
-// What happened to one workflow. `expansion` is what it has now, and `cancelled` has the cancelled
-// include entries that its last good expansion didn't.
-internal data Update {
-  name: Text,
-  event: Event,
-  changes: List<diff.Change> = [],
-  cancelled: List<Cancelled> = [],
-  problem: Problem? = none,
-  expansion: Frozen<Expanded> = Frozen.of(Expanded {}),
-}
-
 type ByName = Map<Text, Workflow>
 
 internal type Workflows { by_name: ByName = Map() }
@@ -100,7 +81,7 @@ internal fn Workflows.new() -> Workflows { Workflows {} }
 
 // Returns an update for each file that's new, different, renamed or gone. They're in order of name,
 // and a file that a rename replaced comes before the one that replaced it.
-internal fn Workflows.update(edit self, snapshot: Snapshot) -> List<Update> {
+internal fn Workflows.catch_up(edit self, snapshot: Snapshot) -> List<Update> {
   // It then knows just the snapshot's files.
   claim every name: Text { @by_name.get(name)?.file == snapshot.get(name) }
 

@@ -11,7 +11,7 @@ fn file(matrix: Str, inode: Int = 0, time: Int = 0) -> File {
 }
 
 fn Workflows.see(edit self, files: [(Str, File)]) -> List<Text> {
-  report.changes(@update(Map.of(files, ((name, each)) => (copy name, each))), hidden: Set())
+  report.changes(@catch_up(Map.of(files, ((name, each)) => (copy name, each))), hidden: Set())
 }
 
 fn starting_with(files: [(Str, File)]) -> Workflows {
@@ -77,7 +77,7 @@ test "deleting a broken file removes the jobs that it kept" {
 
 test "the first look counts the jobs, and reports what's broken" {
   var all = Workflows()
-  updates = all.update(Map.of_pairs([("a", file("n: [1, 2]")), ("b", file("n: 1"))]))
+  updates = all.catch_up(Map.of_pairs([("a", file("n: [1, 2]")), ("b", file("n: 1"))]))
   expect report.opening("ci", updates)
     == ["watching ci: 2 workflows, 2 jobs", "b:4: the axis n has to be a list"]
 }
@@ -168,16 +168,16 @@ test "no set of renames adds or removes a job, whether the files parse or not" (
   }
 
   var all = Workflows(), names = ["0", "1", "2", "3"]
-  _ = all.update(good)
-  _ = all.update(Map.of([0, 1, 2, 3], at => (copy names[at], latest[at])))
+  _ = all.catch_up(good)
+  _ = all.catch_up(Map.of([0, 1, 2, 3], at => (copy names[at], latest[at])))
 
   for (first, second) in swaps { names.swap(first, second) }
   folder = if has_new_folder { "new/" } else { "" }
-  updates = all.update(Map.of([0, 1, 2, 3], at => ("{folder}{names[at]}", latest[at])))
+  updates = all.catch_up(Map.of([0, 1, 2, 3], at => ("{folder}{names[at]}", latest[at])))
   expect updates.all(update => update.event is :renamed(_) and update.changes.is_empty())
 
   // Each file still has its own last good jobs, so repairing them all changes nothing.
-  repairs = all.update(Map.of([0, 1, 2, 3], at => ("{folder}{names[at]}", good["{at}"])))
+  repairs = all.catch_up(Map.of([0, 1, 2, 3], at => ("{folder}{names[at]}", good["{at}"])))
   expect repairs.all(update => update.event is :repaired and update.changes.is_empty())
 }
 
@@ -204,10 +204,10 @@ test "no set of renames adds or removes a job, even if some are done by copying 
   }
 
   var all = Workflows()
-  _ = all.update(good)
-  _ = all.update(latest)
-  expect all.update(renamed).all(each => each.event is :renamed(_) and each.changes.is_empty())
-  expect all.update(repaired).all(each => each.event is :repaired and each.changes.is_empty())
+  _ = all.catch_up(good)
+  _ = all.catch_up(latest)
+  expect all.catch_up(renamed).all(each => each.event is :renamed(_) and each.changes.is_empty())
+  expect all.catch_up(repaired).all(each => each.event is :repaired and each.changes.is_empty())
 }
 
 // NOTES.md's rule: a copy is a rename if the original is deleted, or if another renamed file takes
@@ -239,8 +239,8 @@ test "copies and edits at one moment are renames just when the rule says so" (
   }
 
   var all = Workflows()
-  _ = all.update(before)
-  expect all.update(after).filter(each => each.event is :renamed(_)).map(each => each.name)
+  _ = all.catch_up(before)
+  expect all.catch_up(after).filter(each => each.event is :renamed(_)).map(each => each.name)
     == [0, 1, 2, 3].filter(n => not is_deleted[n] and is_renamed_copy(n, contents)).map(n => "{n}")
 }
 
@@ -435,7 +435,7 @@ test "the net line adds up, and owes nothing to earlier saves if every file pars
   var all = copy base
   for time, folder in saves {
     snapshot = snapshot_for(folder, time)
-    _ = all.update(snapshot)
+    _ = all.catch_up(snapshot)
     net = all.compare_with(base, unread: Set())
     (added, removed) = added_and_removed(net.updates)
     expect net.base_job_count + added - removed == net.job_count
@@ -452,8 +452,8 @@ test "a comparison is the report of a checkout, unless it pairs by jobs" (
 ) {
   (before, after) = (snapshot_for(first, time: 0), snapshot_for(next, time: 9))
   var watched = Workflows()
-  _ = watched.update(before)
-  wanted = report.changes(watched.update(after), hidden: Set())
+  _ = watched.catch_up(before)
+  wanted = report.changes(watched.catch_up(after), hidden: Set())
 
   base = Workflows().checked_out(before)
   lines = base.checked_out(after).since(base)
@@ -502,15 +502,15 @@ test "whatever is hidden, each line picks out its own job from all that its matr
 
   // A new file that has every job shows how each of them reads. No two may read the same.
   var empty = Workflows()
-  listing = empty.update(snapshot_of([("a", sketched(all_sketches))]))
+  listing = empty.catch_up(snapshot_of([("a", sketched(all_sketches))]))
   (jobs, readings) = (job_texts(listing, Set()), job_texts(listing, hidden))
   expect Set.of(readings).size == jobs.size
 
   base = Workflows().checked_out(first)
   var all = copy base
-  saved = all.update(second)
+  saved = all.catch_up(second)
   if is_renamed {
-    _ = all.update(Map.of(second.values(), each => ("b", copy each)))
+    _ = all.catch_up(Map.of(second.values(), each => ("b", copy each)))
   }
 
   // Files that share no job aren't paired, and are then two matrices.
