@@ -20,14 +20,6 @@ internal fn Workflows.checked_out(self, snapshot: Snapshot) -> Workflows {
   Workflows { by_name }
 }
 
-fn Workflow.saved_as(self, file: File) -> Workflow {
-  if file.contents == @file.contents {
-    Workflow { ..self, file }
-  } else {
-    Workflow(file, @expansion)
-  }
-}
-
 fn Workflows.job_count(self) -> Int { @by_name.map((_, each) => each.expansion.job_count()).sum() }
 
 // It's worked out afresh each time, so the saves that came between leave no trace. The `unread`
@@ -63,16 +55,11 @@ internal fn Workflows.compare_with(self, base: Workflows, unread: Set<Text>) -> 
     }
 
     update = match sources.get(name) {
-      some(old_name) => current.compare_with(base.by_name[old_name], name, old_name)
-      none => Update {
-        name,
-        event: :created,
-        changes: diff.compare(Map(), current.expansion.jobs),
-        expansion: current.expansion,
-      }
+      some(old_name) => current.net_revision(name, base.by_name[old_name], old_name)
+      none => current.creation(name)
     }
 
-    updates.push(if unread.has(name) { update } else { current.with_warnings(update) })
+    updates.push(if unread.has(name) { update } else { current.with_warnings(update, told: Set()) })
   }
 
   claimed = Set.of(sources.values())
@@ -84,19 +71,21 @@ internal fn Workflows.compare_with(self, base: Workflows, unread: Set<Text>) -> 
         == Int(claimed.has(other) or (base.by_name.has(other) and not _rest.has(other)))
     }
 
-    if claimed.has(name) { continue }
-    updates.push(Update {
-      name,
-      event: :deleted,
-      changes: diff.compare(gone.expansion.jobs, Map()),
-    })
+    if not claimed.has(name) { updates.push(gone.deletion(name)) }
   }
 
-  Comparison {
-    updates: updates.sorted_by(update => (update.name, update.event is not :deleted)),
-    job_count: @job_count(),
-    base_job_count: base.job_count(),
-  }
+  put_in_order(edit updates)
+  Comparison { updates, job_count: @job_count(), base_job_count: base.job_count() }
+}
+
+fn Workflow.net_revision(self, name: Str, was: Workflow, old_name: Str) -> Update {
+  claim result.name == name and result.source() == old_name and result.event is not :deleted
+  claim diff.is_exact(result.changes, was.expansion.jobs, @expansion.jobs)
+  claim result.problem is none and result.cancelled.is_empty()
+  claim identical(result.expansion, @expansion)
+
+  // Two broken files may keep different jobs, even if they have the same contents.
+  @revision(name, was, old_name, diff.compare(was.expansion.jobs, @expansion.jobs))
 }
 
 // Pairs files that would be deleted with files that would be new, if they share jobs.
@@ -154,37 +143,6 @@ fn overlaps(before: [Frozen<Expanded>], after: [Frozen<Expanded>]) -> List<Overl
   found
 }
 
-fn Workflow.compare_with(self, was: Workflow, name: Str, old_name: Str) -> Update {
-  claim result.name == name and result.source() == old_name and result.event is not :deleted
-  claim diff.is_exact(result.changes, was.expansion.jobs, @expansion.jobs)
-  claim result.problem is none and result.cancelled.is_empty()
-  claim identical(result.expansion, @expansion)
-
-  // Two broken files may keep different jobs, even if they have the same contents.
-  changes = diff.compare(was.expansion.jobs, @expansion.jobs)
-  event: Event = if name == old_name {
-    if was.problem is not none and @problem is none { :repaired } else { :edited }
-  } else if @file.contents == was.file.contents and changes.is_empty() {
-    :renamed(old_name)
-  } else {
-    :renamed_and_edited(old_name)
-  }
-
-  Update { name, event, changes, expansion: @expansion }
-}
-
-// Gives the update all of this workflow's warnings, and not only the new ones. A broken file may no
-// longer have the cancelled include entries of its last good expansion.
-fn Workflow.with_warnings(self, take update: Update) -> Update {
-  cancelled: List<Cancelled> = if @problem is none {
-    @expansion.cancelled.keys().sorted()
-  } else {
-    []
-  }
-
-  Update { ..update, cancelled, problem: @problem, expansion: @expansion }
-}
-
 // `is_whole` says whether everything in the folder could be read.
 internal fn Comparison.exit_code(self, is_whole: Bool) -> u8 {
   if not is_whole or @updates.any(update => update.problem is not none) { return 1 }
@@ -222,14 +180,6 @@ spec fn Update.is_net_change(self, base: ByName, folder: ByName, unread: Set<Tex
           and current.problem is none
           and current.expansion.cancelled.has(each))
     }
-}
-
-spec fn times_leaving(name: Text, updates: [Update]) -> Int {
-  updates.count(update => update.source() == name)
-}
-
-spec fn times_arriving(name: Text, updates: [Update]) -> Int {
-  updates.count(update => update.name == name and update.event is not :deleted)
 }
 
 // What a commit hook relies on. It requires what `compare_with` claims, if no file is unread.

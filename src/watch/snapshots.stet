@@ -70,7 +70,13 @@ internal fn earlier_names(before: Snapshot, after: Snapshot) -> Map<Text, Text> 
   pairing.names
 }
 
-// The same, if git had turned `before` into `after`. So only names and contents count.
+// The same, if git had turned `before` into `after`, so that only names and contents count.
+//
+// Two folders' real ids and times say nothing of each other, so the files get the times that a
+// checkout would give them. Git leaves alone a file that keeps its name and its contents, and
+// writes every other afresh. The first kind then equals its earlier self, and is paired as
+// `untouched`. The second is newer than all of `before`, so it's never taken for `moved`, though
+// the ids are equal.
 internal fn checkout_names(before: Snapshot, after: Snapshot) -> Map<Text, Text> {
   claim is_one_to_one(result)
   claim every name, old_name in result { after.has(name) and before.has(old_name) }
@@ -79,21 +85,22 @@ internal fn checkout_names(before: Snapshot, after: Snapshot) -> Map<Text, Text>
   for name, file in before {
     invariant every other, _ in first { before.has(other) }
 
-    first[name] = file.written_at(0)
+    first[name] = file.as_checked_out(is_fresh: false)
   }
 
   for name, file in after {
     invariant every other, _ in second { after.has(other) }
 
     is_left_alone = before.get(name) is some(was) and was.contents == file.contents
-    second[name] = file.written_at(if is_left_alone { 0 } else { 1 })
+    second[name] = file.as_checked_out(is_fresh: not is_left_alone)
   }
 
   earlier_names(first, second)
 }
 
-fn File.written_at(self, seconds: u8) -> File {
-  File { ..self, id: FileId { device: 0, inode: 0 }, modified: FileTime.from_seconds(seconds) }
+fn File.as_checked_out(self, is_fresh: Bool) -> File {
+  modified = FileTime.from_seconds(if is_fresh { 1 } else { 0 })
+  File { ..self, id: FileId { device: 0, inode: 0 }, modified }
 }
 
 // The files may have any names, inodes and times, but no contents have come or gone.

@@ -38,8 +38,8 @@ internal fn Untold.tell(edit self, edit updates: List<Update>, all: Workflows, u
     @names.swap_remove(name)
     found = updates.find_where(update => update.name == name and update.event is not :deleted)
     update = if found is some(at) { updates.remove(at) } else { Update { name, event: :edited } }
-    updates.push(all.by_name[name].with_warnings(update))
+    updates.push(all.by_name[name].with_warnings(update, told: Set()))
   }
 
-  updates.sort_by(update => (update.name, update.event is not :deleted))
+  put_in_order(edit updates)
 }

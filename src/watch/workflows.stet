@@ -73,14 +73,22 @@ fn Workflow.new(file: File, previous: Frozen<Expanded>) -> Workflow {
   Workflow { file, expansion: Frozen.of(expansion), problem: none }
 }
 
+// Returns what this workflow becomes when `file` takes its place. It's only parsed if it differs.
+fn Workflow.saved_as(self, file: File) -> Workflow {
+  if file.contents == @file.contents {
+    Workflow { ..self, file }
+  } else {
+    Workflow(file, @expansion)
+  }
+}
+
 type ByName = Map<Text, Workflow>
 
 internal type Workflows { by_name: ByName = Map() }
 
 internal fn Workflows.new() -> Workflows { Workflows {} }
 
-// Returns an update for each file that's new, different, renamed or gone. They're in order of name,
-// and a file that a rename replaced comes before the one that replaced it.
+// Returns an update for each file that's new, different, renamed or gone, in a report's order.
 internal fn Workflows.catch_up(edit self, snapshot: Snapshot) -> List<Update> {
   // It then knows just the snapshot's files.
   claim every name: Text { @by_name.get(name)?.file == snapshot.get(name) }
@@ -174,8 +182,7 @@ internal fn Workflows.catch_up(edit self, snapshot: Snapshot) -> List<Update> {
       every update in updates { update.event is :renamed(_) }
     }
 
-    changes = diff.compare(gone.expansion.jobs, Map())
-    updates.push(Update { name, event: :deleted, changes })
+    updates.push(gone.deletion(name))
   }
 
   prove every update in updates {
@@ -184,7 +191,8 @@ internal fn Workflows.catch_up(edit self, snapshot: Snapshot) -> List<Update> {
     }
   }
 
-  updates.sorted_by(update => (update.name, update.event is not :deleted))
+  put_in_order(edit updates)
+  updates
 }
 
 fn files_of(workflows: ByName) -> Snapshot {
@@ -200,9 +208,8 @@ fn begin(name: Str, file: File) -> (Workflow, Update?) {
     and update.event is :created
     and update.describes(Expanded {}, result.0)
 
-  nothing = Frozen.of(Expanded {})
-  current = Workflow(file, nothing)
-  (current, current.update_since(nothing.value, name, :created))
+  current = Workflow(file, Frozen.of(Expanded {}))
+  (current, current.with_warnings(current.creation(name), told: Set()))
 }
 
 // Works out what has become of a workflow that was known as `old_name`.
@@ -232,35 +239,19 @@ fn follow(name: Str, file: File, old_name: Str, previous: Workflow) -> (Workflow
       and (update.event is :renamed(_) or update.describes(previous.expansion.value, result.0))
   }
 
-  if file.contents == previous.file.contents {
-    current = Workflow { ..previous, file }
-    if name == old_name { return (current, none) }
-    return (current, current.update(name, :renamed(old_name)))
+  current = previous.saved_as(file)
+  is_edited = file.contents != previous.file.contents
+  if name == old_name and not is_edited { return (current, none) }
+
+  // A rename needn't compare the jobs, of which there may be very many.
+  changes: List<diff.Change> = if is_edited {
+    diff.compare(previous.expansion.jobs, current.expansion.jobs)
+  } else {
+    []
   }
 
-  current = Workflow(file, previous.expansion)
-  is_repaired = previous.problem is not none and current.problem is none
-  event: Event = if is_repaired { :repaired } else { :edited }
-  (current, current.update_since(previous.expansion.value, name, event))
-}
-
-fn Workflow.update(self, name: Str, event: Event) -> Update {
-  Update { name, event, problem: @problem, expansion: @expansion }
-}
-
-fn Workflow.update_since(self, before: Expanded, name: Str, event: Event) -> Update {
-  changes = diff.compare(before.jobs, @expansion.jobs)
-  cancelled = @expansion.cancelled.keys().filter(each => not before.cancelled.has(each)).sorted()
-  Update { ..@update(name, event), changes, cancelled }
-}
-
-// The name that the workflow had, unless it's new.
-spec fn Update.source(self) -> Text? {
-  match @event {
-    :created => none
-    :renamed(from) | :renamed_and_edited(from) => from
-    :edited | :repaired | :deleted => @name
-  }
+  update = current.revision(name, previous, old_name, changes)
+  (current, current.with_warnings(update, told: previous.expansion.cancelled))
 }
 
 // The update has the exact changes from `before` to the workflow's expansion, each newly cancelled
@@ -318,8 +309,7 @@ spec fn is_accounted_for(
   after: ByName,
   is_pending: Bool,
 ) -> Bool {
-  leaving = updates.count(update => update.source() == name)
-  arriving = updates.count(update => update.name == name and update.event is not :deleted)
+  (leaving, arriving) = (times_leaving(name, updates), times_arriving(name, updates))
   (leaving == Int(before.has(name) and not is_pending) and arriving == Int(after.has(name)))
     or (leaving == 0 and arriving == 0 and not is_pending and is_unchanged(name, before, after))
 }
