@@ -9,12 +9,12 @@ internal fn is_workflow_name(name: [u8]) -> Bool {
 
 // `obstacles` has a line for each file or folder that couldn't be read just now, by its path below
 // the top. The snapshot then has what was last read there, so that its jobs aren't taken for
-// removed. `unread` has the names of those files and folders, by their ids. `entered` has the
-// subfolders that stayed where they were while they were listed.
+// removed. `obstacle_names` has those paths by their ids, to follow them through a rename.
+// `entered` has the subfolders that stayed where they were while they were listed.
 internal data Look {
   snapshot: Snapshot = Map(),
   obstacles: Map<Text, Text> = Map(),
-  unread: Map<FileId, Text> = Map(),
+  obstacle_names: Map<FileId, Text> = Map(),
   entered: List<Text> = [],
 }
 
@@ -69,9 +69,9 @@ fn look_inside(top: Path, previous: Look) -> Look {
 // Keeps the files of a subfolder that can't be read. One that already couldn't may have a new name.
 fn Look.keep_last_inside(edit self, subfolder: io.Entry, previous: Look) {
   id = id_of(subfolder.stat)
-  @unread[id] = subfolder.name
+  @obstacle_names[id] = subfolder.name
 
-  old_name = previous.unread.get(id) else subfolder.name
+  old_name = previous.obstacle_names.get(id) else subfolder.name
   for name, file in previous.snapshot {
     if name.strip_prefix("{old_name}/") is some(rest) {
       @snapshot["{subfolder.name}/{rest}"] = file
@@ -102,7 +102,7 @@ fn Look.keep_last(edit self, entry: io.Entry, all: [io.Entry], previous: Look, o
   @obstacles[entry.name] = "{entry.name}: {obstacle}"
 
   (id, modified) = (id_of(entry.stat), entry.stat.modified)
-  @unread[id] = entry.name
+  @obstacle_names[id] = entry.name
 
   last = last_read(entry.name, id, modified, previous.snapshot) else previous.in_mid_save(id, all)
   if last is some(file) { @snapshot[entry.name] = File { ..file, id, modified } }
@@ -110,7 +110,7 @@ fn Look.keep_last(edit self, entry: io.Entry, all: [io.Entry], previous: Look, o
 
 // Returns what was kept of a file that was already being written, if its name isn't among `all`.
 fn Look.in_mid_save(self, id: FileId, all: [io.Entry]) -> File? {
-  name = try @unread.get(id)
+  name = try @obstacle_names.get(id)
   if all.any(entry => entry.name == name) { none } else { @snapshot.get(name) }
 }
 

@@ -12,7 +12,7 @@ fn taken_for(name: Str, inode: Int, time: Int, listed: Str, was_writing: Bool = 
   })
 
   var previous = Look { snapshot }, seen = Look {}
-  if was_writing { previous.unread[id(1)] = "a" }
+  if was_writing { previous.obstacle_names[id(1)] = "a" }
 
   stat = io.Stat { kind: :file, size: 0, modified: FileTime.from_seconds(time), device: 0, inode }
   all = listed.words().map(word => io.Entry { name: word, stat })

@@ -199,9 +199,9 @@ fn combine(names: [Text], waiting: Set<Text>, previous: Look, fresh: Look) -> Lo
     if waiting.has(name) { look.obstacles[name] = line }
   }
 
-  look.unread = fresh.unread.filter((_, name) => not waiting.has(name))
-  for id, name in previous.unread {
-    if waiting.has(name) and not look.unread.has(id) { look.unread[id] = name }
+  look.obstacle_names = fresh.obstacle_names.filter((_, name) => not waiting.has(name))
+  for id, name in previous.obstacle_names {
+    if waiting.has(name) and not look.obstacle_names.has(id) { look.obstacle_names[id] = name }
   }
 
   look
