@@ -15,7 +15,7 @@ type Move { from: Text, to: Text }
 // `writes` says when each name was last written through.
 internal type Activity {
   heard_at: MonotonicTime = MonotonicTime.distant_past(),
-  internal has_lost_events: Bool = false,
+  internal readonly has_lost_events: Bool = false,
   touches: Map<Text, Touch> = Map(),
   writes: Map<Text, MonotonicTime> = Map(),
   departures: Map<Int, Departure> = Map(),
@@ -25,9 +25,10 @@ internal type Activity {
 
 internal fn Activity.new() -> Activity { Activity {} }
 
-internal fn Activity.touch(edit self, path: Str, now: MonotonicTime) {
-  @heard_at = now
-  @touches[path] = Touch { at: now }
+// Notes a change that was found without an event. Such changes may be noted in any order.
+internal fn Activity.touch(edit self, path: Str, at: MonotonicTime) {
+  @heard_at = max(@heard_at, at)
+  @touches[path] = Touch { at }
 }
 
 internal fn Activity.hear(edit self, change: unix.Change, now: MonotonicTime) {
@@ -65,6 +66,11 @@ internal fn Activity.hear(edit self, change: unix.Change, now: MonotonicTime) {
 }
 
 internal fn Activity.is_still_since(self, time: MonotonicTime) -> Bool { @heard_at <= time }
+
+// Lost events no longer matter once the folder has been still throughout a look.
+internal fn Activity.recover_if_still_since(edit self, time: MonotonicTime) {
+  if @is_still_since(time) { @has_lost_events = false }
+}
 
 // Returns whether this path, or a folder above it, has changed after `time`.
 internal fn Activity.has_changed(self, path: Str, time: MonotonicTime) -> Bool {

@@ -34,6 +34,9 @@ internal fn FolderWatch.start(top: Path) -> FolderWatch {
   FolderWatch { top, fallback, place: top, id, tree, activity }
 }
 
+// What the user calls the folder.
+internal fn FolderWatch.shown(self) -> Text { @top.display() }
+
 // A working folder that has been removed can still be found as ".", but it has no links.
 fn leads_somewhere(path: Path) -> Bool {
   file_details.metadata(path, follow: true) is some(found) and found.links > 0

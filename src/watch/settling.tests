@@ -15,11 +15,9 @@ test "polling finds a file that comes back for a moment, and one that's saved ag
   for name in ["saved", "saved-twice"] { io.save("ci/{name}.yml", "second") }
   after = snapshot_of("ci")
 
-  var activity = Activity()
-  activity.has_lost_events = true
   delay = each(5ms, 50ms, 90ms)
-  _ = tasks.all(
-    () => poll("ci", edit activity, before, after),
+  (missed, _) = tasks.all(
+    () => poll("ci", before, after, has_lost_events: true),
     () => {
       _ = tasks.sleep(delay)
       for name in ["aside", "saved-twice"] { io.save("ci/{name}.yml", "third") }
@@ -28,6 +26,5 @@ test "polling finds a file that comes back for a moment, and one that's saved ag
     },
   )
 
-  expect before.keys().filter(name => activity.has_changed(name, MonotonicTime.distant_past()))
-    == ["aside.yml", "saved-twice.yml"]
+  expect missed.keys().sorted() == ["aside.yml", "saved-twice.yml"]
 }

@@ -8,20 +8,13 @@ internal data Cutoff { settled_at: MonotonicTime, recent_at: MonotonicTime }
 
 // `look` is the folder as it's reported. `busy` has the paths that something in it is waiting for,
 // and `moved_to` says where each waiting file or unreadable folder is by now. It's complete if
-// nothing at all was busy. `unsettled` has the paths that are busy or waiting, and `changing` a
-// line for each of their workflows, once `name_changing` has been called.
+// nothing at all was busy. `unsettled` has the paths that are busy or waiting.
 internal data View {
   look: Look = Look {},
   busy: List<Text> = [],
   moved_to: Map<Text, Text> = Map(),
   is_complete: Bool = true,
   unsettled: Set<Text> = Set(),
-  changing: Map<Text, Text> = Map(),
-}
-
-// Returns a line for each thing that keeps this view from being the whole folder as it is.
-internal fn View.trouble(self) -> List<Text> {
-  @look.obstacles.filter((path, _) => not @changing.has(path)).values() + @changing.values()
 }
 
 // Returns the workflows that only have the contents that they had before.
@@ -94,15 +87,33 @@ internal fn hold_back(last: View, fresh: Look, activity: Activity, cutoff: Cutof
   }
 }
 
-// Gives each workflow that's still changing a line. One that keeps moving has had many names, and
-// is told of under one. `shown` is what the user calls the folder.
-internal fn View.name_changing(
-  edit self,
+// A view for a comparison, which also has a line for each workflow that's still changing.
+internal type Survey { internal view: View, changing: Map<Text, Text> }
+
+// `shown` is what the user calls the folder. The rest is what `hold_back` made the view from.
+internal fn Survey.new(
+  take view: View,
   shown: Str,
   fresh: Look,
   activity: Activity,
   cutoff: Cutoff,
-) {
+) -> Survey {
+  changing = Map.of(view.changing_names(fresh, activity, cutoff), name => {
+    (copy name, "{if name.is_empty() { shown } else { name }}: still changing")
+  })
+
+  Survey { view, changing }
+}
+
+internal fn Survey.is_settled(self) -> Bool { @changing.is_empty() }
+
+// Returns a line for each thing that keeps the view from being the whole folder as it is.
+internal fn Survey.trouble(self) -> List<Text> {
+  @view.look.obstacles.filter((path, _) => not @changing.has(path)).values() + @changing.values()
+}
+
+// A workflow that keeps moving has had many names, and is told of under one.
+fn View.changing_names(self, fresh: Look, activity: Activity, cutoff: Cutoff) -> List<Text> {
   kept = @look.names().filter(name => @unsettled.has(name))
   var places = Set.of(kept.map(name => @moved_to.get(name) else name))
   found =
@@ -122,9 +133,7 @@ internal fn View.name_changing(
       and not places.any(place => place == path or place.starts_with("{path}/"))
   })
 
-  for name in (kept + found + missed + unseen).sorted() {
-    @changing[name] = "{if name.is_empty() { shown } else { name }}: still changing"
-  }
+  (kept + found + missed + unseen).sorted()
 }
 
 spec fn had_contents(look: Look, contents: [u8]) -> Bool {

@@ -49,8 +49,7 @@ test "a subfolder that keeps moving is still changing, unless it was entered or 
 
   fresh = Look { entered: if was_entered { ["x1"] } else { [] } }
   cutoff = Cutoff { settled_at: now - 100ms, recent_at: now - 400ms }
-  var view = hold_back(View {}, fresh, activity, cutoff)
-  view.name_changing("ci", fresh, activity, cutoff)
-  expect view.trouble().join("")
+  view = hold_back(View {}, fresh, activity, cutoff)
+  expect Survey(view, "ci", fresh, activity, cutoff).trouble().join("")
     == if was_entered or is_removed { "" } else { "x2: still changing" }
 }
