@@ -12,7 +12,7 @@ type Terminal { process: HostProcess, seen: Int = 0 }
 
 // Returns what has been printed since the last call, once there's been time for it.
 fn Terminal.news(edit self) -> Text {
-  _ = tasks.sleep(2s)
+  pause(2000)
   output = @process.stdout()
   output[replace(edit @seen, output.size)..].trim()
 }
@@ -35,19 +35,19 @@ fn on_disk(change: fn() fails io.Error) {
   main_host().run_function(() => change() catch e { panic("the test's own change failed: {e}") })
 }
 
-fn save(path: Path, text: Str) { on_disk(() => io.save(path, text)) }
-fn rename(from: Path, to: Path) { on_disk(() => io.rename(from, to)) }
+fn save_synced(path: Path, text: Str) { on_disk(() => io.save(path, text)) }
+fn rename_synced(from: Path, to: Path) { on_disk(() => io.rename(from, to)) }
 fn remove(path: Path) { on_disk(() => io.remove_tree(path)) }
 fn set_mode(path: Path, mode: Int) { on_disk(() => file_details.chmod(path, mode)) }
 fn make_folder(path: Path) { on_disk(() => io.make_folders(path)) }
 
 test "saves and deletions are reported, anywhere below the folder" with scenarios {
   watching(terminal => {
-    save("ci/a.yml", workflow("os: [linux, bsd]"))
+    save_synced("ci/a.yml", workflow("os: [linux, bsd]"))
     expect terminal.news() == "a.yml\n  - test: os=mac\n  + test: os=bsd"
 
     make_folder("ci/x/y")
-    save("ci/x/y/b.yaml", workflow("n: [1]"))
+    save_synced("ci/x/y/b.yaml", workflow("n: [1]"))
     expect terminal.news() == "x/y/b.yaml (new)\n  + test: n=1"
 
     remove("ci/x")
@@ -57,51 +57,52 @@ test "saves and deletions are reported, anywhere below the folder" with scenario
 
 test "an editor that moves the old file aside makes one save" with scenarios {
   watching(terminal => {
-    rename("ci/a.yml", "ci/a.yml~")
-    _ = tasks.sleep(each(50ms, 90ms))
-    save("ci/a.yml", workflow("os: [mac, linux, bsd]"))
+    rename_synced("ci/a.yml", "ci/a.yml~")
+    pause(each(50, 90))
+    save_synced("ci/a.yml", workflow("os: [mac, linux, bsd]"))
     expect terminal.news() == "a.yml\n  + test: os=bsd"
   })
 }
 
 test "a folder that's never still isn't reported in the middle of a save" with scenarios {
   watching(terminal => {
-    (gap, pause) = (each(0ms, 5ms, 50ms), each(37ms, 41ms, 47ms))
+    (gap, rest) = (each(0, 5, 50), each(37, 41, 47))
     for _ in 0..60 {
-      rename("ci/a.yml", "ci/a.yml~")
-      _ = tasks.sleep(gap)
-      save("ci/a.yml", workflow("os: [mac, linux]"))
-      _ = tasks.sleep(pause)
+      rename_synced("ci/a.yml", "ci/a.yml~")
+      pause(gap)
+      save_synced("ci/a.yml", workflow("os: [mac, linux]"))
+      pause(rest)
     }
 
     expect terminal.news() == ""
   })
 }
 
-test "nor is it while a subfolder is being replaced" with scenarios {
+test "a subfolder that keeps going for a moment isn't reported as deleted" with scenarios {
   watching(terminal => {
     make_folder("ci/x")
-    rename("ci/a.yml", "ci/x/a.yml")
+    rename_synced("ci/a.yml", "ci/x/a.yml")
     expect terminal.news() == "x/a.yml (renamed from a.yml)"
 
     for _ in 0..60 {
-      rename("ci/x", "aside")
-      _ = tasks.sleep(50ms)
-      rename("aside", "ci/x")
-      _ = tasks.sleep(20ms)
+      rename_synced("ci/x", "aside")
+      pause(50)
+      rename_synced("aside", "ci/x")
+      pause(20)
     }
 
     expect terminal.news() == ""
   })
 }
 
-test "nor is it when the folder itself goes twice, each time for a moment" with scenarios {
+test "the folder itself isn't reported as gone if it goes twice, each time for a moment"
+    with scenarios {
   watching(terminal => {
     for _ in 0..2 {
-      rename("ci", "aside")
-      _ = tasks.sleep(30ms)
-      rename("aside", "ci")
-      _ = tasks.sleep(20ms)
+      rename_synced("ci", "aside")
+      pause(30)
+      rename_synced("aside", "ci")
+      pause(20)
     }
 
     expect terminal.news() == ""
@@ -111,17 +112,18 @@ test "nor is it when the folder itself goes twice, each time for a moment" with 
 // This is café.yml in Latin-1.
 fn odd_name() -> Text { system.decode_file_name(concat(["caf", [0xe9], ".yml"])) }
 
-test "nor is it when the file's name isn't UTF-8" with scenarios {
+test "a file whose name isn't UTF-8 may keep going for a moment without being reported"
+    with scenarios {
   watching(terminal => {
     path: Path = "ci/{odd_name()}"
-    rename("ci/a.yml", path)
+    rename_synced("ci/a.yml", path)
     expect terminal.news().ends_with(".yml (renamed from a.yml)")
 
     for _ in 0..60 {
-      rename(path, "aside")
-      _ = tasks.sleep(50ms)
-      rename("aside", path)
-      _ = tasks.sleep(40ms)
+      rename_synced(path, "aside")
+      pause(50)
+      rename_synced("aside", path)
+      pause(40)
     }
 
     expect terminal.news() == ""
@@ -130,20 +132,20 @@ test "nor is it when the file's name isn't UTF-8" with scenarios {
 
 type Part = file | subfolder | top
 type Gap = Int where 0 <= it <= 80
-type Pause = Int where 20 <= it <= 120
+type Rest = Int where 20 <= it <= 120
 
-fn rename_at_once(from: Path, to: Path) { on_disk(() => io.rename(from, to, durable: false)) }
+fn rename_unsynced(from: Path, to: Path) { on_disk(() => io.rename(from, to, durable: false)) }
 
 // A folder that has gone can't be watched, so each pause is long enough for it to be found again.
 test "nothing that's missing for less than 100 ms is reported, whatever it is and however often" (
   part: Part,
   has_odd_names: Bool,
-  rhythm: [(Gap, Pause); 3],
+  rhythm: [(Gap, Rest); 3],
 ) with scenarios {
   watching(terminal => {
     name = if has_odd_names { odd_name() } else { "b.yml" }
     make_folder("ci/{name}")
-    rename("ci/a.yml", "ci/{name}/{name}")
+    rename_synced("ci/a.yml", "ci/{name}/{name}")
     expect terminal.news().ends_with("(renamed from a.yml)")
 
     path: Path = match part {
@@ -153,11 +155,11 @@ test "nothing that's missing for less than 100 ms is reported, whatever it is an
     }
 
     for round in 0..18 {
-      (gap, pause) = rhythm[round % 3]
-      rename_at_once(path, "aside")
-      _ = tasks.sleep(Duration.from_ms(gap))
-      rename_at_once("aside", path)
-      _ = tasks.sleep(Duration.from_ms(pause))
+      (gap, rest) = rhythm[round % 3]
+      rename_unsynced(path, "aside")
+      pause(gap)
+      rename_unsynced("aside", path)
+      pause(rest)
     }
 
     expect terminal.news() == ""
@@ -166,12 +168,12 @@ test "nothing that's missing for less than 100 ms is reported, whatever it is an
 
 test "a save that begins just as the folder is read isn't taken for an empty file" with scenarios {
   watching(terminal => {
-    save("ci/other.yml", "")
-    _ = tasks.sleep(Duration.from_ms(each(80..130)))
+    save_synced("ci/other.yml", "")
+    pause(each(80..130))
     on_disk(() => {
       file = io.open_to_write("ci/a.yml", durable: false)
       file.resize(0)
-      _ = tasks.sleep(1s)
+      pause(1000)
       file.add(workflow("os: [mac, linux]"))
     })
 
@@ -185,7 +187,7 @@ test "a slow save isn't reported until it's closed, though each part of it parse
       file = io.open_to_write("ci/a.yml")
       file.resize(0)
       for line in workflow("os: [linux, bsd]").lines() {
-        _ = tasks.sleep(2s)
+        pause(2000)
         file.add("{line}\n")
       }
     })
@@ -200,10 +202,10 @@ test "a file is followed through a rename in the middle of a slow save" with sce
     on_disk(() => {
       file = io.open_to_write("ci/a.yml")
       file.resize(0)
-      _ = tasks.sleep(2s)
+      pause(2000)
       file.add(workflow("os: [linux]"))
       io.rename("ci/a.yml", "ci/b.yml")
-      _ = tasks.sleep(2s)
+      pause(2000)
     })
 
     expect terminal.news().split_text("\n\n").list() == [
@@ -217,13 +219,13 @@ test "a file is followed through a rename in the middle of a slow save" with sce
 test "renaming a file or its folder adds and removes nothing" with scenarios {
   watching(terminal => {
     make_folder("ci/x")
-    rename("ci/a.yml", "ci/x/b.yaml")
+    rename_synced("ci/a.yml", "ci/x/b.yaml")
     expect terminal.news() == "x/b.yaml (renamed from a.yml)"
 
-    rename("ci/x", "ci/y")
+    rename_synced("ci/x", "ci/y")
     expect terminal.news() == "y/b.yaml (renamed from x/b.yaml)"
 
-    save("ci/y/b.yaml", workflow("os: [linux]"))
+    save_synced("ci/y/b.yaml", workflow("os: [linux]"))
     expect terminal.news() == "y/b.yaml\n  - test: os=mac"
   })
 }
@@ -233,11 +235,11 @@ test "a file that can't be read keeps its jobs, even through a rename" with scen
     set_mode("ci/a.yml", 0)
     expect terminal.news() == "a.yml: can't be read: access is denied"
 
-    rename("ci/a.yml", "ci/b.yml")
+    rename_synced("ci/a.yml", "ci/b.yml")
     expect terminal.news() == "b.yml (renamed from a.yml)\nb.yml: can't be read: access is denied"
 
     set_mode("ci/b.yml", 0o644)
-    save("ci/b.yml", workflow("os: [linux]"))
+    save_synced("ci/b.yml", workflow("os: [linux]"))
     expect terminal.news() == "b.yml\n  - test: os=mac"
   })
 }
@@ -245,14 +247,14 @@ test "a file that can't be read keeps its jobs, even through a rename" with scen
 test "a folder that can't be read keeps its workflows" with scenarios {
   watching(terminal => {
     make_folder("ci/x")
-    save("ci/x/b.yml", workflow("n: [1]"))
+    save_synced("ci/x/b.yml", workflow("n: [1]"))
     expect terminal.news() == "x/b.yml (new)\n  + test: n=1"
 
     set_mode("ci/x", 0)
     expect terminal.news() == "x: can't be read: access is denied"
 
     set_mode("ci/x", 0o755)
-    save("ci/x/b.yml", workflow("n: [1, 2]"))
+    save_synced("ci/x/b.yml", workflow("n: [1, 2]"))
     expect terminal.news() == "x/b.yml\n  + test: n=2"
   })
 }
@@ -260,13 +262,13 @@ test "a folder that can't be read keeps its workflows" with scenarios {
 test "a folder that can't be read keeps its workflows through a rename" with scenarios {
   watching(terminal => {
     make_folder("ci/x")
-    rename("ci/a.yml", "ci/x/a.yml")
+    rename_synced("ci/a.yml", "ci/x/a.yml")
     expect terminal.news() == "x/a.yml (renamed from a.yml)"
 
     set_mode("ci/x", 0)
     expect terminal.news() == "x: can't be read: access is denied"
 
-    rename("ci/x", "ci/y")
+    rename_synced("ci/x", "ci/y")
     expect terminal.news() == "y/a.yml (renamed from x/a.yml)\ny: can't be read: access is denied"
 
     set_mode("ci/y", 0o755)
@@ -288,7 +290,7 @@ test "no locking and renaming of a file and its folders adds or removes a job" (
   watching(terminal => {
     var names: List<Text> = ["outer", "inner", "a.yml"], is_locked = [false; 3]
     make_folder(path_to(1, names))
-    rename("ci/a.yml", path_to(2, names))
+    rename_synced("ci/a.yml", path_to(2, names))
     _ = terminal.news()
 
     for move in moves {
@@ -301,7 +303,7 @@ test "no locking and renaming of a file and its folders adds or removes a job" (
       path = path_to(level, names)
       if move is :rename(_) {
         names[level] = "new-{names[level]}"
-        rename_at_once(path, path_to(level, names))
+        rename_unsynced(path, path_to(level, names))
       } else {
         is_locked[level] = move is :lock(_)
         set_mode(path, if is_locked[level] { 0 } else { 0o755 })
@@ -325,12 +327,12 @@ test "a folder that can't be read doesn't keep a file whose name only begins lik
 
 test "a file that can't be read keeps its jobs if it's replaced and then renamed" with scenarios {
   watching(terminal => {
-    save("ci/next", workflow("os: [linux]"))
+    save_synced("ci/next", workflow("os: [linux]"))
     set_mode("ci/next", 0)
-    rename("ci/next", "ci/a.yml")
+    rename_synced("ci/next", "ci/a.yml")
     expect terminal.news() == "a.yml: can't be read: access is denied"
 
-    rename("ci/a.yml", "ci/b.yml")
+    rename_synced("ci/a.yml", "ci/b.yml")
     expect terminal.news() == "b.yml (renamed from a.yml)\nb.yml: can't be read: access is denied"
 
     set_mode("ci/b.yml", 0o644)
@@ -354,7 +356,7 @@ test "the workflows keep their jobs while the folder itself can't be read" with 
     expect terminal.news() == "ci: can't be read: access is denied"
 
     set_mode("ci", 0o755)
-    save("ci/a.yml", workflow("os: [linux]"))
+    save_synced("ci/a.yml", workflow("os: [linux]"))
     expect terminal.news() == "a.yml\n  - test: os=mac"
   })
 }
@@ -362,7 +364,7 @@ test "the workflows keep their jobs while the folder itself can't be read" with 
 test "a file in the folder's place is waited out" with scenarios {
   watching(terminal => {
     remove("ci")
-    save("ci", "")
+    save_synced("ci", "")
     expect terminal.news().lines() == [
       "a.yml (deleted)",
       "  - test: os=linux",
@@ -372,7 +374,7 @@ test "a file in the folder's place is waited out" with scenarios {
 
     remove("ci")
     make_folder("ci")
-    save("ci/a.yml", workflow("n: [1]"))
+    save_synced("ci/a.yml", workflow("n: [1]"))
     expect terminal.news() == "a.yml (new)\n  + test: n=1"
   })
 }
@@ -388,23 +390,23 @@ test "the folder itself may be removed and made again" with scenarios {
     ]
 
     make_folder("ci")
-    save("ci/a.yml", workflow("n: [1]"))
+    save_synced("ci/a.yml", workflow("n: [1]"))
     expect terminal.news() == "a.yml (new)\n  + test: n=1"
 
     // When it's replaced at once, only the real difference is reported.
     remove("ci")
     make_folder("ci")
-    save("ci/a.yml", workflow("n: [1, 2]"))
+    save_synced("ci/a.yml", workflow("n: [1, 2]"))
     expect terminal.news() == "a.yml\n  + test: n=2"
   })
 }
 
 test "a file that keeps changing doesn't hold up the others" with scenarios {
   watching(terminal => {
-    save("ci/a.yml", workflow("os: [linux]"))
+    save_synced("ci/a.yml", workflow("os: [linux]"))
     for n in 0..50 {
-      save("ci/busy.yml", "count: {n}")
-      _ = tasks.sleep(47ms)
+      save_synced("ci/busy.yml", "count: {n}")
+      pause(47)
     }
 
     expect terminal.process.stdout().ends_with("a.yml\n  - test: os=mac\n")
@@ -415,8 +417,8 @@ test "a file that keeps changing doesn't hold up a deletion" with scenarios {
   watching(terminal => {
     remove("ci/a.yml")
     for n in 0..50 {
-      save("ci/busy.yml", "count: {n}")
-      _ = tasks.sleep(47ms)
+      save_synced("ci/busy.yml", "count: {n}")
+      pause(47)
     }
 
     expect terminal.process.stdout()
@@ -425,7 +427,7 @@ test "a file that keeps changing doesn't hold up a deletion" with scenarios {
 }
 
 fn pause(ms: Int) { _ = tasks.sleep(Duration.from_ms(ms)) }
-fn write_at_once(path: Path, text: Str) { on_disk(() => io.save(path, text, durable: false)) }
+fn save_unsynced(path: Path, text: Str) { on_disk(() => io.save(path, text, durable: false)) }
 
 // Runs `scene` from half a second after `step` has begun to be repeated. Each step gets its number.
 fn while_repeating(step: concurrent fn(Int), scene: fn()) {
@@ -451,10 +453,10 @@ fn make_and_remove(path: Path) {
   pause(1)
 }
 
-fn move_aside_and_rewrite(path: Path, text: Str) {
-  rename_at_once(path, "{path}~")
+fn move_aside_and_save(path: Path, text: Str) {
+  rename_unsynced(path, "{path}~")
   pause(40)
-  write_at_once(path, text)
+  save_unsynced(path, text)
   pause(2)
 }
 
@@ -463,10 +465,10 @@ test "a subfolder that keeps coming and going doesn't hold up a save or a rename
     while_repeating(
       _ => make_and_remove("ci/build/t"),
       () => {
-        save("ci/a.yml", workflow("os: [linux, mac, bsd]"))
+        save_synced("ci/a.yml", workflow("os: [linux, mac, bsd]"))
         expect terminal.news() == "a.yml\n  + test: os=bsd"
 
-        rename("ci/a.yml", "ci/main.yml")
+        rename_synced("ci/a.yml", "ci/main.yml")
         expect terminal.news() == "main.yml (renamed from a.yml)"
       },
     )
@@ -476,11 +478,11 @@ test "a subfolder that keeps coming and going doesn't hold up a save or a rename
 test "a file that keeps being moved aside keeps its jobs, and doesn't hold up a deletion"
     with scenarios {
   watching(terminal => {
-    save("ci/gen.yml", workflow("n: [1]"))
+    save_synced("ci/gen.yml", workflow("n: [1]"))
     expect terminal.news() == "gen.yml (new)\n  + test: n=1"
 
     while_repeating(
-      _ => move_aside_and_rewrite("ci/gen.yml", workflow("n: [1]")),
+      _ => move_aside_and_save("ci/gen.yml", workflow("n: [1]")),
       () => {
         remove("ci/a.yml")
         expect terminal.news() == "a.yml (deleted)\n  - test: os=linux\n  - test: os=mac"
@@ -512,21 +514,21 @@ fn Neighbor.step(self, count: Int, gap: Int) {
     :makes_a_folder => make_and_remove("ci/a")
     :makes_new_folders => make_and_remove("ci/t{count}")
     :makes_new_workflows => {
-      write_at_once("ci/t{count}.yml", workflow("n: [2]"))
+      save_unsynced("ci/t{count}.yml", workflow("n: [2]"))
       pause(gap)
       on_disk(() => io.remove("ci/t{count}.yml", durable: false))
     }
     :sets_the_top_mode => set_mode("ci", 0o755)
-    :rewrites => write_at_once(own, text)
+    :rewrites => save_unsynced(own, text)
     :empties_and_rewrites => {
-      write_at_once(own, "")
+      save_unsynced(own, "")
       pause(gap)
-      write_at_once(own, text)
+      save_unsynced(own, text)
     }
-    :moves_aside => move_aside_and_rewrite(own, text)
-    :moves_its_folder_and_back => rename_at_once("ci/x{count % 2}", "ci/x{(count + 1) % 2}")
-    :renames_its_folder => rename_at_once("ci/x{count}", "ci/x{count + 1}")
-    :renames_its_file => rename_at_once("ci/x0/gen{count}.yml", "ci/x0/gen{count + 1}.yml")
+    :moves_aside => move_aside_and_save(own, text)
+    :moves_its_folder_and_back => rename_unsynced("ci/x{count % 2}", "ci/x{(count + 1) % 2}")
+    :renames_its_folder => rename_unsynced("ci/x{count}", "ci/x{count + 1}")
+    :renames_its_file => rename_unsynced("ci/x0/gen{count}.yml", "ci/x0/gen{count + 1}.yml")
   }
 
   pause(gap)
@@ -550,21 +552,21 @@ fn Act.perform(self, gap: Int) {
   (first, edited) = (workflow("os: [linux, mac]"), workflow("os: [linux]"))
   match self {
     :saves => {}
-    :saves_by_aside => rename_at_once("ci/a.yml", "ci/a.yml~")
-    :saves_by_parts => write_at_once("ci/a.yml", "")
-    :renames | :renames_replaces => rename_at_once("ci/a.yml", "ci/b.yml")
-    :renames_twice => rename_at_once("ci/a.yml", "ci/c.yml")
-    :copies_deletes => write_at_once("ci/b.yml", first)
+    :saves_by_aside => rename_unsynced("ci/a.yml", "ci/a.yml~")
+    :saves_by_parts => save_unsynced("ci/a.yml", "")
+    :renames | :renames_replaces => rename_unsynced("ci/a.yml", "ci/b.yml")
+    :renames_twice => rename_unsynced("ci/a.yml", "ci/c.yml")
+    :copies_deletes => save_unsynced("ci/b.yml", first)
     :deletes_rewrites | :deletes => remove("ci/a.yml")
   }
 
   pause(gap)
   match self {
     :saves | :saves_by_aside | :saves_by_parts | :renames_replaces =>
-      write_at_once("ci/a.yml", edited)
-    :renames_twice => rename_at_once("ci/c.yml", "ci/b.yml")
+      save_unsynced("ci/a.yml", edited)
+    :renames_twice => rename_unsynced("ci/c.yml", "ci/b.yml")
     :copies_deletes => remove("ci/a.yml")
-    :deletes_rewrites => write_at_once("ci/b.yml", first)
+    :deletes_rewrites => save_unsynced("ci/b.yml", first)
     :renames | :deletes => {}
   }
 }
@@ -581,7 +583,7 @@ test "whatever a neighbor keeps doing, a change gets its usual report within two
 ) with scenarios {
   watching(terminal => {
     make_folder("ci/x0")
-    save("ci/x0/gen0.yml", workflow("n: [1]"))
+    save_synced("ci/x0/gen0.yml", workflow("n: [1]"))
     expect terminal.news() == "x0/gen0.yml (new)\n  + test: n=1"
 
     while_repeating(
@@ -622,7 +624,7 @@ test "a file that's saved often is reported in a busy folder, however the saves 
       () => {
         pause(delay)
         for count in 0..3000 / period {
-          write_at_once("ci/a.yml", workflow("n: [{count}]"))
+          save_unsynced("ci/a.yml", workflow("n: [{count}]"))
           pause(period)
         }
 
@@ -635,13 +637,13 @@ test "a file that's saved often is reported in a busy folder, however the saves 
 test "a file that's never still is reported once it settles, even if it was just renamed"
     with scenarios {
   watching(terminal => {
-    rename_at_once("ci/a.yml", "ci/b.yml")
+    rename_unsynced("ci/a.yml", "ci/b.yml")
     while_repeating(
-      _ => move_aside_and_rewrite("ci/b.yml", workflow("os: [mac, linux]")),
+      _ => move_aside_and_save("ci/b.yml", workflow("os: [mac, linux]")),
       () => { expect terminal.news() == "" },
     )
 
-    write_at_once("ci/b.yml", workflow("os: [linux, mac]"))
+    save_unsynced("ci/b.yml", workflow("os: [linux, mac]"))
     expect terminal.news() == "b.yml (renamed from a.yml)"
   })
 }
@@ -653,8 +655,8 @@ fn touch(path: Path) {
 
 test "a rename doesn't wait for a file that's never still at the old name" with scenarios {
   watching(terminal => {
-    rename_at_once("ci/a.yml", "ci/b.yml")
-    write_at_once("ci/a.yml", workflow("n: [1]"))
+    rename_unsynced("ci/a.yml", "ci/b.yml")
+    save_unsynced("ci/a.yml", workflow("n: [1]"))
     while_repeating(
       _ => touch("ci/a.yml"),
       () => { expect terminal.news() == "b.yml (renamed from a.yml)" },
@@ -664,10 +666,10 @@ test "a rename doesn't wait for a file that's never still at the old name" with 
   })
 }
 
-test "nor does a new file at the old name wait for the renamed one to be still" with scenarios {
+test "a new file at an old name doesn't wait for the renamed file to be still" with scenarios {
   watching(terminal => {
-    rename_at_once("ci/a.yml", "ci/b.yml")
-    write_at_once("ci/a.yml", workflow("n: [1]"))
+    rename_unsynced("ci/a.yml", "ci/b.yml")
+    save_unsynced("ci/a.yml", workflow("n: [1]"))
     while_repeating(
       _ => touch("ci/b.yml"),
       () => {
@@ -681,12 +683,12 @@ test "nor does a new file at the old name wait for the renamed one to be still" 
 
 test "files that trade names keep their jobs, even if one is then never still" with scenarios {
   watching(terminal => {
-    save("ci/b.yml", workflow("n: [1]"))
+    save_synced("ci/b.yml", workflow("n: [1]"))
     _ = terminal.news()
 
-    rename_at_once("ci/a.yml", "ci/c.yml")
-    rename_at_once("ci/b.yml", "ci/a.yml")
-    rename_at_once("ci/c.yml", "ci/b.yml")
+    rename_unsynced("ci/a.yml", "ci/c.yml")
+    rename_unsynced("ci/b.yml", "ci/a.yml")
+    rename_unsynced("ci/c.yml", "ci/b.yml")
     name = each("a.yml", "b.yml")
     while_repeating(
       _ => touch("ci/{name}"),
@@ -702,10 +704,10 @@ test "a copy of a file that's never still doesn't wait for it, and nor does its 
   watching(terminal => {
     text = workflow("os: [linux, mac]")
     while_repeating(
-      _ => move_aside_and_rewrite("ci/a.yml", text),
+      _ => move_aside_and_save("ci/a.yml", text),
       () => {
         pause(each(0, 300))
-        save("ci/b.yml", text)
+        save_synced("ci/b.yml", text)
         expect terminal.news() == "b.yml (new)\n  + test: os=linux\n  + test: os=mac"
 
         remove("ci/b.yml")
@@ -718,7 +720,7 @@ test "a copy of a file that's never still doesn't wait for it, and nor does its 
 test "a folder that can't be read keeps its workflows while it keeps moving" with scenarios {
   watching(terminal => {
     make_folder("ci/x0")
-    rename("ci/a.yml", "ci/x0/a.yml")
+    rename_synced("ci/a.yml", "ci/x0/a.yml")
     _ = terminal.news()
     set_mode("ci/x0", 0)
     expect terminal.news() == "x0: can't be read: access is denied"
@@ -788,7 +790,7 @@ const too_large = "a.yml:4: the matrix has more than 100,000 combinations"
 test "a matrix with too many combinations is refused, even if an exclude entry takes them away"
     with scenarios {
   watching(terminal => {
-    save(
+    save_synced(
       "ci/a.yml",
       workflow(axes("b c d e") + ", a: [0, 1, 2, 3, 4, 5, 6, 7, 8, 9, 10], exclude: [a: 10]"),
     )
@@ -798,17 +800,17 @@ test "a matrix with too many combinations is refused, even if an exclude entry t
 
 test "a runaway matrix keeps its jobs, until an empty axis leaves it none" with scenarios {
   watching(terminal => {
-    save("ci/a.yml", workflow(axes("a b c d e f g h")))
+    save_synced("ci/a.yml", workflow(axes("a b c d e f g h")))
     expect terminal.news() == "{too_large} (keeping its 2 jobs)"
 
-    save("ci/a.yml", workflow(axes("a b c d e f g h") + ", z: []"))
+    save_synced("ci/a.yml", workflow(axes("a b c d e f g h") + ", z: []"))
     expect terminal.news() == "a.yml (parses again)\n  - test: os=linux\n  - test: os=mac"
   })
 }
 
-test "a value that's repeated counts once toward the limit" with scenarios {
+test "a value that's repeated counts once toward the limit on combinations" with scenarios {
   watching(terminal => {
-    save("ci/a.yml", workflow(axes("a b c d e f g h", "1, 1, 1, 1, 1, 1, 1, 1, 1, 1")))
+    save_synced("ci/a.yml", workflow(axes("a b c d e f g h", "1, 1, 1, 1, 1, 1, 1, 1, 1, 1")))
     expect terminal.news().lines() == [
       "a.yml",
       "  - test: os=linux",
@@ -824,17 +826,17 @@ fn cancelled(file: Str, job: Str) -> Text {
 
 test "an include entry that an exclude entry cancels is told of once" with scenarios {
   watching(terminal => {
-    save("ci/a.yml", workflow("os: [linux, mac], cc: [gcc], exclude: [os: mac]"))
+    save_synced("ci/a.yml", workflow("os: [linux, mac], cc: [gcc], exclude: [os: mac]"))
     _ = terminal.news()
 
     entries = "exclude: [os: mac], include: [\{os: mac, cc: clang}]"
-    save("ci/a.yml", workflow("os: [linux, mac], cc: [gcc], {entries}"))
+    save_synced("ci/a.yml", workflow("os: [linux, mac], cc: [gcc], {entries}"))
     expect terminal.news() == cancelled("a.yml", "cc=clang os=mac")
 
-    save("ci/a.yml", workflow("cc: [gcc], os: [linux, mac], {entries}"))
+    save_synced("ci/a.yml", workflow("cc: [gcc], os: [linux, mac], {entries}"))
     expect terminal.news() == ""
 
-    rename("ci/a.yml", "ci/main.yml")
+    rename_synced("ci/a.yml", "ci/main.yml")
     expect terminal.news() == "main.yml (renamed from a.yml)"
   })
 }
@@ -850,7 +852,7 @@ test "the opening tells of each cancelled include entry, in order" with scenario
       cancelled("ci.yml", "os=mac v=2"),
     ]
 
-    save("wf/ci.yml", workflow(matrix))
+    save_synced("wf/ci.yml", workflow(matrix))
     expect terminal.news() == "ci.yml\n  + test: os=mac v=2"
     terminal.process.signal(:kill)
   })
@@ -858,12 +860,12 @@ test "the opening tells of each cancelled include entry, in order" with scenario
 
 test "a file can't send control characters to the terminal" with scenarios {
   watching(terminal => {
-    save("ci/a.yml", `{"\e[2J": 1, "\e[2J": 2}`)
+    save_synced("ci/a.yml", `{"\e[2J": 1, "\e[2J": 2}`)
     expect terminal.news() == "a.yml:1: the key \"\u{fffd}[2J\" is used twice (keeping its 2 jobs)"
   })
 }
 
-test "it won't start without a folder" with scenarios {
+test "the program won't start without a folder" with scenarios {
   scenarios.run(main, autostart: false, files: [("file", "")], () => {
     expect run_command("x")
       == CommandResult { exit_code: 1, stderr: "matrix-watch: \"x\": no such file or folder\n" }
@@ -916,15 +918,15 @@ type Step = write(File, Few<Os>) | damage(File) | move(File, File) | delete(File
 fn take_step(step: Step, edit model: Jobs) {
   match step {
     :write(file, systems) => {
-      save(file.path, workflow("os: [" + systems.map(os => os.name).join(", ") + "]"))
+      save_synced(file.path, workflow("os: [" + systems.map(os => os.name).join(", ") + "]"))
       model[file.file_name] = Set.of(systems.map(os => "os={os.name}"))
     }
     :damage(file) => {
-      save(file.path, workflow("os: ["))
+      save_synced(file.path, workflow("os: ["))
       _ = model.get_or_insert(file.file_name, Set())
     }
     :move(from, to) => if model.swap_remove(from.file_name) is some(jobs) {
-      rename(from.path, to.path)
+      rename_synced(from.path, to.path)
       model[to.file_name] = jobs
     }
     :delete(file) => {
@@ -950,8 +952,8 @@ test "applying the reports gives each file's last good jobs, after every step" (
 fn edit_repeatedly(file: File, saves: [(u8, Few<Os>)]) -> Set<Text> {
   var model = Jobs()
   take_step(:write(file, [:linux]), edit model)
-  for (pause, systems) in saves {
-    _ = tasks.sleep(Duration.from_ms(pause))
+  for (rest, systems) in saves {
+    pause(rest)
     take_step(:write(file, systems), edit model)
   }
 
@@ -980,7 +982,7 @@ test "no renames add or remove a job, whichever names are never still" (
   delay: Delay,
 ) with scenarios {
   watching(terminal => {
-    save("ci/b.yml", workflow("n: [1]"))
+    save_synced("ci/b.yml", workflow("n: [1]"))
     _ = terminal.news()
 
     touch_some = File.all.filter(file => is_touched[Int(file)])
@@ -999,7 +1001,7 @@ test "no renames add or remove a job, whichever names are never still" (
         var places = File.all
         for (is_first, gap) in moves {
           at = if is_first { 0 } else { 1 }
-          rename_at_once(places[at].path, places[2].path)
+          rename_unsynced(places[at].path, places[2].path)
           places.swap(at, 2)
           pause(gap)
         }
@@ -1020,7 +1022,7 @@ const no_change = "net: 0 added, 0 removed (4 jobs, was 4)"
 fn beside_base(matrices: [(Str, Str)], scene: fn()) {
   scenarios.run(main, autostart: false, files: [("old/ci.yml", workflow(usual))], () => {
     make_folder("wf")
-    for (name, matrix) in matrices { save("wf/{name}", workflow(matrix)) }
+    for (name, matrix) in matrices { save_synced("wf/{name}", workflow(matrix)) }
     scene()
   })
 }
@@ -1083,18 +1085,18 @@ const cancels = `os: [linux, mac], exclude: [{os: mac}], include: [{os: mac, v: 
 
 test "a cancelled include entry is listed though the base had it, and is no change" with scenarios {
   beside_base([("ci.yml", cancels)], () => {
-    save("old/ci.yml", workflow(cancels))
+    save_synced("old/ci.yml", workflow(cancels))
     expect once()
       == (0, [cancelled("ci.yml", "os=mac v=1"), "net: 0 added, 0 removed (1 job, was 1)"])
   })
 }
 
-test "a renamed file or matrix is no change either" with scenarios {
+test "a renamed file or matrix is no net change" with scenarios {
   beside_base([("main.yml", usual)], () => {
     expect once() == (0, ["main.yml (renamed from ci.yml)", no_change])
 
     remove("wf/main.yml")
-    save("wf/ci.yml", workflow(usual).replace("test:", "check:"))
+    save_synced("wf/ci.yml", workflow(usual).replace("test:", "check:"))
     expect once() == (0, ["ci.yml", "  check (renamed from test)", no_change])
   })
 }
@@ -1123,9 +1125,9 @@ test "what can't be read keeps its base files' jobs, but not their warnings" wit
   beside_base([("ci.yml", usual)], () => {
     make_folder("old/x")
     make_folder("wf/x")
-    save("old/x/broken.yml", workflow("n: 1"))
-    save("old/x/cancels.yml", workflow(cancels))
-    for name in ["broken.yml", "cancels.yml"] { save("wf/x/{name}", workflow("n: [1]")) }
+    save_synced("old/x/broken.yml", workflow("n: 1"))
+    save_synced("old/x/cancels.yml", workflow(cancels))
+    for name in ["broken.yml", "cancels.yml"] { save_synced("wf/x/{name}", workflow("n: [1]")) }
 
     locked: List<Text> = if each(false, true) { ["x"] } else { ["x/broken.yml", "x/cancels.yml"] }
     top: Path = "wf"
@@ -1161,28 +1163,27 @@ test "a base is refused unless all of it can be read" with scenarios {
   })
 }
 
-fn rewrite(path: Path) {
-  write_at_once(path, workflow("os: [a]"))
-  pause(2)
+// Runs `scene` while the file at `path` is saved again every 2 ms.
+fn while_never_still(path: Path, scene: fn()) {
+  while_repeating(_ => {
+    save_unsynced(path, workflow("os: [a]"))
+    pause(2)
+  }, scene)
 }
 
 test "a file that's never still keeps its base file's jobs" with scenarios {
   beside_base([("ci.yml", usual)], () => {
-    while_repeating(
-      _ => rewrite("wf/ci.yml"),
-      () => { expect once() == (1, ["ci.yml: still changing", no_change]) },
-    )
+    while_never_still("wf/ci.yml", () => {
+      expect once() == (1, ["ci.yml: still changing", no_change])
+    })
   })
 }
 
 test "a base that's never still is refused" with scenarios {
   beside_base([("ci.yml", usual)], () => {
-    while_repeating(
-      _ => rewrite("old/ci.yml"),
-      () => {
-        expect refusal() == "can't use the base old: ci.yml: still changing"
-      },
-    )
+    while_never_still("old/ci.yml", () => {
+      expect refusal() == "can't use the base old: ci.yml: still changing"
+    })
   })
 }
 
@@ -1193,7 +1194,8 @@ test "a base that's slow to settle leaves time for a folder that never does" wit
       _ => {
         if Clock.monotonic() < busy_until { set_mode("old/ci.yml", 0o644) }
         make_and_remove("old/t")
-        rewrite("wf/ci.yml")
+        save_unsynced("wf/ci.yml", workflow("os: [a]"))
+        pause(2)
       },
       () => { expect once() == (1, ["ci.yml: still changing", no_change]) },
     )
@@ -1210,7 +1212,7 @@ test "one save, at any moment of a run, isn't taken for a file that's never stil
           () => once("--base wf wf"),
           () => {
             pause(delay)
-            write_at_once("wf/ci.yml", workflow("v: [2, 1], os: [mac, linux]"))
+            save_unsynced("wf/ci.yml", workflow("v: [2, 1], os: [mac, linux]"))
           },
         )
 
@@ -1229,8 +1231,8 @@ test "whatever a neighbor keeps doing, a run ends in time, and fails just if a w
   beside_base([], () => {
     for top in ["ci", "old"] {
       make_folder("./{top}/x0")
-      save("./{top}/ci.yml", workflow(usual))
-      if top == "ci" or is_in_base { save("./{top}/x0/gen0.yml", workflow("")) }
+      save_synced("./{top}/ci.yml", workflow(usual))
+      if top == "ci" or is_in_base { save_synced("./{top}/x0/gen0.yml", workflow("")) }
     }
 
     while_repeating(
@@ -1256,8 +1258,8 @@ test "a new workflow that's missing at every look is still changing" with scenar
   beside_base([("ci.yml", usual)], () => {
     while_repeating(
       _ => {
-        write_at_once("wf/gen.yml", workflow("n: [1]"))
-        rename_at_once("wf/gen.yml", "wf/gen.yml~")
+        save_unsynced("wf/gen.yml", workflow("n: [1]"))
+        rename_unsynced("wf/gen.yml", "wf/gen.yml~")
         pause(60)
       },
       () => { expect once() == (1, ["gen.yml: still changing", no_change]) },
@@ -1303,7 +1305,7 @@ test "a report that adds or removes a job ends with the net line, and Ctrl-C sum
     var terminal = live("--base wf wf")
     expect terminal.news() == "watching wf: 1 workflow, 4 jobs\n{no_change}"
 
-    save("wf/ci.yml", workflow("os: [linux, mac], v: [1, 2, 3]"))
+    save_synced("wf/ci.yml", workflow("os: [linux, mac], v: [1, 2, 3]"))
     expect terminal.news().lines() == [
       "ci.yml",
       "  + test: os=linux v=3",
@@ -1311,10 +1313,10 @@ test "a report that adds or removes a job ends with the net line, and Ctrl-C sum
       "net: 2 added, 0 removed (6 jobs, was 4)",
     ]
 
-    rename("wf/ci.yml", "wf/main.yml")
+    rename_synced("wf/ci.yml", "wf/main.yml")
     expect terminal.news() == "main.yml (renamed from ci.yml)"
 
-    save("wf/main.yml", workflow("os: [linux, mac], v: [1, 2, 4]"))
+    save_synced("wf/main.yml", workflow("os: [linux, mac], v: [1, 2, 4]"))
     expect terminal.news().lines() == [
       "main.yml",
       "  - test: os=linux v=3",
@@ -1343,7 +1345,7 @@ test "a file that's broken from the start is compared with a base that has since
     expect terminal.news().lines() == ["watching wf: 1 workflow, 4 jobs", runaway, no_change]
 
     remove("old")
-    save("wf/ci.yml", workflow("os: [linux], v: [1, 2]"))
+    save_synced("wf/ci.yml", workflow("os: [linux], v: [1, 2]"))
     expect terminal.news() == "ci.yml (parses again)\n{without_mac}"
     terminal.process.signal(:kill)
   })
@@ -1364,11 +1366,11 @@ fn Hindrance.until_saved(self, matrix: Str, scene: fn()) {
       scene()
     }
     :open => while_open("wf/ci.yml", scene)
-    :never_still => while_repeating(_ => rewrite("wf/ci.yml"), scene)
+    :never_still => while_never_still("wf/ci.yml", scene)
   }
 
-  write_at_once("wf/next", workflow(matrix))
-  rename_at_once("wf/next", "wf/ci.yml")
+  save_unsynced("wf/next", workflow(matrix))
+  rename_unsynced("wf/next", "wf/ci.yml")
 }
 
 // Starts the program while wf/ci.yml is hindered, and then saves that. Returns the opening too.
@@ -1383,7 +1385,8 @@ fn Hindrance.start_then_save(self, matrix: Str) -> (Terminal, Text) {
   started else panic("the scene has run")
 }
 
-test "so is one that can't be read at the start, whatever the reason" with scenarios {
+test "a file that can't be read at the start, for any reason, is later compared with its base"
+    with scenarios {
   hindrance = each(Hindrance.all)
   beside_base([("ci.yml", "os: [a]")], () => {
     var (terminal, opening) = hindrance.start_then_save("os: [linux], v: [1, 2]")
@@ -1399,10 +1402,10 @@ test "the net line comes after a report's warnings, and counts the jobs that are
     var terminal = live()
     _ = terminal.news()
 
-    save("wf/ci.yml", workflow("os: 1"))
+    save_synced("wf/ci.yml", workflow("os: 1"))
     expect terminal.news() == "ci.yml:4: the axis os has to be a list (keeping its 2 jobs)"
 
-    save("wf/a.yml", workflow("n: [1]"))
+    save_synced("wf/a.yml", workflow("n: [1]"))
     set_mode("wf/ci.yml", 0)
     expect terminal.news().lines() == [
       "a.yml (new)",
@@ -1428,35 +1431,35 @@ test "a file's warnings are told once it can be read, even if its base file had 
   )
 
   beside_base([("ci.yml", "os: [a]")], () => {
-    save("old/ci.yml", workflow(was))
+    save_synced("old/ci.yml", workflow(was))
     var (terminal, _) = hindrance.start_then_save(now)
     expect terminal.news() == wanted
 
-    save("wf/ci.yml", workflow(now))
+    save_synced("wf/ci.yml", workflow(now))
     expect terminal.news() == ""
     terminal.process.signal(:kill)
   })
 }
 
-test "so are those of a file that's broken from the start, once it parses under any name"
+test "a file that's broken from the start has its warnings told once it parses under any name"
     with scenarios {
   beside_base([("ci.yml", "n: 1")], () => {
-    save("old/ci.yml", workflow(cancels))
+    save_synced("old/ci.yml", workflow(cancels))
     var terminal = live()
     expect not terminal.news().contains("included")
 
-    rename("wf/ci.yml", "wf/b.yml")
+    rename_synced("wf/ci.yml", "wf/b.yml")
     expect not terminal.news().contains("included")
 
-    save("wf/b.yml", workflow(cancels))
-    save("wf/c.yml", workflow("n: 1"))
+    save_synced("wf/b.yml", workflow(cancels))
+    save_synced("wf/c.yml", workflow("n: 1"))
     expect terminal.news().lines() == [
       "b.yml (parses again)",
       cancelled("b.yml", "os=mac v=1"),
       "c.yml:4: the axis n has to be a list",
     ]
 
-    save("wf/b.yml", workflow("{cancels} "))
+    save_synced("wf/b.yml", workflow("{cancels} "))
     expect terminal.news() == ""
     terminal.process.signal(:kill)
   })
@@ -1465,12 +1468,12 @@ test "so are those of a file that's broken from the start, once it parses under 
 test "a file that has never been read doesn't get its base file's mistake at a rename"
     with scenarios {
   beside_base([("ci.yml", usual)], () => {
-    save("old/ci.yml", workflow("n: 1"))
+    save_synced("old/ci.yml", workflow("n: 1"))
     set_mode("wf/ci.yml", 0)
     var terminal = live()
     _ = terminal.news()
 
-    rename("wf/ci.yml", "wf/b.yml")
+    rename_synced("wf/ci.yml", "wf/b.yml")
     expect terminal.news() == "b.yml (renamed from ci.yml)\nb.yml: can't be read: access is denied"
     terminal.process.signal(:kill)
   })
@@ -1504,8 +1507,8 @@ test "Ctrl-C has the latest change and no half of one, whenever it comes and wha
 ) with scenarios {
   beside_base([], () => {
     make_folder("ci/x0")
-    save("ci/a.yml", workflow("os: [linux, mac]"))
-    save("ci/x0/gen0.yml", workflow("n: [1]"))
+    save_synced("ci/a.yml", workflow("os: [linux, mac]"))
+    save_synced("ci/x0/gen0.yml", workflow("n: [1]"))
     var terminal = live("--base ci ci")
     _ = terminal.news()
 
@@ -1622,7 +1625,7 @@ test "a subfolder that keeps moving is no hindrance if it's seen to have no work
     make_folder("wf/x0")
     while_repeating(
       count => {
-        rename_at_once("wf/x{count}", "wf/x{count + 1}")
+        rename_unsynced("wf/x{count}", "wf/x{count + 1}")
         pause(3)
       },
       () => { expect once() == (0, [no_change]) },
@@ -1675,7 +1678,7 @@ test "a report of a save hides fields, except one that's all that changed" with 
     var terminal = live("--hide image --hide timeout wf")
     expect terminal.news() == "watching wf: 1 workflow, 4 jobs"
 
-    save("wf/ci.yml", workflow(noisy("2, 3")))
+    save_synced("wf/ci.yml", workflow(noisy("2, 3")))
     expect terminal.news().lines() == [
       "ci.yml",
       "  - test: os=mac v=1",
@@ -1684,7 +1687,7 @@ test "a report of a save hides fields, except one that's all that changed" with 
       "  + test: os=linux v=3",
     ]
 
-    save("wf/ci.yml", workflow(noisy("2", linux_image: "debian")))
+    save_synced("wf/ci.yml", workflow(noisy("2", linux_image: "debian")))
     expect terminal.news().lines() == [
       "ci.yml",
       "  - test: os=mac v=3",
@@ -1697,7 +1700,7 @@ test "a report of a save hides fields, except one that's all that changed" with 
   })
 }
 
-test "the comparisons at Ctrl-C and at the opening hide fields too" with scenarios {
+test "the comparisons at Ctrl-C and at the opening hide fields" with scenarios {
   beside_base([("ci.yml", noisy())], () => {
     wanted: List<Text> = [
       "ci.yml",
@@ -1708,11 +1711,11 @@ test "the comparisons at Ctrl-C and at the opening hide fields too" with scenari
 
     var terminal = live("--base wf --hide image wf")
     expect terminal.news() == "watching wf: 1 workflow, 4 jobs\n{no_change}"
-    save("wf/ci.yml", workflow(noisy("1, 2, 3")))
+    save_synced("wf/ci.yml", workflow(noisy("1, 2, 3")))
     expect terminal.news() == wanted.join("\n")
     expect terminal.interrupt() == wanted
 
-    save("old/ci.yml", workflow(noisy()))
+    save_synced("old/ci.yml", workflow(noisy()))
     terminal = live("--base old --hide image wf")
     expect terminal.news() == "watching wf: 1 workflow, 6 jobs\n" + wanted.join("\n")
     terminal.process.signal(:kill)
@@ -1767,12 +1770,12 @@ type Build { is_mac: Bool, is_new: Bool, has_new_image: Bool? }
 
 // Each build is a job of its own. Without any, the file is broken.
 fn save_builds(path: Path, builds: Few<Build>?) {
-  entries = (builds else return save(path, workflow("os: ["))).map(build => {
+  entries = (builds else return save_synced(path, workflow("os: ["))).map(build => {
     image = build.has_new_image.map(is_new => ", image: {Int(is_new)}") else ""
     "\{os: {if build.is_mac { "mac" } else { "linux" }}, v: {Int(build.is_new)}{image}}"
   })
 
-  save(path, workflow("include: [" + entries.join(", ") + "]"))
+  save_synced(path, workflow("include: [" + entries.join(", ") + "]"))
 }
 
 // Checks that `short` is `full` with nothing but hidden fields taken out of its job lines, and that
@@ -1823,7 +1826,7 @@ test "whatever is hidden and saved, only the hidden fields differ from a run wit
 test "a removed job shows the hidden field that tells it from one that stays" with scenarios {
   images = `include: [{os: linux, image: ubuntu}, {os: mac, image: macos}]`
   beside_base([("ci.yml", "os: [linux, mac], v: [1], {images}")], () => {
-    save("old/ci.yml", workflow("os: [linux, mac], v: [1, 2], {images}"))
+    save_synced("old/ci.yml", workflow("os: [linux, mac], v: [1, 2], {images}"))
     expect once("--base old --hide v --hide image wf")
       == (
         3,
@@ -1837,7 +1840,8 @@ test "a removed job shows the hidden field that tells it from one that stays" wi
   })
 }
 
-test "so do a new file's jobs that would read the same, and its others stay short" with scenarios {
+test "a new file's jobs show a hidden field just if they would read the same without it"
+    with scenarios {
   beside_base([("ci.yml", `os: [linux], v: [1, 2], include: [{os: mac, v: 1}]`)], () => {
     expect once("--hide v wf")
       == (
@@ -1880,7 +1884,7 @@ test "saves are noticed in a folder that was made while its parent was locked" w
     expect terminal.news() == "sub/new/b.yml (new)\n  + test: os=b"
 
     for (was, now) in [("b", "c"), ("c", "d")] {
-      save("ci/sub/new/b.yml", workflow("os: [{now}]"))
+      save_synced("ci/sub/new/b.yml", workflow("os: [{now}]"))
       expect terminal.news() == "sub/new/b.yml\n  - test: os={was}\n  + test: os={now}"
     }
   })
@@ -1954,7 +1958,7 @@ test "every later save is noticed, however folders were locked, made and moved" 
 
     _ = terminal.news()
     for path in folders[1..] {
-      save(below_top("{path}b.yml"), workflow("n: [1]"))
+      save_synced(below_top("{path}b.yml"), workflow("n: [1]"))
       expect terminal.news() == "{path}b.yml\n  - test: n=0\n  + test: n=1"
     }
   })
@@ -1991,7 +1995,7 @@ fn write_in_place(path: Path, text: Str) {
   file.add(text)
 }
 
-fn overwrite(path: Path, text: Str) { on_disk(() => write_in_place(path, text)) }
+fn save_in_place(path: Path, text: Str) { on_disk(() => write_in_place(path, text)) }
 
 fn link(from: Path, at: Path) { on_disk(() => file_details.make_hard_link(from, at)) }
 
@@ -2002,14 +2006,14 @@ test "a save that's under way loses no jobs of a hard link to the file" with sce
 
     rest = each(30, 33, 37)  // So that some looks fall while it's empty.
     for _ in 0..80 {
-      overwrite("ci/a.yml", "")
+      save_in_place("ci/a.yml", "")
       pause(30)
-      overwrite("ci/a.yml", workflow("os: [linux, mac]"))
+      save_in_place("ci/a.yml", workflow("os: [linux, mac]"))
       pause(rest)
     }
 
     expect terminal.news() == ""
-    overwrite("ci/a.yml", workflow("os: [linux]"))
+    save_in_place("ci/a.yml", workflow("os: [linux]"))
     expect terminal.news() == "a.yml\n  - test: os=mac\nb.yml\n  - test: os=mac"
   })
 }
@@ -2025,7 +2029,7 @@ type Route =
 fn Route.write(self, terminal: Terminal, path: Path, text: Str) {
   if self is :behind_a_lock { return terminal.as_root(() => write_in_place(path, text)) }
 
-  overwrite(path, text)
+  save_in_place(path, text)
   long_ago = system.FileTime.from_seconds(0)
   if self is :with_old_times {
     on_disk(() => file_details.set_times(path, long_ago, long_ago))
@@ -2038,12 +2042,12 @@ type Stall = Int where 20 <= it <= 80
 fn Route.save(self, terminal: Terminal, text: Str, gap: Int) {
   name: Path = "ci/x/b.yml"
   @write(terminal, name, "")
-  if self is :moving_the_link { rename_at_once(name, "ci/x/b.yml~") }
-  if self is :moving_its_folder { rename_at_once("ci/x", "ci/y") }
+  if self is :moving_the_link { rename_unsynced(name, "ci/x/b.yml~") }
+  if self is :moving_its_folder { rename_unsynced("ci/x", "ci/y") }
 
   pause(gap)
-  if self is :moving_the_link { rename_at_once("ci/x/b.yml~", name) }
-  if self is :moving_its_folder { rename_at_once("ci/y", "ci/x") }
+  if self is :moving_the_link { rename_unsynced("ci/x/b.yml~", name) }
+  if self is :moving_its_folder { rename_unsynced("ci/y", "ci/x") }
   @write(terminal, name, text)
 }
 
@@ -2094,7 +2098,7 @@ test "a link that keeps being moved or replaced doesn't hold up a save of the fi
       count => neighbor.step(count, beat),
       () => {
         pause(delay)
-        overwrite("ci/a.yml", workflow("os: [linux]"))
+        save_in_place("ci/a.yml", workflow("os: [linux]"))
         expect terminal.news().starts_with("a.yml\n  - test: os=mac")
       },
     )
@@ -2104,7 +2108,7 @@ test "a link that keeps being moved or replaced doesn't hold up a save of the fi
 test "a file whose time is ahead of the clock doesn't wait for it" with scenarios {
   watching(terminal => {
     ahead = system.FileTime.of(Clock.now() + each(150ms, 3s, 24h))
-    overwrite("ci/a.yml", workflow("os: [linux]"))
+    save_in_place("ci/a.yml", workflow("os: [linux]"))
     on_disk(() => file_details.set_times("ci/a.yml", ahead, ahead))
     expect terminal.news() == "a.yml\n  - test: os=mac"
   })
@@ -2122,15 +2126,15 @@ fn nested_aliases(axis: Str) -> Text {
 
 test "a file whose aliases run away is refused, and keeps its jobs" with scenarios {
   beside_base([], () => {
-    save("wf/ci.yml", nested_aliases("*a5"))
+    save_synced("wf/ci.yml", nested_aliases("*a5"))
     refused = "ci.yml:12: the file's matrices hold more than 1,000,000 values"
     (code, lines) = once("wf")
     expect code == 1 and lines == [refused, "net: 0 added, 0 removed (0 jobs, was 0)"]
 
-    save("wf/ci.yml", nested_aliases("*a7"))
+    save_synced("wf/ci.yml", nested_aliases("*a7"))
     expect once() == (1, ["{refused} (keeping its 4 jobs)", no_change])
 
-    save("wf/ci.yml", nested_aliases("*a4"))
+    save_synced("wf/ci.yml", nested_aliases("*a4"))
     (listed_code, listed) = once("wf")
     expect listed_code == 3 and listed[2..] == ["net: 1 added, 0 removed (1 job, was 0)"]
   })
@@ -2138,12 +2142,12 @@ test "a file whose aliases run away is refused, and keeps its jobs" with scenari
 
 test "an alias has its anchor's value, and a tag counts on a quoted value" with scenarios {
   beside_base([], () => {
-    save("old/ci.yml", workflow(`v: ["3.10", 3.1, 16]`))
+    save_synced("old/ci.yml", workflow(`v: ["3.10", 3.1, 16]`))
     env = `env: {PY: !!str &py 3.10}` + "\n"
-    save("wf/ci.yml", env + workflow(`v: [*py, !!float "3.10", !!int "0x10"]`))
+    save_synced("wf/ci.yml", env + workflow(`v: [*py, !!float "3.10", !!int "0x10"]`))
     expect once() == (0, ["net: 0 added, 0 removed (3 jobs, was 3)"])
 
-    save("wf/ci.yml", env + workflow("v: [!!int abc]"))
+    save_synced("wf/ci.yml", env + workflow("v: [!!int abc]"))
     (code, lines) = once()
     expect code == 1
     expect lines[0] == "ci.yml:5: this value doesn't fit its tag !!int (keeping its 3 jobs)"
@@ -2153,7 +2157,7 @@ test "an alias has its anchor's value, and a tag counts on a quoted value" with 
 test "swapping two expressions in an exclude list is no change" with scenarios {
   (a, b) = (`"${{ vars.A }}"`, `"${{ vars.B }}"`)
   beside_base([("ci.yml", "os: [linux, mac], exclude: [{b}, {a}]")], () => {
-    save("old/ci.yml", workflow("os: [linux, mac], exclude: [{a}, {b}]"))
+    save_synced("old/ci.yml", workflow("os: [linux, mac], exclude: [{a}, {b}]"))
     expect once() == (0, ["net: 0 added, 0 removed (2 jobs, was 2)"])
   })
 }
@@ -2165,14 +2169,14 @@ test "a workflow is deleted if it loses its extension, or a symbolic link takes 
     expect terminal.news() == "watching wf: 1 workflow, 2 jobs"
 
     deleted = "ci.yml (deleted)\n  - test: os=linux\n  - test: os=mac"
-    rename("wf/ci.yml", "wf/ci.yml.off")
+    rename_synced("wf/ci.yml", "wf/ci.yml.off")
     expect terminal.news() == deleted
 
     on_disk(() => io.copy_file("wf/ci.yml.off", "wf/ci.yml"))
     expect terminal.news() == "ci.yml (new)\n  + test: os=linux\n  + test: os=mac"
 
     on_disk(() => file_details.make_symlink("ci.yml.off", "wf/next"))
-    rename("wf/next", "wf/ci.yml")
+    rename_synced("wf/next", "wf/ci.yml")
     expect terminal.news() == deleted
 
     // Without a base, Ctrl-C has nothing to sum up.
@@ -2190,8 +2194,8 @@ fn two_matrices(build: Str, test_matrix: Str) -> Text {
 
 test "matrices that trade names are each compared with their own past" with scenarios {
   beside_base([], () => {
-    save("old/ci.yml", two_matrices(build: "os: [linux]", test_matrix: "os: [mac]"))
-    save("wf/ci.yml", two_matrices(build: "os: [mac]", test_matrix: "os: [linux]"))
+    save_synced("old/ci.yml", two_matrices(build: "os: [linux]", test_matrix: "os: [mac]"))
+    save_synced("wf/ci.yml", two_matrices(build: "os: [mac]", test_matrix: "os: [linux]"))
     (code, lines) = once()
     expect code == 3
     expect lines == [
@@ -2208,7 +2212,7 @@ test "matrices that trade names are each compared with their own past" with scen
 test "each matrix of a deleted file shows only the hidden fields that tell its own jobs apart"
     with scenarios {
   beside_base([], () => {
-    save("old/ci.yml", two_matrices("os: [linux], v: [1]", "os: [linux], v: [1, 2]"))
+    save_synced("old/ci.yml", two_matrices("os: [linux], v: [1]", "os: [linux], v: [1, 2]"))
     (code, lines) = once("--base old --hide v wf")
     expect code == 3
     expect lines == [
@@ -2227,7 +2231,7 @@ test "a file that's renamed and edited at once is only paired at Ctrl-C, and not
     var terminal = live("--base wf wf")
     _ = terminal.news()
 
-    save("wf/main.yml", workflow("os: [linux, bsd]"))
+    save_synced("wf/main.yml", workflow("os: [linux, bsd]"))
     remove("wf/ci.yml")
     net = "net: 1 added, 1 removed (2 jobs, was 2)"
     expect terminal.news().lines() == [
@@ -2249,16 +2253,16 @@ test "a renamed file that has its base's broken text counts as edited if it keep
     with scenarios {
   broken = "jobs:\n  test: \{strategy: \{matrix: \{os: linux}}}\n"
   beside_base([], () => {
-    save("wf/ci.yml", broken)
+    save_synced("wf/ci.yml", broken)
     var terminal = live("--base wf wf")
     _ = terminal.news()
 
     for text in [workflow("os: [linux]"), broken] {
-      save("wf/ci.yml", text)
+      save_synced("wf/ci.yml", text)
       _ = terminal.news()
     }
 
-    rename("wf/ci.yml", "wf/main.yml")
+    rename_synced("wf/ci.yml", "wf/main.yml")
     _ = terminal.news()
     expect terminal.interrupt() == [
       "main.yml (renamed from ci.yml and edited)",
@@ -2280,7 +2284,7 @@ test "a value that doesn't fit its tag is reported before an earlier matrix's wr
 
   first = `  a: {strategy: {matrix: {os: linux}}}`
   beside_base([], () => {
-    save("wf/ci.yml", "jobs:\n{first}\n  b: \{strategy: \{matrix: \{v: [{value}]}}}\n")
+    save_synced("wf/ci.yml", "jobs:\n{first}\n  b: \{strategy: \{matrix: \{v: [{value}]}}}\n")
     expect once("wf") == (1, [failure, no_jobs])
   })
 }
@@ -2288,7 +2292,10 @@ test "a value that doesn't fit its tag is reported before an earlier matrix's wr
 test "a key on a line of its own can't have a question mark, an anchor or a tag" with scenarios {
   mark = each("?", "&k", "!!str")
   beside_base([], () => {
-    save("wf/ci.yml", "jobs:\n  test:\n    strategy:\n      matrix:\n        {mark} os: [linux]\n")
+    save_synced(
+      "wf/ci.yml",
+      "jobs:\n  test:\n    strategy:\n      matrix:\n        {mark} os: [linux]\n",
+    )
     (code, lines) = once("wf")
     expect code == 1 and lines[0].starts_with("ci.yml:5: ") and lines[1..] == [no_jobs]
   })

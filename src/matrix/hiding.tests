@@ -46,7 +46,7 @@ test "an added and a removed job that would read the same show just what tells t
   expect hide("a b", ["- a=1 os=mac", "+ os=mac"]) == ["- a=1 os=mac", "+ os=mac"]
 }
 
-test "when more than two would, they all show the same fields" {
+test "three jobs that would read the same all show the same fields" {
   expect hide("a b c", ["- a=1 b=1 c=1 v=1", "+ a=2 b=1 c=1 v=1", "+ a=2 b=2 c=1 v=1"])
     == ["- a=1 b=1 v=1", "+ a=2 b=1 v=1", "+ a=2 b=2 v=1"]
 }

@@ -50,7 +50,7 @@ test "every spelling of a value means the same" {
   expect meaning("3.10") == "3.1" and meaning("True") == "true" and meaning("~") == ""
 }
 
-test "anything else means itself" {
+test "text that isn't a number, a Boolean or null means itself" {
   text = each("3.10.1", "18.x", "on", "no", "0x", "1_000", "123456789012345678901234567890")
   expect meaning(text) == text
 }

@@ -442,7 +442,7 @@ test "the order of exclude entries never matters, whatever they are" (
   expect jobs_of(start + field("exclude", items, in_brackets: true)) == wanted
 }
 
-test "the order of include entries does, even if they're expressions" {
+test "the order of include entries matters, even if they're expressions" {
   expect jobs_of(`{os: [mac], include: ["${{ y }}", "${{ x }}"]}`)
     == [`ci: include="${{ y }} ${{ x }}" os=mac`]
 }

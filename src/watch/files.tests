@@ -29,7 +29,7 @@ test "a new file isn't taken for one that gave up its inode and is still there" 
   expect taken_for("c", inode: each(1, 3), time: 9, listed: "a b c", was_writing) is none
 }
 
-test "nor for one that was deleted" {
+test "a new file isn't taken for one that gave up its inode and was deleted" {
   expect taken_for("c", inode: 1, time: 9, listed: "b c") is none
 }
 

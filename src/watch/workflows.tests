@@ -280,7 +280,7 @@ test "a cancelled include entry isn't repeated when its file is broken and repai
     == ["b (parses again)", told("b: ci: n=1 v=2")]
 }
 
-test "it's repeated if it comes back, or under another matrix's name, and goes without a word" {
+test "a cancelled include entry goes silently, and is repeated on return or in a renamed matrix" {
   var all = starting_with([("a", cancelling([("ci", "1")]))])
   expect all.see([("a", cancelling([("ci", "")]))]).is_empty()
   expect all.see([("a", cancelling([("ci", "1")]))]) == [told("a: ci: n=1 v=1")]
