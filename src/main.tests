@@ -17,12 +17,25 @@ fn Terminal.news(edit self) -> Text {
   output[replace(edit @seen, output.size)..].trim()
 }
 
-// Runs `scene` while the program watches the folder ci, which starts with a.yml.
+// Runs `scene` on a simulated machine that has the program and these files.
+fn on_machine(files: [(Str, [u8])], scene: fn()) {
+  scenarios.run(main, autostart: false, files: files, scene)
+}
+
+// Runs `scene` with the folders old and wf, and a workflow at each path that has the given matrix.
+fn with_workflows(matrices: [(Str, Str)], scene: fn()) {
+  texts = matrices.map(((path, matrix)) => (path, workflow(matrix)))
+  on_machine(texts.map(((path, text)) => (path, text.bytes)), () => {
+    for folder in ["old", "wf"] { make_folder("./{folder}") }
+    scene()
+  })
+}
+
+// Runs `scene` while the program watches wf, which starts with a.yml.
 fn watching(scene: fn(edit Terminal)) {
-  first = workflow("os: [linux, mac]")
-  scenarios.run(main, autostart: false, files: [("ci/a.yml", first)], () => {
-    var terminal = Terminal { process: start_command("ci") }
-    expect terminal.news() == "watching ci: 1 workflow, 2 jobs"
+  with_workflows([("wf/a.yml", "os: [linux, mac]")], () => {
+    var terminal = live("wf")
+    expect terminal.news() == "watching wf: 1 workflow, 2 jobs"
     scene(edit terminal)
     expect terminal.process.exit_code() is none and terminal.process.stderr() == ""
     terminal.process.signal(:int)
@@ -43,23 +56,23 @@ fn make_folder(path: Path) { on_disk(() => io.make_folders(path)) }
 
 test "saves and deletions are reported, anywhere below the folder" with scenarios {
   watching(terminal => {
-    save_synced("ci/a.yml", workflow("os: [linux, bsd]"))
+    save_synced("wf/a.yml", workflow("os: [linux, bsd]"))
     expect terminal.news() == "a.yml\n  - test: os=mac\n  + test: os=bsd"
 
-    make_folder("ci/x/y")
-    save_synced("ci/x/y/b.yaml", workflow("n: [1]"))
+    make_folder("wf/x/y")
+    save_synced("wf/x/y/b.yaml", workflow("n: [1]"))
     expect terminal.news() == "x/y/b.yaml (new)\n  + test: n=1"
 
-    remove("ci/x")
+    remove("wf/x")
     expect terminal.news() == "x/y/b.yaml (deleted)\n  - test: n=1"
   })
 }
 
 test "an editor that moves the old file aside makes one save" with scenarios {
   watching(terminal => {
-    rename_synced("ci/a.yml", "ci/a.yml~")
+    rename_synced("wf/a.yml", "wf/a.yml~")
     pause(each(50, 90))
-    save_synced("ci/a.yml", workflow("os: [mac, linux, bsd]"))
+    save_synced("wf/a.yml", workflow("os: [mac, linux, bsd]"))
     expect terminal.news() == "a.yml\n  + test: os=bsd"
   })
 }
@@ -68,9 +81,9 @@ test "a folder that's never still isn't reported in the middle of a save" with s
   watching(terminal => {
     (gap, rest) = (each(0, 5, 50), each(37, 41, 47))
     for _ in 0..60 {
-      rename_synced("ci/a.yml", "ci/a.yml~")
+      rename_synced("wf/a.yml", "wf/a.yml~")
       pause(gap)
-      save_synced("ci/a.yml", workflow("os: [mac, linux]"))
+      save_synced("wf/a.yml", workflow("os: [mac, linux]"))
       pause(rest)
     }
 
@@ -80,14 +93,14 @@ test "a folder that's never still isn't reported in the middle of a save" with s
 
 test "a subfolder that keeps going for a moment isn't reported as deleted" with scenarios {
   watching(terminal => {
-    make_folder("ci/x")
-    rename_synced("ci/a.yml", "ci/x/a.yml")
+    make_folder("wf/x")
+    rename_synced("wf/a.yml", "wf/x/a.yml")
     expect terminal.news() == "x/a.yml (renamed from a.yml)"
 
     for _ in 0..60 {
-      rename_synced("ci/x", "aside")
+      rename_synced("wf/x", "aside")
       pause(50)
-      rename_synced("aside", "ci/x")
+      rename_synced("aside", "wf/x")
       pause(20)
     }
 
@@ -99,9 +112,9 @@ test "the folder itself isn't reported as gone if it goes twice, each time for a
     with scenarios {
   watching(terminal => {
     for _ in 0..2 {
-      rename_synced("ci", "aside")
+      rename_synced("wf", "aside")
       pause(30)
-      rename_synced("aside", "ci")
+      rename_synced("aside", "wf")
       pause(20)
     }
 
@@ -115,8 +128,8 @@ fn odd_name() -> Text { system.decode_file_name(concat(["caf", [0xe9], ".yml"]))
 test "a file whose name isn't UTF-8 may keep going for a moment without being reported"
     with scenarios {
   watching(terminal => {
-    path: Path = "ci/{odd_name()}"
-    rename_synced("ci/a.yml", path)
+    path: Path = "wf/{odd_name()}"
+    rename_synced("wf/a.yml", path)
     expect terminal.news().ends_with(".yml (renamed from a.yml)")
 
     for _ in 0..60 {
@@ -144,14 +157,14 @@ test "nothing that's missing for less than 100 ms is reported, whatever it is an
 ) with scenarios {
   watching(terminal => {
     name = if has_odd_names { odd_name() } else { "b.yml" }
-    make_folder("ci/{name}")
-    rename_synced("ci/a.yml", "ci/{name}/{name}")
+    make_folder("wf/{name}")
+    rename_synced("wf/a.yml", "wf/{name}/{name}")
     expect terminal.news().ends_with("(renamed from a.yml)")
 
     path: Path = match part {
-      :file => "ci/{name}/{name}"
-      :subfolder => "ci/{name}"
-      :top => "ci"
+      :file => "wf/{name}/{name}"
+      :subfolder => "wf/{name}"
+      :top => "wf"
     }
 
     for round in 0..18 {
@@ -168,10 +181,10 @@ test "nothing that's missing for less than 100 ms is reported, whatever it is an
 
 test "a save that begins just as the folder is read isn't taken for an empty file" with scenarios {
   watching(terminal => {
-    save_synced("ci/other.yml", "")
+    save_synced("wf/other.yml", "")
     pause(each(80..130))
     on_disk(() => {
-      file = io.open_to_write("ci/a.yml", durable: false)
+      file = io.open_to_write("wf/a.yml", durable: false)
       file.resize(0)
       pause(1000)
       file.add(workflow("os: [mac, linux]"))
@@ -184,7 +197,7 @@ test "a save that begins just as the folder is read isn't taken for an empty fil
 test "a slow save isn't reported until it's closed, though each part of it parses" with scenarios {
   watching(terminal => {
     on_disk(() => {
-      file = io.open_to_write("ci/a.yml")
+      file = io.open_to_write("wf/a.yml")
       file.resize(0)
       for line in workflow("os: [linux, bsd]").lines() {
         pause(2000)
@@ -200,11 +213,11 @@ test "a slow save isn't reported until it's closed, though each part of it parse
 test "a file is followed through a rename in the middle of a slow save" with scenarios {
   watching(terminal => {
     on_disk(() => {
-      file = io.open_to_write("ci/a.yml")
+      file = io.open_to_write("wf/a.yml")
       file.resize(0)
       pause(2000)
       file.add(workflow("os: [linux]"))
-      io.rename("ci/a.yml", "ci/b.yml")
+      io.rename("wf/a.yml", "wf/b.yml")
       pause(2000)
     })
 
@@ -218,70 +231,70 @@ test "a file is followed through a rename in the middle of a slow save" with sce
 
 test "renaming a file or its folder adds and removes nothing" with scenarios {
   watching(terminal => {
-    make_folder("ci/x")
-    rename_synced("ci/a.yml", "ci/x/b.yaml")
+    make_folder("wf/x")
+    rename_synced("wf/a.yml", "wf/x/b.yaml")
     expect terminal.news() == "x/b.yaml (renamed from a.yml)"
 
-    rename_synced("ci/x", "ci/y")
+    rename_synced("wf/x", "wf/y")
     expect terminal.news() == "y/b.yaml (renamed from x/b.yaml)"
 
-    save_synced("ci/y/b.yaml", workflow("os: [linux]"))
+    save_synced("wf/y/b.yaml", workflow("os: [linux]"))
     expect terminal.news() == "y/b.yaml\n  - test: os=mac"
   })
 }
 
 test "a file that can't be read keeps its jobs, even through a rename" with scenarios {
   watching(terminal => {
-    set_mode("ci/a.yml", 0)
+    set_mode("wf/a.yml", 0)
     expect terminal.news() == "a.yml: can't be read: access is denied"
 
-    rename_synced("ci/a.yml", "ci/b.yml")
+    rename_synced("wf/a.yml", "wf/b.yml")
     expect terminal.news() == "b.yml (renamed from a.yml)\nb.yml: can't be read: access is denied"
 
-    set_mode("ci/b.yml", 0o644)
-    save_synced("ci/b.yml", workflow("os: [linux]"))
+    set_mode("wf/b.yml", 0o644)
+    save_synced("wf/b.yml", workflow("os: [linux]"))
     expect terminal.news() == "b.yml\n  - test: os=mac"
   })
 }
 
 test "a folder that can't be read keeps its workflows" with scenarios {
   watching(terminal => {
-    make_folder("ci/x")
-    save_synced("ci/x/b.yml", workflow("n: [1]"))
+    make_folder("wf/x")
+    save_synced("wf/x/b.yml", workflow("n: [1]"))
     expect terminal.news() == "x/b.yml (new)\n  + test: n=1"
 
-    set_mode("ci/x", 0)
+    set_mode("wf/x", 0)
     expect terminal.news() == "x: can't be read: access is denied"
 
-    set_mode("ci/x", 0o755)
-    save_synced("ci/x/b.yml", workflow("n: [1, 2]"))
+    set_mode("wf/x", 0o755)
+    save_synced("wf/x/b.yml", workflow("n: [1, 2]"))
     expect terminal.news() == "x/b.yml\n  + test: n=2"
   })
 }
 
 test "a folder that can't be read keeps its workflows through a rename" with scenarios {
   watching(terminal => {
-    make_folder("ci/x")
-    rename_synced("ci/a.yml", "ci/x/a.yml")
+    make_folder("wf/x")
+    rename_synced("wf/a.yml", "wf/x/a.yml")
     expect terminal.news() == "x/a.yml (renamed from a.yml)"
 
-    set_mode("ci/x", 0)
+    set_mode("wf/x", 0)
     expect terminal.news() == "x: can't be read: access is denied"
 
-    rename_synced("ci/x", "ci/y")
+    rename_synced("wf/x", "wf/y")
     expect terminal.news() == "y/a.yml (renamed from x/a.yml)\ny: can't be read: access is denied"
 
-    set_mode("ci/y", 0o755)
+    set_mode("wf/y", 0o755)
     expect terminal.news() == ""
   })
 }
 
-// The parts of the path ci/outer/inner/a.yml.
+// The parts of the path wf/outer/inner/a.yml.
 type Level = Int where 0 <= it <= 2
 type Move = lock(Level) | unlock(Level) | rename(Level)
 
 fn path_to(level: Level, names: [Text]) -> Path {
-  top: Path = "ci"
+  top: Path = "wf"
   top.inside(names[..level + 1].join("/")) else panic("the names are plain")
 }
 
@@ -290,7 +303,7 @@ test "no locking and renaming of a file and its folders adds or removes a job" (
   watching(terminal => {
     var names: List<Text> = ["outer", "inner", "a.yml"], is_locked = [false; 3]
     make_folder(path_to(1, names))
-    rename_synced("ci/a.yml", path_to(2, names))
+    rename_synced("wf/a.yml", path_to(2, names))
     _ = terminal.news()
 
     for move in moves {
@@ -317,9 +330,9 @@ test "no locking and renaming of a file and its folders adds or removes a job" (
 test "a folder that can't be read doesn't keep a file whose name only begins like it"
     with scenarios {
   watching(terminal => {
-    make_folder("ci/a")
-    set_mode("ci/a", 0)
-    remove("ci/a.yml")
+    make_folder("wf/a")
+    set_mode("wf/a", 0)
+    remove("wf/a.yml")
     expect terminal.news()
       == "a.yml (deleted)\n  - test: os=linux\n  - test: os=mac\na: can't be read: access is denied"
   })
@@ -327,85 +340,85 @@ test "a folder that can't be read doesn't keep a file whose name only begins lik
 
 test "a file that can't be read keeps its jobs if it's replaced and then renamed" with scenarios {
   watching(terminal => {
-    save_synced("ci/next", workflow("os: [linux]"))
-    set_mode("ci/next", 0)
-    rename_synced("ci/next", "ci/a.yml")
+    save_synced("wf/next", workflow("os: [linux]"))
+    set_mode("wf/next", 0)
+    rename_synced("wf/next", "wf/a.yml")
     expect terminal.news() == "a.yml: can't be read: access is denied"
 
-    rename_synced("ci/a.yml", "ci/b.yml")
+    rename_synced("wf/a.yml", "wf/b.yml")
     expect terminal.news() == "b.yml (renamed from a.yml)\nb.yml: can't be read: access is denied"
 
-    set_mode("ci/b.yml", 0o644)
+    set_mode("wf/b.yml", 0o644)
     expect terminal.news() == "b.yml\n  - test: os=mac"
   })
 }
 
 test "the first look says what it can't read" with scenarios {
-  scenarios.run(main, autostart: false, files: [("ci/a.yml", workflow("n: [1]"))], () => {
-    set_mode("ci/a.yml", 0)
-    var terminal = Terminal { process: start_command("ci") }
+  with_workflows([("wf/a.yml", "n: [1]")], () => {
+    set_mode("wf/a.yml", 0)
+    var terminal = live("wf")
     expect terminal.news()
-      == "watching ci: 0 workflows, 0 jobs\na.yml: can't be read: access is denied"
+      == "watching wf: 0 workflows, 0 jobs\na.yml: can't be read: access is denied"
     terminal.process.signal(:kill)
   })
 }
 
 test "the workflows keep their jobs while the folder itself can't be read" with scenarios {
   watching(terminal => {
-    set_mode("ci", 0)
-    expect terminal.news() == "ci: can't be read: access is denied"
+    set_mode("wf", 0)
+    expect terminal.news() == "wf: can't be read: access is denied"
 
-    set_mode("ci", 0o755)
-    save_synced("ci/a.yml", workflow("os: [linux]"))
+    set_mode("wf", 0o755)
+    save_synced("wf/a.yml", workflow("os: [linux]"))
     expect terminal.news() == "a.yml\n  - test: os=mac"
   })
 }
 
 test "a file in the folder's place is waited out" with scenarios {
   watching(terminal => {
-    remove("ci")
-    save_synced("ci", "")
+    remove("wf")
+    save_synced("wf", "")
     expect terminal.news().lines() == [
       "a.yml (deleted)",
       "  - test: os=linux",
       "  - test: os=mac",
-      "ci is gone: waiting for it to come back",
+      "wf is gone: waiting for it to come back",
     ]
 
-    remove("ci")
-    make_folder("ci")
-    save_synced("ci/a.yml", workflow("n: [1]"))
+    remove("wf")
+    make_folder("wf")
+    save_synced("wf/a.yml", workflow("n: [1]"))
     expect terminal.news() == "a.yml (new)\n  + test: n=1"
   })
 }
 
 test "the folder itself may be removed and made again" with scenarios {
   watching(terminal => {
-    remove("ci")
+    remove("wf")
     expect terminal.news().lines() == [
       "a.yml (deleted)",
       "  - test: os=linux",
       "  - test: os=mac",
-      "ci is gone: waiting for it to come back",
+      "wf is gone: waiting for it to come back",
     ]
 
-    make_folder("ci")
-    save_synced("ci/a.yml", workflow("n: [1]"))
+    make_folder("wf")
+    save_synced("wf/a.yml", workflow("n: [1]"))
     expect terminal.news() == "a.yml (new)\n  + test: n=1"
 
     // When it's replaced at once, only the real difference is reported.
-    remove("ci")
-    make_folder("ci")
-    save_synced("ci/a.yml", workflow("n: [1, 2]"))
+    remove("wf")
+    make_folder("wf")
+    save_synced("wf/a.yml", workflow("n: [1, 2]"))
     expect terminal.news() == "a.yml\n  + test: n=2"
   })
 }
 
 test "a file that keeps changing doesn't hold up the others" with scenarios {
   watching(terminal => {
-    save_synced("ci/a.yml", workflow("os: [linux]"))
+    save_synced("wf/a.yml", workflow("os: [linux]"))
     for n in 0..50 {
-      save_synced("ci/busy.yml", "count: {n}")
+      save_synced("wf/busy.yml", "count: {n}")
       pause(47)
     }
 
@@ -415,9 +428,9 @@ test "a file that keeps changing doesn't hold up the others" with scenarios {
 
 test "a file that keeps changing doesn't hold up a deletion" with scenarios {
   watching(terminal => {
-    remove("ci/a.yml")
+    remove("wf/a.yml")
     for n in 0..50 {
-      save_synced("ci/busy.yml", "count: {n}")
+      save_synced("wf/busy.yml", "count: {n}")
       pause(47)
     }
 
@@ -463,12 +476,12 @@ fn move_aside_and_save(path: Path, text: Str) {
 test "a subfolder that keeps coming and going doesn't hold up a save or a rename" with scenarios {
   watching(terminal => {
     while_repeating(
-      _ => make_and_remove("ci/build/t"),
+      _ => make_and_remove("wf/build/t"),
       () => {
-        save_synced("ci/a.yml", workflow("os: [linux, mac, bsd]"))
+        save_synced("wf/a.yml", workflow("os: [linux, mac, bsd]"))
         expect terminal.news() == "a.yml\n  + test: os=bsd"
 
-        rename_synced("ci/a.yml", "ci/main.yml")
+        rename_synced("wf/a.yml", "wf/main.yml")
         expect terminal.news() == "main.yml (renamed from a.yml)"
       },
     )
@@ -478,13 +491,13 @@ test "a subfolder that keeps coming and going doesn't hold up a save or a rename
 test "a file that keeps being moved aside keeps its jobs, and doesn't hold up a deletion"
     with scenarios {
   watching(terminal => {
-    save_synced("ci/gen.yml", workflow("n: [1]"))
+    save_synced("wf/gen.yml", workflow("n: [1]"))
     expect terminal.news() == "gen.yml (new)\n  + test: n=1"
 
     while_repeating(
-      _ => move_aside_and_save("ci/gen.yml", workflow("n: [1]")),
+      _ => move_aside_and_save("wf/gen.yml", workflow("n: [1]")),
       () => {
-        remove("ci/a.yml")
+        remove("wf/a.yml")
         expect terminal.news() == "a.yml (deleted)\n  - test: os=linux\n  - test: os=mac"
         expect terminal.news() == ""
       },
@@ -494,7 +507,7 @@ test "a file that keeps being moved aside keeps its jobs, and doesn't hold up a 
   })
 }
 
-// What a script may do over and over, beside ci/a.yml. Its own workflow starts as ci/x0/gen0.yml.
+// What a script may do over and over, beside wf/a.yml. Its own workflow starts as wf/x0/gen0.yml.
 type Neighbor =
   | makes_a_folder
   | makes_new_folders
@@ -508,17 +521,17 @@ type Neighbor =
   | renames_its_file
 
 fn Neighbor.step(self, count: Int, gap: Int) {
-  own: Path = "ci/x0/gen0.yml"
+  own: Path = "wf/x0/gen0.yml"
   text = workflow("n: [1]")
   match self {
-    :makes_a_folder => make_and_remove("ci/a")
-    :makes_new_folders => make_and_remove("ci/t{count}")
+    :makes_a_folder => make_and_remove("wf/a")
+    :makes_new_folders => make_and_remove("wf/t{count}")
     :makes_new_workflows => {
-      save_unsynced("ci/t{count}.yml", workflow("n: [2]"))
+      save_unsynced("wf/t{count}.yml", workflow("n: [2]"))
       pause(gap)
-      on_disk(() => io.remove("ci/t{count}.yml", durable: false))
+      on_disk(() => io.remove("wf/t{count}.yml", durable: false))
     }
-    :sets_the_top_mode => set_mode("ci", 0o755)
+    :sets_the_top_mode => set_mode("wf", 0o755)
     :rewrites => save_unsynced(own, text)
     :empties_and_rewrites => {
       save_unsynced(own, "")
@@ -526,15 +539,15 @@ fn Neighbor.step(self, count: Int, gap: Int) {
       save_unsynced(own, text)
     }
     :moves_aside => move_aside_and_save(own, text)
-    :moves_its_folder_and_back => rename_unsynced("ci/x{count % 2}", "ci/x{(count + 1) % 2}")
-    :renames_its_folder => rename_unsynced("ci/x{count}", "ci/x{count + 1}")
-    :renames_its_file => rename_unsynced("ci/x0/gen{count}.yml", "ci/x0/gen{count + 1}.yml")
+    :moves_its_folder_and_back => rename_unsynced("wf/x{count % 2}", "wf/x{(count + 1) % 2}")
+    :renames_its_folder => rename_unsynced("wf/x{count}", "wf/x{count + 1}")
+    :renames_its_file => rename_unsynced("wf/x0/gen{count}.yml", "wf/x0/gen{count + 1}.yml")
   }
 
   pause(gap)
 }
 
-// What the user may do to ci/a.yml, and its report in a quiet folder.
+// What the user may do to wf/a.yml, and its report in a quiet folder.
 table Act          | report: Str {
   saves            | "a.yml\n  - test: os=mac"
   saves_by_aside   | "a.yml\n  - test: os=mac"
@@ -552,21 +565,21 @@ fn Act.perform(self, gap: Int) {
   (first, edited) = (workflow("os: [linux, mac]"), workflow("os: [linux]"))
   match self {
     :saves => {}
-    :saves_by_aside => rename_unsynced("ci/a.yml", "ci/a.yml~")
-    :saves_by_parts => save_unsynced("ci/a.yml", "")
-    :renames | :renames_replaces => rename_unsynced("ci/a.yml", "ci/b.yml")
-    :renames_twice => rename_unsynced("ci/a.yml", "ci/c.yml")
-    :copies_deletes => save_unsynced("ci/b.yml", first)
-    :deletes_rewrites | :deletes => remove("ci/a.yml")
+    :saves_by_aside => rename_unsynced("wf/a.yml", "wf/a.yml~")
+    :saves_by_parts => save_unsynced("wf/a.yml", "")
+    :renames | :renames_replaces => rename_unsynced("wf/a.yml", "wf/b.yml")
+    :renames_twice => rename_unsynced("wf/a.yml", "wf/c.yml")
+    :copies_deletes => save_unsynced("wf/b.yml", first)
+    :deletes_rewrites | :deletes => remove("wf/a.yml")
   }
 
   pause(gap)
   match self {
     :saves | :saves_by_aside | :saves_by_parts | :renames_replaces =>
-      save_unsynced("ci/a.yml", edited)
-    :renames_twice => rename_unsynced("ci/c.yml", "ci/b.yml")
-    :copies_deletes => remove("ci/a.yml")
-    :deletes_rewrites => save_unsynced("ci/b.yml", first)
+      save_unsynced("wf/a.yml", edited)
+    :renames_twice => rename_unsynced("wf/c.yml", "wf/b.yml")
+    :copies_deletes => remove("wf/a.yml")
+    :deletes_rewrites => save_unsynced("wf/b.yml", first)
     :renames | :deletes => {}
   }
 }
@@ -582,8 +595,8 @@ test "whatever a neighbor keeps doing, a change gets its usual report within two
   gap: Gap,
 ) with scenarios {
   watching(terminal => {
-    make_folder("ci/x0")
-    save_synced("ci/x0/gen0.yml", workflow("n: [1]"))
+    make_folder("wf/x0")
+    save_synced("wf/x0/gen0.yml", workflow("n: [1]"))
     expect terminal.news() == "x0/gen0.yml (new)\n  + test: n=1"
 
     while_repeating(
@@ -620,11 +633,11 @@ test "a file that's saved often is reported in a busy folder, however the saves 
   (period, delay) = (each(125, 170, 255), each(0, 40, 80, 120))
   watching(terminal => {
     while_repeating(
-      _ => make_and_remove("ci/t"),
+      _ => make_and_remove("wf/t"),
       () => {
         pause(delay)
         for count in 0..3000 / period {
-          save_unsynced("ci/a.yml", workflow("n: [{count}]"))
+          save_unsynced("wf/a.yml", workflow("n: [{count}]"))
           pause(period)
         }
 
@@ -637,13 +650,13 @@ test "a file that's saved often is reported in a busy folder, however the saves 
 test "a file that's never still is reported once it settles, even if it was just renamed"
     with scenarios {
   watching(terminal => {
-    rename_unsynced("ci/a.yml", "ci/b.yml")
+    rename_unsynced("wf/a.yml", "wf/b.yml")
     while_repeating(
-      _ => move_aside_and_save("ci/b.yml", workflow("os: [mac, linux]")),
+      _ => move_aside_and_save("wf/b.yml", workflow("os: [mac, linux]")),
       () => { expect terminal.news() == "" },
     )
 
-    save_unsynced("ci/b.yml", workflow("os: [linux, mac]"))
+    save_unsynced("wf/b.yml", workflow("os: [linux, mac]"))
     expect terminal.news() == "b.yml (renamed from a.yml)"
   })
 }
@@ -655,10 +668,10 @@ fn touch(path: Path) {
 
 test "a rename doesn't wait for a file that's never still at the old name" with scenarios {
   watching(terminal => {
-    rename_unsynced("ci/a.yml", "ci/b.yml")
-    save_unsynced("ci/a.yml", workflow("n: [1]"))
+    rename_unsynced("wf/a.yml", "wf/b.yml")
+    save_unsynced("wf/a.yml", workflow("n: [1]"))
     while_repeating(
-      _ => touch("ci/a.yml"),
+      _ => touch("wf/a.yml"),
       () => { expect terminal.news() == "b.yml (renamed from a.yml)" },
     )
 
@@ -668,10 +681,10 @@ test "a rename doesn't wait for a file that's never still at the old name" with 
 
 test "a new file at an old name doesn't wait for the renamed file to be still" with scenarios {
   watching(terminal => {
-    rename_unsynced("ci/a.yml", "ci/b.yml")
-    save_unsynced("ci/a.yml", workflow("n: [1]"))
+    rename_unsynced("wf/a.yml", "wf/b.yml")
+    save_unsynced("wf/a.yml", workflow("n: [1]"))
     while_repeating(
-      _ => touch("ci/b.yml"),
+      _ => touch("wf/b.yml"),
       () => {
         expect terminal.news() == "a.yml (new)\n  + test: n=1\nb.yml (renamed from a.yml)"
       },
@@ -683,15 +696,15 @@ test "a new file at an old name doesn't wait for the renamed file to be still" w
 
 test "files that trade names keep their jobs, even if one is then never still" with scenarios {
   watching(terminal => {
-    save_synced("ci/b.yml", workflow("n: [1]"))
+    save_synced("wf/b.yml", workflow("n: [1]"))
     _ = terminal.news()
 
-    rename_unsynced("ci/a.yml", "ci/c.yml")
-    rename_unsynced("ci/b.yml", "ci/a.yml")
-    rename_unsynced("ci/c.yml", "ci/b.yml")
+    rename_unsynced("wf/a.yml", "wf/c.yml")
+    rename_unsynced("wf/b.yml", "wf/a.yml")
+    rename_unsynced("wf/c.yml", "wf/b.yml")
     name = each("a.yml", "b.yml")
     while_repeating(
-      _ => touch("ci/{name}"),
+      _ => touch("wf/{name}"),
       () => {
         expect terminal.news() == "a.yml (renamed from b.yml)\nb.yml (renamed from a.yml)"
       },
@@ -704,13 +717,13 @@ test "a copy of a file that's never still doesn't wait for it, and nor does its 
   watching(terminal => {
     text = workflow("os: [linux, mac]")
     while_repeating(
-      _ => move_aside_and_save("ci/a.yml", text),
+      _ => move_aside_and_save("wf/a.yml", text),
       () => {
         pause(each(0, 300))
-        save_synced("ci/b.yml", text)
+        save_synced("wf/b.yml", text)
         expect terminal.news() == "b.yml (new)\n  + test: os=linux\n  + test: os=mac"
 
-        remove("ci/b.yml")
+        remove("wf/b.yml")
         expect terminal.news() == "b.yml (deleted)\n  - test: os=linux\n  - test: os=mac"
       },
     )
@@ -719,10 +732,10 @@ test "a copy of a file that's never still doesn't wait for it, and nor does its 
 
 test "a folder that can't be read keeps its workflows while it keeps moving" with scenarios {
   watching(terminal => {
-    make_folder("ci/x0")
-    rename_synced("ci/a.yml", "ci/x0/a.yml")
+    make_folder("wf/x0")
+    rename_synced("wf/a.yml", "wf/x0/a.yml")
     _ = terminal.news()
-    set_mode("ci/x0", 0)
+    set_mode("wf/x0", 0)
     expect terminal.news() == "x0: can't be read: access is denied"
 
     for count in 0..500 { Neighbor.renames_its_folder.step(count, 5) }
@@ -735,10 +748,10 @@ test "a slow save that never pauses is still reported as open, and followed thro
     with scenarios {
   watching(terminal => {
     on_disk(() => {
-      file = io.open_to_write("ci/a.yml")
+      file = io.open_to_write("wf/a.yml")
       file.resize(0)
       for count in 0..200 {
-        if count == 100 { io.rename("ci/a.yml", "ci/b.yml") }
+        if count == 100 { io.rename("wf/a.yml", "wf/b.yml") }
         file.add("# a comment\n")
         pause(30)
       }
@@ -755,11 +768,11 @@ test "a slow save that never pauses is still reported as open, and followed thro
 }
 
 test "a file that's never still from the start is left out of the opening" with scenarios {
-  scenarios.run(main, autostart: false, files: [("ci/a.yml", workflow("n: [1]"))], () => {
-    var terminal = Terminal { process: start_command("ci") }
+  with_workflows([("wf/a.yml", "n: [1]")], () => {
+    var terminal = live("wf")
     while_repeating(
-      _ => touch("ci/a.yml"),
-      () => { expect terminal.news() == "watching ci: 0 workflows, 0 jobs" },
+      _ => touch("wf/a.yml"),
+      () => { expect terminal.news() == "watching wf: 0 workflows, 0 jobs" },
     )
 
     expect terminal.news() == "a.yml (new)\n  + test: n=1"
@@ -768,12 +781,12 @@ test "a file that's never still from the start is left out of the opening" with 
 }
 
 test "a folder that's busy from the start doesn't hold up the opening" with scenarios {
-  scenarios.run(main, autostart: false, files: [("ci/a.yml", workflow("n: [1]"))], () => {
+  with_workflows([("wf/a.yml", "n: [1]")], () => {
     while_repeating(
-      _ => make_and_remove("ci/t"),
+      _ => make_and_remove("wf/t"),
       () => {
-        var terminal = Terminal { process: start_command("ci") }
-        expect terminal.news() == "watching ci: 1 workflow, 1 job"
+        var terminal = live("wf")
+        expect terminal.news() == "watching wf: 1 workflow, 1 job"
         terminal.process.signal(:kill)
       },
     )
@@ -791,7 +804,7 @@ test "a matrix with too many combinations is refused, even if an exclude entry t
     with scenarios {
   watching(terminal => {
     save_synced(
-      "ci/a.yml",
+      "wf/a.yml",
       workflow(axes("b c d e") + ", a: [0, 1, 2, 3, 4, 5, 6, 7, 8, 9, 10], exclude: [a: 10]"),
     )
     expect terminal.news() == "{too_large} (keeping its 2 jobs)"
@@ -800,17 +813,17 @@ test "a matrix with too many combinations is refused, even if an exclude entry t
 
 test "a runaway matrix keeps its jobs, until an empty axis leaves it none" with scenarios {
   watching(terminal => {
-    save_synced("ci/a.yml", workflow(axes("a b c d e f g h")))
+    save_synced("wf/a.yml", workflow(axes("a b c d e f g h")))
     expect terminal.news() == "{too_large} (keeping its 2 jobs)"
 
-    save_synced("ci/a.yml", workflow(axes("a b c d e f g h") + ", z: []"))
+    save_synced("wf/a.yml", workflow(axes("a b c d e f g h") + ", z: []"))
     expect terminal.news() == "a.yml (parses again)\n  - test: os=linux\n  - test: os=mac"
   })
 }
 
 test "a value that's repeated counts once toward the limit on combinations" with scenarios {
   watching(terminal => {
-    save_synced("ci/a.yml", workflow(axes("a b c d e f g h", "1, 1, 1, 1, 1, 1, 1, 1, 1, 1")))
+    save_synced("wf/a.yml", workflow(axes("a b c d e f g h", "1, 1, 1, 1, 1, 1, 1, 1, 1, 1")))
     expect terminal.news().lines() == [
       "a.yml",
       "  - test: os=linux",
@@ -826,26 +839,25 @@ fn cancelled(file: Str, job: Str) -> Text {
 
 test "an include entry that an exclude entry cancels is told of once" with scenarios {
   watching(terminal => {
-    save_synced("ci/a.yml", workflow("os: [linux, mac], cc: [gcc], exclude: [os: mac]"))
+    save_synced("wf/a.yml", workflow("os: [linux, mac], cc: [gcc], exclude: [os: mac]"))
     _ = terminal.news()
 
     entries = "exclude: [os: mac], include: [\{os: mac, cc: clang}]"
-    save_synced("ci/a.yml", workflow("os: [linux, mac], cc: [gcc], {entries}"))
+    save_synced("wf/a.yml", workflow("os: [linux, mac], cc: [gcc], {entries}"))
     expect terminal.news() == cancelled("a.yml", "cc=clang os=mac")
 
-    save_synced("ci/a.yml", workflow("cc: [gcc], os: [linux, mac], {entries}"))
+    save_synced("wf/a.yml", workflow("cc: [gcc], os: [linux, mac], {entries}"))
     expect terminal.news() == ""
 
-    rename_synced("ci/a.yml", "ci/main.yml")
+    rename_synced("wf/a.yml", "wf/main.yml")
     expect terminal.news() == "main.yml (renamed from a.yml)"
   })
 }
 
 test "the opening tells of each cancelled include entry, in order" with scenarios {
   matrix = `os: [linux, mac], include: [{os: mac, v: 2}, {os: mac, v: 1}, {v: 2, os: mac}]`
-  first = workflow("{matrix}, exclude: [os: mac]")
-  scenarios.run(main, autostart: false, files: [("wf/ci.yml", first)], () => {
-    var terminal = Terminal { process: start_command("wf") }
+  with_workflows([("wf/ci.yml", "{matrix}, exclude: [os: mac]")], () => {
+    var terminal = live("wf")
     expect terminal.news().lines() == [
       "watching wf: 1 workflow, 1 job",
       cancelled("ci.yml", "os=mac v=1"),
@@ -860,13 +872,13 @@ test "the opening tells of each cancelled include entry, in order" with scenario
 
 test "a file can't send control characters to the terminal" with scenarios {
   watching(terminal => {
-    save_synced("ci/a.yml", `{"\e[2J": 1, "\e[2J": 2}`)
+    save_synced("wf/a.yml", `{"\e[2J": 1, "\e[2J": 2}`)
     expect terminal.news() == "a.yml:1: the key \"\u{fffd}[2J\" is used twice (keeping its 2 jobs)"
   })
 }
 
 test "the program won't start without a folder" with scenarios {
-  scenarios.run(main, autostart: false, files: [("file", "")], () => {
+  on_machine([("file", "")], () => {
     expect run_command("x")
       == CommandResult { exit_code: 1, stderr: "matrix-watch: \"x\": no such file or folder\n" }
     expect run_command("file").exit_code == 1
@@ -905,9 +917,9 @@ fn apply(edit jobs: Jobs, report: Str) {
 }
 
 table File | path: Path | file_name: Str {
-  first    | "ci/a.yml" | "a.yml"
-  second   | "ci/b.yml" | "b.yml"
-  third    | "ci/c.yml" | "c.yml"
+  first    | "wf/a.yml" | "a.yml"
+  second   | "wf/b.yml" | "b.yml"
+  third    | "wf/c.yml" | "c.yml"
 }
 
 type Os = linux | mac | bsd
@@ -982,7 +994,7 @@ test "no renames add or remove a job, whichever names are never still" (
   delay: Delay,
 ) with scenarios {
   watching(terminal => {
-    save_synced("ci/b.yml", workflow("n: [1]"))
+    save_synced("wf/b.yml", workflow("n: [1]"))
     _ = terminal.news()
 
     touch_some = File.all.filter(file => is_touched[Int(file)])
@@ -1018,13 +1030,9 @@ const usual = "os: [linux, mac], v: [1, 2]"
 const runaway = "ci.yml:4: the matrix has more than 100,000 combinations (keeping its 4 jobs)"
 const no_change = "net: 0 added, 0 removed (4 jobs, was 4)"
 
-// Runs `scene` with the usual matrix in old/ci.yml, and these matrices in the files of wf.
-fn beside_base(matrices: [(Str, Str)], scene: fn()) {
-  scenarios.run(main, autostart: false, files: [("old/ci.yml", workflow(usual))], () => {
-    make_folder("wf")
-    for (name, matrix) in matrices { save_synced("wf/{name}", workflow(matrix)) }
-    scene()
-  })
+// Runs `scene` with the usual matrix in old/ci.yml, and this one in wf/ci.yml.
+fn beside_base(matrix: Str, scene: fn()) {
+  with_workflows([("old/ci.yml", usual), ("wf/ci.yml", matrix)], scene)
 }
 
 // Returns the exit code and the lines of a run, which has to end within two seconds.
@@ -1043,7 +1051,7 @@ const usual_jobs: List<Text> = [
 ]
 
 test "reordering is no net change, and with no base every job is listed" with scenarios {
-  beside_base([("ci.yml", "v: [2, 1], os: [mac, linux]")], () => {
+  beside_base("v: [2, 1], os: [mac, linux]", () => {
     expect once() == (0, [no_change])
     expect once("--base wf wf") == (0, [no_change])
     expect once("wf")
@@ -1052,23 +1060,23 @@ test "reordering is no net change, and with no base every job is listed" with sc
 }
 
 test "the net line counts the lines above it" with scenarios {
-  beside_base([("ci.yml", `os: [linux, mac], v: [2, 3], exclude: [{os: mac, v: 3}]`)], () => {
-    expect once()
-      == (
-        3,
-        [
-          "ci.yml",
-          "  - test: os=linux v=1",
-          "  - test: os=mac v=1",
-          "  + test: os=linux v=3",
-          "net: 1 added, 2 removed (3 jobs, was 4)",
-        ],
-      )
+  beside_base(`os: [linux, mac], v: [2, 3], exclude: [{os: mac, v: 3}]`, () => {
+    (code, lines) = once()
+    expect code == 3
+    expect lines == [
+      "ci.yml",
+      "  - test: os=linux v=1",
+      "  - test: os=mac v=1",
+      "  + test: os=linux v=3",
+      "net: 1 added, 2 removed (3 jobs, was 4)",
+    ]
   })
 }
 
 test "a broken file keeps its base file's jobs, and a broken base file has none" with scenarios {
-  beside_base([("ci.yml", axes("a b c d e f g h")), ("x.yml", "os: [a]")], () => {
+  too_many = axes("a b c d e f g h")
+  matrices = [("old/ci.yml", usual), ("wf/ci.yml", too_many[..]), ("wf/x.yml", "os: [a]")]
+  with_workflows(matrices, () => {
     expect once()
       == (1, [runaway, "x.yml (new)", "  + test: os=a", "net: 1 added, 0 removed (5 jobs, was 4)"])
 
@@ -1084,15 +1092,14 @@ test "a broken file keeps its base file's jobs, and a broken base file has none"
 const cancels = `os: [linux, mac], exclude: [{os: mac}], include: [{os: mac, v: 1}]`
 
 test "a cancelled include entry is listed though the base had it, and is no change" with scenarios {
-  beside_base([("ci.yml", cancels)], () => {
-    save_synced("old/ci.yml", workflow(cancels))
+  with_workflows([("old/ci.yml", cancels), ("wf/ci.yml", cancels)], () => {
     expect once()
       == (0, [cancelled("ci.yml", "os=mac v=1"), "net: 0 added, 0 removed (1 job, was 1)"])
   })
 }
 
 test "a renamed file or matrix is no net change" with scenarios {
-  beside_base([("main.yml", usual)], () => {
+  with_workflows([("old/ci.yml", usual), ("wf/main.yml", usual)], () => {
     expect once() == (0, ["main.yml (renamed from ci.yml)", no_change])
 
     remove("wf/main.yml")
@@ -1114,7 +1121,7 @@ fn while_open(path: Path, scene: fn()) {
 }
 
 test "a file that's open for writing keeps its base file's jobs" with scenarios {
-  beside_base([("ci.yml", usual)], () => {
+  beside_base(usual, () => {
     while_open("wf/ci.yml", () => {
       expect once() == (1, ["ci.yml: still open for writing", no_change])
     })
@@ -1122,7 +1129,7 @@ test "a file that's open for writing keeps its base file's jobs" with scenarios 
 }
 
 test "what can't be read keeps its base files' jobs, but not their warnings" with scenarios {
-  beside_base([("ci.yml", usual)], () => {
+  beside_base(usual, () => {
     make_folder("old/x")
     make_folder("wf/x")
     save_synced("old/x/broken.yml", workflow("n: 1"))
@@ -1148,7 +1155,7 @@ fn refusal() -> Text {
 }
 
 test "a base is refused unless all of it can be read" with scenarios {
-  beside_base([("ci.yml", usual)], () => {
+  beside_base(usual, () => {
     while_open("old/ci.yml", () => {
       expect refusal() == "can't use the base old: ci.yml: still open for writing"
     })
@@ -1172,7 +1179,7 @@ fn while_never_still(path: Path, scene: fn()) {
 }
 
 test "a file that's never still keeps its base file's jobs" with scenarios {
-  beside_base([("ci.yml", usual)], () => {
+  beside_base(usual, () => {
     while_never_still("wf/ci.yml", () => {
       expect once() == (1, ["ci.yml: still changing", no_change])
     })
@@ -1180,7 +1187,7 @@ test "a file that's never still keeps its base file's jobs" with scenarios {
 }
 
 test "a base that's never still is refused" with scenarios {
-  beside_base([("ci.yml", usual)], () => {
+  beside_base(usual, () => {
     while_never_still("old/ci.yml", () => {
       expect refusal() == "can't use the base old: ci.yml: still changing"
     })
@@ -1188,7 +1195,7 @@ test "a base that's never still is refused" with scenarios {
 }
 
 test "a base that's slow to settle leaves time for a folder that never does" with scenarios {
-  beside_base([("ci.yml", usual)], () => {
+  beside_base(usual, () => {
     busy_until = Clock.monotonic() + 500ms + each(300ms, 800ms, 870ms)
     while_repeating(
       _ => {
@@ -1204,7 +1211,7 @@ test "a base that's slow to settle leaves time for a folder that never does" wit
 
 test "one save, at any moment of a run, isn't taken for a file that's never still" with scenarios {
   (delay, is_busy) = (each(0, 50, 100, 105, 150, 155, 210, 215, 310, 315), each(false, true))
-  beside_base([("ci.yml", usual)], () => {
+  with_workflows([("wf/ci.yml", usual)], () => {
     while_repeating(
       _ => if is_busy { make_and_remove("wf/t") } else { pause(50) },
       () => {
@@ -1228,18 +1235,19 @@ test "whatever a neighbor keeps doing, a run ends in time, and fails just if a w
   delay: Delay,
   is_in_base: Bool,
 ) with scenarios {
-  beside_base([], () => {
-    for top in ["ci", "old"] {
-      make_folder("./{top}/x0")
-      save_synced("./{top}/ci.yml", workflow(usual))
-      if top == "ci" or is_in_base { save_synced("./{top}/x0/gen0.yml", workflow("")) }
-    }
+  var matrices: List<(Str, Str)> = [
+    ("old/ci.yml", usual),
+    ("wf/ci.yml", usual),
+    ("wf/x0/gen0.yml", ""),
+  ]
+  if is_in_base { matrices.push(("old/x0/gen0.yml", "")) }
 
+  with_workflows(matrices, () => {
     while_repeating(
       count => neighbor.step(count, beat),
       () => {
         pause(delay)
-        (code, lines) = once("--base old ci")
+        (code, lines) = once("--base old wf")
         changing = lines.count(line => line.ends_with(".yml: still changing"))
         match neighbor {
           :makes_a_folder | :makes_new_folders | :sets_the_top_mode =>
@@ -1255,7 +1263,7 @@ test "whatever a neighbor keeps doing, a run ends in time, and fails just if a w
 }
 
 test "a new workflow that's missing at every look is still changing" with scenarios {
-  beside_base([("ci.yml", usual)], () => {
+  beside_base(usual, () => {
     while_repeating(
       _ => {
         save_unsynced("wf/gen.yml", workflow("n: [1]"))
@@ -1269,18 +1277,17 @@ test "a new workflow that's missing at every look is still changing" with scenar
 
 test "a file that was renamed and edited is paired by the jobs that it shares" with scenarios {
   edited = usual + `, exclude: [{os: mac, v: 1}]`
-  beside_base([("a.yml", "os: [linux], v: [1]"), ("b.yml", edited)], () => {
-    expect once()
-      == (
-        3,
-        [
-          "a.yml (new)",
-          "  + test: os=linux v=1",
-          "b.yml (renamed from ci.yml and edited)",
-          "  - test: os=mac v=1",
-          "net: 1 added, 1 removed (4 jobs, was 4)",
-        ],
-      )
+  matrices = [("old/ci.yml", usual), ("wf/a.yml", "os: [linux], v: [1]"), ("wf/b.yml", edited[..])]
+  with_workflows(matrices, () => {
+    (code, lines) = once()
+    expect code == 3
+    expect lines == [
+      "a.yml (new)",
+      "  + test: os=linux v=1",
+      "b.yml (renamed from ci.yml and edited)",
+      "  - test: os=mac v=1",
+      "net: 1 added, 1 removed (4 jobs, was 4)",
+    ]
   })
 }
 
@@ -1301,7 +1308,7 @@ fn Terminal.interrupt(self) -> List<Text> {
 
 test "a report that adds or removes a job ends with the net line, and Ctrl-C sums up"
     with scenarios {
-  beside_base([("ci.yml", usual)], () => {
+  with_workflows([("wf/ci.yml", usual)], () => {
     var terminal = live("--base wf wf")
     expect terminal.news() == "watching wf: 1 workflow, 4 jobs\n{no_change}"
 
@@ -1340,7 +1347,7 @@ const without_mac =
 
 test "a file that's broken from the start is compared with a base that has since gone"
     with scenarios {
-  beside_base([("ci.yml", axes("a b c d e f g h"))], () => {
+  beside_base(axes("a b c d e f g h"), () => {
     var terminal = live()
     expect terminal.news().lines() == ["watching wf: 1 workflow, 4 jobs", runaway, no_change]
 
@@ -1388,7 +1395,7 @@ fn Hindrance.start_then_save(self, matrix: Str) -> (Terminal, Text) {
 test "a file that can't be read at the start, for any reason, is later compared with its base"
     with scenarios {
   hindrance = each(Hindrance.all)
-  beside_base([("ci.yml", "os: [a]")], () => {
+  beside_base("os: [a]", () => {
     var (terminal, opening) = hindrance.start_then_save("os: [linux], v: [1, 2]")
     expect opening.lines() == ["watching wf: 1 workflow, 4 jobs", hindrance.line, no_change]
     expect terminal.news() == "ci.yml\n{without_mac}"
@@ -1398,7 +1405,7 @@ test "a file that can't be read at the start, for any reason, is later compared 
 
 test "the net line comes after a report's warnings, and counts the jobs that are kept"
     with scenarios {
-  beside_base([("ci.yml", "os: [linux], v: [1, 2]")], () => {
+  beside_base("os: [linux], v: [1, 2]", () => {
     var terminal = live()
     _ = terminal.news()
 
@@ -1430,8 +1437,7 @@ test "a file's warnings are told once it can be read, even if its base file had 
     (usual, usual, ""),
   )
 
-  beside_base([("ci.yml", "os: [a]")], () => {
-    save_synced("old/ci.yml", workflow(was))
+  with_workflows([("old/ci.yml", was), ("wf/ci.yml", "os: [a]")], () => {
     var (terminal, _) = hindrance.start_then_save(now)
     expect terminal.news() == wanted
 
@@ -1443,8 +1449,7 @@ test "a file's warnings are told once it can be read, even if its base file had 
 
 test "a file that's broken from the start has its warnings told once it parses under any name"
     with scenarios {
-  beside_base([("ci.yml", "n: 1")], () => {
-    save_synced("old/ci.yml", workflow(cancels))
+  with_workflows([("old/ci.yml", cancels), ("wf/ci.yml", "n: 1")], () => {
     var terminal = live()
     expect not terminal.news().contains("included")
 
@@ -1467,8 +1472,7 @@ test "a file that's broken from the start has its warnings told once it parses u
 
 test "a file that has never been read doesn't get its base file's mistake at a rename"
     with scenarios {
-  beside_base([("ci.yml", usual)], () => {
-    save_synced("old/ci.yml", workflow("n: 1"))
+  with_workflows([("old/ci.yml", "n: 1"), ("wf/ci.yml", usual)], () => {
     set_mode("wf/ci.yml", 0)
     var terminal = live()
     _ = terminal.news()
@@ -1481,7 +1485,7 @@ test "a file that has never been read doesn't get its base file's mistake at a r
 
 test "at Ctrl-C a file that can't be read counts with the jobs that it keeps" with scenarios {
   hindrance = each(Hindrance.all)
-  beside_base([("ci.yml", "os: [linux], v: [1, 2]")], () => {
+  beside_base("os: [linux], v: [1, 2]", () => {
     var terminal = live()
     _ = terminal.news()
 
@@ -1505,11 +1509,8 @@ test "Ctrl-C has the latest change and no half of one, whenever it comes and wha
   gap: Gap,
   delay: Delay,
 ) with scenarios {
-  beside_base([], () => {
-    make_folder("ci/x0")
-    save_synced("ci/a.yml", workflow("os: [linux, mac]"))
-    save_synced("ci/x0/gen0.yml", workflow("n: [1]"))
-    var terminal = live("--base ci ci")
+  with_workflows([("wf/a.yml", "os: [linux, mac]"), ("wf/x0/gen0.yml", "n: [1]")], () => {
+    var terminal = live("--base wf wf")
     _ = terminal.news()
 
     while_repeating(
@@ -1540,7 +1541,7 @@ fn is_neighbors(line: Str) -> Bool {
 }
 
 test "Ctrl-C before the opening, or another signal, prints nothing more" with scenarios {
-  beside_base([("ci.yml", usual)], () => {
+  beside_base(usual, () => {
     early = start_command("--base old wf")
     pause(each(50, 150))
     early.signal(:int)
@@ -1584,9 +1585,7 @@ test "after any saves the comparison applies exactly, and is what a new run woul
   first: [Few<Os>?; 3],
   steps: Few<Step>,
 ) with scenarios {
-  beside_base([], () => {
-    remove("old/ci.yml")
-    make_folder("ci")
+  with_workflows([], () => {
     var base = Jobs(), broken = Set<Text>()
     for file in File.all {
       systems = first[Int(file)] else continue
@@ -1594,7 +1593,7 @@ test "after any saves the comparison applies exactly, and is what a new run woul
       on_disk(() => io.copy_file(file.path, "old/{file.file_name}"))
     }
 
-    var terminal = live("--base old ci"), model = copy base
+    var terminal = live("--base old wf"), model = copy base
     _ = terminal.news()
     for step in steps {
       note_damage(step, edit broken, model)
@@ -1609,7 +1608,7 @@ test "after any saves the comparison applies exactly, and is what a new run woul
     summary = terminal.interrupt()
     check_comparison(summary, base, model)
 
-    (code, lines) = once("--base old ci")
+    (code, lines) = once("--base old wf")
     if broken.is_empty() {
       expect lines == summary
       expect code == if lines.any(line => line.contains(" test: os=")) { 3 } else { 0 }
@@ -1621,7 +1620,7 @@ test "after any saves the comparison applies exactly, and is what a new run woul
 
 test "a subfolder that keeps moving is no hindrance if it's seen to have no workflows"
     with scenarios {
-  beside_base([("ci.yml", usual)], () => {
+  beside_base(usual, () => {
     make_folder("wf/x0")
     while_repeating(
       count => {
@@ -1640,41 +1639,37 @@ fn noisy(versions: Str = "1, 2", linux_image: Str = "ubuntu") -> Text {
 }
 
 test "hidden fields are left out, and the lines keep their order" with scenarios {
-  beside_base([("ci.yml", noisy())], () => {
-    expect once("--hide image --hide timeout wf")
-      == (
-        3,
-        [
-          "ci.yml (new)",
-          "  + test: os=mac v=1",
-          "  + test: os=mac v=2",
-          "  + test: os=linux v=1",
-          "  + test: os=linux v=2",
-          "net: 4 added, 0 removed (4 jobs, was 0)",
-        ],
-      )
+  with_workflows([("wf/ci.yml", noisy())], () => {
+    (code, lines) = once("--hide image --hide timeout wf")
+    expect code == 3
+    expect lines == [
+      "ci.yml (new)",
+      "  + test: os=mac v=1",
+      "  + test: os=mac v=2",
+      "  + test: os=linux v=1",
+      "  + test: os=linux v=2",
+      "net: 4 added, 0 removed (4 jobs, was 0)",
+    ]
   })
 }
 
 test "an axis can be hidden, and a name that's unknown or repeated is no mistake" with scenarios {
-  beside_base([("ci.yml", noisy())], () => {
-    expect once("--hide Image --hide time --hide os --hide os wf")
-      == (
-        3,
-        [
-          "ci.yml (new)",
-          "  + test: image=macos timeout=30 v=1",
-          "  + test: image=macos timeout=30 v=2",
-          "  + test: image=ubuntu timeout=30 v=1",
-          "  + test: image=ubuntu timeout=30 v=2",
-          "net: 4 added, 0 removed (4 jobs, was 0)",
-        ],
-      )
+  with_workflows([("wf/ci.yml", noisy())], () => {
+    (code, lines) = once("--hide Image --hide time --hide os --hide os wf")
+    expect code == 3
+    expect lines == [
+      "ci.yml (new)",
+      "  + test: image=macos timeout=30 v=1",
+      "  + test: image=macos timeout=30 v=2",
+      "  + test: image=ubuntu timeout=30 v=1",
+      "  + test: image=ubuntu timeout=30 v=2",
+      "net: 4 added, 0 removed (4 jobs, was 0)",
+    ]
   })
 }
 
 test "a report of a save hides fields, except one that's all that changed" with scenarios {
-  beside_base([("ci.yml", noisy())], () => {
+  with_workflows([("wf/ci.yml", noisy())], () => {
     var terminal = live("--hide image --hide timeout wf")
     expect terminal.news() == "watching wf: 1 workflow, 4 jobs"
 
@@ -1701,7 +1696,7 @@ test "a report of a save hides fields, except one that's all that changed" with 
 }
 
 test "the comparisons at Ctrl-C and at the opening hide fields" with scenarios {
-  beside_base([("ci.yml", noisy())], () => {
+  with_workflows([("old/ci.yml", noisy()), ("wf/ci.yml", noisy())], () => {
     wanted: List<Text> = [
       "ci.yml",
       "  + test: os=mac timeout=30 v=3",
@@ -1715,7 +1710,6 @@ test "the comparisons at Ctrl-C and at the opening hide fields" with scenarios {
     expect terminal.news() == wanted.join("\n")
     expect terminal.interrupt() == wanted
 
-    save_synced("old/ci.yml", workflow(noisy()))
     terminal = live("--base old --hide image wf")
     expect terminal.news() == "watching wf: 1 workflow, 6 jobs\n" + wanted.join("\n")
     terminal.process.signal(:kill)
@@ -1723,7 +1717,7 @@ test "the comparisons at Ctrl-C and at the opening hide fields" with scenarios {
 }
 
 test "a mapping's keys aren't fields, and a job with nothing left is printed whole" with scenarios {
-  beside_base([("ci.yml", `cfg: [{cc: gcc, image: a}], os: [linux]`)], () => {
+  with_workflows([("wf/ci.yml", `cfg: [{cc: gcc, image: a}], os: [linux]`)], () => {
     (name, line) = each(
       ("image", `  + test: cfg={cc: gcc, image: a}`),
       ("cfg", `  + test: cfg={cc: gcc, image: a} os=linux`),
@@ -1736,29 +1730,27 @@ test "a mapping's keys aren't fields, and a job with nothing left is printed who
 
 test "a cancelled include entry is shown whole, whatever is hidden" with scenarios {
   includes = `include: [{os: linux, image: ubuntu}, {os: mac, image: macos}]`
-  beside_base([("ci.yml", "os: [linux, mac], exclude: [\{os: mac}], {includes}")], () => {
-    expect once("--hide image wf")
-      == (
-        3,
-        [
-          "ci.yml (new)",
-          "  + test: os=linux",
-          cancelled("ci.yml", "image=macos os=mac"),
-          "net: 1 added, 0 removed (1 job, was 0)",
-        ],
-      )
+  with_workflows([("wf/ci.yml", "os: [linux, mac], exclude: [\{os: mac}], {includes}")], () => {
+    (code, lines) = once("--hide image wf")
+    expect code == 3
+    expect lines == [
+      "ci.yml (new)",
+      "  + test: os=linux",
+      cancelled("ci.yml", "image=macos os=mac"),
+      "net: 1 added, 0 removed (1 job, was 0)",
+    ]
   })
 }
 
 test "a name to hide is given without a line's quotes, and may start with a dash" with scenarios {
-  beside_base([("ci.yml", `"a:b": [1], "-x": [2], os: [linux]`)], () => {
+  with_workflows([("wf/ci.yml", `"a:b": [1], "-x": [2], os: [linux]`)], () => {
     expect once("wf").1[1] == `  + test: -x=2 "a:b"=1 os=linux`
     expect once("--hide a:b --hide=-x wf").1[1] == "  + test: os=linux"
   })
 }
 
 test "--hide needs a name, and the help describes it" with scenarios {
-  beside_base([("ci.yml", noisy())], () => {
+  with_workflows([("wf/ci.yml", noisy())], () => {
     refused = run_command(each("--once wf --hide", "--hide --once wf"))
     expect refused.exit_code == 2 and refused.stdout == ""
     expect run_command("--help").stdout.contains("--hide NAME  leave this field out")
@@ -1805,7 +1797,7 @@ test "whatever is hidden and saved, only the hidden fields differ from a run wit
   first: Few<Build>,
   saves: [Few<Build>?; 3],
 ) with scenarios {
-  beside_base([], () => {
+  with_workflows([], () => {
     for folder in ["old", "wf"] { save_builds("./{folder}/ci.yml", first) }
     arguments = hidden.map(field => "--hide {field.name} ").join("") + "--base old wf"
     var short = live(arguments), full = live()
@@ -1825,35 +1817,32 @@ test "whatever is hidden and saved, only the hidden fields differ from a run wit
 
 test "a removed job shows the hidden field that tells it from one that stays" with scenarios {
   images = `include: [{os: linux, image: ubuntu}, {os: mac, image: macos}]`
-  beside_base([("ci.yml", "os: [linux, mac], v: [1], {images}")], () => {
-    save_synced("old/ci.yml", workflow("os: [linux, mac], v: [1, 2], {images}"))
-    expect once("--base old --hide v --hide image wf")
-      == (
-        3,
-        [
-          "ci.yml",
-          "  - test: os=mac v=2",
-          "  - test: os=linux v=2",
-          "net: 0 added, 2 removed (2 jobs, was 4)",
-        ],
-      )
+  was = "os: [linux, mac], v: [1, 2], {images}"
+  now = "os: [linux, mac], v: [1], {images}"
+  with_workflows([("old/ci.yml", was), ("wf/ci.yml", now)], () => {
+    (code, lines) = once("--base old --hide v --hide image wf")
+    expect code == 3
+    expect lines == [
+      "ci.yml",
+      "  - test: os=mac v=2",
+      "  - test: os=linux v=2",
+      "net: 0 added, 2 removed (2 jobs, was 4)",
+    ]
   })
 }
 
 test "a new file's jobs show a hidden field just if they would read the same without it"
     with scenarios {
-  beside_base([("ci.yml", `os: [linux], v: [1, 2], include: [{os: mac, v: 1}]`)], () => {
-    expect once("--hide v wf")
-      == (
-        3,
-        [
-          "ci.yml (new)",
-          "  + test: os=linux v=1",
-          "  + test: os=linux v=2",
-          "  + test: os=mac",
-          "net: 3 added, 0 removed (3 jobs, was 0)",
-        ],
-      )
+  with_workflows([("wf/ci.yml", `os: [linux], v: [1, 2], include: [{os: mac, v: 1}]`)], () => {
+    (code, lines) = once("--hide v wf")
+    expect code == 3
+    expect lines == [
+      "ci.yml (new)",
+      "  + test: os=linux v=1",
+      "  + test: os=linux v=2",
+      "  + test: os=mac",
+      "net: 3 added, 0 removed (3 jobs, was 0)",
+    ]
   })
 }
 
@@ -1869,22 +1858,22 @@ fn Terminal.as_root(self, change: fn() fails io.Error) {
 
 test "saves are noticed in a folder that was made while its parent was locked" with scenarios {
   watching(terminal => {
-    make_folder("ci/sub")
+    make_folder("wf/sub")
     _ = terminal.news()
-    set_mode("ci/sub", 0)
+    set_mode("wf/sub", 0)
     expect terminal.news() == "sub: can't be read: access is denied"
 
     terminal.as_root(() => {
-      io.make_folders("ci/sub/new", durable: false)
-      io.save("ci/sub/new/b.yml", workflow("os: [b]"), durable: false)
+      io.make_folders("wf/sub/new", durable: false)
+      io.save("wf/sub/new/b.yml", workflow("os: [b]"), durable: false)
     })
 
     expect terminal.news() == ""
-    set_mode("ci/sub", 0o755)
+    set_mode("wf/sub", 0o755)
     expect terminal.news() == "sub/new/b.yml (new)\n  + test: os=b"
 
     for (was, now) in [("b", "c"), ("c", "d")] {
-      save_synced("ci/sub/new/b.yml", workflow("os: [{now}]"))
+      save_synced("wf/sub/new/b.yml", workflow("os: [{now}]"))
       expect terminal.news() == "sub/new/b.yml\n  - test: os={was}\n  + test: os={now}"
     }
   })
@@ -1902,7 +1891,7 @@ type Pick = Int where 0 <= it <= 3
 type Chore = set(Pick, Lock) | make_in(Pick) | move(Pick, into: Pick)
 
 fn below_top(path: Str) -> Path {
-  top: Path = "ci"
+  top: Path = "wf"
   if path.is_empty() { top } else { top.inside(path) else panic("the names are plain") }
 }
 
@@ -1972,7 +1961,7 @@ test "a change gets its usual report while modes keep changing after a lock" (
   gap: Gap,
 ) with scenarios {
   watching(terminal => {
-    on_disk(() => file_details.make_folder("ci/x", 0))
+    on_disk(() => file_details.make_folder("wf/x", 0))
     expect terminal.news() == "x: can't be read: access is denied"
 
     while_repeating(
@@ -2001,19 +1990,19 @@ fn link(from: Path, at: Path) { on_disk(() => file_details.make_hard_link(from, 
 
 test "a save that's under way loses no jobs of a hard link to the file" with scenarios {
   watching(terminal => {
-    link("ci/a.yml", "ci/b.yml")
+    link("wf/a.yml", "wf/b.yml")
     expect terminal.news() == "b.yml (new)\n  + test: os=linux\n  + test: os=mac"
 
     rest = each(30, 33, 37)  // So that some looks fall while it's empty.
     for _ in 0..80 {
-      save_in_place("ci/a.yml", "")
+      save_in_place("wf/a.yml", "")
       pause(30)
-      save_in_place("ci/a.yml", workflow("os: [linux, mac]"))
+      save_in_place("wf/a.yml", workflow("os: [linux, mac]"))
       pause(rest)
     }
 
     expect terminal.news() == ""
-    save_in_place("ci/a.yml", workflow("os: [linux]"))
+    save_in_place("wf/a.yml", workflow("os: [linux]"))
     expect terminal.news() == "a.yml\n  - test: os=mac\nb.yml\n  - test: os=mac"
   })
 }
@@ -2040,14 +2029,14 @@ type Stall = Int where 20 <= it <= 80
 
 // The file is empty for `gap` milliseconds.
 fn Route.save(self, terminal: Terminal, text: Str, gap: Int) {
-  name: Path = "ci/x/b.yml"
+  name: Path = "wf/x/b.yml"
   @write(terminal, name, "")
-  if self is :moving_the_link { rename_unsynced(name, "ci/x/b.yml~") }
-  if self is :moving_its_folder { rename_unsynced("ci/x", "ci/y") }
+  if self is :moving_the_link { rename_unsynced(name, "wf/x/b.yml~") }
+  if self is :moving_its_folder { rename_unsynced("wf/x", "wf/y") }
 
   pause(gap)
-  if self is :moving_the_link { rename_unsynced("ci/x/b.yml~", name) }
-  if self is :moving_its_folder { rename_unsynced("ci/y", "ci/x") }
+  if self is :moving_the_link { rename_unsynced("wf/x/b.yml~", name) }
+  if self is :moving_its_folder { rename_unsynced("wf/y", "wf/x") }
   @write(terminal, name, text)
 }
 
@@ -2058,11 +2047,11 @@ test "no save that's under way loses a job, whichever of a file's names it's mad
   route = each(Route.all)
   watching(terminal => {
     terminal.as_root(() => {
-      file_details.make_folder("ci/x", if route is :behind_a_lock { 0 } else { 0o755 })
+      file_details.make_folder("wf/x", if route is :behind_a_lock { 0 } else { 0o755 })
 
       // The simulated disk announces every write under the file's first name.
-      io.rename("ci/a.yml", "ci/x/b.yml")
-      file_details.make_hard_link("ci/x/b.yml", "ci/a.yml")
+      io.rename("wf/a.yml", "wf/x/b.yml")
+      file_details.make_hard_link("wf/x/b.yml", "wf/a.yml")
     })
 
     _ = terminal.news()
@@ -2090,15 +2079,15 @@ test "a link that keeps being moved or replaced doesn't hold up a save of the fi
   delay: Delay,
 ) with scenarios {
   watching(terminal => {
-    make_folder("ci/x0")
-    link("ci/a.yml", "ci/x0/gen0.yml")
+    make_folder("wf/x0")
+    link("wf/a.yml", "wf/x0/gen0.yml")
     _ = terminal.news()
 
     while_repeating(
       count => neighbor.step(count, beat),
       () => {
         pause(delay)
-        save_in_place("ci/a.yml", workflow("os: [linux]"))
+        save_in_place("wf/a.yml", workflow("os: [linux]"))
         expect terminal.news().starts_with("a.yml\n  - test: os=mac")
       },
     )
@@ -2108,8 +2097,8 @@ test "a link that keeps being moved or replaced doesn't hold up a save of the fi
 test "a file whose time is ahead of the clock doesn't wait for it" with scenarios {
   watching(terminal => {
     ahead = system.FileTime.of(Clock.now() + each(150ms, 3s, 24h))
-    save_in_place("ci/a.yml", workflow("os: [linux]"))
-    on_disk(() => file_details.set_times("ci/a.yml", ahead, ahead))
+    save_in_place("wf/a.yml", workflow("os: [linux]"))
+    on_disk(() => file_details.set_times("wf/a.yml", ahead, ahead))
     expect terminal.news() == "a.yml\n  - test: os=mac"
   })
 }
@@ -2125,7 +2114,7 @@ fn nested_aliases(axis: Str) -> Text {
 }
 
 test "a file whose aliases run away is refused, and keeps its jobs" with scenarios {
-  beside_base([], () => {
+  with_workflows([("old/ci.yml", usual)], () => {
     save_synced("wf/ci.yml", nested_aliases("*a5"))
     refused = "ci.yml:12: the file's matrices hold more than 1,000,000 values"
     (code, lines) = once("wf")
@@ -2141,8 +2130,7 @@ test "a file whose aliases run away is refused, and keeps its jobs" with scenari
 }
 
 test "an alias has its anchor's value, and a tag counts on a quoted value" with scenarios {
-  beside_base([], () => {
-    save_synced("old/ci.yml", workflow(`v: ["3.10", 3.1, 16]`))
+  with_workflows([("old/ci.yml", `v: ["3.10", 3.1, 16]`)], () => {
     env = `env: {PY: !!str &py 3.10}` + "\n"
     save_synced("wf/ci.yml", env + workflow(`v: [*py, !!float "3.10", !!int "0x10"]`))
     expect once() == (0, ["net: 0 added, 0 removed (3 jobs, was 3)"])
@@ -2156,15 +2144,16 @@ test "an alias has its anchor's value, and a tag counts on a quoted value" with 
 
 test "swapping two expressions in an exclude list is no change" with scenarios {
   (a, b) = (`"${{ vars.A }}"`, `"${{ vars.B }}"`)
-  beside_base([("ci.yml", "os: [linux, mac], exclude: [{b}, {a}]")], () => {
-    save_synced("old/ci.yml", workflow("os: [linux, mac], exclude: [{a}, {b}]"))
+  was = "os: [linux, mac], exclude: [{a}, {b}]"
+  now = "os: [linux, mac], exclude: [{b}, {a}]"
+  with_workflows([("old/ci.yml", was), ("wf/ci.yml", now)], () => {
     expect once() == (0, ["net: 0 added, 0 removed (2 jobs, was 2)"])
   })
 }
 
 test "a workflow is deleted if it loses its extension, or a symbolic link takes its place"
     with scenarios {
-  beside_base([("ci.yml", "os: [linux, mac]")], () => {
+  with_workflows([("wf/ci.yml", "os: [linux, mac]")], () => {
     var terminal = live("wf")
     expect terminal.news() == "watching wf: 1 workflow, 2 jobs"
 
@@ -2193,7 +2182,7 @@ fn two_matrices(build: Str, test_matrix: Str) -> Text {
 }
 
 test "matrices that trade names are each compared with their own past" with scenarios {
-  beside_base([], () => {
+  with_workflows([], () => {
     save_synced("old/ci.yml", two_matrices(build: "os: [linux]", test_matrix: "os: [mac]"))
     save_synced("wf/ci.yml", two_matrices(build: "os: [mac]", test_matrix: "os: [linux]"))
     (code, lines) = once()
@@ -2211,7 +2200,7 @@ test "matrices that trade names are each compared with their own past" with scen
 
 test "each matrix of a deleted file shows only the hidden fields that tell its own jobs apart"
     with scenarios {
-  beside_base([], () => {
+  with_workflows([], () => {
     save_synced("old/ci.yml", two_matrices("os: [linux], v: [1]", "os: [linux], v: [1, 2]"))
     (code, lines) = once("--base old --hide v wf")
     expect code == 3
@@ -2227,7 +2216,7 @@ test "each matrix of a deleted file shows only the hidden fields that tell its o
 
 test "a file that's renamed and edited at once is only paired at Ctrl-C, and not in the report"
     with scenarios {
-  beside_base([("ci.yml", "os: [linux, mac]")], () => {
+  with_workflows([("wf/ci.yml", "os: [linux, mac]")], () => {
     var terminal = live("--base wf wf")
     _ = terminal.news()
 
@@ -2252,7 +2241,7 @@ test "a file that's renamed and edited at once is only paired at Ctrl-C, and not
 test "a renamed file that has its base's broken text counts as edited if it keeps other jobs"
     with scenarios {
   broken = "jobs:\n  test: \{strategy: \{matrix: \{os: linux}}}\n"
-  beside_base([], () => {
+  with_workflows([], () => {
     save_synced("wf/ci.yml", broken)
     var terminal = live("--base wf wf")
     _ = terminal.news()
@@ -2283,7 +2272,7 @@ test "a value that doesn't fit its tag is reported before an earlier matrix's wr
   )
 
   first = `  a: {strategy: {matrix: {os: linux}}}`
-  beside_base([], () => {
+  with_workflows([], () => {
     save_synced("wf/ci.yml", "jobs:\n{first}\n  b: \{strategy: \{matrix: \{v: [{value}]}}}\n")
     expect once("wf") == (1, [failure, no_jobs])
   })
@@ -2291,7 +2280,7 @@ test "a value that doesn't fit its tag is reported before an earlier matrix's wr
 
 test "a key on a line of its own can't have a question mark, an anchor or a tag" with scenarios {
   mark = each("?", "&k", "!!str")
-  beside_base([], () => {
+  with_workflows([], () => {
     save_synced(
       "wf/ci.yml",
       "jobs:\n  test:\n    strategy:\n      matrix:\n        {mark} os: [linux]\n",
@@ -2303,7 +2292,7 @@ test "a key on a line of its own can't have a question mark, an anchor or a tag"
 
 test "a key between braces may have an anchor or a tag" with scenarios {
   mark = each("&k", "!!str")
-  beside_base([("ci.yml", "{mark} os: [linux]")], () => {
+  with_workflows([("wf/ci.yml", "{mark} os: [linux]")], () => {
     expect once("wf")
       == (3, ["ci.yml (new)", "  + test: os=linux", "net: 1 added, 0 removed (1 job, was 0)"])
   })
