@@ -3,56 +3,24 @@ import file_details
 import io
 import system
 import tasks
-import server/scenarios { CommandResult, HostProcess, main_host, run_command, start_command }
-
-// A workflow whose one matrix is on line 4.
-fn workflow(matrix: Str) -> Text { "jobs:\n  test:\n    strategy:\n      matrix: \{{matrix}}\n" }
-
-type Terminal { process: HostProcess, seen: Int = 0 }
-
-// Returns what has been printed since the last call, once there's been time for it.
-fn Terminal.news(edit self) -> Text {
-  pause(2000)
-  output = @process.stdout()
-  output[replace(edit @seen, output.size)..].trim()
+import server/scenarios { CommandResult, run_command, start_command }
+import ./tests/helpers/disk {
+  link, make_folder, on_disk, pause, remove, rename_synced, rename_unsynced, save_in_place,
+  save_synced, save_unsynced, set_mode, write_in_place,
+}
+import ./tests/helpers/neighbors {
+  Act, Beat, Delay, Gap, Hindrance, Neighbor, make_and_remove, move_aside_and_save, touch,
+  while_never_still, while_open, while_repeating,
+}
+import ./tests/helpers/runs { Terminal, beside_base, live, once, watching, with_workflows }
+import ./tests/helpers/samples {
+  Few, axes, cancelled, cancels, no_change, no_jobs, runaway, two_matrices, usual, workflow,
 }
 
 // Runs `scene` on a simulated machine that has the program and these files.
-fn on_machine(files: [(Str, [u8])], scene: fn()) {
+pub fn on_machine(files: [(Str, [u8])], scene: fn()) {
   scenarios.run(main, autostart: false, files: files, scene)
 }
-
-// Runs `scene` with the folders old and wf, and a workflow at each path that has the given matrix.
-fn with_workflows(matrices: [(Str, Str)], scene: fn()) {
-  texts = matrices.map(((path, matrix)) => (path, workflow(matrix)))
-  on_machine(texts.map(((path, text)) => (path, text.bytes)), () => {
-    for folder in ["old", "wf"] { make_folder("./{folder}") }
-    scene()
-  })
-}
-
-// Runs `scene` while the program watches wf, which starts with a.yml.
-fn watching(scene: fn(edit Terminal)) {
-  with_workflows([("wf/a.yml", "os: [linux, mac]")], () => {
-    var terminal = live("wf")
-    expect terminal.news() == "watching wf: 1 workflow, 2 jobs"
-    scene(edit terminal)
-    expect terminal.process.exit_code() is none and terminal.process.stderr() == ""
-    terminal.process.signal(:int)
-    expect terminal.process.wait_for_exit(1s) is not none
-  })
-}
-
-// Changes files as another program on the machine would.
-fn on_disk(change: fn() fails io.Error) {
-  main_host().run_function(() => change() catch e { panic("the test's own change failed: {e}") })
-}
-
-fn save_synced(path: Path, text: Str) { on_disk(() => io.save(path, text)) }
-fn rename_synced(from: Path, to: Path) { on_disk(() => io.rename(from, to)) }
-fn remove(path: Path) { on_disk(() => io.remove_tree(path)) }
-fn set_mode(path: Path, mode: Int) { on_disk(() => file_details.chmod(path, mode)) }
-fn make_folder(path: Path) { on_disk(() => io.make_folders(path)) }
 
 test "saves and deletions are reported, anywhere below the folder" with scenarios {
   watching(terminal => {
@@ -144,10 +112,7 @@ test "a file whose name isn't UTF-8 may keep going for a moment without being re
 }
 
 type Part = file | subfolder | top
-type Gap = Int where 0 <= it <= 80
 type Rest = Int where 20 <= it <= 120
-
-fn rename_unsynced(from: Path, to: Path) { on_disk(() => io.rename(from, to, durable: false)) }
 
 // A folder that has gone can't be watched, so each pause is long enough for it to be found again.
 test "nothing that's missing for less than 100 ms is reported, whatever it is and however often" (
@@ -439,40 +404,6 @@ test "a file that keeps changing doesn't hold up a deletion" with scenarios {
   })
 }
 
-fn pause(ms: Int) { _ = tasks.sleep(Duration.from_ms(ms)) }
-fn save_unsynced(path: Path, text: Str) { on_disk(() => io.save(path, text, durable: false)) }
-
-// Runs `scene` from half a second after `step` has begun to be repeated. Each step gets its number.
-fn while_repeating(step: concurrent fn(Int), scene: fn()) {
-  _ = tasks.race(
-    () => {
-      pause(500)
-      scene()
-    },
-    () => {
-      var count = 0
-      while not tasks.is_canceled() {
-        tasks.uncanceled(5s, () => step(count))
-        count += 1
-      }
-    },
-  )
-}
-
-fn make_and_remove(path: Path) {
-  on_disk(() => io.make_folders(path, durable: false))
-  pause(1)
-  on_disk(() => io.remove_tree(path, durable: false))
-  pause(1)
-}
-
-fn move_aside_and_save(path: Path, text: Str) {
-  rename_unsynced(path, "{path}~")
-  pause(40)
-  save_unsynced(path, text)
-  pause(2)
-}
-
 test "a subfolder that keeps coming and going doesn't hold up a save or a rename" with scenarios {
   watching(terminal => {
     while_repeating(
@@ -506,86 +437,6 @@ test "a file that keeps being moved aside keeps its jobs, and doesn't hold up a 
     expect terminal.news() == ""
   })
 }
-
-// What a script may do over and over, beside wf/a.yml. Its own workflow starts as wf/x0/gen0.yml.
-type Neighbor =
-  | makes_a_folder
-  | makes_new_folders
-  | makes_new_workflows
-  | sets_the_top_mode
-  | rewrites
-  | empties_and_rewrites
-  | moves_aside
-  | moves_its_folder_and_back
-  | renames_its_folder
-  | renames_its_file
-
-fn Neighbor.step(self, count: Int, gap: Int) {
-  own: Path = "wf/x0/gen0.yml"
-  text = workflow("n: [1]")
-  match self {
-    :makes_a_folder => make_and_remove("wf/a")
-    :makes_new_folders => make_and_remove("wf/t{count}")
-    :makes_new_workflows => {
-      save_unsynced("wf/t{count}.yml", workflow("n: [2]"))
-      pause(gap)
-      on_disk(() => io.remove("wf/t{count}.yml", durable: false))
-    }
-    :sets_the_top_mode => set_mode("wf", 0o755)
-    :rewrites => save_unsynced(own, text)
-    :empties_and_rewrites => {
-      save_unsynced(own, "")
-      pause(gap)
-      save_unsynced(own, text)
-    }
-    :moves_aside => move_aside_and_save(own, text)
-    :moves_its_folder_and_back => rename_unsynced("wf/x{count % 2}", "wf/x{(count + 1) % 2}")
-    :renames_its_folder => rename_unsynced("wf/x{count}", "wf/x{count + 1}")
-    :renames_its_file => rename_unsynced("wf/x0/gen{count}.yml", "wf/x0/gen{count + 1}.yml")
-  }
-
-  pause(gap)
-}
-
-// What the user may do to wf/a.yml, and its report in a quiet folder.
-table Act          | report: Str {
-  saves            | "a.yml\n  - test: os=mac"
-  saves_by_aside   | "a.yml\n  - test: os=mac"
-  saves_by_parts   | "a.yml\n  - test: os=mac"
-  renames          | "b.yml (renamed from a.yml)"
-  renames_twice    | "b.yml (renamed from a.yml)"
-  copies_deletes   | "b.yml (renamed from a.yml)"
-  deletes_rewrites | "b.yml (renamed from a.yml)"
-  renames_replaces | "a.yml (new)\n  + test: os=linux\nb.yml (renamed from a.yml)"
-  deletes          | "a.yml (deleted)\n  - test: os=linux\n  - test: os=mac"
-}
-
-// Most acts have two steps, with `gap` milliseconds between them.
-fn Act.perform(self, gap: Int) {
-  (first, edited) = (workflow("os: [linux, mac]"), workflow("os: [linux]"))
-  match self {
-    :saves => {}
-    :saves_by_aside => rename_unsynced("wf/a.yml", "wf/a.yml~")
-    :saves_by_parts => save_unsynced("wf/a.yml", "")
-    :renames | :renames_replaces => rename_unsynced("wf/a.yml", "wf/b.yml")
-    :renames_twice => rename_unsynced("wf/a.yml", "wf/c.yml")
-    :copies_deletes => save_unsynced("wf/b.yml", first)
-    :deletes_rewrites | :deletes => remove("wf/a.yml")
-  }
-
-  pause(gap)
-  match self {
-    :saves | :saves_by_aside | :saves_by_parts | :renames_replaces =>
-      save_unsynced("wf/a.yml", edited)
-    :renames_twice => rename_unsynced("wf/c.yml", "wf/b.yml")
-    :copies_deletes => remove("wf/a.yml")
-    :deletes_rewrites => save_unsynced("wf/b.yml", first)
-    :renames | :deletes => {}
-  }
-}
-
-type Beat = Int where 2 <= it <= 40
-type Delay = Int where 0 <= it <= 700
 
 test "whatever a neighbor keeps doing, a change gets its usual report within two seconds" (
   neighbor: Neighbor,
@@ -659,11 +510,6 @@ test "a file that's never still is reported once it settles, even if it was just
     save_unsynced("wf/b.yml", workflow("os: [linux, mac]"))
     expect terminal.news() == "b.yml (renamed from a.yml)"
   })
-}
-
-fn touch(path: Path) {
-  set_mode(path, 0o644)
-  pause(5)
 }
 
 test "a rename doesn't wait for a file that's never still at the old name" with scenarios {
@@ -793,11 +639,6 @@ test "a folder that's busy from the start doesn't hold up the opening" with scen
   })
 }
 
-// An axis with these values for each of the names.
-fn axes(names: Str, values: Str = "0, 1, 2, 3, 4, 5, 6, 7, 8, 9") -> Text {
-  names.words().map(name => "{name}: [{values}]").join(", ")
-}
-
 const too_large = "a.yml:4: the matrix has more than 100,000 combinations"
 
 test "a matrix with too many combinations is refused, even if an exclude entry takes them away"
@@ -831,10 +672,6 @@ test "a value that's repeated counts once toward the limit on combinations" with
       "  + test: a=1 b=1 c=1 d=1 e=1 f=1 g=1 h=1",
     ]
   })
-}
-
-fn cancelled(file: Str, job: Str) -> Text {
-  "{file}: test: {job} is included but also excluded (GitHub would run it)"
 }
 
 test "an include entry that an exclude entry cancels is told of once" with scenarios {
@@ -923,7 +760,6 @@ table File | path: Path | file_name: Str {
 }
 
 type Os = linux | mac | bsd
-type Few<T> = List<T> where it.size <= 6
 type Step = write(File, Few<Os>) | damage(File) | move(File, File) | delete(File)
 
 // Takes the step on the disk, and in a model that has each file's last good jobs.
@@ -1026,23 +862,6 @@ test "no renames add or remove a job, whichever names are never still" (
   })
 }
 
-const usual = "os: [linux, mac], v: [1, 2]"
-const runaway = "ci.yml:4: the matrix has more than 100,000 combinations (keeping its 4 jobs)"
-const no_change = "net: 0 added, 0 removed (4 jobs, was 4)"
-
-// Runs `scene` with the usual matrix in old/ci.yml, and this one in wf/ci.yml.
-fn beside_base(matrix: Str, scene: fn()) {
-  with_workflows([("old/ci.yml", usual), ("wf/ci.yml", matrix)], scene)
-}
-
-// Returns the exit code and the lines of a run, which has to end within two seconds.
-fn once(arguments: Str = "--base old wf") -> (Int?, List<Text>) {
-  process = start_command("--once {arguments}")
-  code = process.wait_for_exit(2s)
-  expect process.stderr() == ""
-  (code, process.stdout().lines().map(line => copy line))
-}
-
 const usual_jobs: List<Text> = [
   "  + test: os=linux v=1",
   "  + test: os=linux v=2",
@@ -1089,8 +908,6 @@ test "a broken file keeps its base file's jobs, and a broken base file has none"
   })
 }
 
-const cancels = `os: [linux, mac], exclude: [{os: mac}], include: [{os: mac, v: 1}]`
-
 test "a cancelled include entry is listed though the base had it, and is no change" with scenarios {
   with_workflows([("old/ci.yml", cancels), ("wf/ci.yml", cancels)], () => {
     expect once()
@@ -1106,18 +923,6 @@ test "a renamed file or matrix is no net change" with scenarios {
     save_synced("wf/ci.yml", workflow(usual).replace("test:", "check:"))
     expect once() == (0, ["ci.yml", "  check (renamed from test)", no_change])
   })
-}
-
-// Runs `scene` while the file at `path` has been emptied and is held open.
-fn while_open(path: Path, scene: fn()) {
-  while_repeating(
-    _ => on_disk(() => {
-      file = io.open_to_write(path)
-      file.resize(0)
-      pause(4000)
-    }),
-    scene,
-  )
 }
 
 test "a file that's open for writing keeps its base file's jobs" with scenarios {
@@ -1168,14 +973,6 @@ test "a base is refused unless all of it can be read" with scenarios {
     remove("old")
     expect refusal() == `"old": no such file or folder`
   })
-}
-
-// Runs `scene` while the file at `path` is saved again every 2 ms.
-fn while_never_still(path: Path, scene: fn()) {
-  while_repeating(_ => {
-    save_unsynced(path, workflow("os: [a]"))
-    pause(2)
-  }, scene)
 }
 
 test "a file that's never still keeps its base file's jobs" with scenarios {
@@ -1291,21 +1088,6 @@ test "a file that was renamed and edited is paired by the jobs that it shares" w
   })
 }
 
-fn live(arguments: Str = "--base old wf") -> Terminal {
-  Terminal { process: start_command(arguments) }
-}
-
-// Presses Ctrl-C, and returns what's printed after that, which has to begin with an empty line.
-fn Terminal.interrupt(self) -> List<Text> {
-  before = @process.stdout().size
-  @process.signal(:int)
-  expect @process.wait_for_exit(1s) == 130 and @process.stderr() == ""
-
-  output = @process.stdout()
-  expect output[before..].starts_with("\n")
-  output[before + 1..].lines().map(line => copy line)
-}
-
 test "a report that adds or removes a job ends with the net line, and Ctrl-C sums up"
     with scenarios {
   with_workflows([("wf/ci.yml", usual)], () => {
@@ -1356,40 +1138,6 @@ test "a file that's broken from the start is compared with a base that has since
     expect terminal.news() == "ci.yml (parses again)\n{without_mac}"
     terminal.process.signal(:kill)
   })
-}
-
-// The reasons that wf/ci.yml may not be read.
-table Hindrance | line: Str {
-  locked        | "ci.yml: can't be read: access is denied"
-  open          | "ci.yml: still open for writing"
-  never_still   | "ci.yml: still changing"
-}
-
-// Runs `scene` while wf/ci.yml is hindered in this way, and then saves it with `matrix`.
-fn Hindrance.until_saved(self, matrix: Str, scene: fn()) {
-  match self {
-    :locked => {
-      set_mode("wf/ci.yml", 0)
-      scene()
-    }
-    :open => while_open("wf/ci.yml", scene)
-    :never_still => while_never_still("wf/ci.yml", scene)
-  }
-
-  save_unsynced("wf/next", workflow(matrix))
-  rename_unsynced("wf/next", "wf/ci.yml")
-}
-
-// Starts the program while wf/ci.yml is hindered, and then saves that. Returns the opening too.
-fn Hindrance.start_then_save(self, matrix: Str) -> (Terminal, Text) {
-  var started: (Terminal, Text)? = none
-  @until_saved(matrix, () => {
-    var terminal = live()
-    opening = terminal.news()
-    started = (terminal, opening)
-  })
-
-  started else panic("the scene has run")
 }
 
 test "a file that can't be read at the start, for any reason, is later compared with its base"
@@ -1846,16 +1594,6 @@ test "a new file's jobs show a hidden field just if they would read the same wit
   })
 }
 
-// Changes files as someone whom permissions don't bind. The program is stopped meanwhile, so that
-// they always bind it.
-fn Terminal.as_root(self, change: fn() fails io.Error) {
-  @process.signal(:stop)
-  main_host().edit_disk(disk => { disk.ignores_modes = true })
-  on_disk(change)
-  main_host().edit_disk(disk => { disk.ignores_modes = false })
-  @process.signal(:cont)
-}
-
 test "saves are noticed in a folder that was made while its parent was locked" with scenarios {
   watching(terminal => {
     make_folder("wf/sub")
@@ -1976,17 +1714,6 @@ test "a change gets its usual report while modes keep changing after a lock" (
     expect terminal.news() == ""
   })
 }
-
-// Replaces a file's contents and closes it, as `echo >` does. Its other names get them too.
-fn write_in_place(path: Path, text: Str) {
-  file = io.open_to_write(path, durable: false)
-  file.resize(0)
-  file.add(text)
-}
-
-fn save_in_place(path: Path, text: Str) { on_disk(() => write_in_place(path, text)) }
-
-fn link(from: Path, at: Path) { on_disk(() => file_details.make_hard_link(from, at)) }
 
 test "a save that's under way loses no jobs of a hard link to the file" with scenarios {
   watching(terminal => {
@@ -2176,11 +1903,6 @@ test "a workflow is deleted if it loses its extension, or a symbolic link takes 
   })
 }
 
-// A workflow that has the matrices `build` and `test`.
-fn two_matrices(build: Str, test_matrix: Str) -> Text {
-  workflow(test_matrix) + "  build:\n    strategy:\n      matrix: \{{build}}\n"
-}
-
 test "matrices that trade names are each compared with their own past" with scenarios {
   with_workflows([], () => {
     save_synced("old/ci.yml", two_matrices(build: "os: [linux]", test_matrix: "os: [mac]"))
@@ -2261,8 +1983,6 @@ test "a renamed file that has its base's broken text counts as edited if it keep
     ]
   })
 }
-
-const no_jobs = "net: 0 added, 0 removed (0 jobs, was 0)"
 
 test "a value that doesn't fit its tag is reported before an earlier matrix's wrong shape"
     with scenarios {
