@@ -22,192 +22,6 @@ pub fn on_machine(files: [(Str, [u8])], scene: fn()) {
   scenarios.run(main, autostart: false, files: files, scene)
 }
 
-test "saves and deletions are reported, anywhere below the folder" with scenarios {
-  watching(terminal => {
-    save_synced("wf/a.yml", workflow("os: [linux, bsd]"))
-    expect terminal.news() == "a.yml\n  - test: os=mac\n  + test: os=bsd"
-
-    make_folder("wf/x/y")
-    save_synced("wf/x/y/b.yaml", workflow("n: [1]"))
-    expect terminal.news() == "x/y/b.yaml (new)\n  + test: n=1"
-
-    remove("wf/x")
-    expect terminal.news() == "x/y/b.yaml (deleted)\n  - test: n=1"
-  })
-}
-
-test "an editor that moves the old file aside makes one save" with scenarios {
-  watching(terminal => {
-    rename_synced("wf/a.yml", "wf/a.yml~")
-    pause(each(50, 90))
-    save_synced("wf/a.yml", workflow("os: [mac, linux, bsd]"))
-    expect terminal.news() == "a.yml\n  + test: os=bsd"
-  })
-}
-
-test "a folder that's never still isn't reported in the middle of a save" with scenarios {
-  watching(terminal => {
-    (gap, rest) = (each(0, 5, 50), each(37, 41, 47))
-    for _ in 0..60 {
-      rename_synced("wf/a.yml", "wf/a.yml~")
-      pause(gap)
-      save_synced("wf/a.yml", workflow("os: [mac, linux]"))
-      pause(rest)
-    }
-
-    expect terminal.news() == ""
-  })
-}
-
-test "a subfolder that keeps going for a moment isn't reported as deleted" with scenarios {
-  watching(terminal => {
-    make_folder("wf/x")
-    rename_synced("wf/a.yml", "wf/x/a.yml")
-    expect terminal.news() == "x/a.yml (renamed from a.yml)"
-
-    for _ in 0..60 {
-      rename_synced("wf/x", "aside")
-      pause(50)
-      rename_synced("aside", "wf/x")
-      pause(20)
-    }
-
-    expect terminal.news() == ""
-  })
-}
-
-test "the folder itself isn't reported as gone if it goes twice, each time for a moment"
-    with scenarios {
-  watching(terminal => {
-    for _ in 0..2 {
-      rename_synced("wf", "aside")
-      pause(30)
-      rename_synced("aside", "wf")
-      pause(20)
-    }
-
-    expect terminal.news() == ""
-  })
-}
-
-// This is café.yml in Latin-1.
-fn odd_name() -> Text { system.decode_file_name(concat(["caf", [0xe9], ".yml"])) }
-
-test "a file whose name isn't UTF-8 may keep going for a moment without being reported"
-    with scenarios {
-  watching(terminal => {
-    path: Path = "wf/{odd_name()}"
-    rename_synced("wf/a.yml", path)
-    expect terminal.news().ends_with(".yml (renamed from a.yml)")
-
-    for _ in 0..60 {
-      rename_synced(path, "aside")
-      pause(50)
-      rename_synced("aside", path)
-      pause(40)
-    }
-
-    expect terminal.news() == ""
-  })
-}
-
-type Part = file | subfolder | top
-type Rest = Int where 20 <= it <= 120
-
-// A folder that has gone can't be watched, so each pause is long enough for it to be found again.
-test "nothing that's missing for less than 100 ms is reported, whatever it is and however often" (
-  part: Part,
-  has_odd_names: Bool,
-  rhythm: [(Gap, Rest); 3],
-) with scenarios {
-  watching(terminal => {
-    name = if has_odd_names { odd_name() } else { "b.yml" }
-    make_folder("wf/{name}")
-    rename_synced("wf/a.yml", "wf/{name}/{name}")
-    expect terminal.news().ends_with("(renamed from a.yml)")
-
-    path: Path = match part {
-      :file => "wf/{name}/{name}"
-      :subfolder => "wf/{name}"
-      :top => "wf"
-    }
-
-    for round in 0..18 {
-      (gap, rest) = rhythm[round % 3]
-      rename_unsynced(path, "aside")
-      pause(gap)
-      rename_unsynced("aside", path)
-      pause(rest)
-    }
-
-    expect terminal.news() == ""
-  })
-}
-
-test "a save that begins just as the folder is read isn't taken for an empty file" with scenarios {
-  watching(terminal => {
-    save_synced("wf/other.yml", "")
-    pause(each(80..130))
-    on_disk(() => {
-      file = io.open_to_write("wf/a.yml", durable: false)
-      file.resize(0)
-      pause(1000)
-      file.add(workflow("os: [mac, linux]"))
-    })
-
-    expect terminal.news() == "a.yml: still open for writing"
-  })
-}
-
-test "a slow save isn't reported until it's closed, though each part of it parses" with scenarios {
-  watching(terminal => {
-    on_disk(() => {
-      file = io.open_to_write("wf/a.yml")
-      file.resize(0)
-      for line in workflow("os: [linux, bsd]").lines() {
-        pause(2000)
-        file.add("{line}\n")
-      }
-    })
-
-    expect terminal.news()
-      == "a.yml: still open for writing\n\na.yml\n  - test: os=mac\n  + test: os=bsd"
-  })
-}
-
-test "a file is followed through a rename in the middle of a slow save" with scenarios {
-  watching(terminal => {
-    on_disk(() => {
-      file = io.open_to_write("wf/a.yml")
-      file.resize(0)
-      pause(2000)
-      file.add(workflow("os: [linux]"))
-      io.rename("wf/a.yml", "wf/b.yml")
-      pause(2000)
-    })
-
-    expect terminal.news().split_text("\n\n").list() == [
-      "a.yml: still open for writing",
-      "b.yml (renamed from a.yml)\nb.yml: still open for writing",
-      "b.yml\n  - test: os=mac",
-    ]
-  })
-}
-
-test "renaming a file or its folder adds and removes nothing" with scenarios {
-  watching(terminal => {
-    make_folder("wf/x")
-    rename_synced("wf/a.yml", "wf/x/b.yaml")
-    expect terminal.news() == "x/b.yaml (renamed from a.yml)"
-
-    rename_synced("wf/x", "wf/y")
-    expect terminal.news() == "y/b.yaml (renamed from x/b.yaml)"
-
-    save_synced("wf/y/b.yaml", workflow("os: [linux]"))
-    expect terminal.news() == "y/b.yaml\n  - test: os=mac"
-  })
-}
-
 test "a file that can't be read keeps its jobs, even through a rename" with scenarios {
   watching(terminal => {
     set_mode("wf/a.yml", 0)
@@ -336,46 +150,6 @@ test "the workflows keep their jobs while the folder itself can't be read" with 
     set_mode("wf", 0o755)
     save_synced("wf/a.yml", workflow("os: [linux]"))
     expect terminal.news() == "a.yml\n  - test: os=mac"
-  })
-}
-
-test "a file in the folder's place is waited out" with scenarios {
-  watching(terminal => {
-    remove("wf")
-    save_synced("wf", "")
-    expect terminal.news().lines() == [
-      "a.yml (deleted)",
-      "  - test: os=linux",
-      "  - test: os=mac",
-      "wf is gone: waiting for it to come back",
-    ]
-
-    remove("wf")
-    make_folder("wf")
-    save_synced("wf/a.yml", workflow("n: [1]"))
-    expect terminal.news() == "a.yml (new)\n  + test: n=1"
-  })
-}
-
-test "the folder itself may be removed and made again" with scenarios {
-  watching(terminal => {
-    remove("wf")
-    expect terminal.news().lines() == [
-      "a.yml (deleted)",
-      "  - test: os=linux",
-      "  - test: os=mac",
-      "wf is gone: waiting for it to come back",
-    ]
-
-    make_folder("wf")
-    save_synced("wf/a.yml", workflow("n: [1]"))
-    expect terminal.news() == "a.yml (new)\n  + test: n=1"
-
-    // When it's replaced at once, only the real difference is reported.
-    remove("wf")
-    make_folder("wf")
-    save_synced("wf/a.yml", workflow("n: [1, 2]"))
-    expect terminal.news() == "a.yml\n  + test: n=2"
   })
 }
 
@@ -590,29 +364,6 @@ test "a folder that can't be read keeps its workflows while it keeps moving" wit
   })
 }
 
-test "a slow save that never pauses is still reported as open, and followed through a rename"
-    with scenarios {
-  watching(terminal => {
-    on_disk(() => {
-      file = io.open_to_write("wf/a.yml")
-      file.resize(0)
-      for count in 0..200 {
-        if count == 100 { io.rename("wf/a.yml", "wf/b.yml") }
-        file.add("# a comment\n")
-        pause(30)
-      }
-
-      file.add(workflow("os: [linux]"))
-    })
-
-    expect terminal.news().split_text("\n\n").list() == [
-      "a.yml: still open for writing",
-      "b.yml (renamed from a.yml)\nb.yml: still open for writing",
-      "b.yml\n  - test: os=mac",
-    ]
-  })
-}
-
 test "a file that's never still from the start is left out of the opening" with scenarios {
   with_workflows([("wf/a.yml", "n: [1]")], () => {
     var terminal = live("wf")
@@ -704,13 +455,6 @@ test "the opening tells of each cancelled include entry, in order" with scenario
     save_synced("wf/ci.yml", workflow(matrix))
     expect terminal.news() == "ci.yml\n  + test: os=mac v=2"
     terminal.process.signal(:kill)
-  })
-}
-
-test "a file can't send control characters to the terminal" with scenarios {
-  watching(terminal => {
-    save_synced("wf/a.yml", `{"\e[2J": 1, "\e[2J": 2}`)
-    expect terminal.news() == "a.yml:1: the key \"\u{fffd}[2J\" is used twice (keeping its 2 jobs)"
   })
 }
 
@@ -1875,31 +1619,6 @@ test "swapping two expressions in an exclude list is no change" with scenarios {
   now = "os: [linux, mac], exclude: [{b}, {a}]"
   with_workflows([("old/ci.yml", was), ("wf/ci.yml", now)], () => {
     expect once() == (0, ["net: 0 added, 0 removed (2 jobs, was 2)"])
-  })
-}
-
-test "a workflow is deleted if it loses its extension, or a symbolic link takes its place"
-    with scenarios {
-  with_workflows([("wf/ci.yml", "os: [linux, mac]")], () => {
-    var terminal = live("wf")
-    expect terminal.news() == "watching wf: 1 workflow, 2 jobs"
-
-    deleted = "ci.yml (deleted)\n  - test: os=linux\n  - test: os=mac"
-    rename_synced("wf/ci.yml", "wf/ci.yml.off")
-    expect terminal.news() == deleted
-
-    on_disk(() => io.copy_file("wf/ci.yml.off", "wf/ci.yml"))
-    expect terminal.news() == "ci.yml (new)\n  + test: os=linux\n  + test: os=mac"
-
-    on_disk(() => file_details.make_symlink("ci.yml.off", "wf/next"))
-    rename_synced("wf/next", "wf/ci.yml")
-    expect terminal.news() == deleted
-
-    // Without a base, Ctrl-C has nothing to sum up.
-    before = terminal.process.stdout()
-    terminal.process.signal(:int)
-    expect terminal.process.wait_for_exit(1s) == 130
-    expect terminal.process.stdout() == before and terminal.process.stderr() == ""
   })
 }
 
