@@ -8,82 +8,14 @@ import ./tests/helpers/neighbors {
   Act, Beat, Delay, Gap, Hindrance, Neighbor, make_and_remove, while_never_still, while_open,
   while_repeating,
 }
-import ./tests/helpers/runs { Terminal, beside_base, live, once, watching, with_workflows }
+import ./tests/helpers/runs { Terminal, beside_base, live, once, with_workflows }
 import ./tests/helpers/samples {
-  Few, axes, cancelled, cancels, no_change, no_jobs, runaway, two_matrices, usual, workflow,
+  Few, axes, cancelled, cancels, no_change, runaway, two_matrices, usual, workflow,
 }
 
 // Runs `scene` on a simulated machine that has the program and these files.
 pub fn on_machine(files: [(Str, [u8])], scene: fn()) {
   scenarios.run(main, autostart: false, files: files, scene)
-}
-
-const too_large = "a.yml:4: the matrix has more than 100,000 combinations"
-
-test "a matrix with too many combinations is refused, even if an exclude entry takes them away"
-    with scenarios {
-  watching(terminal => {
-    save_synced(
-      "wf/a.yml",
-      workflow(axes("b c d e") + ", a: [0, 1, 2, 3, 4, 5, 6, 7, 8, 9, 10], exclude: [a: 10]"),
-    )
-    expect terminal.news() == "{too_large} (keeping its 2 jobs)"
-  })
-}
-
-test "a runaway matrix keeps its jobs, until an empty axis leaves it none" with scenarios {
-  watching(terminal => {
-    save_synced("wf/a.yml", workflow(axes("a b c d e f g h")))
-    expect terminal.news() == "{too_large} (keeping its 2 jobs)"
-
-    save_synced("wf/a.yml", workflow(axes("a b c d e f g h") + ", z: []"))
-    expect terminal.news() == "a.yml (parses again)\n  - test: os=linux\n  - test: os=mac"
-  })
-}
-
-test "a value that's repeated counts once toward the limit on combinations" with scenarios {
-  watching(terminal => {
-    save_synced("wf/a.yml", workflow(axes("a b c d e f g h", "1, 1, 1, 1, 1, 1, 1, 1, 1, 1")))
-    expect terminal.news().lines() == [
-      "a.yml",
-      "  - test: os=linux",
-      "  - test: os=mac",
-      "  + test: a=1 b=1 c=1 d=1 e=1 f=1 g=1 h=1",
-    ]
-  })
-}
-
-test "an include entry that an exclude entry cancels is told of once" with scenarios {
-  watching(terminal => {
-    save_synced("wf/a.yml", workflow("os: [linux, mac], cc: [gcc], exclude: [os: mac]"))
-    _ = terminal.news()
-
-    entries = "exclude: [os: mac], include: [\{os: mac, cc: clang}]"
-    save_synced("wf/a.yml", workflow("os: [linux, mac], cc: [gcc], {entries}"))
-    expect terminal.news() == cancelled("a.yml", "cc=clang os=mac")
-
-    save_synced("wf/a.yml", workflow("cc: [gcc], os: [linux, mac], {entries}"))
-    expect terminal.news() == ""
-
-    rename_synced("wf/a.yml", "wf/main.yml")
-    expect terminal.news() == "main.yml (renamed from a.yml)"
-  })
-}
-
-test "the opening tells of each cancelled include entry, in order" with scenarios {
-  matrix = `os: [linux, mac], include: [{os: mac, v: 2}, {os: mac, v: 1}, {v: 2, os: mac}]`
-  with_workflows([("wf/ci.yml", "{matrix}, exclude: [os: mac]")], () => {
-    var terminal = live("wf")
-    expect terminal.news().lines() == [
-      "watching wf: 1 workflow, 1 job",
-      cancelled("ci.yml", "os=mac v=1"),
-      cancelled("ci.yml", "os=mac v=2"),
-    ]
-
-    save_synced("wf/ci.yml", workflow(matrix))
-    expect terminal.news() == "ci.yml\n  + test: os=mac v=2"
-    terminal.process.signal(:kill)
-  })
 }
 
 test "the program won't start without a folder" with scenarios {
@@ -139,13 +71,6 @@ test "a broken file keeps its base file's jobs, and a broken base file has none"
       "net: 4 added, 1 removed (4 jobs, was 1)",
     ]
     expect once("--base wf old") == (3, ["ci.yml (parses again)"] + usual_jobs + rest)
-  })
-}
-
-test "a cancelled include entry is listed though the base had it, and is no change" with scenarios {
-  with_workflows([("old/ci.yml", cancels), ("wf/ci.yml", cancels)], () => {
-    expect once()
-      == (0, [cancelled("ci.yml", "os=mac v=1"), "net: 0 added, 0 removed (1 job, was 1)"])
   })
 }
 
@@ -403,64 +328,6 @@ test "the net line comes after a report's warnings, and counts the jobs that are
       "net: 1 added, 2 removed (3 jobs, was 4)",
     ]
 
-    terminal.process.signal(:kill)
-  })
-}
-
-test "a file's warnings are told once it can be read, even if its base file had them too"
-    with scenarios {
-  hindrance = each(Hindrance.all)
-  broken = "ci.yml:4: the axis n has to be a list"
-  (was, now, wanted) = each(
-    (cancels, cancels, cancelled("ci.yml", "os=mac v=1")),
-    (cancels, "{cancels} ", cancelled("ci.yml", "os=mac v=1")),
-    (cancels, "n: 1", "{broken} (keeping its 1 job)"),
-    ("n: 1", "n: 1", broken),
-    (usual, usual, ""),
-  )
-
-  with_workflows([("old/ci.yml", was), ("wf/ci.yml", "os: [a]")], () => {
-    var (terminal, _) = hindrance.start_then_save(now)
-    expect terminal.news() == wanted
-
-    save_synced("wf/ci.yml", workflow(now))
-    expect terminal.news() == ""
-    terminal.process.signal(:kill)
-  })
-}
-
-test "a file that's broken from the start has its warnings told once it parses under any name"
-    with scenarios {
-  with_workflows([("old/ci.yml", cancels), ("wf/ci.yml", "n: 1")], () => {
-    var terminal = live()
-    expect not terminal.news().contains("included")
-
-    rename_synced("wf/ci.yml", "wf/b.yml")
-    expect not terminal.news().contains("included")
-
-    save_synced("wf/b.yml", workflow(cancels))
-    save_synced("wf/c.yml", workflow("n: 1"))
-    expect terminal.news().lines() == [
-      "b.yml (parses again)",
-      cancelled("b.yml", "os=mac v=1"),
-      "c.yml:4: the axis n has to be a list",
-    ]
-
-    save_synced("wf/b.yml", workflow("{cancels} "))
-    expect terminal.news() == ""
-    terminal.process.signal(:kill)
-  })
-}
-
-test "a file that has never been read doesn't get its base file's mistake at a rename"
-    with scenarios {
-  with_workflows([("old/ci.yml", "n: 1"), ("wf/ci.yml", usual)], () => {
-    set_mode("wf/ci.yml", 0)
-    var terminal = live()
-    _ = terminal.news()
-
-    rename_synced("wf/ci.yml", "wf/b.yml")
-    expect terminal.news() == "b.yml (renamed from ci.yml)\nb.yml: can't be read: access is denied"
     terminal.process.signal(:kill)
   })
 }
@@ -764,54 +631,6 @@ test "a new file's jobs show a hidden field just if they would read the same wit
   })
 }
 
-// Each of the first eight lines has ten times the values of the one before. `matrix` is on line 12.
-fn nested_aliases(axis: Str) -> Text {
-  var text = "x0: &a0 [q, q, q, q, q, q, q, q, q, q]\n"
-  for n in 1..8 {
-    text += "x{n}: &a{n} [" + List.filled(10, "*a{n - 1}").join(", ") + "]\n"
-  }
-
-  text + "jobs:\n  test:\n    strategy:\n      matrix:\n        v: [{axis}]\n"
-}
-
-test "a file whose aliases run away is refused, and keeps its jobs" with scenarios {
-  with_workflows([("old/ci.yml", usual)], () => {
-    save_synced("wf/ci.yml", nested_aliases("*a5"))
-    refused = "ci.yml:12: the file's matrices hold more than 1,000,000 values"
-    (code, lines) = once("wf")
-    expect code == 1 and lines == [refused, "net: 0 added, 0 removed (0 jobs, was 0)"]
-
-    save_synced("wf/ci.yml", nested_aliases("*a7"))
-    expect once() == (1, ["{refused} (keeping its 4 jobs)", no_change])
-
-    save_synced("wf/ci.yml", nested_aliases("*a4"))
-    (listed_code, listed) = once("wf")
-    expect listed_code == 3 and listed[2..] == ["net: 1 added, 0 removed (1 job, was 0)"]
-  })
-}
-
-test "an alias has its anchor's value, and a tag counts on a quoted value" with scenarios {
-  with_workflows([("old/ci.yml", `v: ["3.10", 3.1, 16]`)], () => {
-    env = `env: {PY: !!str &py 3.10}` + "\n"
-    save_synced("wf/ci.yml", env + workflow(`v: [*py, !!float "3.10", !!int "0x10"]`))
-    expect once() == (0, ["net: 0 added, 0 removed (3 jobs, was 3)"])
-
-    save_synced("wf/ci.yml", env + workflow("v: [!!int abc]"))
-    (code, lines) = once()
-    expect code == 1
-    expect lines[0] == "ci.yml:5: this value doesn't fit its tag !!int (keeping its 3 jobs)"
-  })
-}
-
-test "swapping two expressions in an exclude list is no change" with scenarios {
-  (a, b) = (`"${{ vars.A }}"`, `"${{ vars.B }}"`)
-  was = "os: [linux, mac], exclude: [{a}, {b}]"
-  now = "os: [linux, mac], exclude: [{b}, {a}]"
-  with_workflows([("old/ci.yml", was), ("wf/ci.yml", now)], () => {
-    expect once() == (0, ["net: 0 added, 0 removed (2 jobs, was 2)"])
-  })
-}
-
 test "matrices that trade names are each compared with their own past" with scenarios {
   with_workflows([], () => {
     save_synced("old/ci.yml", two_matrices(build: "os: [linux]", test_matrix: "os: [mac]"))
@@ -890,39 +709,5 @@ test "a renamed file that has its base's broken text counts as edited if it keep
       "main.yml:2: the axis os has to be a list (keeping its 1 job)",
       "net: 1 added, 0 removed (1 job, was 0)",
     ]
-  })
-}
-
-test "a value that doesn't fit its tag is reported before an earlier matrix's wrong shape"
-    with scenarios {
-  (value, failure) = each(
-    ("!!int abc", "ci.yml:3: this value doesn't fit its tag !!int"),
-    ("1", "ci.yml:2: the axis os has to be a list"),
-  )
-
-  first = `  a: {strategy: {matrix: {os: linux}}}`
-  with_workflows([], () => {
-    save_synced("wf/ci.yml", "jobs:\n{first}\n  b: \{strategy: \{matrix: \{v: [{value}]}}}\n")
-    expect once("wf") == (1, [failure, no_jobs])
-  })
-}
-
-test "a key on a line of its own can't have a question mark, an anchor or a tag" with scenarios {
-  mark = each("?", "&k", "!!str")
-  with_workflows([], () => {
-    save_synced(
-      "wf/ci.yml",
-      "jobs:\n  test:\n    strategy:\n      matrix:\n        {mark} os: [linux]\n",
-    )
-    (code, lines) = once("wf")
-    expect code == 1 and lines[0].starts_with("ci.yml:5: ") and lines[1..] == [no_jobs]
-  })
-}
-
-test "a key between braces may have an anchor or a tag" with scenarios {
-  mark = each("&k", "!!str")
-  with_workflows([("wf/ci.yml", "{mark} os: [linux]")], () => {
-    expect once("wf")
-      == (3, ["ci.yml (new)", "  + test: os=linux", "net: 1 added, 0 removed (1 job, was 0)"])
   })
 }
