@@ -10,8 +10,12 @@ fn file(matrix: Str, inode: Int = 0, time: Int = 0) -> File {
   }
 }
 
+fn snapshot_of(files: [(Str, File)]) -> Snapshot {
+  Map.of(files, ((name, each)) => (copy name, each))
+}
+
 fn Workflows.see(edit self, files: [(Str, File)]) -> List<Text> {
-  report.changes(@catch_up(Map.of(files, ((name, each)) => (copy name, each))), hidden: Set())
+  report.changes(@catch_up(snapshot_of(files)), hidden: Set())
 }
 
 fn starting_with(files: [(Str, File)]) -> Workflows {
@@ -77,7 +81,7 @@ test "deleting a broken file removes the jobs that it kept" {
 
 test "the first look counts the jobs, and reports what's broken" {
   var all = Workflows()
-  updates = all.catch_up(Map.of_pairs([("a", file("n: [1, 2]")), ("b", file("n: 1"))]))
+  updates = all.catch_up(snapshot_of([("a", file("n: [1, 2]")), ("b", file("n: 1"))]))
   expect report.opening("ci", updates)
     == ["watching ci: 2 workflows, 2 jobs", "b:4: the axis n has to be a list"]
 }
@@ -156,58 +160,63 @@ test "a file that's saved unchanged isn't taken for an equal one that's deleted"
 type Name = Int where 0 <= it <= 3
 type Version = Int where 0 <= it <= 2
 
-test "no set of renames adds or removes a job, whether the files parse or not" (
-  files: [(Version, Bool); 4],
-  swaps: List<(Name, Name)>,
-  has_new_folder: Bool,
-) {
-  var good = Snapshot(), latest = List<File>()
-  for inode, (version, is_broken) in files {
-    good["{inode}"] = file("n: [{version}]", inode)
-    latest.push(if is_broken { file("n: 1", inode) } else { good["{inode}"] })
-  }
-
-  var all = Workflows(), names = ["0", "1", "2", "3"]
-  _ = all.catch_up(good)
-  _ = all.catch_up(Map.of([0, 1, 2, 3], at => (copy names[at], latest[at])))
-
-  for (first, second) in swaps { names.swap(first, second) }
-  folder = if has_new_folder { "new/" } else { "" }
-  updates = all.catch_up(Map.of([0, 1, 2, 3], at => ("{folder}{names[at]}", latest[at])))
-  expect updates.all(update => update.event is :renamed(_) and update.changes.is_empty())
-
-  // Each file still has its own last good jobs, so repairing them all changes nothing.
-  repairs = all.catch_up(Map.of([0, 1, 2, 3], at => ("{folder}{names[at]}", good["{at}"])))
-  expect repairs.all(update => update.event is :repaired and update.changes.is_empty())
-}
-
 // A copy has a new time, and may reuse the inode of any file that was deleted.
 type Way = moved | copied(inode: Name)
 type Place = Int where 0 <= it <= 5
 
-test "no set of renames adds or removes a job, even if some are done by copying and deleting" (
-  files: [(Version, Bool, Way); 4],
-  swaps: List<(Place, Place)>,
-) {
-  var names = ["0", "1", "2", "3", "4", "5"]
-  for (first, second) in swaps { names.swap(first, second) }
+// A file that has the job n=`version`, is then saved with `mistake` if it has one, and is renamed.
+data Journey { version: Version, mistake: Text?, way: Way, new_name: Text }
 
+fn check_renames(journeys: [Journey]) {
   var good = Snapshot(), latest = Snapshot(), renamed = Snapshot(), repaired = Snapshot()
-  for at, (version, is_broken, way) in files {
-    (inode, time) = if way is :copied(reused) { (Int(reused), 9) } else { (at, 0) }
-    good_matrix = "n: [{version}]"
-    matrix = if is_broken { "n: {version}" } else { good_matrix }
+  for at, journey in journeys {
+    (inode, time) = if journey.way is :copied(reused) { (Int(reused), 9) } else { (at, 0) }
+    good_matrix = "n: [{journey.version}]"
+    matrix = journey.mistake else good_matrix
     good["{at}"] = file(good_matrix, at)
     latest["{at}"] = file(matrix, at)
-    renamed[names[at]] = file(matrix, inode, time)
-    repaired[names[at]] = file(good_matrix, inode, time)
+    renamed[journey.new_name] = file(matrix, inode, time)
+    repaired[journey.new_name] = file(good_matrix, inode, time)
   }
 
   var all = Workflows()
   _ = all.catch_up(good)
   _ = all.catch_up(latest)
   expect all.catch_up(renamed).all(each => each.event is :renamed(_) and each.changes.is_empty())
+
+  // Each file still has its own last good jobs, so repairing them all changes nothing.
   expect all.catch_up(repaired).all(each => each.event is :repaired and each.changes.is_empty())
+}
+
+test "no set of moves adds or removes a job, even if broken files have the same contents" (
+  files: [(Version, Bool); 4],
+  swaps: List<(Name, Name)>,
+  has_new_folder: Bool,
+) {
+  var names = [0, 1, 2, 3]
+  for (first, second) in swaps { names.swap(first, second) }
+
+  folder = if has_new_folder { "new/" } else { "" }
+  check_renames(List.filled_by(4, at => {
+    (version, is_broken) = files[at]
+    mistake: Text? = if is_broken { "n: 1" } else { none }
+    Journey { version, mistake, way: :moved, new_name: "{folder}{names[at]}" }
+  }))
+}
+
+// A copy is only known by its contents, so here each version has a mistake of its own.
+test "no set of renames adds or removes a job, even if some are done by copying and deleting" (
+  files: [(Version, Bool, Way); 4],
+  swaps: List<(Place, Place)>,
+) {
+  var names = [0, 1, 2, 3, 4, 5]
+  for (first, second) in swaps { names.swap(first, second) }
+
+  check_renames(List.filled_by(4, at => {
+    (version, is_broken, way) = files[at]
+    mistake: Text? = if is_broken { "n: {version}" } else { none }
+    Journey { version, mistake, way, new_name: "{names[at]}" }
+  }))
 }
 
 // NOTES.md's rule: a copy is a rename if the original is deleted, or if another renamed file takes
@@ -287,10 +296,6 @@ test "a cancelled include entry goes silently, and is repeated on return or in a
   expect all.see([("a", cancelling([("cd", "1")]))])
     == ["a", "  cd (renamed from ci)", told("a: cd: n=1 v=1")]
   expect all.see([]) == ["a (deleted)", "  - cd: n=0"]
-}
-
-fn snapshot_of(files: [(Str, File)]) -> Snapshot {
-  Map.of(files, ((name, each)) => (copy name, each))
 }
 
 fn base_with(files: [(Str, File)]) -> Workflows { Workflows().checked_out(snapshot_of(files)) }
