@@ -1,51 +1,34 @@
 #!/bin/sh
-# Runs the built program, $PROGRAM, against a base on real files. It starts in an empty folder.
+# Runs the built program, $PROGRAM, against a base on real files.
 set -eu
+. "$(dirname "$0")/helpers.sh"
 
-workflow() { printf 'jobs:\n  test:\n    strategy:\n      matrix: {%s}\n' "$1"; }
-
-# once CODE LINE...: compares wf with old, which has to print just these lines and exit with CODE.
-once() {
-  code=0
-  "$PROGRAM" --once --base old wf > out 2> errors || code=$?
-  test "$code" -eq "$1"
-  shift
-  for line in "$@"; do echo "$line"; done | diff - out
-}
-
-# prints LINE...: waits until these lines are exactly what has been printed since the last call.
-prints() {
-  printf '%s\n' "$@" >> expected
-  for _ in $(seq 400); do
-    if cmp -s expected live; then return; fi
-    sleep 0.05
-  done
-  diff expected live
-}
-
-once 1
+once 1 --base old wf
+printed  # nothing
 grep -q 'no such file or folder' errors
 
 mkdir old wf
 workflow 'os: [linux, mac]' > old/ci.yml
 workflow 'os: [mac, linux]' > wf/ci.yml
-once 0 'net: 0 added, 0 removed (2 jobs, was 2)'
+once 0 --base old wf
+printed 'net: 0 added, 0 removed (2 jobs, was 2)'
 
 exec 3> wf/ci.yml
-once 1 'ci.yml: still open for writing' 'net: 0 added, 0 removed (2 jobs, was 2)'
+once 1 --base old wf
+printed 'ci.yml: still open for writing' 'net: 0 added, 0 removed (2 jobs, was 2)'
 workflow 'os: [linux]' >&3
 exec 3>&-
-once 3 'ci.yml' '  - test: os=mac' 'net: 0 added, 1 removed (1 job, was 2)'
+once 3 --base old wf
+printed 'ci.yml' '  - test: os=mac' 'net: 0 added, 1 removed (1 job, was 2)'
 
 exec 3>> old/ci.yml
-once 1
+once 1 --base old wf
+printed  # nothing
 grep -q 'ci.yml: still open for writing' errors
 exec 3>&-
 
 # A shell starts a background command with Ctrl-C ignored, which env undoes.
-env --default-signal=INT "$PROGRAM" --base old wf > live 2>&1 &
-watcher=$!
-trap 'kill -KILL $watcher' EXIT
+start env --default-signal=INT "$PROGRAM" --base old wf
 prints 'watching wf: 1 workflow, 1 job' 'ci.yml' '  - test: os=mac' \
   'net: 0 added, 1 removed (1 job, was 2)'
 
@@ -60,7 +43,7 @@ prints '' 'main.yml (renamed from ci.yml and edited)' '  - test: os=mac' '  + te
   'net: 1 added, 1 removed (2 jobs, was 2)'
 code=0
 wait $watcher || code=$?
-trap - EXIT
+watcher=
 test $code -eq 130
 
 # A matrix at the limit and 1,000 small workflows are all renamed and edited.
@@ -74,8 +57,6 @@ for n in $(seq 1000); do
   workflow "axis$n: [2, 3]" > "wf/b$n.yml"
 done
 
-code=0
-"$PROGRAM" --once --base old wf > out || code=$?
-test $code -eq 3
+once 3 --base old wf
 test "$(grep -c '^b\(.*\) (renamed from a\1 and edited)$' out)" -eq 1000
 test "$(tail -n 1 out)" = 'net: 1,000 added, 11,000 removed (92,000 jobs, was 102,000)'

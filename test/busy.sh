@@ -2,18 +2,7 @@
 # Runs the built program, $PROGRAM, beside scripts that never stop changing the folder. How soon it
 # reports is tested in simulation, which doesn't depend on the machine's speed.
 set -eu
-
-workflow() { printf 'jobs:\n  test:\n    strategy:\n      matrix: {%s}\n' "$1"; }
-
-# prints LINE...: waits until these lines are exactly what has been printed since the last call.
-prints() {
-  printf '%s\n' "$@" >> expected
-  for _ in $(seq 400); do
-    if cmp -s expected out; then return; fi
-    sleep 0.05
-  done
-  diff expected out
-}
+. "$(dirname "$0")/helpers.sh"
 
 # beside STEP: saves, renames and deletes a workflow while STEP is repeated.
 beside() {
@@ -46,9 +35,8 @@ overflow() {
 }
 
 mkdir -p wf/build
-"$PROGRAM" wf > out 2>&1 &
-watcher=$!
-trap 'rm -f running; kill -KILL $watcher' EXIT
+start "$PROGRAM" wf
+trap 'rm -f running; stop' EXIT
 prints 'watching wf: 0 workflows, 0 jobs'
 
 beside make_and_remove

@@ -1,18 +1,7 @@
 #!/bin/sh
 # Runs the built program, $PROGRAM, beside a subfolder that it really can't enter.
 set -eu
-
-workflow() { printf 'jobs:\n  test:\n    strategy:\n      matrix: {%s}\n' "$1"; }
-
-# prints LINE...: waits until these lines are exactly what has been printed since the last call.
-prints() {
-  printf '%s\n' "$@" >> expected
-  for _ in $(seq 400); do
-    if cmp -s expected out; then return; fi
-    sleep 0.05
-  done
-  diff expected out
-}
+. "$(dirname "$0")/helpers.sh"
 
 # Permissions only bind root once it has given up these capabilities.
 bound=env
@@ -25,9 +14,8 @@ fi
 rmdir probe
 
 mkdir -p wf/sub/x
-$bound "$PROGRAM" wf > out 2>&1 &
-watcher=$!
-trap 'kill $watcher; chmod 755 wf/sub' EXIT
+start $bound "$PROGRAM" wf
+trap 'stop; chmod 755 wf/sub' EXIT
 prints 'watching wf: 0 workflows, 0 jobs'
 
 # while_locked COMMAND...: locks wf/sub, and runs COMMAND in wf/sub/x, which it has entered first.

@@ -1,25 +1,11 @@
 #!/bin/sh
-# Runs the built program, $PROGRAM, on real files. It starts in an empty folder.
+# Runs the built program, $PROGRAM, on real files.
 set -eu
-
-# workflow MATRIX: prints a workflow whose one matrix is on line 4.
-workflow() { printf 'jobs:\n  test:\n    strategy:\n      matrix: {%s}\n' "$1"; }
-
-# prints LINE...: waits until these lines are exactly what has been printed since the last call.
-prints() {
-  printf '%s\n' "$@" >> expected
-  for _ in $(seq 400); do
-    if cmp -s expected out; then return; fi
-    sleep 0.05
-  done
-  diff expected out
-}
+. "$(dirname "$0")/helpers.sh"
 
 mkdir ci
 workflow 'os: [linux, mac]' > ci/a.yml
-"$PROGRAM" ci > out 2>&1 &
-watcher=$!
-trap 'kill $watcher' EXIT
+start "$PROGRAM" ci
 prints 'watching ci: 1 workflow, 2 jobs'
 
 workflow 'os: [bsd, linux]' > ci/a.yml
@@ -97,10 +83,7 @@ prints '' 'c.yml' '  - test: n=3' '  + test: n=4'
 mkdir -p repo/ci next/ci
 workflow 'n: [1]' > repo/ci/a.yml
 workflow 'n: [2]' > next/ci/a.yml
-kill $watcher
-rm expected
-"$PROGRAM" repo/ci > out 2>&1 &
-watcher=$!
+start "$PROGRAM" repo/ci
 prints 'watching repo/ci: 1 workflow, 1 job'
 
 kill -STOP $watcher
@@ -114,11 +97,9 @@ prints '' 'a.yml' '  - test: n=2' '  + test: n=3'
 
 # watches_again FROM PATH: starts in FROM and watches repo/ci as PATH, while repo is made again.
 watches_again() {
-  kill $watcher
-  rm expected
+  stop
   workflow 'n: [1]' > repo/ci/a.yml
-  env -C "$1" "$PROGRAM" "$2" > out 2>&1 &
-  watcher=$!
+  start env -C "$1" "$PROGRAM" "$2"
   prints "watching $2: 1 workflow, 1 job"
 
   kill -STOP $watcher
@@ -145,10 +126,7 @@ watches_again . link
 watches_again repo "$PWD/repo/ci"
 
 # A link to the folder may be pointed at another one.
-kill $watcher
-rm expected
-"$PROGRAM" link > out 2>&1 &
-watcher=$!
+start "$PROGRAM" link
 prints 'watching link: 1 workflow, 1 job'
 
 ln -s earlier/ci next
@@ -159,10 +137,7 @@ rm -r earlier/ci
 prints '' 'a.yml (deleted)' '  - test: n=1' 'link is gone: waiting for it to come back'
 
 # The working folder may be renamed.
-kill $watcher
-rm expected
-env -C repo "$PROGRAM" ci > out 2>&1 &
-watcher=$!
+start env -C repo "$PROGRAM" ci
 prints 'watching ci: 1 workflow, 1 job'
 
 mv repo renamed
