@@ -4,7 +4,7 @@ pub module
 import /src/matrix/expansion { Axis, Entry, Matrix, max_combinations }
 import /src/matrix/jobs { Setting }
 import /src/matrix/values { Value }
-import ./plain
+import ./schema
 import ./problems { Problem }
 import ./yaml { Node }
 
@@ -130,7 +130,7 @@ fn nested_value_of(node: Node) -> Value {
   max_depth yaml.max_nesting  // Aliases can nest a value deeper than its text does.
 
   match node.shape {
-    :plain(text) => values.scalar(plain.meaning(text))
+    :plain(text) => values.scalar(schema.meaning(text))
     :quoted(text) => values.scalar(text)
     :sequence(items) => values.sequence(items.map(item => nested_value_of(item)))
     :mapping(fields) =>
@@ -138,7 +138,7 @@ fn nested_value_of(node: Node) -> Value {
   }
 }
 
-fn is_null(node: Node) -> Bool { node.shape is :plain(text) and plain.is_null(text) }
+fn is_null(node: Node) -> Bool { node.shape is :plain(text) and schema.is_null(text) }
 
 // A mapping that's left out has no fields. `what` names the node in a message.
 fn fields_of(node: Node, what: Str) -> Map<Text, Node> {

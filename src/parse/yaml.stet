@@ -1,6 +1,6 @@
 // Parses one YAML document into a tree that remembers its lines.
 import ./cursor { Cursor }
-import ./plain
+import ./schema
 import ./problems { Problem }
 import ./scalars { Context }
 
@@ -357,10 +357,10 @@ fn fits(shape: Shape, tag: Tag) -> Bool {
     :mapping(_) => tag is :map
     :plain(text) | :quoted(text) => match tag {
       :str => true
-      :int => plain.is_int(text)
-      :float => plain.is_float(text)
-      :bool => plain.is_bool(text)
-      :null => plain.is_null(text)
+      :int => schema.is_int(text)
+      :float => schema.is_float(text)
+      :bool => schema.is_bool(text)
+      :null => schema.is_null(text)
       :seq | :map => false
     }
   }

@@ -1,4 +1,5 @@
-// Works out what an unquoted scalar stands for, by YAML 1.2's core schema.
+// YAML 1.2's core schema, which says how numbers, Booleans and null are spelled. That gives the
+// meaning of a scalar that's unquoted or tagged as one of those, and the tags that a scalar fits.
 
 // Returns the text that a job would see. It's the same for every spelling of a number, so an
 // unquoted 3.10 gives "3.1".
@@ -22,9 +23,8 @@ internal fn is_bool(text: Str) -> Bool {
 
 // This and `is_float` go by the spelling, however large the number is.
 internal fn is_int(text: Str) -> Bool {
-  if text.strip_prefix("0x") is some(digits) { return are_digits(digits, 16) }
-  if text.strip_prefix("0o") is some(digits) { return are_digits(digits, 8) }
-  are_digits(unsigned(text), 10)
+  (digits, radix) = prefixed_digits(text) else (unsigned(text), 10)
+  not digits.is_empty() and digits.bytes.all(byte => byte.to_digit(radix) is not none)
 }
 
 internal fn is_float(text: Str) -> Bool {
@@ -35,14 +35,16 @@ internal fn is_float(text: Str) -> Bool {
 
 fn unsigned(text: Str) -> Str { text.strip_prefix("-") else text.trim_prefix("+") }
 
-fn are_digits(text: Str, radix: Int) -> Bool {
-  not text.is_empty() and text.bytes.all(byte => byte.to_digit(radix) is not none)
+// Returns the digits after a 0x or a 0o, and their radix.
+fn prefixed_digits(text: Str) -> (Str, Int)? {
+  if text.strip_prefix("0x") is some(digits) { return (digits, 16) }
+  if text.strip_prefix("0o") is some(digits) { return (digits, 8) }
+  none
 }
 
 fn whole_number(text: Str) -> Int? {
-  if text.strip_prefix("0x") is some(digits) { return Int.of(try digits.parse_digits(16)) }
-  if text.strip_prefix("0o") is some(digits) { return Int.of(try digits.parse_digits(8)) }
-  text.to_int()
+  (digits, radix) = prefixed_digits(text) else return text.to_int()
+  Int.of(try digits.parse_digits(radix))
 }
 
 test "every spelling of a value means the same" {
