@@ -5,8 +5,10 @@ import /src/matrix/expansion { Axis, Entry, Matrix, max_combinations }
 import /src/matrix/jobs { Setting }
 import /src/matrix/values { Value }
 import ./schema
+import ./nodes { Node }
 import ./problems { Problem }
-import ./yaml { Node }
+import ./tags
+import ./yaml
 
 // Returns each matrix under the name of the entry in `jobs` that has it.
 pub fn read_matrices(contents: [u8]) -> Map<Text, Matrix> fails Problem {
@@ -36,20 +38,14 @@ fn check_values(jobs: Map<Text, Node>) {
   var room = max_values
   for job in jobs.values().sorted_by(each => each.key_line) {
     matrix = job.field("strategy")?.field("matrix") else continue
-    nodes = matrix.all_nodes(limit: room) else {
+    held = matrix.all_nodes(limit: room) else {
       message = "the file's matrices hold more than {max_values.with_commas()} values"
       fail Problem { line: matrix.key_line, message }
     }
 
-    room -= nodes.size
-    check_tags(nodes)
+    room -= held.size
+    tags.refuse_misfits(held)
   }
-}
-
-fn check_tags(nodes: [Node]) {
-  misfits = nodes.filter_map(node => (node.line, try node.misfit))
-  (line, tag) = misfits.min_by(each => each.0) else return
-  fail Problem { line, message: "this value doesn't fit its tag !!{tag.name}" }
 }
 
 fn matrix_of(strategy: Node) -> Matrix? {

@@ -1,45 +1,10 @@
 // Parses one YAML document into a tree that remembers its lines.
+import ./anchors { Anchor, Anchors }
 import ./cursor { Cursor }
-import ./schema
+import ./nodes { Node }
 import ./problems { Problem }
 import ./scalars { Context }
-
-// An alias shares its anchor's shape, so that aliases of aliases can't fill the memory. `key_line`
-// is where a mapping's value has its key, and is the same as `line` for any other node. `misfit` is
-// a tag that the value doesn't fit, which only matters if it's used.
-internal data Node { line: Int, key_line: Int, shape: Frozen<Shape>, misfit: Tag? = none }
-
-fn Node.new(line: Int, take shape: Shape) -> Node {
-  Node { line, key_line: line, shape: Frozen.of(shape) }
-}
-
-fn Node.under_key(take self, key_line: Int) -> Node { Node { ..self, key_line } }
-
-internal fn Node.field(self, key: Str) -> Node? {
-  if @shape is :mapping(fields) { fields.get(key) } else { none }
-}
-
-// Returns this node and all that are inside it, with aliases written out, unless there are more
-// than `limit`. It stops as soon as it knows.
-internal fn Node.all_nodes(self, limit: Int) -> List<Node>? {
-  var nodes: List<Node> = [copy self], at = 0
-  while nodes.size <= limit {
-    shape = copy (nodes.get(at) else return nodes).shape
-    match shape {
-      :plain(_) | :quoted(_) => {}
-      :sequence(items) => nodes.extend(items)
-      :mapping(fields) => nodes += fields.values()
-    }
-
-    at += 1
-  }
-
-  none
-}
-
-// Only a plain scalar can stand for a number, a Boolean or null. A value that's left out is an
-// empty plain scalar, and one that begins with | or > counts as quoted. A tag overrides that.
-internal type Shape = plain(Text) | quoted(Text) | sequence(List<Node>) | mapping(Map<Text, Node>)
+import ./tags { Tag }
 
 fn left_out(line: Int) -> Node { Node(line, :plain("")) }
 
@@ -48,8 +13,7 @@ type Place = after_key | after_dash
 
 internal const max_nesting = 1000  // This only keeps the stack from overflowing.
 
-// Anchors are numbered in the order that they're written. A name belongs to the last that has it.
-type Parser { input: Cursor, anchor_count: Int = 0, anchors: Map<Text, (Int, Node)> = Map() }
+type Parser { input: Cursor, anchors: Anchors = Anchors() }
 
 internal fn parse(contents: [u8]) -> Node {
   text = decode(contents)
@@ -290,20 +254,10 @@ fn Parser.flow_value_if_any(edit self) -> Node {
   @inline_value(:flow)
 }
 
-fn Node.key(self) -> Text {
-  match @shape {
-    :plain(text) | :quoted(text) => text
-    :sequence(_) | :mapping(_) => fail Problem { line: @line, message: "a key has to be text" }
-  }
-}
-
 // What may come before a value, in any order, as in `&name !!str`.
-type Properties { anchors: List<(Int, Text)> = [], tags: List<Tag> = [] }
+type Properties { anchors: List<Anchor> = [], tags: List<Tag> = [] }
 
 fn Properties.is_empty(self) -> Bool { @anchors.is_empty() and @tags.is_empty() }
-
-// YAML's own tags, each of which is written as !! and its name.
-internal type Tag = str | int | float | bool | null | seq | map
 
 fn Parser.read_name(edit self, context: Context) -> Text {
   name = @input.eat_until(here => scalars.is_separator(here, 0, context))
@@ -314,14 +268,14 @@ fn Parser.read_name(edit self, context: Context) -> Text {
 // Returns whether there was one to read.
 fn Parser.read_property(edit self, context: Context, edit properties: Properties) -> Bool {
   if @input.eat('&') {
-    @anchor_count += 1
-    properties.anchors.push((@anchor_count, @read_name(context)))
+    name = @read_name(context)
+    properties.anchors.push(@anchors.begin(name))
     return true
   }
 
   if @input.peek() != '!' { return false }
   written = @read_name(context)
-  tag = Tag.all.first_where(each => written == "!!{each.name}")
+  tag = tags.written_as(written)
     else fail @input.problem("{written} isn't a known tag: put text that begins with ! in quotes")
   properties.tags.push(tag)
   true
@@ -330,46 +284,14 @@ fn Parser.read_property(edit self, context: Context, edit properties: Properties
 // An anchor marks the value with its tag, whichever came first.
 fn Parser.apply(edit self, properties: Properties, take node: Node) -> Node {
   var tagged = node
-  for tag in properties.tags { tagged = tagged.with_tag(tag) }
-  for (number, name) in properties.anchors {
-    is_taken = @anchors.get(name) is some((other, _)) and other > number
-    if not is_taken { @anchors[name] = (number, tagged) }
-  }
-
+  for tag in properties.tags { tagged = tag.apply_to(tagged) }
+  for anchor in properties.anchors { @anchors.mark(anchor, tagged) }
   tagged
-}
-
-fn Node.with_tag(take self, tag: Tag) -> Node {
-  if not fits(@shape, tag) { return Node { ..self, misfit: tag } }
-
-  match @shape {
-    :plain(text) | :quoted(text) => Node {
-      ..self,
-      shape: Frozen.of(if tag is :str { :quoted(text) } else { :plain(text) }),
-    }
-    :sequence(_) | :mapping(_) => self
-  }
-}
-
-fn fits(shape: Shape, tag: Tag) -> Bool {
-  match shape {
-    :sequence(_) => tag is :seq
-    :mapping(_) => tag is :map
-    :plain(text) | :quoted(text) => match tag {
-      :str => true
-      :int => schema.is_int(text)
-      :float => schema.is_float(text)
-      :bool => schema.is_bool(text)
-      :null => schema.is_null(text)
-      :seq | :map => false
-    }
-  }
 }
 
 fn Parser.alias(edit self, context: Context) -> Node {
   name = @read_name(context)
-  (_, anchored) =
-    @anchors.get(name) else fail @input.problem("there's no anchor named {name} above")
+  anchored = @anchors.get(name) else fail @input.problem("there's no anchor named {name} above")
   Node { ..anchored, line: @input.line, key_line: @input.line }
 }
 
