@@ -20,38 +20,48 @@ pub fn read_matrices(contents: [u8]) -> Map<Text, Matrix> fails Problem {
   var matrices = Map<Text, Matrix>()
   all_jobs = root.get("jobs") else return matrices
   jobs = fields_of(all_jobs, "jobs")
-  check_values(jobs)
+  screen_matrices(jobs)
   for name, job in jobs {
-    fields = fields_of(job, "the job {name}")
-    if fields.get("strategy") is some(strategy) and matrix_of(strategy) is some(matrix) {
-      matrices[name] = matrix
-    }
+    if matrix_of(job, name) is some(matrix) { matrices[name] = matrix }
   }
 
   matrices
 }
 
+fn matrix_node(job: Node) -> Node? { job.field("strategy")?.field("matrix") }
+
 const max_values = 1_000_000
 
-// This comes before any value is built, since a few aliases can stand for any number of them.
-fn check_values(jobs: Map<Text, Node>) {
+// Refuses a matrix that takes its file over `max_values`, or has a value that doesn't fit its tag.
+// Every matrix is screened before any is built, since a few aliases can stand for any number of
+// values. So these mistakes are reported before a wrong shape, even one on an earlier line.
+fn screen_matrices(jobs: Map<Text, Node>) {
   var room = max_values
   for job in jobs.values().sorted_by(each => each.key_line) {
-    matrix = job.field("strategy")?.field("matrix") else continue
-    held = matrix.all_nodes(limit: room) else {
-      message = "the file's matrices hold more than {max_values.with_commas()} values"
-      fail Problem { line: matrix.key_line, message }
-    }
-
-    room -= held.size
+    held = values_within(matrix_node(job) else continue, room)
     tags.refuse_misfits(held)
+    room -= held.size
   }
 }
 
-fn matrix_of(strategy: Node) -> Matrix? {
+// Returns all of a matrix's values, with aliases written out, or fails if they don't fit in `room`.
+fn values_within(matrix: Node, room: Int) -> List<Node> {
+  matrix.all_nodes(limit: room) else {
+    message = "the file's matrices hold more than {max_values.with_commas()} values"
+    fail Problem { line: matrix.key_line, message }
+  }
+}
+
+fn matrix_of(job: Node, name: Str) -> Matrix? {
+  check_mapping(job, "the job {name}")
+  strategy = try job.field("strategy")
   if stand_in("strategy", strategy) is some(axis) { return Matrix([axis], [], []) }
-  settings = fields_of(strategy, "strategy")
-  matrix = try settings.get("matrix")
+
+  check_mapping(strategy, "strategy")
+  build_matrix(try matrix_node(job))
+}
+
+fn build_matrix(matrix: Node) -> Matrix {
   if stand_in("matrix", matrix) is some(axis) { return Matrix([axis], [], []) }
 
   var axes = List<Axis>(), includes = List<Entry>(), excludes = List<Entry>()
@@ -136,11 +146,15 @@ fn nested_value_of(node: Node) -> Value {
 
 fn is_null(node: Node) -> Bool { node.shape is :plain(text) and schema.is_null(text) }
 
-// A mapping that's left out has no fields. `what` names the node in a message.
-fn fields_of(node: Node, what: Str) -> Map<Text, Node> {
-  if node.shape is :mapping(fields) { return fields }
-  if is_null(node) { return Map() }
+// A mapping may be left out. `what` names the node in a message.
+fn check_mapping(node: Node, what: Str) {
+  if node.shape is :mapping(_) or is_null(node) { return }
   fail Problem { line: node.line, message: "{what} has to be a mapping" }
+}
+
+fn fields_of(node: Node, what: Str) -> Map<Text, Node> {
+  check_mapping(node, what)
+  if node.shape is :mapping(fields) { fields } else { Map() }
 }
 
 fn items_of(node: Node, what: Str) -> List<Node> {
