@@ -31,20 +31,10 @@ fn find_shared(full: Diff, current: Set<Job>, hidden: Set<Text>) -> Shared {
   claim has_just_the_shared(result, all, hidden)
 
   var shared = Shared()
-  for at, job in full.added {
-    invariant every done in full.added[..at] { shared.has(without(done, hidden)) }
-    invariant has_just_the_shared(shared, full.added[..at], hidden)
+  group_and_narrow(edit shared, full.added, hidden)
+  group_and_narrow(edit shared, full.removed, hidden)
 
-    add_job(edit shared, job, hidden)
-  }
-
-  for at, job in full.removed {
-    invariant every done in full.added + full.removed[..at] { shared.has(without(done, hidden)) }
-    invariant has_just_the_shared(shared, full.added + full.removed[..at], hidden)
-
-    add_job(edit shared, job, hidden)
-  }
-
+  // A job that stays has no line, so it only matters if it reads like one that has.
   spec start = shared
   for job in current {
     invariant every short: Job { shared.has(short) == start.has(short) }
@@ -57,15 +47,25 @@ fn find_shared(full: Diff, current: Set<Job>, hidden: Set<Text>) -> Shared {
       }
     }
 
-    edit common = shared.get(without(job, hidden)) else continue
-    common.retain(setting => job.settings.has(setting))
+    if edit shared.get(without(job, hidden)) is some(common) { narrow(edit common, job) }
   }
 
   shared
 }
 
-fn add_job(edit shared: Shared, job: Job, hidden: Set<Text>) {
-  edit common = shared.get_or_insert(without(job, hidden), job.settings)
+// Gives each job's reading an entry if it has none, and narrows that entry by the job.
+fn group_and_narrow(edit shared: Shared, jobs: [Job], hidden: Set<Text>) {
+  claim is_narrowed(shared, old shared, jobs, hidden)
+
+  for at, job in jobs {
+    invariant is_narrowed(shared, old shared, jobs[..at], hidden)
+
+    edit common = shared.get_or_insert(without(job, hidden), job.settings)
+    narrow(edit common, job)
+  }
+}
+
+fn narrow(edit common: List<Setting>, job: Job) {
   common.retain(setting => job.settings.has(setting))
 }
 
@@ -112,6 +112,19 @@ spec fn has_just_the_shared(shared: Shared, jobs: [Job], hidden: Set<Text>) -> B
       common.has(setting) == is_shared(setting, short, jobs, hidden)
     }
   }
+}
+
+// `shared` has the entries of `start` and one for each job, with just what the jobs also share.
+spec fn is_narrowed(shared: Shared, start: Shared, jobs: [Job], hidden: Set<Text>) -> Bool {
+  (every short, _ in start { shared.has(short) })
+    and (every job in jobs { shared.has(without(job, hidden)) })
+    and every short, common in shared {
+      every setting: Setting {
+        common.has(setting)
+          == (is_shared(setting, short, jobs, hidden)
+            and (not start.has(short) or start[short].has(setting)))
+      }
+    }
 }
 
 // No line reads like another job of its matrix.

@@ -56,6 +56,8 @@ fn heading(update: Update) -> Text {
 fn change_lines(change: diff.Change, current: Expansion, hidden: Set<Text>) -> List<Text> {
   match change {
     :renamed(from, to) => ["  {quote_if_needed(to)} (renamed from {quote_if_needed(from)})"]
+
+    // `shorten` would give the same lines, but only after indexing all of the matrix's jobs.
     :edited(name, full) if hidden.is_empty() => job_lines(name, full)
     :edited(name, full) => {
       no_jobs = Set<Job>()
