@@ -53,6 +53,8 @@ fn values_within(matrix: Node, room: Int) -> List<Node> {
 }
 
 fn matrix_of(job: Node, name: Str) -> Matrix? {
+  claim if succeeds and result is some(matrix) { not matrix.is_too_large() }
+
   check_mapping(job, "the job {name}")
   strategy = try job.field("strategy")
   if stand_in("strategy", strategy) is some(axis) { return Matrix([axis], [], []) }
@@ -62,6 +64,8 @@ fn matrix_of(job: Node, name: Str) -> Matrix? {
 }
 
 fn build_matrix(matrix: Node) -> Matrix {
+  claim if succeeds { not result.is_too_large() }
+
   if stand_in("matrix", matrix) is some(axis) { return Matrix([axis], [], []) }
 
   var axes = List<Axis>(), includes = List<Entry>(), excludes = List<Entry>()
