@@ -1,28 +1,42 @@
 # Live Matrix Diff Watcher
 
-Shows what an edit does to your build matrices before you commit it. Leave it running on a folder
-of GitHub Actions workflows, and after each save it prints the jobs that appeared and disappeared.
-It runs on Linux, and only reads the folders that you name.
+This program shows what an edit does to your build matrices before you commit it. You leave it
+running on a folder of GitHub Actions workflows, and after each save it prints the jobs that
+appeared and disappeared. It runs on Linux, and only reads the folders that you name.
 
-    stet release -o out/matrix-watch
-    out/matrix-watch .github/workflows
+## Trying it
+From the top of this project, these commands build the program, write a workflow and watch it. In
+your own repository, you'd give it the folder .github/workflows.
 
-Say that the folder holds this ci.yml:
+```sh
+stet release -o out/matrix-watch
+mkdir -p tmp/demo
+cat > tmp/demo/ci.yml << 'END'
+jobs:
+  test:
+    strategy:
+      matrix:
+        os: [linux, mac]
+        cc: [gcc, clang]
+        exclude:
+          - os: mac
+            cc: gcc
+END
+out/matrix-watch tmp/demo
+```
 
-    jobs:
-      test:
-        strategy:
-          matrix:
-            os: [linux, mac]
-            cc: [gcc, clang]
-            exclude:
-              - os: mac
-                cc: gcc
+In a second terminal, replace a value, break the file, repair it and rename it:
 
-You change `[linux, mac]` to `[windows, linux]`, then delete the `]` after `clang`, put it back, and
-rename the file:
+```sh
+sed -i 's/linux, mac/windows, linux/' tmp/demo/ci.yml; sleep 1
+sed -i 's/clang]/clang/' tmp/demo/ci.yml; sleep 1
+sed -i 's/clang/clang]/' tmp/demo/ci.yml; sleep 1
+mv tmp/demo/ci.yml tmp/demo/build.yml
+```
 
-    watching .github/workflows: 1 workflow, 3 jobs
+The first terminal then shows this:
+
+    watching tmp/demo: 1 workflow, 3 jobs
 
     ci.yml
       - test: cc=clang os=mac
@@ -35,14 +49,15 @@ rename the file:
 
     build.yml (renamed from ci.yml)
 
+Ctrl-C stops the program. It exits with 1 if it can't watch the folder, and with 2 for a wrong
+command line.
+
+## What it reports
 A save that changes no job prints nothing. A save is reported within two seconds, however busy the
 rest of the folder is, unless Linux's events are late or dropped. The two seconds leave out time
 spent on very large workflows, trees or comparisons. A workflow that's itself never still keeps its
 jobs until it settles. A subfolder that's renamed and locked at the same moment may be reported as
 deleted, and later as new.
-
-Ctrl-C stops the program. It exits with 1 if it can't watch the folder, and with 2 for a wrong
-command line.
 
 Every .yml and .yaml file is read, at any depth, and its matrices are those at
 `jobs.NAME.strategy.matrix`. Symbolic links below the folder are ignored. NOTES.md has the smaller
@@ -67,11 +82,14 @@ of 100,000 jobs, or a long text under many aliases.
 ## The net change
 `--base OLD` names a second folder of workflows, and shows what your edits add up to. It's read
 once, at the start, and may be the watched folder itself. The program never runs git, so to watch
-against the last commit, export that first:
+against the last commit, export that first. From here on, the examples have matrix-watch on your
+PATH, and are run at the top of your own repository.
 
-    old=$(mktemp -d)
-    git archive HEAD:.github/workflows | tar -x -C "$old"
-    out/matrix-watch --base "$old" .github/workflows
+```sh
+old=$(mktemp -d)
+git archive HEAD:.github/workflows | tar -x -C "$old"
+matrix-watch --base "$old" .github/workflows
+```
 
 The opening then has the comparison with the base, and Ctrl-C prints it again as it stands. Each
 report in between that adds or removes a job ends with the net line.
@@ -97,23 +115,41 @@ and exits with 1.
 | 2 | The command line is wrong |
 | 3 | A job is added or removed |
 
-A renamed file or matrix adds and removes no job, so it gives 0.
+### A commit hook
+Save this as .git/hooks/pre-commit and make it executable, and it stops a commit that breaks a
+workflow or changes its jobs. It checks what's staged. If you meant the change, use
+`git commit --no-verify`.
 
-With matrix-watch on your PATH, this .git/hooks/pre-commit stops a commit that breaks a workflow or
-changes its jobs. It checks what's staged. If you meant the change, use `git commit --no-verify`.
+```sh
+#!/bin/sh
+old=$(mktemp -d) new=$(mktemp -d)
+trap 'rm -rf "$old" "$new"' EXIT
 
-    #!/bin/sh
-    old=$(mktemp -d) new=$(mktemp -d)
-    trap 'rm -rf "$old" "$new"' EXIT
-    git archive HEAD:.github/workflows | tar -x -C "$old"
-    git archive "$(git write-tree):.github/workflows" | tar -x -C "$new"
-    matrix-watch --once --base "$old" "$new"
+# Copies the workflows of the commit or tree $1, if it has any, into the folder $2.
+unpack() {
+  if git cat-file -e "$1:.github/workflows" 2> /dev/null; then
+    git archive "$1:.github/workflows" | tar -x -C "$2"
+  fi
+}
+
+unpack HEAD "$old"
+unpack "$(git write-tree)" "$new"
+matrix-watch --once --base "$old" "$new"
+```
+
+A renamed file or matrix adds and removes no job here, and nor does a cancelled include entry. So
+the hook lets these through, though each can change what GitHub runs:
+- You rename a matrix, which breaks anything that refers to it by its name.
+- You move a workflow into a subfolder, where GitHub doesn't look.
+- You add an include entry that an exclude entry cancels, which GitHub would run.
 
 ## Hiding fields
 `--hide NAME` leaves the field NAME out of the `+` and `-` lines, in reports of saves and in
 comparisons. It may be given several times, and applies to every workflow and matrix.
 
-    out/matrix-watch --hide image --hide flags .github/workflows
+```sh
+matrix-watch --hide image --hide flags .github/workflows
+```
 
 NAME is the whole name of an axis, or of a field from an include entry, and case matters. The keys
 inside a value aren't fields. A name that no job has is no mistake.
@@ -132,94 +168,56 @@ above shows that, and still hides the flags:
       + test: image=debian os=linux v=3
 
 ## What's proved
-The proofs begin with the files' contents and the matrices that the parser finds in them, and end
-with lists of changes. Reading the files at the right moment, and printing those lists, are only
-tested. The proofs don't say that the program is quick, or never panics or runs out of memory.
+The proofs start from the files' contents and the matrices that the parser finds in them, and end
+with the lists of changes that are to be printed. They don't say that the program is quick, or that
+it never crashes or runs out of memory.
 
-**Expanding a matrix.** A combination is a choice of one value from each axis. An include entry
-extends it if the two agree on every axis that the entry names.
-- Two jobs are the same just when they have the same names and values, in any order.
-- Reordering a matrix's axes, their values or both makes no difference to its jobs.
-- No job has all the names and values of one of the matrix's exclude entries.
-- Each combination is a job, with the fields of the include entries that extend it, unless an
-  exclude entry matches that job.
-- An include entry never overwrites an axis, and the last one to give a name a value wins.
-- An include entry that extends nothing, once the excluded combinations are gone, is a job of its
-  own. But if an exclude entry matches it, it's cancelled, and listed as included but also excluded.
-- There are no other jobs, and no other cancelled entries.
-- A matrix counts as too large just when the numbers of different values in its axes multiply to
-  over 100,000, and the parser never returns one that does. Expanding a matrix never holds a list of
-  more combinations than that product.
-
-**Comparing two expansions of a workflow**
-- A matrix's added and removed lists share no job, repeat none and hold only real changes. Equal
-  expansions give no changes.
-- Applying the changes, including any renamed matrices, gives exactly the new expansion.
-
-**Reporting saves.** A report compares two readings of the folder, and pairs each file with the
-earlier one that it's taken to be, if any.
-- Each file that parses has the jobs of the contents that were read. One that doesn't is listed with
-  its mistake when it changes, and keeps the jobs of the earlier file.
-- A file is only paired with one that had its name or its contents, and never just for sharing its
-  jobs. No two are paired with the same one.
-- The jobs that are listed for each file are exactly those that it gained and lost, and no file that
-  gained or lost any is left out. None are listed for a rename.
-- The cancelled include entries that are listed for a file are exactly those that the earlier one
-  didn't have under that matrix's name, once each.
-- If files were only renamed between the two readings, nothing but renames is listed. That holds
-  whether they were moved, or copied and deleted, and even if they traded names. But a copy that's
-  reported before its original is deleted is a new file.
-- Whatever else changed, no file is listed as new while one that had its name or its contents is
-  listed as deleted.
-- Nothing new is taken from a file that's found to be still changing, or from a hard link to one
-  that's found being written. Finding such files, and that they keep their own jobs, is only tested.
-
-**Comparing the folder with a base**
-- Each file of the base and each of the folder is accounted for just once, with exactly the jobs
-  that it gained and lost. So applying a comparison to the base's jobs gives exactly the folder's.
-- Each file that was read is listed with its parse failure, or else with all of its cancelled
-  include entries, whatever the base had.
-- If every file was read, the exit code is 1 just when one fails to parse. Otherwise it's 3 if a job
-  is listed as added or removed, and else 0. It's 1 if some file wasn't read, but finding that out
-  is only tested.
-
-**Hiding fields in a matrix's added and removed jobs**
-- Each job keeps its place in its list. All that's shown of it is its own names and values, and only
-  hidden fields are left out.
-- A job whose fields are all hidden is shown whole. Any other shows a hidden field just if one of
-  the matrix's jobs, before or after, has the same visible fields and lacks that name and value.
-- What's shown of a job is never what would be shown of another of those jobs.
+- **Order doesn't matter.** A job is just its names and values. Reordering a matrix's axes or their
+  values leaves its jobs the same.
+- **A matrix has the right jobs.** Each combination of values is a job, with the fields of the
+  include entries that agree with it. Those never overwrite an axis, and the last to give a field
+  wins. An entry that agrees with no combination, once the excluded ones are gone, is a job of its
+  own. There are no other jobs, and one is left out just when an exclude entry matches it.
+- **A matrix with over 100,000 combinations is never accepted,** and no smaller one counts as over.
+- **The changes are exact.** Each file is listed with just the jobs that it gained and lost, and no
+  job is both added and removed. Applying the changes to the earlier jobs, or to the base's, gives
+  exactly the new ones.
+- **A broken file keeps its jobs.** When a save breaks it, it's listed with its mistake. It has the
+  jobs of the earlier file that it's taken to be, if any, which had its name or its contents.
+- **A rename is no change.** If files were only renamed between two readings of the folder, even by
+  copying and deleting or by trading names, only renames are reported. A report of saves never has a
+  file as new while one that had its name or its contents is deleted.
+- **The warnings are exact.** An include entry is cancelled just when it would be a job of its own
+  but is excluded. A report of saves lists those that are new. A comparison lists each file that it
+  read with its parse failure, or else with all of its cancelled entries.
+- **Half a save isn't used.** Nothing new is taken from a file that's found to be still changing, or
+  from a hard link to one that's found being written.
+- **`--once` exits with 0, 1 or 3 as its table says,** given whether every file could be read.
+- **`--hide` hides only what it should.** Each job keeps its place, shows its real values and loses
+  only hidden fields. It shows those just as described above, so it never reads like another job.
 
 ## What's only tested
-- Reading YAML, finding its matrices, showing a `${{ … }}`, and the line of each mistake. That
-  includes that reordering a file's text only reorders what's read, and that a matrix within the
-  limits is accepted.
-- That the order of exclude entries doesn't matter.
-- The limit of 1,000,000 values, what each tag makes of a value, and that an alias equals its value.
-- Which values count as equal, and which fields a mapping has for an entry to match. Both are
-  compared with a plain model.
-- Which earlier file is chosen when several would do, and so whether a copy counts as a rename if
-  the original was also edited. For example, a file that's copied and then broken at once is only
-  tested to keep its own jobs.
-- Noticing saves, waiting for those that are under way, and keeping what can't be read. That
-  includes saves through a hard link, and in a folder that was made or moved behind a lock.
-- That a busy neighbor holds back no report. The two seconds are tested in simulation, and a script
-  tests that reports go on while Linux drops events.
-- Which files a comparison pairs, which is compared with a plain model, and that a workflow keeps
-  its base file's jobs.
-- That a workflow which starts out with its base file's jobs gets its own parse failure or cancelled
-  include entries once it's read. That step changes a report of saves after the proved code is done.
-- That the net line agrees with its comparison, and that the one at Ctrl-C is what `--once` prints.
-  Both are tried after generated saves. The two seconds of `--once` are tested in simulation.
-- That each printed line is shortened against all of its own matrix's jobs.
-- That `--hide` reaches every `+` and `-` line, and changes no other line and no exit code. Runs
-  with and without it are compared after generated saves.
-- The printed reports, their order and their counts. Tests apply them and compare the result with
-  the folder, also while several editors save at once. The scripts in test/ use real files.
+- Reading YAML is tested, including tags, aliases, `${{ … }}`, the line of each mistake and the
+  limit of 1,000,000 values. So is that a matrix within the limits is accepted, and that reordering
+  a file's text or its exclude entries changes nothing.
+- Which values are equal, and which mappings an entry matches, are compared with a plain model.
+- Noticing saves, finding what's still changing or can't be read, and keeping its jobs are tested,
+  also with hard links, locks and busy folders. The two seconds are tested in simulation.
+- Which earlier file or base file is chosen when several would do is tested. So is that a workflow
+  starts out with its base file's jobs, and gets its own warnings once it's read, which changes a
+  report after the proved code is done.
+- All printed text is tested: its order, its counts, the net line, that Ctrl-C prints what `--once`
+  would, and that `--hide` shortens each `+` and `-` line against its own matrix and changes nothing
+  else. Tests apply the reports of generated saves, also by several editors at once, and compare the
+  result with the folder.
 
 ## The code
-| Folder | What it does |
+| Folder | What's there |
 |-|-|
 | src/matrix | Jobs, expansion, the difference between two expansions, and hiding fields in it |
 | src/parse | YAML, and the matrices in a workflow |
-| src/watch | The watch, each workflow's last good expansion, comparisons and the reports |
+| src/watch | The watch, when to trust a look, each workflow's last good jobs, and the reports |
+| src/tests | Tests of the whole program on a simulated machine, with a file for each subject |
+| test | Scripts that try the built program on real files, and on the largest inputs |
+
+`stet prove` proves the claims, and `stet test --scripts` runs the tests and the scripts.
