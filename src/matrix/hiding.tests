@@ -61,7 +61,7 @@ fn jobs_of(sketches: [Sketch]) -> Set<Job> {
   }))
 }
 
-// The rule in NOTES.md, one job at a time.
+// The rule in README.md, one job at a time.
 fn slow_text(job: Job, all: [Job], hidden: Set<Text>) -> Text {
   visible = job.settings.filter(each => not hidden.has(each.axis))
   if visible.is_empty() { return job.text() }

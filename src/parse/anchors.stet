@@ -23,4 +23,4 @@ internal fn Anchors.mark(edit self, anchor: Anchor, node: Node) {
   if not is_taken { @by_name[anchor.name] = Mark { number: anchor.number, node } }
 }
 
-internal fn Anchors.get(self, name: Str) -> Node? { @by_name.get(name)?.node }
+internal fn Anchors.get(self, name: Str) -> read Node? { @by_name.get(name)?.node }
