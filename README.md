@@ -179,9 +179,9 @@ it never crashes or runs out of memory.
   wins. An entry that agrees with no combination, once the excluded ones are gone, is a job of its
   own. There are no other jobs, and one is left out just when an exclude entry matches it.
 - **A matrix with over 100,000 combinations is never accepted,** and no smaller one counts as over.
-- **The changes are exact.** Each file is listed with just the jobs that it gained and lost, and no
-  job is both added and removed. Applying the changes to the earlier jobs, or to the base's, gives
-  exactly the new ones.
+- **The changes are exact.** Each file is listed with just the jobs that its matrices gained and
+  lost, and no matrix has a job both added and removed. Applying the changes to the earlier jobs, or
+  to the base's, gives exactly the new ones.
 - **A broken file keeps its jobs.** When a save breaks it, it's listed with its mistake. It has the
   jobs of the earlier file that it's taken to be, if any, which had its name or its contents.
 - **A rename is no change.** If files were only renamed between two readings of the folder, even by
@@ -194,7 +194,8 @@ it never crashes or runs out of memory.
   from a hard link to one that's found being written.
 - **`--once` exits with 0, 1 or 3 as its table says,** given whether every file could be read.
 - **`--hide` hides only what it should.** Each job keeps its place, shows its real values and loses
-  only hidden fields. It shows those just as described above, so it never reads like another job.
+  only hidden fields. It keeps one of those just when it would have nothing left, or a job of its
+  matrix would read the same and lacks that field or its value. So no two of them are shown alike.
 
 ## What's only tested
 - Reading YAML is tested, including tags, aliases, `${{ … }}`, the line of each mistake and the
